@@ -1,0 +1,20 @@
+# Notes
+
+## Open questions about the spec
+- **May a visited home ever be reassigned?** The spec only speaks of unvisited ones. Here it may,
+  but only once its enumerator has been dismissed, since nobody could ever count it otherwise.
+- **What makes two households the same?** Here a household is an address. A family that fills in
+  returns at two homes isn't noticed, nor is one home that's listed as "High St" and "High Street".
+  The office can strike either address off.
+- **May a count change once it has been published?** Here it can't, since the difference between
+  two tables would show one household. The office closes a district for good before it's in a table.
+- **Is zero a count below the threshold?** Here it is, so zeros are hidden too.
+
+## Rules that must always hold
+1. Nobody does or sees more than their role allows. Only a home's enumerator sees who lives there.
+2. A return is accepted only from the address's current enumerator.
+3. A return's headcount is the number of people that it lists.
+4. No household is counted twice.
+5. A visited home stays with its enumerator, unless they've been dismissed.
+6. No published table shows a count below its threshold.
+7. Nobody can work out such a count from the visible figures of all the tables together.
