@@ -1,0 +1,25 @@
+// The tables, and the rules that the database itself keeps, whichever route writes to it.
+import server/db
+import server/idempotency_sql
+
+pub type Migrations {}
+
+// At startup the server runs any of these that it hasn't run before. To change a table, add a step
+// at the end, and never edit one that has run.
+pub Migrations is db.Schema {
+  steps = [
+    // Another app has another id, so neither starts on the other's database.
+    db.app_id("d76f636ce92347d6"),
+    idempotency_sql.create_table,
+    db.step(
+      "create_account",
+      """
+        create table account (
+          id bigserial primary key,
+          name text not null,
+          role text not null check (role in ('enumerator', 'supervisor', 'analyst', 'office')));
+        insert into account (name, role) values ('Census office', 'office')
+        """,
+    ),
+  ]
+}
