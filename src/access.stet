@@ -20,34 +20,56 @@ pub Role is Row
 // The first migration adds this account, whose role is office.
 pub const first_account = 1
 
-// The first account's token is a setting.
+data TokenOwner is Row { id: Int, role: Role }
+
+// The first account's token is a setting. Every other is stored, as its hash.
 pub fn sign_in(request: http.SignInRequest, office_token: keys.Key) -> auth.SignIn<Int> {
   proof = auth.verify_key("OFFICE_TOKEN", request.bearer(), office_token) catch e {
     return auth.key_unavailable(e)
   }
 
-  auth.by_proof_lookup_with_id(proof, _ => :found(first_account, Int(Role.office)), id => "{id}")
+  if proof is not none {
+    return auth.by_proof_lookup_with_id(
+      proof,
+      _ => :found(first_account, Int(Role.office)),
+      id_text,
+    )
+  }
+
+  auth.by_hash_with_id(request.bearer(), hash => {
+    owner = Accounts.whole().find_by_token<TokenOwner>("token_hash", hash) else return :unknown
+    :found(owner.id, Int(owner.role))
+  }, id_text)
 }
 
-// Returns the caller's id, or fails with 403 if they have another role.
-fn id_if_role(caller: SignedIn<Int>, role: Role) -> Int {
-  claim succeeds == (caller.role == Int(role))
-  claim if succeeds { result == caller.id }
+fn id_text(id: Int) -> Text { "{id}" }
 
-  if caller.role != Int(role) { fail error.forbidden() }
+// Returns the caller's id, or fails with 403 unless they have one of these roles.
+fn id_if_role(caller: SignedIn<Int>, allowed: [Role]) -> Int {
+  if not allowed.any(role => Int(role) == caller.role) { fail error.forbidden() }
   caller.id
 }
 
-fn roles_other_than(role: Role) -> List<Str> {
-  Role.all.filter(other => other != role).map(other => other.name)
+fn roles_other_than(allowed: [Role]) -> List<Str> {
+  Role.all.filter(role => not allowed.has(role)).map(role => role.name)
 }
 
 pub check Office { pub id: Int }
 
 pub Office is verbs.Caller<Int> {
-  checks = roles_other_than(:office)
+  checks = roles_other_than([:office])
   fn admit(take by: SignedIn<Int>, _given: (), edit _tx: NoDatabase) -> Office {
-    Office { id: id_if_role(by, :office) }
+    Office { id: id_if_role(by, [:office]) }
+  }
+}
+
+// A supervisor or the office, who both follow the count's progress.
+pub check Overseer { pub id: Int, is_office: Bool }
+
+pub Overseer is verbs.Caller<Int> {
+  checks = roles_other_than([:supervisor, :office])
+  fn admit(take by: SignedIn<Int>, _given: (), edit _tx: NoDatabase) -> Overseer {
+    Overseer { id: id_if_role(by, [:supervisor, :office]), is_office: by.role == Int(Role.office) }
   }
 }
 
@@ -63,3 +85,9 @@ Accounts is tables.Shared {
 }
 
 pub fn Office.accounts(self) -> Table<Accounts> { Accounts.rows() }
+
+// A supervisor only sees the enumerators.
+pub fn Overseer.accounts(self) -> sql.Rows<Accounts> {
+  if @is_office { return Accounts.rows().read_only() }
+  Accounts.rows().where("role = 'enumerator'").read_only()
+}

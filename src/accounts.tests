@@ -1,6 +1,6 @@
 import keys
 import server/scenarios { anonymous }
-import ./scenes { office, test_keys, with_server, with_token }
+import ./scenes { hire, office, refusal, test_keys, with_server, with_token }
 
 with scenarios, Keys, keys.KeyChecks = test_keys()
 
@@ -12,5 +12,38 @@ test "the office adds an account, and a stranger can't" {
     expect office().post("/accounts", body).int_at("id") == 2
     expect office().post("/accounts", `{"name":"Ann","role":"queen"}`).status() == 400
     expect office().post("/accounts", `{"name":" ","role":"analyst"}`).status() == 400
+  })
+}
+
+test "only the office hands out tokens, and a new token ends the last one" {
+  with_server(() => {
+    sue = hire("sue", :supervisor)
+    expect sue.client.post("/accounts/{sue.id}/token", "").status() == 403
+    expect sue.client.post("/accounts", `{"name":"Me","role":"office"}`).status() == 403
+
+    token = office().post("/accounts/{sue.id}/token", "").text_at("token")
+    expect sue.client.get("/accounts").status() == 401
+    expect with_token("sue", token).get("/accounts").status() == 200
+    expect office().post("/accounts/99/token", "").status() == 404
+  })
+}
+
+test "someone who is dismissed can't sign in again" {
+  with_server(() => {
+    sue = hire("sue", :supervisor)
+    expect office().post("/accounts/{sue.id}/dismiss", "").status() == 204
+    expect sue.client.get("/accounts").status() == 401
+    expect refusal(office().post("/accounts/{sue.id}/token", "")) == "409 dismissed"
+    expect refusal(office().post("/accounts/1/dismiss", "")) == "409 first_account"
+  })
+}
+
+test "the office sees every account, and a supervisor only the enumerators" {
+  with_server(() => {
+    (sue, ann) = (hire("sue", :supervisor), hire("ann", :enumerator))
+    expect office().get("/accounts").int_at("items.size") == 3
+    expect sue.client.get("/accounts").json_at("items")
+      == `[{"id":3,"name":"ann","role":"enumerator","is_dismissed":false}]`
+    expect ann.client.get("/accounts").status() == 403
   })
 }

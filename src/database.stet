@@ -21,5 +21,14 @@ pub Migrations is db.Schema {
         insert into account (name, role) values ('Census office', 'office')
         """,
     ),
+    db.step(
+      "add_tokens",
+      """
+        alter table account
+          add token_hash bytea unique,
+          add is_dismissed boolean not null default false,
+          add constraint dismissed_has_no_token check (not is_dismissed or token_hash is null)
+        """,
+    ),
   ]
 }

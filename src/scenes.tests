@@ -1,9 +1,11 @@
 // Helpers for the tests that run the real server beside an empty database, on a simulated network
 // and clock.
+import json
 import keys { FakeKeys }
 import server/db { Schema }
-import server/scenarios { TestClient, as_user }
+import server/scenarios { Reply, TestClient, as_user }
 import server/test_db
+import ./access { Role }
 import ./database
 import ./main
 
@@ -21,3 +23,17 @@ pub fn with_token(name: Str, token: Str) -> TestClient {
 }
 
 pub fn office() -> TestClient { with_token("office", office_token) }
+
+pub data Worker { id: Int, client: TestClient }
+
+pub fn hire(name: Str, role: Role) -> Worker {
+  body = json.object().text("name", name).text("role", role.name).finish()
+  id = office().post("/accounts", body).int_at("id")
+  Worker {
+    id,
+    client: with_token(name, office().post("/accounts/{id}/token", "").text_at("token")),
+  }
+}
+
+// Returns the status and the code, as in "409 dismissed".
+pub fn refusal(reply: Reply) -> Text { "{reply.status()} {reply.text_at("code")}" }
