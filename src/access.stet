@@ -91,3 +91,19 @@ pub fn Overseer.accounts(self) -> sql.Rows<Accounts> {
   if @is_office { return Accounts.rows().read_only() }
   Accounts.rows().where("role = 'enumerator'").read_only()
 }
+
+pub type Districts {}
+Districts is tables.Shared { name = "district" }
+
+pub fn districts(_caller: SignedIn<Int>) -> sql.Rows<Districts> { Districts.rows().read_only() }
+pub fn Office.districts(self) -> Table<Districts> { Districts.rows() }
+
+pub type Addresses {}
+
+Addresses is tables.Shared {
+  name = "address"
+  fixed = ["district_id", "line", "line_key"]
+}
+
+pub fn Office.addresses(self) -> Table<Addresses> { Addresses.rows() }
+pub fn Overseer.addresses(self) -> sql.Rows<Addresses> { Addresses.rows().read_only() }

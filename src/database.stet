@@ -30,5 +30,17 @@ pub Migrations is db.Schema {
           add constraint dismissed_has_no_token check (not is_dismissed or token_hash is null)
         """,
     ),
+    db.step(
+      "create_district_and_address",
+      """
+        create table district (id bigserial primary key, name text not null unique);
+        create table address (
+          id bigserial primary key,
+          district_id bigint not null references district,
+          line text not null,
+          line_key text not null constraint listed_once unique);
+        create index address_by_district on address (district_id, id)
+        """,
+    ),
   ]
 }

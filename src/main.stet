@@ -11,9 +11,13 @@ import server/http
 import ./access
 import ./accounts
 import ./database
+import ./addresses
+import ./districts
 
 fn add_routes(edit router: http.Router<Int>) {
   accounts.add_routes(edit router)
+  districts.add_routes(edit router)
+  addresses.add_routes(edit router)
   router.health("/healthz", () => true)
 }
 

@@ -37,3 +37,15 @@ pub fn hire(name: Str, role: Role) -> Worker {
 
 // Returns the status and the code, as in "409 dismissed".
 pub fn refusal(reply: Reply) -> Text { "{reply.status()} {reply.text_at("code")}" }
+
+pub fn add_district(name: Str) -> Int {
+  office().post("/districts", json.object().text("name", name).finish()).int_at("id")
+}
+
+pub fn post_homes(district: Int, lines: [Str]) -> Reply {
+  office().post("/districts/{district}/addresses", json.object().put("addresses", lines).finish())
+}
+
+pub fn add_homes(district: Int, lines: [Str]) -> List<Int> {
+  json.decode<List<Int>>(post_homes(district, lines).json_at("ids"))
+}

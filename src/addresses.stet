@@ -1,0 +1,69 @@
+// The list of homes to count. Each address is one household.
+import error
+import json { Json }
+import sql { Row }
+import unicode
+import server/db { Page, Tx }
+import server/http { Created }
+import server/owned
+import server/verbs { Verbs }
+import ./access { Office, Overseer }
+import ./accounts { Added }
+
+pub fn add_routes(edit router: http.Router<Int>) {
+  router.read("GET /addresses", list_addresses)
+  router.change("POST /districts/:id/addresses", add_addresses)
+}
+
+// Two addresses with the same key are the same home. Punctuation still separates words, so that
+// "Flat 1,23" isn't "Flat 12,3".
+fn address_key(line: Str) -> Text {
+  var spaced = ""
+  for char in line.chars {
+    spaced.push_char(if char.is_space() or char is ',' | '.' { ' ' } else { char })
+  }
+
+  unicode.name_key(spaced.words().list().join(" "))
+}
+
+// The whole postal address, with its town or postcode.
+type AddressLine = Text where it.size <= 500 and not address_key(it).is_empty()
+type AddressLines = List<AddressLine> where 1 <= it.size <= 1000
+
+data NewAddresses is Json { addresses: AddressLines }
+data AddedAddresses is Json { ids: List<Int> }
+
+// Adds all of them or none. The ids are in the order of the request.
+fn add_addresses(
+  office: Office,
+  edit tx: Tx,
+  id: Int,
+  new: NewAddresses,
+) -> Created<AddedAddresses> {
+  district = error.found(tx.find<Added>(office.districts(), id))
+
+  var ids = List<Int>()
+  for index, line in new.addresses {
+    added = tx.execute_one<Added>("""
+      insert into {office.addresses()} (district_id, line, line_key)
+      values ({district.id}, {line}, {address_key(line)})
+      on conflict do nothing returning id
+      """)
+      else fail error.conflict("addresses[{index}] is already listed.", code: "duplicate_address")
+
+    ids.push(added.id)
+  }
+
+  Created(AddedAddresses { ids })
+}
+
+data Address is Row { id: Int, district_id: Int, line: Text }
+Address is Json { writes_null = true }
+
+data Filter is http.Query { district_id: Int? = none }
+
+fn list_addresses(overseer: Overseer, filter: Filter, paging: owned.Wanted<1000>) -> Page<Address> {
+  var rows = overseer.addresses()
+  if filter.district_id is some(id) { rows = rows.where("district_id = {id}") }
+  db.page<Address>(rows, "id", paging.page())
+}

@@ -1,0 +1,40 @@
+// The office divides the country into districts.
+import error
+import json { Json }
+import sql { Row }
+import server/db { Page, Tx }
+import server/http { Created, SignedIn }
+import server/owned
+import server/row
+import server/verbs { Verbs }
+import ./access { Office }
+import ./accounts { Added, Name }
+
+pub fn add_routes(edit router: http.Router<Int>) {
+  router.read("GET /districts", list_districts)
+  router.change("POST /districts", add_district)
+}
+
+// Publishing a table looks at every district that has been in one, so their number is limited.
+pub const max_districts = 10_000
+
+data District is Json, Row { id: Int, name: Text }
+
+fn list_districts(caller: SignedIn<Int>, paging: owned.Wanted<1000>) -> Page<District> {
+  db.page<District>(access.districts(caller), "id", paging.page())
+}
+
+data NewDistrict is Json { name: Name }
+
+fn add_district(office: Office, edit tx: Tx, new: NewDistrict) -> Created<Added> {
+  districts = office.districts()
+  if row.required(tx.one<Int>("select count(*) from {districts}")) >= max_districts {
+    fail error.conflict("There's no room for another district.", code: "too_many_districts")
+  }
+
+  Created(
+    tx.execute_one<Added>(
+      "insert into {districts} (name) values ({new.name}) on conflict (name) do nothing returning id"
+    ) else fail error.conflict("Another district has that name.", code: "name_taken")
+  )
+}
