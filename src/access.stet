@@ -9,6 +9,7 @@ import server/auth
 import server/http { SignedIn }
 import server/tables
 import server/verbs { NoDatabase }
+import ./fieldwork { Home }
 
 // ## Callers
 
@@ -63,6 +64,24 @@ pub Office is verbs.Caller<Int> {
   }
 }
 
+pub check Supervisor { pub id: Int }
+
+pub Supervisor is verbs.Caller<Int> {
+  checks = roles_other_than([:supervisor])
+  fn admit(take by: SignedIn<Int>, _given: (), edit _tx: NoDatabase) -> Supervisor {
+    Supervisor { id: id_if_role(by, [:supervisor]) }
+  }
+}
+
+pub check Enumerator { pub id: Int }
+
+pub Enumerator is verbs.Caller<Int> {
+  checks = roles_other_than([:enumerator])
+  fn admit(take by: SignedIn<Int>, _given: (), edit _tx: NoDatabase) -> Enumerator {
+    Enumerator { id: id_if_role(by, [:enumerator]) }
+  }
+}
+
 // A supervisor or the office, who both follow the count's progress.
 pub check Overseer { pub id: Int, is_office: Bool }
 
@@ -92,6 +111,10 @@ pub fn Overseer.accounts(self) -> sql.Rows<Accounts> {
   Accounts.rows().where("role = 'enumerator'").read_only()
 }
 
+pub fn Supervisor.working_enumerators(self) -> sql.Rows<Accounts> {
+  Accounts.rows().where("role = 'enumerator' and not is_dismissed").read_only()
+}
+
 pub type Districts {}
 Districts is tables.Shared { name = "district" }
 
@@ -106,4 +129,26 @@ Addresses is tables.Shared {
 }
 
 pub fn Office.addresses(self) -> Table<Addresses> { Addresses.rows() }
-pub fn Overseer.addresses(self) -> sql.Rows<Addresses> { Addresses.rows().read_only() }
+pub fn Supervisor.addresses(self) -> Table<Addresses> { Addresses.rows() }
+
+// Each address, with what the other tables say of it.
+fn homes() -> sql.Rows<Home> {
+  """
+    select id, district_id, line, enumerator_id,
+      case
+        when enumerator_id is null then 'unassigned'
+        else 'unvisited'
+      end as status
+    from {Addresses.rows()}
+    """
+}
+
+pub fn Overseer.homes(self) -> sql.Rows<Home> { homes() }
+pub fn Supervisor.homes(self) -> sql.Rows<Home> { homes() }
+pub fn Enumerator.homes(self) -> sql.Rows<Home> { homes().where("enumerator_id = {@id}") }
+
+pub type Assignments {}
+Assignments is tables.Shared { name = "assignment" }
+
+pub fn Supervisor.assignments(self) -> Table<Assignments> { Assignments.rows() }
+pub fn Overseer.assignments(self) -> sql.Rows<Assignments> { Assignments.rows().read_only() }

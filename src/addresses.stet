@@ -7,11 +7,13 @@ import server/db { Page, Tx }
 import server/http { Created }
 import server/owned
 import server/verbs { Verbs }
-import ./access { Office, Overseer }
+import ./access { Enumerator, Office, Overseer }
 import ./accounts { Added }
+import ./fieldwork { Home, Status }
 
 pub fn add_routes(edit router: http.Router<Int>) {
   router.read("GET /addresses", list_addresses)
+  router.read("GET /my/addresses", list_own)
   router.change("POST /districts/:id/addresses", add_addresses)
 }
 
@@ -57,13 +59,26 @@ fn add_addresses(
   Created(AddedAddresses { ids })
 }
 
-data Address is Row { id: Int, district_id: Int, line: Text }
+data Address is Row { id: Int, district_id: Int, line: Text, enumerator_id: Int?, status: Status }
 Address is Json { writes_null = true }
 
-data Filter is http.Query { district_id: Int? = none }
+data Filter is http.Query {
+  district_id: Int? = none,
+  enumerator_id: Int? = none,
+  status: Status? = none,
+}
+
+fn page_of(take homes: sql.Rows<Home>, filter: Filter, wanted: db.PageRequest) -> Page<Address> {
+  if filter.district_id is some(id) { homes = homes.where("district_id = {id}") }
+  if filter.enumerator_id is some(id) { homes = homes.where("enumerator_id = {id}") }
+  if filter.status is some(status) { homes = homes.where("status = {status}") }
+  db.page<Address>(homes, "id", wanted)
+}
 
 fn list_addresses(overseer: Overseer, filter: Filter, paging: owned.Wanted<1000>) -> Page<Address> {
-  var rows = overseer.addresses()
-  if filter.district_id is some(id) { rows = rows.where("district_id = {id}") }
-  db.page<Address>(rows, "id", paging.page())
+  page_of(overseer.homes(), filter, paging.page())
+}
+
+fn list_own(enumerator: Enumerator, filter: Filter, paging: owned.Wanted<1000>) -> Page<Address> {
+  page_of(enumerator.homes(), filter, paging.page())
 }

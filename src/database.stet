@@ -42,5 +42,19 @@ pub Migrations is db.Schema {
         create index address_by_district on address (district_id, id)
         """,
     ),
+    db.step(
+      "create_assignment",
+      """
+        alter table address add enumerator_id bigint references account;
+        create index address_by_enumerator on address (enumerator_id, id);
+        create table assignment (
+          id bigserial primary key,
+          address_id bigint not null references address,
+          enumerator_id bigint not null references account,
+          supervisor_id bigint not null references account,
+          made_at timestamptz not null default now());
+        create index assignment_by_address on assignment (address_id, id)
+        """,
+    ),
   ]
 }

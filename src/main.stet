@@ -11,6 +11,7 @@ import server/http
 import ./access
 import ./accounts
 import ./database
+import ./assignments
 import ./addresses
 import ./districts
 
@@ -18,6 +19,7 @@ fn add_routes(edit router: http.Router<Int>) {
   accounts.add_routes(edit router)
   districts.add_routes(edit router)
   addresses.add_routes(edit router)
+  assignments.add_routes(edit router)
   router.health("/healthz", () => true)
 }
 

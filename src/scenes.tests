@@ -49,3 +49,25 @@ pub fn post_homes(district: Int, lines: [Str]) -> Reply {
 pub fn add_homes(district: Int, lines: [Str]) -> List<Int> {
   json.decode<List<Int>>(post_homes(district, lines).json_at("ids"))
 }
+
+pub data Team { sue: Worker, ann: Worker, bob: Worker, district: Int, homes: List<Int> }
+
+// Sue supervises Ann and Bob. There's one district, and Ann has all three of its homes.
+pub fn start_count() -> Team {
+  district = add_district("North")
+  team = Team {
+    sue: hire("sue", :supervisor),
+    ann: hire("ann", :enumerator),
+    bob: hire("bob", :enumerator),
+    district,
+    homes: add_homes(district, ["1 High St", "2 High St", "3 High St"]),
+  }
+
+  expect team.assign(team.ann, team.homes).status() == 204
+  team
+}
+
+pub fn Team.assign(self, to: Worker, homes: [Int]) -> Reply {
+  body = json.object().int("enumerator_id", to.id).put("address_ids", homes).finish()
+  @sue.client.post("/assignments", body)
+}

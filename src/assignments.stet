@@ -1,0 +1,54 @@
+// Supervisors give homes to enumerators. An address has its current enumerator, and the table of
+// assignments keeps the history.
+import error
+import json { Json }
+import sql { Row }
+import server/db { Page, Tx }
+import server/http
+import server/owned
+import server/verbs { Verbs }
+import ./access { Overseer, Supervisor }
+import ./fieldwork { Home }
+
+pub fn add_routes(edit router: http.Router<Int>) {
+  router.change("POST /assignments", assign)
+  router.query("GET /addresses/:id/assignments", list_assignments)
+}
+
+type AddressIds = List<Int> where 1 <= it.size <= 1000
+data NewAssignment is Json { enumerator_id: Int, address_ids: AddressIds }
+
+// Assigns all of the homes or none. Any that the enumerator already has are left as they are.
+fn assign(supervisor: Supervisor, edit tx: Tx, new: NewAssignment) {
+  enumerator = new.enumerator_id
+  if tx.one<Int>("select id from {supervisor.working_enumerators()} where id = {enumerator}")
+      is none {
+    fail error.conflict("That isn't a working enumerator.", code: "not_an_enumerator")
+  }
+
+  homes = tx.all<Home>("select * from {supervisor.homes()} where id = any({new.address_ids})")
+  if homes.size != Set.of(new.address_ids).size { fail error.not_found("An address wasn't found.") }
+
+  moved = homes.filter(home => home.enumerator_id != enumerator)
+  for home in moved {
+    tx.must_change(
+      "update {supervisor.addresses()} set enumerator_id = {enumerator} where id = {home.id}"
+    )
+    tx.execute("""
+      insert into {supervisor.assignments()} (address_id, enumerator_id, supervisor_id)
+      values ({home.id}, {enumerator}, {supervisor.id})
+      """)
+  }
+}
+
+data Assignment is Json, Row { id: Int, enumerator_id: Int, supervisor_id: Int, made_at: Moment }
+
+fn list_assignments(
+  overseer: Overseer,
+  edit tx: Tx,
+  id: Int,
+  paging: owned.Wanted<1000>,
+) -> Page<Assignment> {
+  home = error.found(tx.find<Home>(overseer.homes(), id))
+  tx.page<Assignment>(overseer.assignments().where("address_id = {home.id}"), "id", paging.page())
+}
