@@ -135,8 +135,14 @@ pub fn Supervisor.addresses(self) -> Table<Addresses> { Addresses.rows() }
 fn homes() -> sql.Rows<Home> {
   """
     select id, district_id, line, enumerator_id,
+      exists (
+        select 1 from {Accounts.rows()}
+        where account.id = address.enumerator_id and account.is_dismissed
+      ) as is_enumerator_dismissed,
       case
         when enumerator_id is null then 'unassigned'
+        when exists (select 1 from {Visits.rows()} where visit.address_id = address.id)
+          then 'visited'
         else 'unvisited'
       end as status
     from {Addresses.rows()}
@@ -147,8 +153,20 @@ pub fn Overseer.homes(self) -> sql.Rows<Home> { homes() }
 pub fn Supervisor.homes(self) -> sql.Rows<Home> { homes() }
 pub fn Enumerator.homes(self) -> sql.Rows<Home> { homes().where("enumerator_id = {@id}") }
 
+// Anyone's home, for asking the rules in fieldwork.stet whether this enumerator may work on it.
+pub fn Enumerator.home(self, id: Int) -> sql.Rows<Home> { homes().where("id = {id}") }
+
 pub type Assignments {}
 Assignments is tables.Shared { name = "assignment" }
 
 pub fn Supervisor.assignments(self) -> Table<Assignments> { Assignments.rows() }
 pub fn Overseer.assignments(self) -> sql.Rows<Assignments> { Assignments.rows().read_only() }
+
+pub type Visits {}
+Visits is tables.Shared { name = "visit" }
+
+pub fn Enumerator.visits(self) -> Table<Visits> {
+  Visits.rows().restrict_to("enumerator_id = {@id}")
+}
+
+pub fn Overseer.visits(self) -> sql.Rows<Visits> { Visits.rows().read_only() }

@@ -31,6 +31,7 @@ fn assign(supervisor: Supervisor, edit tx: Tx, new: NewAssignment) {
 
   moved = homes.filter(home => home.enumerator_id != enumerator)
   for home in moved {
+    home.enforce(home.refusal_to_reassign())
     tx.must_change(
       "update {supervisor.addresses()} set enumerator_id = {enumerator} where id = {home.id}"
     )

@@ -1,5 +1,6 @@
 // The tables, and the rules that the database itself keeps, whichever route writes to it.
 import server/db
+import server/db_rules
 import server/idempotency_sql
 
 pub type Migrations {}
@@ -54,6 +55,32 @@ pub Migrations is db.Schema {
           supervisor_id bigint not null references account,
           made_at timestamptz not null default now());
         create index assignment_by_address on assignment (address_id, id)
+        """,
+    ),
+    db.step(
+      "create_visit",
+      """
+        create table visit (
+          id bigserial primary key,
+          address_id bigint not null references address,
+          enumerator_id bigint not null references account,
+          outcome text not null,
+          made_at timestamptz not null default now());
+        create index visit_by_address on visit (address_id, id)
+        """,
+    ),
+    db_rules.on_insert(
+      "visit_by_enumerator",
+      "visit",
+      "new.enumerator_id = (select enumerator_id from address where id = new.address_id)",
+    ),
+    db_rules.on_update(
+      "visited_home_stays",
+      "address",
+      """
+        new.enumerator_id is not distinct from old.enumerator_id
+        or not exists (select 1 from visit where address_id = new.id)
+        or (select is_dismissed from account where id = old.enumerator_id)
         """,
     ),
   ]

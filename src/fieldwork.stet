@@ -1,11 +1,46 @@
-// Who may do what to a home. These rules take plain values, and the routes ask them.
+// Who may do what to a home. These rules take plain values, and the routes ask them. The database
+// keeps the same rules by itself (database.stet).
+import error
 import json { Json }
 import sql { Row }
 
-pub type Status = unassigned | unvisited
+pub type Status = unassigned | unvisited | visited
 pub Status is Json
 pub Status is Row
 
 // An address, with the facts that the rules go by.
-pub data Home { id: Int, district_id: Int, line: Text, enumerator_id: Int?, status: Status }
+pub data Home {
+  id: Int,
+  district_id: Int,
+  line: Text,
+  enumerator_id: Int?,
+  is_enumerator_dismissed: Bool,
+  status: Status,
+}
+
 pub Home is Row
+
+pub type Refusal = not_your_address | already_visited
+
+pub fn Home.refusal_to_reassign(self) -> Refusal? {
+  claim (result is none) == (@status is :unassigned | :unvisited or @is_enumerator_dismissed)
+
+  if @status is :visited and not @is_enumerator_dismissed { :already_visited } else { none }
+}
+
+pub fn Home.refusal_of_visit(self, visitor: Int) -> Refusal? {
+  claim (result is none) == (@enumerator_id == visitor)
+
+  if @enumerator_id != visitor { :not_your_address } else { none }
+}
+
+// Fails with the refusal's reply, if there is one.
+pub fn Home.enforce(self, refusal: Refusal?) {
+  claim succeeds == (refusal is none)
+
+  reason = refusal else return
+  fail match reason {
+    :not_your_address => error.forbidden("Address {@id} isn't yours.", code: "not_your_address")
+    :already_visited => error.conflict("Address {@id} has been visited.", code: "already_visited")
+  }
+}

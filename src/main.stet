@@ -11,6 +11,7 @@ import server/http
 import ./access
 import ./accounts
 import ./database
+import ./visits
 import ./assignments
 import ./addresses
 import ./districts
@@ -20,6 +21,7 @@ fn add_routes(edit router: http.Router<Int>) {
   districts.add_routes(edit router)
   addresses.add_routes(edit router)
   assignments.add_routes(edit router)
+  visits.add_routes(edit router)
   router.health("/healthz", () => true)
 }
 

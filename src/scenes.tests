@@ -71,3 +71,7 @@ pub fn Team.assign(self, to: Worker, homes: [Int]) -> Reply {
   body = json.object().int("enumerator_id", to.id).put("address_ids", homes).finish()
   @sue.client.post("/assignments", body)
 }
+
+pub fn Worker.visit(self, home: Int) -> Reply {
+  @client.post("/addresses/{home}/visits", `{"outcome":"no_answer"}`)
+}

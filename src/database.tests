@@ -1,0 +1,36 @@
+// No route should be able to break these rules, so the tests send their own statements.
+import keys
+import sql
+import server/db { Db }
+import server/scenarios
+import server/test_db
+import ./scenes { start_count, test_keys, with_server }
+
+with scenarios, Keys, keys.KeyChecks = test_keys()
+
+// Returns whether the database refuses to commit the statement because of this rule or constraint.
+fn breaks(rule: Str, statement: Sql) -> Bool {
+  with db.Pool = db.new_pool(), Db = test_db.of_scene() {
+    db.transaction(tx => tx.execute(db.unchecked(statement))) catch e {
+      return "{e.detail()}".contains(rule)
+    }
+  }
+
+  false
+}
+
+test "the database keeps a visited home with its enumerator" {
+  with_server(() => {
+    team = start_count()
+    (home, bob) = (team.homes[0], team.bob.id)
+    _ = team.ann.visit(home)
+    expect breaks(
+      "visited_home_stays",
+      "update address set enumerator_id = {bob} where id = {home}",
+    )
+    expect breaks(
+      "visit_by_enumerator",
+      "insert into visit (address_id, enumerator_id, outcome) values ({home}, {bob}, 'refused')",
+    )
+  })
+}
