@@ -131,15 +131,20 @@ Addresses is tables.Shared {
 pub fn Office.addresses(self) -> Table<Addresses> { Addresses.rows() }
 pub fn Supervisor.addresses(self) -> Table<Addresses> { Addresses.rows() }
 
+pub fn Enumerator.addresses(self) -> Table<Addresses> {
+  Addresses.rows().restrict_to("enumerator_id = {@id}")
+}
+
 // Each address, with what the other tables say of it.
 fn homes() -> sql.Rows<Home> {
   """
-    select id, district_id, line, enumerator_id,
+    select id, district_id, line, enumerator_id, revision,
       exists (
         select 1 from {Accounts.rows()}
         where account.id = address.enumerator_id and account.is_dismissed
       ) as is_enumerator_dismissed,
       case
+        when revision is not null then 'returned'
         when enumerator_id is null then 'unassigned'
         when exists (select 1 from {Visits.rows()} where visit.address_id = address.id)
           then 'visited'
@@ -170,3 +175,19 @@ pub fn Enumerator.visits(self) -> Table<Visits> {
 }
 
 pub fn Overseer.visits(self) -> sql.Rows<Visits> { Visits.rows().read_only() }
+
+pub type Returns {}
+Returns is tables.Shared { name = "household_return" }
+
+pub fn Enumerator.returns(self) -> Table<Returns> {
+  Returns.rows().restrict_to("enumerator_id = {@id}")
+}
+
+pub type Occupants {}
+Occupants is tables.Shared { name = "occupant" }
+
+// The people at this enumerator's own homes. No other function gives out names.
+pub fn Enumerator.occupants(self) -> Table<Occupants> {
+  Occupants.rows()
+    .restrict_to("exists (select 1 from {@addresses()} where address.id = occupant.address_id)")
+}

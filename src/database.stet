@@ -83,5 +83,44 @@ pub Migrations is db.Schema {
         or (select is_dismissed from account where id = old.enumerator_id)
         """,
     ),
+    // An address points to the one return that counts, so no sum can take in two.
+    db.step(
+      "create_return",
+      """
+        create table household_return (
+          address_id bigint not null references address,
+          revision bigint not null check (revision >= 1),
+          enumerator_id bigint not null references account,
+          headcount bigint not null,
+          made_at timestamptz not null default now(),
+          primary key (address_id, revision));
+        create table occupant (
+          address_id bigint not null,
+          revision bigint not null,
+          position bigint not null,
+          name text not null,
+          age bigint not null check (age between 0 and 130),
+          sex text not null check (sex in ('female', 'male')),
+          primary key (address_id, revision, position),
+          foreign key (address_id, revision) references household_return);
+        alter table address
+          add revision bigint,
+          add foreign key (id, revision) references household_return
+        """,
+    ),
+    db_rules.on_insert(
+      "return_by_enumerator",
+      "household_return",
+      "new.enumerator_id = (select enumerator_id from address where id = new.address_id)",
+    ),
+    db_rules.always(
+      "headcount_matches",
+      "household_return",
+      """
+        headcount = (
+          select count(*) from occupant
+          where address_id = household_return.address_id and revision = household_return.revision)
+        """,
+    ),
   ]
 }

@@ -34,3 +34,22 @@ test "the database keeps a visited home with its enumerator" {
     )
   })
 }
+
+test "the database refuses a return from another enumerator, or with the wrong headcount" {
+  with_server(() => {
+    team = start_count()
+    (home, ann, bob) = (team.homes[0], team.ann.id, team.bob.id)
+    expect breaks(
+      "return_by_enumerator",
+      "insert into household_return values ({home}, 1, {bob}, 0)",
+    )
+    expect breaks("headcount_matches", "insert into household_return values ({home}, 1, {ann}, 1)")
+
+    _ = team.ann.submit(home, [(30, :male)])
+    expect breaks("headcount_matches", "delete from occupant")
+    expect breaks(
+      "household_return_pkey",
+      "insert into household_return values ({home}, 1, {ann}, 0)",
+    )
+  })
+}

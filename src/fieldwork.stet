@@ -4,7 +4,7 @@ import error
 import json { Json }
 import sql { Row }
 
-pub type Status = unassigned | unvisited | visited
+pub type Status = unassigned | unvisited | visited | returned
 pub Status is Json
 pub Status is Row
 
@@ -16,22 +16,41 @@ pub data Home {
   enumerator_id: Int?,
   is_enumerator_dismissed: Bool,
   status: Status,
+  revision: Int?,  // of the return that counts
 }
 
 pub Home is Row
 
-pub type Refusal = not_your_address | already_visited
+pub type Refusal = not_your_address | already_visited | already_returned | wrong_headcount
 
 pub fn Home.refusal_to_reassign(self) -> Refusal? {
   claim (result is none) == (@status is :unassigned | :unvisited or @is_enumerator_dismissed)
 
-  if @status is :visited and not @is_enumerator_dismissed { :already_visited } else { none }
+  if @status is :visited | :returned and not @is_enumerator_dismissed {
+    :already_visited
+  } else {
+    none
+  }
 }
 
 pub fn Home.refusal_of_visit(self, visitor: Int) -> Refusal? {
   claim (result is none) == (@enumerator_id == visitor)
 
   if @enumerator_id != visitor { :not_your_address } else { none }
+}
+
+pub data Submission { sender: Int, headcount: Int, people_listed: Int }
+
+pub fn Home.refusal_of_return(self, sent: Submission) -> Refusal? {
+  claim (result is none)
+    == (@enumerator_id == sent.sender
+      and sent.headcount == sent.people_listed
+      and @revision is none)
+
+  if @refusal_of_visit(sent.sender) is some(reason) { return reason }
+  if sent.headcount != sent.people_listed { return :wrong_headcount }
+  if @revision is not none { return :already_returned }
+  none
 }
 
 // Fails with the refusal's reply, if there is one.
@@ -42,5 +61,8 @@ pub fn Home.enforce(self, refusal: Refusal?) {
   fail match reason {
     :not_your_address => error.forbidden("Address {@id} isn't yours.", code: "not_your_address")
     :already_visited => error.conflict("Address {@id} has been visited.", code: "already_visited")
+    :already_returned => error.conflict("Address {@id} has a return.", code: "already_returned")
+    :wrong_headcount =>
+      error.new(422, "The headcount isn't the number of people listed.", code: "wrong_headcount")
   }
 }

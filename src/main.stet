@@ -11,6 +11,7 @@ import server/http
 import ./access
 import ./accounts
 import ./database
+import ./returns
 import ./visits
 import ./assignments
 import ./addresses
@@ -22,6 +23,7 @@ fn add_routes(edit router: http.Router<Int>) {
   addresses.add_routes(edit router)
   assignments.add_routes(edit router)
   visits.add_routes(edit router)
+  returns.add_routes(edit router)
   router.health("/healthz", () => true)
 }
 

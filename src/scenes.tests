@@ -6,6 +6,7 @@ import server/db { Schema }
 import server/scenarios { Reply, TestClient, as_user }
 import server/test_db
 import ./access { Role }
+import ./census { Sex }
 import ./database
 import ./main
 
@@ -74,4 +75,13 @@ pub fn Team.assign(self, to: Worker, homes: [Int]) -> Reply {
 
 pub fn Worker.visit(self, home: Int) -> Reply {
   @client.post("/addresses/{home}/visits", `{"outcome":"no_answer"}`)
+}
+
+data Person is json.Json { name: Text, age: Int, sex: Sex }
+
+// Each person is an age and a sex.
+pub fn Worker.submit(self, home: Int, people: [(Int, Sex)]) -> Reply {
+  occupants = people.map(((age, sex)) => Person { name: "Resident", age, sex })
+  body = json.object().int("headcount", people.size).put("occupants", occupants).finish()
+  @client.post("/addresses/{home}/return", body)
 }
