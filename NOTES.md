@@ -18,3 +18,7 @@
 5. A visited home stays with its enumerator, unless they've been dismissed.
 6. No published table shows a count below its threshold.
 7. Nobody can work out such a count from the visible figures of all the tables together.
+
+## Other rules
+- A home's first return also records a visit, with the outcome `answered`.
+- A return for an empty home has a headcount of 0.

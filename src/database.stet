@@ -122,5 +122,15 @@ pub Migrations is db.Schema {
           where address_id = household_return.address_id and revision = household_return.revision)
         """,
     ),
+    db_rules.always(
+      "latest_return_counts",
+      "address",
+      """
+        revision is not distinct from
+          (select max(revision) from household_return where address_id = address.id)
+        """,
+    ),
+    db_rules.on_update("return_is_final", "household_return", "false"),
+    db_rules.on_update("occupant_is_final", "occupant", "false"),
   ]
 }

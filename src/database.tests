@@ -53,3 +53,14 @@ test "the database refuses a return from another enumerator, or with the wrong h
     )
   })
 }
+
+test "the database counts the latest revision, and lets none be edited" {
+  with_server(() => {
+    team = start_count()
+    _ = team.ann.submit(team.homes[0], [(30, :male)])
+    _ = team.ann.submit(team.homes[0], [], replaces: 1)
+    expect breaks("latest_return_counts", "update address set revision = 1 where revision = 2")
+    expect breaks("return_is_final", "update household_return set made_at = now()")
+    expect breaks("occupant_is_final", "update occupant set age = 31")
+  })
+}

@@ -21,7 +21,12 @@ pub data Home {
 
 pub Home is Row
 
-pub type Refusal = not_your_address | already_visited | already_returned | wrong_headcount
+pub type Refusal =
+  | not_your_address
+  | already_visited
+  | already_returned
+  | not_latest
+  | wrong_headcount
 
 pub fn Home.refusal_to_reassign(self) -> Refusal? {
   claim (result is none) == (@status is :unassigned | :unvisited or @is_enumerator_dismissed)
@@ -39,18 +44,19 @@ pub fn Home.refusal_of_visit(self, visitor: Int) -> Refusal? {
   if @enumerator_id != visitor { :not_your_address } else { none }
 }
 
-pub data Submission { sender: Int, headcount: Int, people_listed: Int }
+// A correction names the revision that it replaces, so a late one can't undo a newer one.
+pub data Submission { sender: Int, headcount: Int, people_listed: Int, replaces: Int? }
 
 pub fn Home.refusal_of_return(self, sent: Submission) -> Refusal? {
   claim (result is none)
     == (@enumerator_id == sent.sender
       and sent.headcount == sent.people_listed
-      and @revision is none)
+      and sent.replaces == @revision)
 
   if @refusal_of_visit(sent.sender) is some(reason) { return reason }
   if sent.headcount != sent.people_listed { return :wrong_headcount }
-  if @revision is not none { return :already_returned }
-  none
+  if sent.replaces == @revision { return none }
+  if sent.replaces is none { :already_returned } else { :not_latest }
 }
 
 // Fails with the refusal's reply, if there is one.
@@ -62,6 +68,7 @@ pub fn Home.enforce(self, refusal: Refusal?) {
     :not_your_address => error.forbidden("Address {@id} isn't yours.", code: "not_your_address")
     :already_visited => error.conflict("Address {@id} has been visited.", code: "already_visited")
     :already_returned => error.conflict("Address {@id} has a return.", code: "already_returned")
+    :not_latest => error.conflict("That isn't the latest revision.", code: "not_latest")
     :wrong_headcount =>
       error.new(422, "The headcount isn't the number of people listed.", code: "wrong_headcount")
   }

@@ -1,4 +1,5 @@
-// Enumerators submit each household's return. An address points to the one return that counts.
+// Enumerators submit each household's return. A correction is a whole new revision, which counts in
+// place of the last. The earlier ones are kept.
 import error
 import json { Json }
 import sql { Row }
@@ -21,7 +22,7 @@ data Occupant is Json, Row { name: Name, age: Age, sex: Sex }
 // An empty home has none. The limit leaves room for a barracks or a hall of residence.
 type Occupants = List<Occupant> where it.size <= 2000
 
-data Household is Json { headcount: Int, occupants: Occupants }
+data Household is Json { headcount: Int, occupants: Occupants, replaces: Int? = none }
 data Receipt is Json { address_id: Int, revision: Int, headcount: Int }
 
 fn submit(enumerator: Enumerator, edit tx: Tx, id: Int, household: Household) -> Created<Receipt> {
@@ -30,17 +31,18 @@ fn submit(enumerator: Enumerator, edit tx: Tx, id: Int, household: Household) ->
     sender: enumerator.id,
     headcount: household.headcount,
     people_listed: household.occupants.size,
+    replaces: household.replaces,
   }
 
   home.enforce(home.refusal_of_return(submission))
-  _ = visits.record(enumerator, edit tx, home, :answered)
+  if home.revision is none { _ = visits.record(enumerator, edit tx, home, :answered) }
   Created(save(enumerator, edit tx, home, household))
 }
 
 data StoredOccupant is Row { address_id: Int, revision: Int, position: Int, occupant: Occupant }
 
 fn save(enumerator: Enumerator, edit tx: Tx, home: Home, household: Household) -> Receipt {
-  revision = 1
+  revision = if home.revision is some(last) { last + 1 } else { 1 }
   tx.execute("""
     insert into {enumerator.returns()} (address_id, revision, enumerator_id, headcount)
     values ({home.id}, {revision}, {enumerator.id}, {household.headcount})

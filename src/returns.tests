@@ -81,3 +81,30 @@ test "a retry after a lost reply gets its receipt, and isn't counted again" {
     expect test_db.rows("select 1 from occupant").size == 1
   })
 }
+
+test "a correction replaces the latest revision, and the old one is kept" {
+  with_server(() => {
+    team = start_count()
+    (ann, home) = (team.ann, team.homes[0])
+    expect refusal(ann.submit(home, [], replaces: 0)) == "409 not_latest"
+    _ = ann.submit(home, [(30, :male), (31, :female)])
+    expect refusal(ann.submit(home, [(40, :male)])) == "409 already_returned"
+    expect refusal(team.bob.submit(home, [], replaces: 1)) == "403 not_your_address"
+
+    expect ann.submit(home, [(40, :male)], replaces: 1).int_at("revision") == 2
+    expect refusal(ann.submit(home, [], replaces: 1)) == "409 not_latest"
+
+    latest = ann.client.get("/addresses/{home}/return")
+    expect latest.int_at("headcount") == 1 and latest.int_at("occupants.0.age") == 40
+    expect test_db.rows("select 1 from household_return").size == 2
+  })
+}
+
+test "of two corrections to one revision, one is saved" {
+  with_server(() => {
+    team = start_count()
+    _ = team.ann.submit(team.homes[0], [])
+    replies = tasks.map_index(2, i => team.ann.submit(team.homes[0], [(i, :male)], replaces: 1))
+    expect replies.map(reply => reply.status()).sorted() == [201, 409]
+  })
+}

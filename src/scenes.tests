@@ -79,9 +79,11 @@ pub fn Worker.visit(self, home: Int) -> Reply {
 
 data Person is json.Json { name: Text, age: Int, sex: Sex }
 
+data Household is json.Json { headcount: Int, occupants: List<Person>, replaces: Int? }
+
 // Each person is an age and a sex.
-pub fn Worker.submit(self, home: Int, people: [(Int, Sex)]) -> Reply {
+pub fn Worker.submit(self, home: Int, people: [(Int, Sex)], replaces: Int? = none) -> Reply {
   occupants = people.map(((age, sex)) => Person { name: "Resident", age, sex })
-  body = json.object().int("headcount", people.size).put("occupants", occupants).finish()
-  @client.post("/addresses/{home}/return", body)
+  household = Household { headcount: people.size, occupants, replaces }
+  @client.post("/addresses/{home}/return", json.encode(household))
 }
