@@ -22,3 +22,6 @@
 ## Other rules
 - A home's first return also records a visit, with the outcome `answered`.
 - A return for an empty home has a headcount of 0.
+- Addresses are the same if they differ only in case, spaces, commas and full stops, even in two
+  districts. So each has to include its town or postcode.
+- Striking an address off can't be undone, but the same address can then be listed again.

@@ -144,6 +144,7 @@ fn homes() -> sql.Rows<Home> {
         where account.id = address.enumerator_id and account.is_dismissed
       ) as is_enumerator_dismissed,
       case
+        when is_struck_off then 'struck_off'
         when revision is not null then 'returned'
         when enumerator_id is null then 'unassigned'
         when exists (select 1 from {Visits.rows()} where visit.address_id = address.id)
@@ -154,6 +155,7 @@ fn homes() -> sql.Rows<Home> {
     """
 }
 
+pub fn Office.homes(self) -> sql.Rows<Home> { homes() }
 pub fn Overseer.homes(self) -> sql.Rows<Home> { homes() }
 pub fn Supervisor.homes(self) -> sql.Rows<Home> { homes() }
 pub fn Enumerator.homes(self) -> sql.Rows<Home> { homes().where("enumerator_id = {@id}") }

@@ -15,6 +15,7 @@ pub fn add_routes(edit router: http.Router<Int>) {
   router.read("GET /addresses", list_addresses)
   router.read("GET /my/addresses", list_own)
   router.change("POST /districts/:id/addresses", add_addresses)
+  router.change("POST /addresses/:id/strike-off", strike_off)
 }
 
 // Two addresses with the same key are the same home. Punctuation still separates words, so that
@@ -57,6 +58,13 @@ fn add_addresses(
   }
 
   Created(AddedAddresses { ids })
+}
+
+// For an address that's a duplicate, or is in the wrong district. Its return no longer counts.
+fn strike_off(office: Office, edit tx: Tx, id: Int) {
+  home = error.found(tx.find<Home>(office.homes(), id))
+  home.enforce(home.refusal_of_any_change())
+  tx.must_change("update {office.addresses()} set is_struck_off = true where id = {id}")
 }
 
 data Address is Row { id: Int, district_id: Int, line: Text, enumerator_id: Int?, status: Status }

@@ -1,7 +1,9 @@
 import keys
 import tasks
 import server/scenarios
-import ./scenes { add_district, add_homes, office, post_homes, refusal, test_keys, with_server }
+import ./scenes {
+  add_district, add_homes, office, post_homes, refusal, start_count, test_keys, with_server,
+}
 
 with scenarios, Keys, keys.KeyChecks = test_keys()
 
@@ -36,5 +38,18 @@ test "a home can't be listed twice, even in another district or spelling" {
     districts = [north, south]
     statuses = tasks.map_index(2, i => post_homes(districts[i], ["7 Low Rd"]).status())
     expect statuses.sorted() == [201, 409]
+  })
+}
+
+test "an address that's struck off takes no more work, and can be listed afresh" {
+  with_server(() => {
+    team = start_count()
+    home = team.homes[0]
+    expect office().post("/addresses/{home}/strike-off", "").status() == 204
+    expect refusal(team.ann.submit(home, [])) == "409 struck_off"
+    expect refusal(team.ann.visit(home)) == "409 struck_off"
+    expect refusal(team.assign(team.bob, [home])) == "409 struck_off"
+    expect office().get("/addresses?status=struck_off").int_at("items.0.id") == home
+    expect post_homes(team.district, ["1 High St"]).status() == 201
   })
 }

@@ -132,5 +132,14 @@ pub Migrations is db.Schema {
     ),
     db_rules.on_update("return_is_final", "household_return", "false"),
     db_rules.on_update("occupant_is_final", "occupant", "false"),
+    db.step(
+      "add_striking_off",
+      """
+        alter table address
+          add is_struck_off boolean not null default false,
+          drop constraint listed_once;
+        create unique index listed_once on address (line_key) where not is_struck_off
+        """,
+    ),
   ]
 }

@@ -4,7 +4,7 @@ import error
 import json { Json }
 import sql { Row }
 
-pub type Status = unassigned | unvisited | visited | returned
+pub type Status = unassigned | unvisited | visited | returned | struck_off
 pub Status is Json
 pub Status is Row
 
@@ -22,15 +22,26 @@ pub data Home {
 pub Home is Row
 
 pub type Refusal =
+  | struck_off
   | not_your_address
   | already_visited
   | already_returned
   | not_latest
   | wrong_headcount
 
-pub fn Home.refusal_to_reassign(self) -> Refusal? {
-  claim (result is none) == (@status is :unassigned | :unvisited or @is_enumerator_dismissed)
+spec fn Home.is_being_counted(self) -> Bool { @status is not :struck_off }
 
+pub fn Home.refusal_of_any_change(self) -> Refusal? {
+  claim (result is none) == @is_being_counted()
+
+  if @status is :struck_off { :struck_off } else { none }
+}
+
+pub fn Home.refusal_to_reassign(self) -> Refusal? {
+  claim (result is none)
+    == (@is_being_counted() and (@status is :unassigned | :unvisited or @is_enumerator_dismissed))
+
+  if @refusal_of_any_change() is some(reason) { return reason }
   if @status is :visited | :returned and not @is_enumerator_dismissed {
     :already_visited
   } else {
@@ -39,9 +50,9 @@ pub fn Home.refusal_to_reassign(self) -> Refusal? {
 }
 
 pub fn Home.refusal_of_visit(self, visitor: Int) -> Refusal? {
-  claim (result is none) == (@enumerator_id == visitor)
+  claim (result is none) == (@is_being_counted() and @enumerator_id == visitor)
 
-  if @enumerator_id != visitor { :not_your_address } else { none }
+  if @enumerator_id != visitor { :not_your_address } else { @refusal_of_any_change() }
 }
 
 // A correction names the revision that it replaces, so a late one can't undo a newer one.
@@ -49,7 +60,8 @@ pub data Submission { sender: Int, headcount: Int, people_listed: Int, replaces:
 
 pub fn Home.refusal_of_return(self, sent: Submission) -> Refusal? {
   claim (result is none)
-    == (@enumerator_id == sent.sender
+    == (@is_being_counted()
+      and @enumerator_id == sent.sender
       and sent.headcount == sent.people_listed
       and sent.replaces == @revision)
 
@@ -65,6 +77,7 @@ pub fn Home.enforce(self, refusal: Refusal?) {
 
   reason = refusal else return
   fail match reason {
+    :struck_off => error.conflict("Address {@id} has been struck off.", code: "struck_off")
     :not_your_address => error.forbidden("Address {@id} isn't yours.", code: "not_your_address")
     :already_visited => error.conflict("Address {@id} has been visited.", code: "already_visited")
     :already_returned => error.conflict("Address {@id} has a return.", code: "already_returned")
