@@ -129,6 +129,7 @@ Addresses is tables.Shared {
 }
 
 pub fn Office.addresses(self) -> Table<Addresses> { Addresses.rows() }
+pub fn Overseer.addresses(self) -> sql.Rows<Addresses> { Addresses.rows().read_only() }
 pub fn Supervisor.addresses(self) -> Table<Addresses> { Addresses.rows() }
 
 pub fn Enumerator.addresses(self) -> Table<Addresses> {

@@ -13,6 +13,7 @@ import ./fieldwork { Home }
 pub fn add_routes(edit router: http.Router<Int>) {
   router.change("POST /assignments", assign)
   router.query("GET /addresses/:id/assignments", list_assignments)
+  router.read("GET /outstanding", list_outstanding)
 }
 
 type AddressIds = List<Int> where 1 <= it.size <= 1000
@@ -52,4 +53,26 @@ fn list_assignments(
 ) -> Page<Assignment> {
   home = error.found(tx.find<Home>(overseer.homes(), id))
   tx.page<Assignment>(overseer.assignments().where("address_id = {home.id}"), "id", paging.page())
+}
+
+data Workload is Json, Row { district_id: Int, enumerator_id: Int, assigned: Int, outstanding: Int }
+data Filter is http.Query { district_id: Int? = none, enumerator_id: Int? = none }
+
+// An address is outstanding until it has a return, however often it has been visited.
+fn list_outstanding(
+  overseer: Overseer,
+  filter: Filter,
+  paging: owned.Wanted<1000>,
+) -> Page<Workload> {
+  var rows: sql.Rows<Workload> = """
+    select district_id, enumerator_id,
+      count(*) as assigned, count(*) filter (where revision is null) as outstanding
+    from {overseer.addresses()}
+    where enumerator_id is not null and not is_struck_off
+    group by district_id, enumerator_id
+    """
+
+  if filter.district_id is some(id) { rows = rows.where("district_id = {id}") }
+  if filter.enumerator_id is some(id) { rows = rows.where("enumerator_id = {id}") }
+  db.page<Workload>(rows, "district_id, enumerator_id", paging.page())
 }

@@ -141,5 +141,9 @@ pub Migrations is db.Schema {
         create unique index listed_once on address (line_key) where not is_struck_off
         """,
     ),
+    db.step(
+      "index_workloads",
+      "create index address_by_workload on address (district_id, enumerator_id)",
+    ),
   ]
 }
