@@ -25,3 +25,5 @@
 - Addresses are the same if they differ only in case, spaces, commas and full stops, even in two
   districts. So each has to include its town or postcode.
 - Striking an address off can't be undone, but the same address can then be listed again.
+- A closed district takes no more addresses, assignments, visits, returns or corrections, and has
+  nothing outstanding.

@@ -129,11 +129,20 @@ Addresses is tables.Shared {
 }
 
 pub fn Office.addresses(self) -> Table<Addresses> { Addresses.rows() }
-pub fn Overseer.addresses(self) -> sql.Rows<Addresses> { Addresses.rows().read_only() }
 pub fn Supervisor.addresses(self) -> Table<Addresses> { Addresses.rows() }
 
 pub fn Enumerator.addresses(self) -> Table<Addresses> {
   Addresses.rows().restrict_to("enumerator_id = {@id}")
+}
+
+// The addresses that can still be given a return.
+pub fn Overseer.open_addresses(self) -> sql.Rows<Addresses> {
+  Addresses.rows()
+    .where("not is_struck_off")
+    .where(
+      "district_id in (select district.id from {Districts.rows()} where not district.is_closed)"
+    )
+    .read_only()
 }
 
 // Each address, with what the other tables say of it.
@@ -144,6 +153,10 @@ fn homes() -> sql.Rows<Home> {
         select 1 from {Accounts.rows()}
         where account.id = address.enumerator_id and account.is_dismissed
       ) as is_enumerator_dismissed,
+      exists (
+        select 1 from {Districts.rows()}
+        where district.id = address.district_id and district.is_closed
+      ) as is_district_closed,
       case
         when is_struck_off then 'struck_off'
         when revision is not null then 'returned'
@@ -194,3 +207,20 @@ pub fn Enumerator.occupants(self) -> Table<Occupants> {
   Occupants.rows()
     .restrict_to("exists (select 1 from {@addresses()} where address.id = occupant.address_id)")
 }
+
+pub data CountedPerson is Row { age: Int, sex: Text }
+
+// Everyone on the latest returns of a district's addresses, without their names.
+pub fn Office.people_counted_in(self, district: Int) -> sql.Rows<CountedPerson> {
+  """
+    select occupant.age, occupant.sex
+    from {Addresses.rows()} join {Occupants.rows()}
+      on occupant.address_id = address.id and occupant.revision = address.revision
+    where address.district_id = {district} and not address.is_struck_off
+    """
+}
+
+pub type Tallies {}
+Tallies is tables.Shared { name = "tally" }
+
+pub fn Office.tallies(self) -> Table<Tallies> { Tallies.rows() }

@@ -9,6 +9,7 @@ import server/owned
 import server/verbs { Verbs }
 import ./access { Enumerator, Office, Overseer }
 import ./accounts { Added }
+import ./districts
 import ./fieldwork { Home, Status }
 
 pub fn add_routes(edit router: http.Router<Int>) {
@@ -43,13 +44,13 @@ fn add_addresses(
   id: Int,
   new: NewAddresses,
 ) -> Created<AddedAddresses> {
-  district = error.found(tx.find<Added>(office.districts(), id))
+  districts.check_open(office, edit tx, id)
 
   var ids = List<Int>()
   for index, line in new.addresses {
     added = tx.execute_one<Added>("""
       insert into {office.addresses()} (district_id, line, line_key)
-      values ({district.id}, {line}, {address_key(line)})
+      values ({id}, {line}, {address_key(line)})
       on conflict do nothing returning id
       """)
       else fail error.conflict("addresses[{index}] is already listed.", code: "duplicate_address")

@@ -67,8 +67,7 @@ fn list_outstanding(
   var rows: sql.Rows<Workload> = """
     select district_id, enumerator_id,
       count(*) as assigned, count(*) filter (where revision is null) as outstanding
-    from {overseer.addresses()}
-    where enumerator_id is not null and not is_struck_off
+    from {overseer.open_addresses()} where enumerator_id is not null
     group by district_id, enumerator_id
     """
 

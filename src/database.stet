@@ -145,5 +145,37 @@ pub Migrations is db.Schema {
       "index_workloads",
       "create index address_by_workload on address (district_id, enumerator_id)",
     ),
+    db.step(
+      "create_tally",
+      """
+        alter table district add is_closed boolean not null default false;
+        create table tally (
+          district_id bigint not null references district,
+          age_group text not null,
+          sex text not null,
+          people bigint not null check (people > 0),
+          primary key (district_id, age_group, sex))
+        """,
+    ),
+    db_rules.on_update("closing_is_final", "district", "not old.is_closed"),
+    db_rules.on_update("tally_is_final", "tally", "false"),
+    db_rules.on_update(
+      "closed_address_is_final",
+      "address",
+      "not (select is_closed from district where id = new.district_id)",
+    ),
+    db_rules.on_update(
+      "tally_matches_headcounts",
+      "district",
+      """
+        not new.is_closed
+        or (select coalesce(sum(people), 0) from tally where district_id = new.id) = (
+          select coalesce(sum(household_return.headcount), 0)
+          from address join household_return
+            on household_return.address_id = address.id
+            and household_return.revision = address.revision
+          where address.district_id = new.id and not address.is_struck_off)
+        """,
+    ),
   ]
 }

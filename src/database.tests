@@ -4,7 +4,7 @@ import sql
 import server/db { Db }
 import server/scenarios
 import server/test_db
-import ./scenes { start_count, test_keys, with_server }
+import ./scenes { close_district, start_count, test_keys, with_server }
 
 with scenarios, Keys, keys.KeyChecks = test_keys()
 
@@ -62,5 +62,18 @@ test "the database counts the latest revision, and lets none be edited" {
     expect breaks("latest_return_counts", "update address set revision = 1 where revision = 2")
     expect breaks("return_is_final", "update household_return set made_at = now()")
     expect breaks("occupant_is_final", "update occupant set age = 31")
+  })
+}
+
+test "the database only closes a district with the right tally, and then keeps it as it is" {
+  with_server(() => {
+    team = start_count()
+    _ = team.ann.submit(team.homes[0], [(30, :male)])
+    expect breaks("tally_matches_headcounts", "update district set is_closed = true")
+
+    _ = close_district(team.district)
+    expect breaks("closing_is_final", "update district set is_closed = false")
+    expect breaks("tally_is_final", "update tally set people = 2")
+    expect breaks("closed_address_is_final", "update address set is_struck_off = true")
   })
 }

@@ -18,7 +18,7 @@ pub fn add_routes(edit router: http.Router<Int>) {
 // Publishing a table looks at every district that has been in one, so their number is limited.
 pub const max_districts = 10_000
 
-data District is Json, Row { id: Int, name: Text }
+data District is Json, Row { id: Int, name: Text, is_closed: Bool }
 
 fn list_districts(caller: SignedIn<Int>, paging: owned.Wanted<1000>) -> Page<District> {
   db.page<District>(access.districts(caller), "id", paging.page())
@@ -37,4 +37,10 @@ fn add_district(office: Office, edit tx: Tx, new: NewDistrict) -> Created<Added>
       "insert into {districts} (name) values ({new.name}) on conflict (name) do nothing returning id"
     ) else fail error.conflict("Another district has that name.", code: "name_taken")
   )
+}
+
+pub fn check_open(office: Office, edit tx: Tx, id: Int) {
+  if error.found(tx.find<District>(office.districts(), id)).is_closed {
+    fail error.conflict("District {id} is closed.", code: "district_closed")
+  }
 }

@@ -12,6 +12,7 @@ pub Status is Row
 pub data Home {
   id: Int,
   district_id: Int,
+  is_district_closed: Bool,
   line: Text,
   enumerator_id: Int?,
   is_enumerator_dismissed: Bool,
@@ -22,6 +23,7 @@ pub data Home {
 pub Home is Row
 
 pub type Refusal =
+  | district_closed
   | struck_off
   | not_your_address
   | already_visited
@@ -29,11 +31,14 @@ pub type Refusal =
   | not_latest
   | wrong_headcount
 
-spec fn Home.is_being_counted(self) -> Bool { @status is not :struck_off }
+spec fn Home.is_being_counted(self) -> Bool {
+  not @is_district_closed and @status is not :struck_off
+}
 
 pub fn Home.refusal_of_any_change(self) -> Refusal? {
   claim (result is none) == @is_being_counted()
 
+  if @is_district_closed { return :district_closed }
   if @status is :struck_off { :struck_off } else { none }
 }
 
@@ -77,6 +82,8 @@ pub fn Home.enforce(self, refusal: Refusal?) {
 
   reason = refusal else return
   fail match reason {
+    :district_closed =>
+      error.conflict("District {@district_id} is closed.", code: "district_closed")
     :struck_off => error.conflict("Address {@id} has been struck off.", code: "struck_off")
     :not_your_address => error.forbidden("Address {@id} isn't yours.", code: "not_your_address")
     :already_visited => error.conflict("Address {@id} has been visited.", code: "already_visited")

@@ -11,6 +11,7 @@ import server/http
 import ./access
 import ./accounts
 import ./database
+import ./closing
 import ./returns
 import ./visits
 import ./assignments
@@ -24,6 +25,7 @@ fn add_routes(edit router: http.Router<Int>) {
   assignments.add_routes(edit router)
   visits.add_routes(edit router)
   returns.add_routes(edit router)
+  closing.add_routes(edit router)
   router.health("/healthz", () => true)
 }
 

@@ -87,3 +87,7 @@ pub fn Worker.submit(self, home: Int, people: [(Int, Sex)], replaces: Int? = non
   household = Household { headcount: people.size, occupants, replaces }
   @client.post("/addresses/{home}/return", json.encode(household))
 }
+
+pub fn close_district(id: Int) -> Reply {
+  office().post("/districts/{id}/close?despite_missing_returns=true", "")
+}
