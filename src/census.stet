@@ -49,3 +49,14 @@ pub Group is Row {
   district as "district_id"
   age as "age_group"
 }
+
+pub fn groups_in(district: Int) -> List<Group> {
+  claim every group: Group { result.has(group) == (group.district == district) }
+
+  AgeGroup.all.flat_map(age => Sex.all.map(sex => Group { district, age, sex }))
+}
+
+// The true counts of some closed districts. A group that has nobody may be left out.
+pub data Census { people: Map<Group, Size> = Map() }
+
+pub fn Census.count(self, group: Group) -> Size { @people.get(group) else 0 }
