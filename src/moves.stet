@@ -1,0 +1,109 @@
+// The moves that an alternative is built from. Each adds one person to a chosen group, and may make
+// up for that in the same district, in a second one, or in both, so that fewer figures change.
+import ./census { AgeGroup, Group, Sex }
+import ./layout { Category }
+
+// An age group and a sex, as an index.
+pub const kinds = 18
+pub type Kind = Int where 0 <= it < kinds
+
+pub fn kind_of(group: Group) -> Kind { Int(group.age) * 2 + Int(group.sex) }
+
+pub fn group_of(district: Int, kind: Kind) -> Group {
+  Group { district, age: AgeGroup.all[kind / 2], sex: Sex.all[kind % 2] }
+}
+
+fn other_sex(kind: Kind) -> Kind { kind ^ 1 }
+
+fn other_ages(kind: Kind) -> List<Kind> {
+  all_kinds().filter(other => other != kind and other % 2 == kind % 2)
+}
+
+fn all_kinds() -> List<Kind> { List.filled_by(kinds, kind => Kind(kind)) }
+
+// A set of categories, with a bit for each.
+pub type Categories = u32
+
+const all_categories: List<Category> = layout.columns([:age_group, :sex])
+
+pub fn bit_of(category: Category) -> Categories {
+  age = if category.age_group is some(group) { Int(group) } else { 9 }
+  sex = if category.sex is some(one) { Int(one) } else { 2 }
+  u32(1) << (age * 3 + sex)
+}
+
+const members: List<(Categories, List<Kind>)> = all_categories.map(category => {
+  (bit_of(category), all_kinds().filter(kind => category.has(group_of(0, kind))))
+})
+
+// Returns the categories whose counts change if each kind gains so many people.
+pub fn changed_by(gains: [Int; kinds]) -> Categories {
+  var changed: Categories = 0
+  for (bit, its_kinds) in members {
+    if its_kinds.sum(kind => gains[kind]) != 0 { changed |= bit }
+  }
+
+  changed
+}
+
+// What a move does to one district. No kind is in it twice.
+pub data Change { gains: List<Kind>, losses: List<Kind>, changed: Categories }
+
+fn Change.new(take gains: List<Kind>, take losses: List<Kind>) -> Change {
+  changed = changed_by_one_each(gains, losses)
+  Change { gains, losses, changed }
+}
+
+fn changed_by_one_each(gains: [Kind], losses: [Kind]) -> Categories {
+  var net = [0; kinds]
+  for kind in gains { net[kind] += 1 }
+  for kind in losses { net[kind] -= 1 }
+  changed_by(net)
+}
+
+// A change in a second district. `together` is what still changes in a total over both.
+pub data Offset { change: Change, together: Categories }
+
+// The own change can be made alone, or with any one of the offsets.
+pub data Move { own: Change, offsets: List<Offset> }
+
+fn Move.new(take own: Change, changes: [Change]) -> Move {
+  offsets = changes.map(change => Offset {
+    change,
+    together: changed_by_one_each(own.gains + change.gains, own.losses + change.losses),
+  })
+
+  Move { own, offsets }
+}
+
+// For each kind, the moves that add a person to it.
+pub const moves_into: List<List<Move>> = all_kinds().map(list_moves_into)
+
+fn list_moves_into(target: Kind) -> List<Move> {
+  // The second district may have nobody of the target's kind. In a table that's only by age group
+  // or only by sex, one of these does as well.
+  stand_ins = [target, other_sex(target)] + other_ages(target)
+
+  // Someone of another kind becomes the target's, and someone elsewhere changes back.
+  var moves = List<Move>()
+  for source in all_kinds().filter(kind => kind != target) {
+    var changes = List<Change>()
+    for loss in stand_ins {
+      for gain in [source, other_sex(source)] {
+        if gain != loss { changes.push(Change([gain], [loss])) }
+      }
+    }
+
+    moves.push(Move(Change([target], [source]), changes))
+  }
+
+  // A woman and a man swap ages, which changes no total by age group or by sex.
+  for age in other_ages(target) {
+    (gains, losses) = ([target, other_sex(age)], [other_sex(target), age])
+    moves.push(Move(Change(copy gains, copy losses), [Change(copy losses, copy gains)]))
+  }
+
+  // Someone arrives, from nowhere or from the second district.
+  moves.push(Move(Change([target], []), stand_ins.map(loss => Change([], [loss]))))
+  moves
+}
