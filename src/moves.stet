@@ -32,6 +32,12 @@ pub fn bit_of(category: Category) -> Categories {
   u32(1) << (age * 3 + sex)
 }
 
+pub fn set_of(categories: [Category]) -> Categories {
+  var set: Categories = 0
+  for category in categories { set |= bit_of(category) }
+  set
+}
+
 const members: List<(Categories, List<Kind>)> = all_categories.map(category => {
   (bit_of(category), all_kinds().filter(kind => category.has(group_of(0, kind))))
 })

@@ -1,0 +1,127 @@
+// Which figures of a new table are still to be shown, and what it would cost to hide more.
+import ./layout { Layout, Row }
+import ./moves { Categories, Change, Offset, kinds }
+import ./safety { Shift }
+
+// A total is worth this many of its parts, so that cells are hidden before totals.
+const total_weight = 4
+
+pub type Plan {
+  // Each of the table's districts, with what its row shows. That's nothing if it has no row.
+  in_rows: Map<Int, Categories>,
+  in_total: Categories,
+  is_by_district: Bool,
+  weights: [Int; 32],  // for each bit of a set of categories
+}
+
+// Begins with every figure shown.
+pub fn Plan.new(table: Layout) -> Plan {
+  columns = layout.columns(table.by)
+  var weights = [0; 32]
+  for category in columns {
+    over_ages = table.by.has(:age_group) and category.age_group is none
+    over_sexes = table.by.has(:sex) and category.sex is none
+    weights[moves.bit_of(category).trailing_zeros()] =
+      total_weight.pow([over_ages, over_sexes].count(is_total => is_total))
+  }
+
+  (all, is_by_district) = (moves.set_of(columns), table.by.has(:district))
+  in_rows = Map.of(table.districts, id => (id, if is_by_district { all } else { u32(0) }))
+  Plan { in_rows, in_total: all, is_by_district, weights }
+}
+
+pub fn Plan.has(self, district: Int) -> Bool { @in_rows.has(district) }
+
+// ## Hiding
+// The rows that these take are the table's own, as `Layout.true_rows` gives them.
+
+pub fn Plan.hide_small_counts(edit self, rows: [Row]) {
+  for at, row in rows {
+    small = row.cells.filter(cell => cell.count is some(count) and count < row.threshold)
+    hidden = moves.set_of(small.map(cell => cell.category))
+    if at == rows.size - 1 {
+      @in_total &= ~hidden
+    } else {
+      @in_rows[row.districts.keys()[0]] &= ~hidden
+    }
+  }
+}
+
+pub fn Plan.blank_out(self, edit rows: List<Row>) {
+  last = rows.size - 1
+  for at, edit row in rows {
+    shown = if at == last { @in_total } else { @in_rows[row.districts.keys()[0]] }
+    for edit cell in row.cells {
+      if (moves.bit_of(cell.category) & shown) == 0 { cell.count = none }
+    }
+  }
+}
+
+// Hides every figure that the shifts change.
+pub fn Plan.hide(edit self, shifts: [Shift]) {
+  (in_rows, in_total) = @changed_by(shifts)
+  for (district, changed) in in_rows { @in_rows[district] &= ~changed }
+  @in_total &= ~in_total
+}
+
+pub fn Plan.already_hides(self, shifts: [Shift]) -> Bool {
+  (in_rows, in_total) = @changed_by(shifts)
+  (@in_total & in_total) == 0
+    and in_rows.all(((district, changed)) => (@in_rows[district] & changed) == 0)
+}
+
+fn Plan.changed_by(self, shifts: [Shift]) -> (List<(Int, Categories)>, Categories) {
+  var by_district = Map<Int, [Int; kinds]>(), total = [0; kinds]
+  for shift in shifts {
+    if not @has(shift.group.district) { continue }
+    kind = moves.kind_of(shift.group)
+    by_district.get_or_insert(shift.group.district, [0; kinds])[kind] += shift.people
+    total[kind] += shift.people
+  }
+
+  (
+    by_district.map((district, gains) => (district, moves.changed_by(gains))),
+    moves.changed_by(total),
+  )
+}
+
+// ## Costs
+
+// A district's part in the table, looked up once for the many moves that are priced against it.
+pub type Place { is_in_table: Bool, in_row: Categories }
+
+pub fn Plan.place_of(self, district: Int) -> Place {
+  in_row = @in_rows.get(district) else return Place { is_in_table: false, in_row: 0 }
+  Place { is_in_table: true, in_row }
+}
+
+pub fn Plan.cost_in_row(self, here: Place, change: Change) -> Int {
+  @weight_of(change.changed & here.in_row)
+}
+
+pub fn Plan.cost_alone(self, here: Place, change: Change) -> Int {
+  if not here.is_in_table { return 0 }
+  @cost_in_row(here, change) + @cost_in_total(change.changed)
+}
+
+pub fn Plan.cost_with_offset(self, here: Place, own: Change, there: Place, offset: Offset) -> Int {
+  if not (here.is_in_table and there.is_in_table) {
+    return @cost_alone(here, own) + @cost_alone(there, offset.change)
+  }
+
+  @cost_in_row(here, own) + @cost_in_row(there, offset.change) + @cost_in_total(offset.together)
+}
+
+fn Plan.cost_in_total(self, changed: Categories) -> Int {
+  @weight_of(changed & @in_total) * if @is_by_district { total_weight } else { 1 }
+}
+
+fn Plan.weight_of(self, categories: Categories) -> Int {
+  var left = categories, weight = 0
+  while left != 0 {
+    weight += @weights[left.trailing_zeros()]
+    left &= left - 1
+  }
+
+  weight
+}

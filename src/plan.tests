@@ -1,0 +1,40 @@
+import ./census { Group }
+import ./examples { census_of, drawn }
+
+const by_sex = Layout { districts: [1, 2], by: [:district, :sex], threshold: 5 }
+
+fn true_rows() -> List<Row> { by_sex.true_rows(census_of([([2], [20]), ([10], [10])])) }
+
+fn Plan.drawing(self) -> List<Text> {
+  var rows = true_rows()
+  @blank_out(edit rows)
+  drawn(rows)
+}
+
+fn girls(district: Int, people: i16) -> Shift {
+  Shift { group: Group { district, age: :from_0_to_9, sex: :female }, people }
+}
+
+test "a plan hides the small counts, and then whatever some shifts change" {
+  var plan = Plan(by_sex)
+  expect plan.drawing() == ["2 20 22", "10 10 20", "12 30 42"]
+  plan.hide_small_counts(true_rows())
+  expect plan.drawing() == ["x 20 22", "10 10 20", "12 30 42"]
+
+  moved = [girls(1, 3), girls(2, -3)]
+  expect not plan.already_hides(moved) and plan.already_hides([girls(3, 1)])
+  plan.hide(moved)
+  expect plan.drawing() == ["x 20 x", "x 10 x", "12 30 42"]
+  expect plan.already_hides(moved) and not plan.already_hides([girls(1, 3)])
+}
+
+test "a total costs more to hide than a cell, and a hidden figure costs nothing" {
+  var plan = Plan(by_sex)
+  arrival = moves.moves_into[0].last() else panic("there are moves")
+  expect plan.cost_alone(plan.place_of(1), arrival.own) == 1 + 4 + 4 + 16
+  expect plan.cost_alone(plan.place_of(3), arrival.own) == 0
+
+  plan.hide_small_counts(true_rows())
+  (first, second) = (plan.place_of(1), plan.place_of(2))
+  expect plan.cost_with_offset(first, arrival.own, second, arrival.offsets[0]) == 4 + 1 + 4
+}
