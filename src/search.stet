@@ -1,0 +1,217 @@
+// Looks for an alternative for each small group (safety.stet says what that is). It has to leave
+// the earlier tables' visible figures as they are, and should change few of the new table's, since
+// each that it changes has to be hidden. The search is greedy, and nothing here is trusted.
+import ./census { Census }
+import ./layout { Layout, Row }
+import ./moves { Categories, Change, Kind, Move, Offset, kinds }
+import ./plan { Plan }
+import ./safety { Alternatives, RowIndex, Shift }
+
+// How many districts on each side, in order of id, are tried as the second one of a move.
+const reach = 16
+
+// What the earlier tables show of two districts, in the rows that have one or both of them.
+data Neighbor {
+  id: Int,
+  shown_here: Categories,
+  shown_there: Categories,
+  shown_together: Categories,
+}
+
+// A move, made for `people` people at once.
+data Step { own: Change, offset: (Int, Change)?, people: Int, cost: Int }
+
+type Search {
+  earlier: [Row],
+  index: RowIndex,                 // of the earlier rows
+  shown: List<Categories>,         // in each earlier row
+  people: Map<Int, [Int; kinds]>,  // the true counts, plus the alternative that's being built
+  in_table: List<Int>,             // sorted
+  in_any_table: List<Int>,         // sorted
+  plan: Plan,
+}
+
+// Returns none if some group can't be protected. That only happens to one that's not in `known` at
+// the new threshold, because an alternative from there can always be kept by hiding enough.
+pub fn find_alternatives(
+  truth: Census,
+  earlier: [Row],
+  known: Alternatives,
+  table: Layout,
+) -> Alternatives? {
+  var search = Search(truth, earlier, table), found = Alternatives()
+  index = safety.rows_by_district(earlier)
+  for district in copy search.in_any_table {
+    var threshold = safety.highest_threshold(earlier, index, district)
+    if search.plan.has(district) { threshold = max(threshold, table.threshold) }
+
+    var neighbors = List<Neighbor>()
+    for group in census.groups_in(district) {
+      if truth.count(group) >= threshold { continue }
+      last = known.get(group) else []
+      needed = threshold - truth.count(group)
+      if added_to(group, last) >= needed and search.plan.already_hides(last) {
+        found[group] = last
+        continue
+      }
+
+      if neighbors.is_empty() { neighbors = search.neighbors_of(district) }
+      found[group] = try (search.raise(group, threshold, neighbors, [])
+        else search.raise(group, threshold, neighbors, last))
+    }
+  }
+
+  found
+}
+
+fn added_to(group: census.Group, shifts: [Shift]) -> Int {
+  shifts.sum(shift => if shift.group == group { Int(shift.people) } else { 0 })
+}
+
+fn Search.new(truth: Census, earlier: [Row], table: Layout) -> Search {
+  index = safety.rows_by_district(earlier)
+  in_any_table = Set.of(index.keys() + table.districts).keys().sorted()
+  people = Map.of(in_any_table, district => {
+    var counts = [0; kinds]
+    for group in census.groups_in(district) { counts[moves.kind_of(group)] = truth.count(group) }
+    (district, counts)
+  })
+
+  // The small figures will be hidden anyway, so a move that changes them costs nothing.
+  var plan = Plan(table)
+  plan.hide_small_counts(table.true_rows(truth))
+
+  shown = earlier.map(
+    row => moves.set_of(row.cells.filter(cell => cell.count is not none).map(cell => cell.category))
+  )
+  Search { earlier, index, shown, people, in_table: table.districts.sorted(), in_any_table, plan }
+}
+
+fn around(district: Int, ids: [Int]) -> [Int] {
+  at = ids.partition_point(id => id < district)
+  ids[max(at - reach, 0)..min(at + reach + 1, ids.size)]
+}
+
+fn Search.neighbors_of(self, district: Int) -> List<Neighbor> {
+  ids = Set.of(around(district, @in_table) + around(district, @in_any_table))
+  ids.filter(id => id != district).map(id => Neighbor {
+    id,
+    shown_here: @shown_of(district, row => not row.districts.has(id)),
+    shown_there: @shown_of(id, row => not row.districts.has(district)),
+    shown_together: @shown_of(district, row => row.districts.has(id)),
+  })
+}
+
+// Returns the categories that are visible in some of a district's earlier rows.
+fn Search.shown_of(self, district: Int, is_wanted: fn(Row) -> Bool) -> Categories {
+  var shown: Categories = 0
+  for at in @index.get(district) else return 0 {
+    if is_wanted(@earlier[at]) { shown |= @shown[at] }
+  }
+
+  shown
+}
+
+// Adds steps to the alternative `start` until the group reaches the threshold, and plans to hide
+// what they change. Returns none if it runs out of steps.
+fn Search.raise(
+  edit self,
+  group: census.Group,
+  threshold: Int,
+  neighbors: [Neighbor],
+  start: [Shift],
+) -> List<Shift>? {
+  kind = moves.kind_of(group)
+  var shifts = copy start
+  @apply(start, 1)
+  @plan.hide(start)
+
+  var needed = threshold - @people[group.district][kind]
+  while needed > 0 {
+    step = @best_step(group.district, kind, needed, neighbors) else break
+    added = step.shifts(group.district)
+    @apply(added, 1)
+    @plan.hide(added)
+    shifts.extend(added)
+    needed -= step.people
+  }
+
+  @apply(shifts, -1)
+  if needed > 0 { none } else { merged(shifts) }
+}
+
+fn Search.apply(edit self, shifts: [Shift], sign: Int) {
+  for shift in shifts {
+    @people[shift.group.district][moves.kind_of(shift.group)] += sign * Int(shift.people)
+  }
+}
+
+fn merged(shifts: [Shift]) -> List<Shift> {
+  var sums = Map<census.Group, i16>()
+  for shift in shifts { sums.get_or_insert(shift.group, 0) += shift.people }
+  sums.filter_map((group, people) => if people == 0 { none } else { Shift { group, people } })
+}
+
+// Returns the step that hides the least for each person that it adds. A tie goes to the first one
+// found, and not to the smallest count, which would tell a reader about the hidden ones.
+fn Search.best_step(
+  self,
+  district: Int,
+  target: Kind,
+  needed: Int,
+  neighbors: [Neighbor],
+) -> Step? {
+  var best: Step? = none
+  here = @plan.place_of(district)
+  shown = @shown_of(district, _ => true)
+  for move in moves.moves_into[target] {
+    if (move.own.changed & shown) != 0 { continue }
+    people = room_for(move.own, @people[district], needed)
+    cost = @plan.cost_alone(here, move.own)
+    if is_better(people, cost, best) { best = Step { own: move.own, offset: none, people, cost } }
+  }
+
+  for neighbor in neighbors {
+    if best is some(step) and step.cost == 0 { break }
+    (there, people_there) = (@plan.place_of(neighbor.id), @people[neighbor.id])
+    for move in moves.moves_into[target] {
+      if (move.own.changed & neighbor.shown_here) != 0 { continue }
+      most = room_for(move.own, @people[district], needed)
+      if not is_better(most, @plan.cost_in_row(here, move.own), best) { continue }
+
+      for offset in move.offsets {
+        if (offset.change.changed & neighbor.shown_there) != 0 { continue }
+        if (offset.together & neighbor.shown_together) != 0 { continue }
+        people = room_for(offset.change, people_there, most)
+        cost = @plan.cost_with_offset(here, move.own, there, offset)
+        if is_better(people, cost, best) {
+          best = Step { own: move.own, offset: (neighbor.id, offset.change), people, cost }
+        }
+      }
+    }
+  }
+
+  best
+}
+
+// Returns how many times, up to `most`, the change can be made before some kind runs out.
+fn room_for(change: Change, people: [Int; kinds], most: Int) -> Int {
+  var room = most
+  for kind in change.losses { room = min(room, people[kind]) }
+  room
+}
+
+fn is_better(people: Int, cost: Int, best: Step?) -> Bool {
+  people > 0 and if best is some(step) { cost * step.people < step.cost * people } else { true }
+}
+
+fn Step.shifts(self, district: Int) -> List<Shift> {
+  var shifts = shifts_of(@own, district, i16(@people))
+  if @offset is some((other, change)) { shifts.extend(shifts_of(change, other, i16(@people))) }
+  shifts
+}
+
+fn shifts_of(change: Change, district: Int, people: i16) -> List<Shift> {
+  change.gains.map(kind => Shift { group: moves.group_of(district, kind), people })
+    + change.losses.map(kind => Shift { group: moves.group_of(district, kind), people: -people })
+}
