@@ -70,6 +70,11 @@ pub fn Plan.already_hides(self, shifts: [Shift]) -> Bool {
     and in_rows.all(((district, changed)) => (@in_rows[district] & changed) == 0)
 }
 
+pub fn Plan.spares_total(self, shifts: [Shift]) -> Bool {
+  (_, in_total) = @changed_by(shifts)
+  (@in_total & in_total) == 0
+}
+
 fn Plan.changed_by(self, shifts: [Shift]) -> (List<(Int, Categories)>, Categories) {
   var by_district = Map<Int, [Int; kinds]>(), total = [0; kinds]
   for shift in shifts {

@@ -8,7 +8,8 @@ import ./plan { Plan }
 import ./safety { Alternatives, RowIndex, Shift }
 
 // How many districts on each side, in order of id, are tried as the second one of a move.
-const reach = 16
+// The farther ones are only tried to save a figure in the total's row.
+const reaches = [16, 64, 256]
 
 // What the earlier tables show of two districts, in the rows that have one or both of them.
 data Neighbor {
@@ -17,6 +18,9 @@ data Neighbor {
   shown_there: Categories,
   shown_together: Categories,
 }
+
+// The neighbors that have been looked up for one district, and how many of `reaches` that took.
+data Circle { neighbors: List<Neighbor> = [], widenings: Size = 0 }
 
 // A move, made for `people` people at once.
 data Step { own: Change, offset: (Int, Change)?, people: Int, cost: Int }
@@ -45,7 +49,7 @@ pub fn find_alternatives(
     var threshold = safety.highest_threshold(earlier, index, district)
     if search.plan.has(district) { threshold = max(threshold, table.threshold) }
 
-    var neighbors = List<Neighbor>()
+    var circle = Circle {}
     for group in census.groups_in(district) {
       if truth.count(group) >= threshold { continue }
       last = known.get(group) else []
@@ -55,9 +59,8 @@ pub fn find_alternatives(
         continue
       }
 
-      if neighbors.is_empty() { neighbors = search.neighbors_of(district) }
-      found[group] = try (search.raise(group, threshold, neighbors, [])
-        else search.raise(group, threshold, neighbors, last))
+      found[group] = try (search.raise(group, threshold, edit circle, [])
+        else search.raise(group, threshold, edit circle, last))
     }
   }
 
@@ -87,13 +90,13 @@ fn Search.new(truth: Census, earlier: [Row], table: Layout) -> Search {
   Search { earlier, index, shown, people, in_table: table.districts.sorted(), in_any_table, plan }
 }
 
-fn around(district: Int, ids: [Int]) -> [Int] {
+fn around(district: Int, reach: Int, ids: [Int]) -> [Int] {
   at = ids.partition_point(id => id < district)
   ids[max(at - reach, 0)..min(at + reach + 1, ids.size)]
 }
 
-fn Search.neighbors_of(self, district: Int) -> List<Neighbor> {
-  ids = Set.of(around(district, @in_table) + around(district, @in_any_table))
+fn Search.neighbors_of(self, district: Int, reach: Int) -> List<Neighbor> {
+  ids = Set.of(around(district, reach, @in_table) + around(district, reach, @in_any_table))
   ids.filter(id => id != district).map(id => Neighbor {
     id,
     shown_here: @shown_of(district, row => not row.districts.has(id)),
@@ -118,7 +121,7 @@ fn Search.raise(
   edit self,
   group: census.Group,
   threshold: Int,
-  neighbors: [Neighbor],
+  edit circle: Circle,
   start: [Shift],
 ) -> List<Shift>? {
   kind = moves.kind_of(group)
@@ -128,7 +131,7 @@ fn Search.raise(
 
   var needed = threshold - @people[group.district][kind]
   while needed > 0 {
-    step = @best_step(group.district, kind, needed, neighbors) else break
+    step = @next_step(group.district, kind, needed, edit circle) else break
     added = step.shifts(group.district)
     @apply(added, 1)
     @plan.hide(added)
@@ -150,6 +153,20 @@ fn merged(shifts: [Shift]) -> List<Shift> {
   var sums = Map<census.Group, i16>()
   for shift in shifts { sums.get_or_insert(shift.group, 0) += shift.people }
   sums.filter_map((group, people) => if people == 0 { none } else { Shift { group, people } })
+}
+
+// Looks at more and more neighbors, until the best step is good enough or there are no more.
+fn Search.next_step(self, district: Int, target: Kind, needed: Int, edit circle: Circle) -> Step? {
+  loop {
+    best = @best_step(district, target, needed, circle.neighbors)
+    if best is some(step) {
+      if step.cost == 0 { return best }
+      if circle.widenings > 0 and @plan.spares_total(step.shifts(district)) { return best }
+    }
+
+    reach = reaches.get(circle.widenings) else return best
+    circle = Circle { neighbors: @neighbors_of(district, reach), widenings: circle.widenings + 1 }
+  }
 }
 
 // Returns the step that hides the least for each person that it adds. A tie goes to the first one

@@ -1,3 +1,5 @@
+import random
+import ./attacker { find_fault }
 import ./examples { census_of, drawn }
 import ./layout { Dimension, Threshold }
 
@@ -70,4 +72,76 @@ test "a higher threshold refuses the districts whose small counts are already ou
   expect archive.publish([1], [:district], threshold: 10).is_empty()
   expect archive.publish([2], [:sex], threshold: 10) == ["x x 27"]
   expect archive.publish([3], [:sex], threshold: 10) == ["x x 27"]
+}
+
+test "the attacker finds what's given away by hiding too little" {
+  truth = census_of([(tens([0, 0]), tens([])), (tens([]), tens([]))])
+  var rows = Layout { districts: [1], by: [:age_group, :sex], threshold: 5 }.true_rows(truth)
+  expect find_fault(truth, 2, rows) == "a small count is shown"
+  for at in [0, 3] { rows[0].cells[at].count = none }
+  expect find_fault(truth, 2, rows) == "a small count can be worked out"
+  for at in [1, 4] { rows[0].cells[at].count = none }
+  expect find_fault(truth, 2, rows) == "a count can be shown to be small"
+  for at in [6, 7] { rows[0].cells[at].count = none }
+  expect find_fault(truth, 2, rows) is none
+}
+
+// Counts run from nearly all empty to nearly all large.
+fn random_census(edit rng: random.Rng, district_count: Size) -> Census {
+  (most, percent_empty) = (2 + rng.below(30), rng.below(95))
+  var truth = Census {}
+  for district in 1..=district_count {
+    for group in census.groups_in(district) {
+      if rng.below(100) >= percent_empty { truth.people[group] = rng.below(most) }
+    }
+  }
+
+  truth
+}
+
+fn random_part<T: Copy + Owned>(edit rng: random.Rng, take items: List<T>) -> List<T> {
+  rng.shuffle(edit items)
+  items.truncate(1 + rng.below(items.size))
+  items
+}
+
+test "no run of tables gives a small count away, and only a raised threshold is refused" (
+  seed: u64,
+  is_threshold_fixed: Bool,
+) {
+  var rng = random.new(seed)
+  var archive = Archive { truth: random_census(edit rng, 4) }
+  var threshold = Threshold(1 + rng.below(10)), lowest = threshold
+  for _ in 0..6 {
+    if not is_threshold_fixed { threshold = 1 + rng.below(10) }
+    lowest = min(lowest, threshold)
+    (districts, by) =
+      (random_part(edit rng, [1, 2, 3, 4]), random_part(edit rng, copy Dimension.all))
+    drawing = archive.publish(districts, by, threshold)
+    expect not drawing.is_empty() or threshold > lowest
+  }
+
+  expect find_fault(archive.truth, 4, archive.rows) is none
+}
+
+test "most of a typical table is left to see, after others of the same districts" {
+  var rng = random.new(1), truth = Census {}
+  for district in 1..=100 {
+    for group in census.groups_in(district) {
+      truth.people[group] = if group.age == :from_80 { rng.below(8) } else { 5 + rng.below(40) }
+    }
+  }
+
+  var archive = Archive { truth }
+  districts = List.filled_by(100, at => at + 1)
+  hidden = [[Dimension.district, :age_group], [:district, :sex], [:age_group, :sex]].map(by => {
+    archive.publish(districts, copy by).sum(line => line.count("x"))
+  })
+
+  // In the first table, each small count takes one more cell of its row with it.
+  small = districts.count(id => {
+    census.groups_in(id).filter(group => group.age == :from_80).sum(group => truth.count(group)) < 5
+  })
+
+  expect hidden == [2 * small, 0, 0]
 }
