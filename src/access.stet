@@ -224,3 +224,9 @@ pub type Tallies {}
 Tallies is tables.Shared { name = "tally" }
 
 pub fn Office.tallies(self) -> Table<Tallies> { Tallies.rows() }
+
+pub type Thresholds {}
+Thresholds is tables.Shared { name = "threshold" }
+
+pub fn thresholds(_caller: SignedIn<Int>) -> sql.Rows<Thresholds> { Thresholds.rows().read_only() }
+pub fn Office.thresholds(self) -> Table<Thresholds> { Thresholds.rows() }

@@ -177,5 +177,15 @@ pub Migrations is db.Schema {
           where address.district_id = new.id and not address.is_struck_off)
         """,
     ),
+    db.step(
+      "create_threshold",
+      """
+        create table threshold (
+          id bigserial primary key,
+          value bigint not null check (value between 1 and 100),
+          set_by bigint not null references account,
+          set_at timestamptz not null default now())
+        """,
+    ),
   ]
 }

@@ -11,6 +11,7 @@ import server/http
 import ./access
 import ./accounts
 import ./database
+import ./threshold
 import ./closing
 import ./returns
 import ./visits
@@ -26,6 +27,7 @@ fn add_routes(edit router: http.Router<Int>) {
   visits.add_routes(edit router)
   returns.add_routes(edit router)
   closing.add_routes(edit router)
+  threshold.add_routes(edit router)
   router.health("/healthz", () => true)
 }
 
