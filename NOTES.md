@@ -27,3 +27,7 @@
 - Striking an address off can't be undone, but the same address can then be listed again.
 - A closed district takes no more addresses, assignments, visits, returns or corrections, and has
   nothing outstanding.
+- Asking for a table that's been published at the same threshold gets that one again.
+- Lowering the threshold doesn't show what an earlier table protected. After it's raised, a table is
+  refused if one of its districts has a count below the new threshold that can't be protected any
+  more, even a count that the table wouldn't show.

@@ -8,3 +8,7 @@ limits src/main.stet
   // One file says which rows a statement can reach.
   only src/access may use server/tables
   nobody may use db.unchecked
+
+  // One file reads the true counts for an analyst, and it only saves a table that's been checked.
+  only src/archive may use src/access.Analyst.tallies, src/access.Analyst.alternatives
+  only src/archive may use src/access.Analyst.publication_rows

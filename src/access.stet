@@ -82,6 +82,15 @@ pub Enumerator is verbs.Caller<Int> {
   }
 }
 
+pub check Analyst { pub id: Int }
+
+pub Analyst is verbs.Caller<Int> {
+  checks = roles_other_than([:analyst])
+  fn admit(take by: SignedIn<Int>, _given: (), edit _tx: NoDatabase) -> Analyst {
+    Analyst { id: id_if_role(by, [:analyst]) }
+  }
+}
+
 // A supervisor or the office, who both follow the count's progress.
 pub check Overseer { pub id: Int, is_office: Bool }
 
@@ -120,6 +129,10 @@ Districts is tables.Shared { name = "district" }
 
 pub fn districts(_caller: SignedIn<Int>) -> sql.Rows<Districts> { Districts.rows().read_only() }
 pub fn Office.districts(self) -> Table<Districts> { Districts.rows() }
+
+pub fn Analyst.closed_districts(self) -> sql.Rows<Districts> {
+  Districts.rows().where("is_closed").read_only()
+}
 
 pub type Addresses {}
 
@@ -225,8 +238,28 @@ Tallies is tables.Shared { name = "tally" }
 
 pub fn Office.tallies(self) -> Table<Tallies> { Tallies.rows() }
 
+// This and `alternatives` are for making a table, and no reply may show them. package.stet lets
+// only archive.stet call the two.
+pub fn Analyst.tallies(self) -> sql.Rows<Tallies> { Tallies.rows().read_only() }
+
+pub type Alternatives {}
+Alternatives is tables.Shared { name = "alternative" }
+
+pub fn Analyst.alternatives(self) -> Table<Alternatives> { Alternatives.rows() }
+
 pub type Thresholds {}
 Thresholds is tables.Shared { name = "threshold" }
 
 pub fn thresholds(_caller: SignedIn<Int>) -> sql.Rows<Thresholds> { Thresholds.rows().read_only() }
 pub fn Office.thresholds(self) -> Table<Thresholds> { Thresholds.rows() }
+pub fn Analyst.thresholds(self) -> sql.Rows<Thresholds> { Thresholds.rows().read_only() }
+
+pub type Publications {}
+Publications is tables.Shared { name = "publication" }
+
+pub fn Analyst.publications(self) -> Table<Publications> { Publications.rows() }
+
+pub type PublicationRows {}
+PublicationRows is tables.Shared { name = "publication_row" }
+
+pub fn Analyst.publication_rows(self) -> Table<PublicationRows> { PublicationRows.rows() }

@@ -187,5 +187,34 @@ pub Migrations is db.Schema {
           set_at timestamptz not null default now())
         """,
     ),
+    // Tables are numbered with no gaps, and each was checked against all of those before it. A null
+    // count is hidden. The alternatives are as secret as the tallies.
+    db.step(
+      "create_publication",
+      """
+        create table publication (
+          id bigint primary key,
+          district_ids bigint[] not null,
+          dimensions text[] not null,
+          threshold bigint not null,
+          analyst_id bigint not null references account,
+          made_at timestamptz not null default now());
+        create table publication_row (
+          publication_id bigint not null references publication,
+          position bigint not null,
+          district_ids bigint[] not null,
+          counts bigint[] not null,
+          primary key (publication_id, position));
+        create table alternative (
+          district_id bigint not null references district,
+          age_group text not null,
+          sex text not null,
+          shifts text not null,
+          primary key (district_id, age_group, sex))
+        """,
+    ),
+    db_rules.on_update("publication_is_final", "publication", "false"),
+    db_rules.on_update("published_row_is_final", "publication_row", "false"),
+    db_rules.on_delete("published_row_is_kept", "publication_row", "false"),
   ]
 }

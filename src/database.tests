@@ -4,7 +4,7 @@ import sql
 import server/db { Db }
 import server/scenarios
 import server/test_db
-import ./scenes { close_district, start_count, test_keys, with_server }
+import ./scenes { close_district, start_count, start_publishing, test_keys, with_server }
 
 with scenarios, Keys, keys.KeyChecks = test_keys()
 
@@ -75,5 +75,14 @@ test "the database only closes a district with the right tally, and then keeps i
     expect breaks("closing_is_final", "update district set is_closed = false")
     expect breaks("tally_is_final", "update tally set people = 2")
     expect breaks("closed_address_is_final", "update address set is_struck_off = true")
+  })
+}
+
+test "the database keeps a published table as it is" {
+  with_server(() => {
+    _ = start_publishing([(2, 20)]).post("/tables", `{"by":["sex"]}`)
+    expect breaks("publication_is_final", "update publication set threshold = 1")
+    expect breaks("published_row_is_final", "update publication_row set counts = array[2, 20, 22]")
+    expect breaks("published_row_is_kept", "delete from publication_row")
   })
 }

@@ -11,6 +11,7 @@ import server/http
 import ./access
 import ./accounts
 import ./database
+import ./publishing
 import ./threshold
 import ./closing
 import ./returns
@@ -28,6 +29,7 @@ fn add_routes(edit router: http.Router<Int>) {
   returns.add_routes(edit router)
   closing.add_routes(edit router)
   threshold.add_routes(edit router)
+  publishing.add_routes(edit router)
   router.health("/healthz", () => true)
 }
 

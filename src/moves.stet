@@ -76,7 +76,7 @@ pub data Move { own: Change, offsets: List<Offset> }
 fn Move.new(take own: Change, changes: [Change]) -> Move {
   offsets = changes.map(change => Offset {
     change,
-    together: changed_by_one_each(own.gains + change.gains, own.losses + change.losses),
+    together: changed_by_one_each(own.gains[..] + change.gains, own.losses[..] + change.losses),
   })
 
   Move { own, offsets }

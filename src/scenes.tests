@@ -2,6 +2,7 @@
 // and clock.
 import json
 import keys { FakeKeys }
+import sql
 import server/db { Schema }
 import server/scenarios { Reply, TestClient, as_user }
 import server/test_db
@@ -18,6 +19,10 @@ pub fn test_keys() -> FakeKeys {
 }
 
 pub fn with_server(scene: fn()) { test_db.run(main.main, database.Migrations.steps, scene) }
+
+pub fn with_server_and_rows(inserts: [Sql], scene: fn()) {
+  test_db.run(main.main, database.Migrations.steps, inserts: inserts, scene)
+}
 
 pub fn with_token(name: Str, token: Str) -> TestClient {
   as_user(name).with_header("authorization", "Bearer {token}")
@@ -90,4 +95,26 @@ pub fn Worker.submit(self, home: Int, people: [(Int, Sex)], replaces: Int? = non
 
 pub fn close_district(id: Int) -> Reply {
   office().post("/districts/{id}/close?despite_missing_returns=true", "")
+}
+
+pub fn set_threshold(threshold: Int) {
+  expect office().put("/threshold", json.object().int("threshold", threshold).finish()).status()
+    == 204
+}
+
+// Counts and closes a district for each pair, of its women and its men, who are all 30. Sets the
+// threshold to 5, and returns an analyst.
+pub fn start_publishing(districts: [(Size, Size)]) -> TestClient {
+  team = start_count()
+  for index, (women, men) in districts {
+    district = if index == 0 { team.district } else { add_district("District {index}") }
+    homes = add_homes(district, ["{index} Long Lane"])
+    _ = team.assign(team.ann, homes)
+    people = List.filled(women, (30, Sex.female)) + List.filled(men, (30, Sex.male))
+    expect team.ann.submit(homes[0], people).status() == 201
+    expect close_district(district).status() == 204
+  }
+
+  set_threshold(5)
+  hire("ada", :analyst).client
 }

@@ -1,0 +1,97 @@
+// Stores the published tables, and loads all that a new one has to be checked against.
+import json
+import sql
+import server/db { Tx }
+import server/row
+import ./access { Analyst }
+import ./census { Census, Group }
+import ./closing { Tally }
+import ./layout { Cell, Dimension, Layout, Row, Threshold }
+import ./safety { Alternatives, Shift }
+import ./suppression { SafeTable }
+
+// `last_id` is 0 before the first table. The truth has every closed district.
+pub data History { last_id: Int, truth: Census, rows: List<Row>, alternatives: Alternatives }
+
+data EarlierRow is sql.Row {
+  district_ids: List<Int>,
+  counts: List<Int?>,
+  dimensions: List<Dimension>,
+  threshold: Threshold,
+}
+
+fn EarlierRow.to_row(self) -> Row {
+  columns = layout.columns(@dimensions)
+  if columns.size != @counts.size { panic("a stored row has a count for each column") }
+  cells = List.filled_by(columns.size, at => Cell { category: columns[at], count: @counts[at] })
+  Row { districts: Set.of(@district_ids), threshold: @threshold, cells }
+}
+
+data StoredAlternative is sql.Row { group: Group, shifts: json.AsText<List<Shift>> }
+
+pub fn load(analyst: Analyst, edit tx: Tx) -> History {
+  last_id = row.required(tx.one<Int>("select coalesce(max(id), 0) from {analyst.publications()}"))
+  tallies = tx.all<Tally>("select * from {analyst.tallies()}")
+  stored = tx.all<StoredAlternative>("select * from {analyst.alternatives()}")
+
+  // Many tables repeat a district's row exactly, and a repeat tells a reader nothing more.
+  rows = tx.all<EarlierRow>("""
+    select distinct publication_row.district_ids, counts, dimensions, threshold
+    from {analyst.publication_rows()}
+    join {analyst.publications()} on publication.id = publication_row.publication_id
+    """)
+
+  History {
+    last_id,
+    truth: Census { people: Map.of(tallies, tally => (tally.group, tally.people)) },
+    rows: rows.map(earlier => earlier.to_row()),
+    alternatives: Map.of(stored, one => (one.group, copy one.shifts.value)),
+  }
+}
+
+data NewRow is sql.Row {
+  publication_id: Int,
+  position: Int,
+  district_ids: List<Int>,
+  counts: List<Int?>,
+}
+
+// Saves a table that was checked against `history`, and returns its id. That's always the next one
+// after the history's, so if another table has come in between, this saves nothing and returns
+// none.
+pub fn save(
+  analyst: Analyst,
+  edit tx: Tx,
+  history: History,
+  table: Layout,
+  safe: SafeTable,
+) -> Int? {
+  id = history.last_id + 1
+  added = tx.execute_and_count("""
+    insert into {analyst.publications()} (id, district_ids, dimensions, threshold, analyst_id)
+    values ({id}, {table.districts}::int8[], {table.by}::text[], {table.threshold}, {analyst.id})
+    on conflict (id) do nothing
+    """)
+
+  if added == 0 { return none }
+  rows = List.filled_by(safe.rows.size, position => NewRow {
+    publication_id: id,
+    position,
+    district_ids: safe.rows[position].districts.keys(),
+    counts: safe.rows[position].cells.map(cell => cell.count),
+  })
+
+  _ = tx.insert_all(analyst.publication_rows(), rows)
+  changed = safe.alternatives.filter_map((group, shifts) => {
+    if history.alternatives.get(group) == shifts { return none }
+    StoredAlternative { group, shifts: json.AsText(copy shifts) }
+  })
+
+  _ = tx.insert_all(
+    analyst.alternatives(),
+    changed,
+    on_conflict: "(district_id, age_group, sex) do update set shifts = excluded.shifts",
+  )
+
+  id
+}

@@ -1,0 +1,97 @@
+import keys
+import sql
+import tasks
+import server/scenarios { kill, start }
+import server/test_db
+import ./scenes {
+  hire, office, refusal, set_threshold, start_count, start_publishing, test_keys, with_server,
+}
+
+with scenarios, Keys, keys.KeyChecks = test_keys()
+
+// Every stored row, table after table.
+fn stored_rows() -> List<Text> {
+  test_db.rows(
+    "select array_to_string(counts, ' ', 'x') from publication_row order by publication_id, position"
+  ).filter_map(columns => columns[0])
+}
+
+test "a table needs an analyst, a threshold and closed districts" {
+  with_server(() => {
+    (team, ada) = (start_count(), hire("ada", :analyst).client)
+    body = `{"by":["sex"]}`
+    expect office().post("/tables", body).status() == 403
+    expect refusal(ada.post("/tables", body)) == "409 no_threshold"
+    set_threshold(5)
+    expect refusal(ada.post("/tables", body)) == "409 district_not_closed"
+    expect refusal(ada.post("/tables", `{"by":["sex"],"district_ids":[1]}`))
+      == "409 district_not_closed"
+    expect ada.post("/tables", `{"by":[]}`).status() == 400
+    expect ada.post("/tables", `{"by":["sex"],"threshold":1}`).status() == 400
+
+    _ = scenes.close_district(team.district)
+    expect ada.post("/tables", body).status() == 201
+    expect stored_rows() == ["x x x"]
+  })
+}
+
+test "asking for a table again, in any order, gets the same one" {
+  with_server(() => {
+    ada = start_publishing([(2, 20), (10, 10)])
+    expect ada.post("/tables", `{"by":["district","sex"]}`).status() == 201
+    again = ada.post("/tables", `{"by":["sex","district"],"district_ids":[2,1,2]}`)
+    expect again.status() == 200 and again.int_at("id") == 1
+    expect stored_rows() == ["x x 22", "x x 20", "12 30 42"]
+  })
+}
+
+test "a table is checked against those from before a restart" {
+  with_server(() => {
+    ada = start_publishing([(2, 20), (10, 10)])
+    _ = ada.post("/tables", `{"by":["sex"]}`)
+    kill()
+    start([])
+    _ = ada.post("/tables", `{"by":["sex"],"district_ids":[2]}`)
+    expect stored_rows() == ["12 30 42", "x x 20"]
+  })
+}
+
+test "of two tables published at once, the second is checked against the first" {
+  with_server(() => {
+    ada = start_publishing([(2, 20), (10, 10)])
+    bodies = [`{"by":["sex"]}`, `{"by":["sex"],"district_ids":[2]}`]
+    expect tasks.map_index(2, i => ada.post("/tables", bodies[i]).status()) == [201, 201]
+    expect stored_rows() == ["12 30 42", "x x 20"] or stored_rows() == ["10 10 20", "x x 42"]
+  })
+}
+
+test "a table is refused if a raised threshold covers a count that's already out" {
+  with_server(() => {
+    ada = start_publishing([(7, 20)])
+    _ = ada.post("/tables", `{"by":["sex"]}`)
+    set_threshold(10)
+    expect refusal(ada.post("/tables", `{"by":["age_group"]}`)) == "409 would_disclose"
+    expect stored_rows() == ["7 20 27"]
+  })
+}
+
+// This runs once for each fault, so it starts from counts that are already closed.
+const closed_counts: List<Sql> = [
+  "insert into district (name, is_closed) values ('North', true), ('South', true)",
+  """
+    insert into tally values (1, 'from_80', 'female', 2), (1, 'from_80', 'male', 20),
+      (2, 'from_80', 'female', 10), (2, 'from_80', 'male', 10)
+    """,
+  "insert into threshold (value, set_by) values (5, 1)",
+]
+
+test "whatever fails, a table is saved whole and once, and protects the next" {
+  set_time_limit(10m)
+  scenes.with_server_and_rows(closed_counts, () => {
+    ada = hire("ada", :analyst).client
+    _ = simulate(() => ada.post("/tables", `{"by":["sex"]}`))
+    expect ada.post("/tables", `{"by":["sex"]}`).int_at("id") == 1
+    expect ada.post("/tables", `{"by":["sex"],"district_ids":[2]}`).int_at("id") == 2
+    expect stored_rows() == ["12 30 42", "x x 20"]
+  })
+}
