@@ -257,9 +257,17 @@ pub fn Analyst.thresholds(self) -> sql.Rows<Thresholds> { Thresholds.rows().read
 pub type Publications {}
 Publications is tables.Shared { name = "publication" }
 
+pub fn publications(_caller: SignedIn<Int>) -> sql.Rows<Publications> {
+  Publications.rows().read_only()
+}
+
 pub fn Analyst.publications(self) -> Table<Publications> { Publications.rows() }
 
 pub type PublicationRows {}
 PublicationRows is tables.Shared { name = "publication_row" }
+
+pub fn publication_rows(_caller: SignedIn<Int>) -> sql.Rows<PublicationRows> {
+  PublicationRows.rows().read_only()
+}
 
 pub fn Analyst.publication_rows(self) -> Table<PublicationRows> { PublicationRows.rows() }

@@ -11,6 +11,7 @@ import server/http
 import ./access
 import ./accounts
 import ./database
+import ./reading
 import ./publishing
 import ./threshold
 import ./closing
@@ -30,6 +31,7 @@ fn add_routes(edit router: http.Router<Int>) {
   closing.add_routes(edit router)
   threshold.add_routes(edit router)
   publishing.add_routes(edit router)
+  reading.add_routes(edit router)
   router.health("/healthz", () => true)
 }
 

@@ -1,0 +1,37 @@
+// Anyone who's signed in reads the published tables. Only figures that are shown were stored.
+import error
+import format
+import json { Json }
+import sql
+import server/db { Page, Tx }
+import server/http { SignedIn }
+import server/owned
+import server/verbs { Verbs }
+import ./access
+import ./layout { Category, Dimension }
+
+pub fn add_routes(edit router: http.Router<Int>) {
+  router.read("GET /tables", list_tables)
+  router.query("GET /tables/:id", show_table)
+}
+
+data Heading is Json { id: Int, by: List<Dimension>, threshold: Int, made_at: Moment }
+Heading is sql.Row { by as "dimensions" }
+
+fn list_tables(caller: SignedIn<Int>, paging: owned.Wanted<1000>) -> Page<Heading> {
+  db.page<Heading>(access.publications(caller), "id", paging.page())
+}
+
+// There's a count for each of the table's columns, which is null if it's hidden.
+data Line is Json, sql.Row { district_ids: List<Int>, counts: List<Int?> }
+data Table is Json { heading: format.Flat<Heading>, columns: List<Category>, rows: List<Line> }
+
+fn show_table(caller: SignedIn<Int>, edit tx: Tx, id: Int) -> Table {
+  heading = error.found(tx.find<Heading>(access.publications(caller), id))
+  rows = tx.all<Line>("""
+    select district_ids, counts from {access.publication_rows(caller)}
+    where publication_id = {id} order by position
+    """)
+
+  Table { columns: layout.columns(heading.by), heading: format.Flat(heading), rows }
+}
