@@ -53,7 +53,8 @@ pub fn post_homes(district: Int, lines: [Str]) -> Reply {
 }
 
 pub fn add_homes(district: Int, lines: [Str]) -> List<Int> {
-  json.decode<List<Int>>(post_homes(district, lines).json_at("ids"))
+  reply = post_homes(district, lines)
+  List.filled_by(lines.size, at => reply.int_at("ids.{at}"))
 }
 
 pub data Team { sue: Worker, ann: Worker, bob: Worker, district: Int, homes: List<Int> }
