@@ -2,6 +2,9 @@
 import json { Json }
 import sql { Row }
 
+// Publishing a table looks at every district that has been in one, so their number is limited.
+pub const max_districts = 10_000
+
 pub type Age = Int where 0 <= it <= 130
 
 pub type Sex = female | male

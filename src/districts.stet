@@ -9,14 +9,12 @@ import server/row
 import server/verbs { Verbs }
 import ./access { Office }
 import ./accounts { Added, Name }
+import ./census { max_districts }
 
 pub fn add_routes(edit router: http.Router<Int>) {
   router.read("GET /districts", list_districts)
   router.change("POST /districts", add_district)
 }
-
-// Publishing a table looks at every district that has been in one, so their number is limited.
-pub const max_districts = 10_000
 
 data District is Json, Row { id: Int, name: Text, is_closed: Bool }
 

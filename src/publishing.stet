@@ -6,7 +6,7 @@ import server/http
 import server/verbs { Verbs }
 import ./access { Analyst }
 import ./archive { History }
-import ./districts { max_districts }
+import ./census { max_districts }
 import ./layout { Dimension, Layout }
 import ./suppression
 import ./threshold

@@ -9,7 +9,7 @@ import ./safety { Alternatives, RowIndex, Shift }
 
 // How many districts on each side, in order of id, are tried as the second one of a move.
 // The farther ones are only tried to save a figure in the total's row.
-const reaches = [16, 64, 256]
+const reaches = [16, 64, 256, 1024, census.max_districts]
 
 // What the earlier tables show of two districts, in the rows that have one or both of them.
 data Neighbor {
