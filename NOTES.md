@@ -9,6 +9,9 @@
 - **May a count change once it has been published?** Here it can't, since the difference between
   two tables would show one household. The office closes a district for good before it's in a table.
 - **Is zero a count below the threshold?** Here it is, so zeros are hidden too.
+- **Must the choice of hidden cells give nothing away either?** The spec only speaks of subtracting
+  figures. The choice depends on the true counts, so someone who studies the method might learn
+  something from it. It never prefers the smallest cell, which is the best-known such leak.
 
 ## Rules that must always hold
 1. Nobody does or sees more than their role allows. Only a home's enumerator sees who lives there.

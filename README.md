@@ -2,3 +2,96 @@
 
 An HTTP service on Postgres that collects census household returns, manages address assignments,
 and publishes tables from which small counts can't be worked out.
+
+## Running it
+Build it with `stet build`, and give it a database on Postgres 14 or later. It creates its own
+tables, and listens on 127.0.0.1:8080 unless HOST or PORT is set. Several copies may share a database.
+
+    export OFFICE_TOKEN=$(openssl rand -hex 16)
+    DATABASE_URL=postgres://… tmp/main
+
+To try it on a development database, run `kit/bin/with-database tmp/main`. Then, with the same
+OFFICE_TOKEN, this counts one household and publishes a table:
+
+    call() { curl -s -H "Authorization: Bearer $1" -X "$2" "127.0.0.1:8080$3" ${4:+--json "$4"}; }
+    hire() {
+      id=$(call $OFFICE_TOKEN POST /accounts "{\"name\":\"$1\",\"role\":\"$2\"}" | tr -dc 0-9)
+      call $OFFICE_TOKEN POST /accounts/$id/token | cut -d'"' -f4
+    }
+    ann=$(hire Ann enumerator); sue=$(hire Sue supervisor); ada=$(hire Ada analyst)
+    call $OFFICE_TOKEN POST /districts '{"name":"North"}'
+    call $OFFICE_TOKEN POST /districts/1/addresses '{"addresses":["1 High St, Ely"]}'
+    call $sue POST /assignments '{"enumerator_id":2,"address_ids":[1]}'
+    call $sue GET /outstanding
+    call $ann POST /addresses/1/return '{"headcount":1,"occupants":[{"name":"Ida","age":34,"sex":"female"}]}'
+    call $OFFICE_TOKEN POST /districts/1/close
+    call $OFFICE_TOKEN PUT /threshold '{"threshold":5}'
+    call $ada POST /tables '{"by":["district","age_group"]}'
+    call $ada GET /tables/1
+
+## Routes
+| Route | Who | What it takes |
+|-|-|-|
+| `POST /accounts` | office | `name`, and `role`: `enumerator`, `supervisor`, `analyst` or `office` |
+| `POST /accounts/:id/token` | office | Nothing. It shows a new token once, and ends the last |
+| `POST /accounts/:id/dismiss` | office | Nothing. It can't be undone |
+| `GET /accounts` | office, supervisor | A supervisor only sees enumerators |
+| `POST /districts` | office | `name`. There may be 10,000 |
+| `GET /districts` | all | |
+| `POST /districts/:id/addresses` | office | `addresses`: up to 1,000 postal addresses |
+| `POST /addresses/:id/strike-off` | office | Nothing. Its return no longer counts |
+| `GET /addresses` | office, supervisor | `?district_id`, `?enumerator_id`, and `?status`: `unassigned`, `unvisited`, `visited`, `returned` or `struck_off` |
+| `GET /my/addresses` | enumerator | The same |
+| `POST /assignments` | supervisor | `enumerator_id`, and up to 1,000 `address_ids`. It assigns or reassigns all or none |
+| `GET /outstanding` | office, supervisor | `?district_id`, `?enumerator_id`. It counts assigned addresses with no return |
+| `POST /addresses/:id/visits` | its enumerator | `outcome`: `answered`, `no_answer`, `refused` or `not_found` |
+| `GET /addresses/:id/visits`, `…/assignments` | office, supervisor | |
+| `POST /addresses/:id/return` | its enumerator | `headcount`, and up to 2,000 `occupants`, each with `name`, `age` and `sex`. A correction also has `replaces`, the latest revision |
+| `GET /addresses/:id/return` | its enumerator | |
+| `POST /districts/:id/close` | office | `?despite_missing_returns=true` if some are missing. It fixes the counts for good |
+| `PUT /threshold` | office | `threshold`, from 1 to 100 |
+| `POST /tables` | analyst | `by`: any of `district`, `age_group` and `sex`. `district_ids` defaults to all the closed ones |
+| `GET /threshold`, `/tables`, `/tables/:id` | all | |
+
+A list is `{"items", "next"}`, and takes `?limit` and `?after`. A refusal is `{"error", "code"}`. A
+write can be retried under an `Idempotency-Key` header, apart from a token's, and a table's needs none.
+
+A table has `columns`, in which null stands for all age groups or both sexes, and `rows`, of which
+the last is the total. Each row has a count for each column, which is null if it's hidden.
+
+## How cells are chosen
+A *group* is one district's people of one age group and sex. For each group below the threshold,
+the service keeps an *alternative*: a made-up population in which that group reaches the threshold,
+and which gives the same visible figures in every table. A new table hides each figure that an
+alternative changes, and a greedy search looks for those that change few, and spare the totals.
+
+It doesn't always hide the fewest cells, and each table leaves less room for the next. So publish
+the ones that matter most first. With 10,000 districts a table takes a second or two, and up to 40 s
+at the highest threshold. That grows slowly with the number of tables.
+
+## What's proved, and what isn't
+**Proved**
+- If the safety check passes a set of tables, none shows a count below its threshold. And for any
+  such count in their districts, be it a cell, a total or a difference between tables, there's a
+  population with no negative counts that gives the same visible figures and in which it isn't
+  small. So no arithmetic on those figures can recover it.
+- The rule for returns accepts one exactly when it's from the current enumerator, its headcount
+  matches, it replaces the latest revision if there's one, and the address is still being counted.
+  The rules for visits and reassignment are proved in the same way. Loading the facts that they go
+  by, and acting on their answers, is only tested.
+- Each age is in exactly one age group.
+
+**Checked on every call**
+- Each new table goes through the safety check, with all of the earlier ones, before it's saved.
+- Postgres refuses a return or a visit from another enumerator, a wrong headcount, a second counted
+  return for an address, moving a visited home, a district's tally that differs from its headcounts,
+  and any update to a return, a tally or a published table.
+
+**Only tested**
+- That the figures are the right ones, that the search succeeds and hides little, and that earlier
+  tables are saved and loaded whole, through races and crashes. Random runs of tables are also
+  attacked by a solver that shares no code with the search or the check.
+- Sign-in and roles, spotting an address that's listed twice, and the outstanding counts.
+
+**Not covered:** what a reader knows from elsewhere, or might infer from which cells were hidden or
+which tables were refused.
