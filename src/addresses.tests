@@ -1,8 +1,10 @@
 import keys
+import sql
 import tasks
 import server/scenarios
 import ./scenes {
   add_district, add_homes, office, post_homes, refusal, start_count, test_keys, with_server,
+  with_server_upgraded,
 }
 
 with scenarios, Keys, keys.KeyChecks = test_keys()
@@ -51,5 +53,131 @@ test "an address that's struck off takes no more work, and can be listed afresh"
     expect refusal(team.assign(team.bob, [home])) == "409 struck_off"
     expect office().get("/addresses?status=struck_off").int_at("items.0.id") == home
     expect post_homes(team.district, ["1 High St"]).status() == 201
+  })
+}
+
+// ## Spacing
+
+fn is_refused(district: Int, lines: [Str]) -> Bool {
+  reply = post_homes(district, lines)
+  expect reply.status() == 201 or refusal(reply) == "409 duplicate_address"
+  reply.status() != 201
+}
+
+fn strike(home: Int) {
+  expect office().post("/addresses/{home}/strike-off", "").status() == 204
+}
+
+// In the order that they were listed, with those that are struck off.
+fn lines_shown() -> List<Text> {
+  reply = office().get("/addresses")
+  List.filled_by(reply.int_at("items.size"), at => reply.text_at("items.{at}.line"))
+}
+
+test "a postcode is the same however it's spaced, in any district" {
+  with_server(() => {
+    (north, south) = (add_district("North"), add_district("South"))
+    _ = add_homes(north, ["4 Mill Lane, Ely CB7 4AA"])
+    for district in [north, south] {
+      expect is_refused(district, ["4 Mill Lane, Ely CB74AA"])
+      expect is_refused(district, ["4 mill lane ely cb7 4 aa."])
+    }
+
+    expect not is_refused(north, ["4 Mill Lane, Ely CB7 4AB"])
+  })
+}
+
+test "spaces and full stops beside a letter are ignored" {
+  with_server(() => {
+    north = add_district("North")
+    _ = add_homes(north, ["9 J.F.K. Road, Ely", "12A High St, Ely"])
+    for line in ["9 JFK Road, Ely", "12 A High St, Ely", "12a HighSt,Ely"] {
+      expect is_refused(north, [line])
+    }
+  })
+}
+
+test "a break between digits counts, unless it's at the end of a postcode" {
+  with_server(() => {
+    north = add_district("North")
+    for line in [
+      "Flat 1, 23 High St, Ely",
+      "Flat 12, 3 High St, Ely",
+      "Flat 123 High St, Ely",
+      "Flat 5, 11 4th Ave, Ely",
+      "Flat 5, 114th Ave, Ely",
+      "2 Storgatan, 114 55",
+      "2 Storgatan, 11455",
+    ] {
+      expect not is_refused(north, [line])
+    }
+
+    expect is_refused(north, ["flat1 23 high st ely"])
+  })
+}
+
+test "a request that has one home in two spacings lists nothing" {
+  with_server(() => {
+    lines = ["5 Low Rd, Ely", "6 Low Rd, Ely CB6 1AB", "6 Low Rd, Ely CB61AB"]
+    reply = post_homes(add_district("North"), lines)
+    expect refusal(reply) == "409 duplicate_address" and reply.contains("addresses[2]")
+    expect lines_shown().is_empty()
+  })
+}
+
+test "an address that's struck off can be listed in another spacing, and is shown as typed" {
+  with_server(() => {
+    north = add_district("North")
+    strike(add_homes(north, ["4 Mill Lane, Ely CB7 4AA"])[0])
+    expect not is_refused(north, ["4 Mill Lane, Ely CB74AA"])
+    expect lines_shown() == ["4 Mill Lane, Ely CB7 4AA", "4 Mill Lane, Ely CB74AA"]
+  })
+}
+
+test "of several spacings that are sent at once, one is listed" {
+  with_server(() => {
+    districts = [add_district("North"), add_district("South")]
+    lines = ["7 Low Rd CB6 1AB", "7 Low Rd CB61AB", "7 LowRd CB6 1AB", "7Low Rd CB6 1 A.B."]
+    statuses = tasks.map_index(4, i => post_homes(districts[i % 2], [lines[i]]).status())
+    expect statuses.sorted() == [201, 409, 409, 409]
+  })
+}
+
+// How many migrations the last build had that could list one home in two spacings.
+const steps_before_spacing = 27
+
+test "an address that an earlier build listed is protected, even in a closed district" {
+  rows: [Sql] = [
+    "insert into district (name) values ('North'), ('South')",
+    """
+      insert into address (district_id, line, line_key)
+      values (1, '9 J.F.K. Road, Ely', '9 j f k road ely')
+      """,
+    "update district set is_closed = true where id = 1",
+  ]
+
+  with_server_upgraded(steps_before_spacing, rows, () => {
+    expect is_refused(2, ["9 JFK Road, Ely"])
+  })
+}
+
+test "a home that an earlier build listed twice is protected until both are struck off" {
+  rows: [Sql] = [
+    "insert into district (name) values ('North'), ('South')",
+    """
+      insert into address (district_id, line, line_key) values
+        (1, '4 Mill Lane, Ely CB7 4AA', '4 mill lane ely cb7 4aa'),
+        (1, '4 Mill Lane, Ely CB74AA', '4 mill lane ely cb74aa')
+      """,
+  ]
+
+  (first, second) = each((1, 2), (2, 1))
+  with_server_upgraded(steps_before_spacing, rows, () => {
+    expect lines_shown() == ["4 Mill Lane, Ely CB7 4AA", "4 Mill Lane, Ely CB74AA"]
+    expect is_refused(2, ["4 MillLane, Ely CB7 4AA"])
+    strike(first)
+    expect is_refused(2, ["4 MillLane, Ely CB7 4AA"])
+    strike(second)
+    expect not is_refused(2, ["4 MillLane, Ely CB7 4AA"])
   })
 }

@@ -24,6 +24,11 @@ pub fn with_server_and_rows(inserts: [Sql], scene: fn()) {
   test_db.run(main.main, database.Migrations.steps, inserts: inserts, scene)
 }
 
+// Starts the server on rows that were written by a build with only the first `steps` migrations.
+pub fn with_server_upgraded(steps: Size, inserts: [Sql], scene: fn()) {
+  test_db.run(main.main, database.Migrations.steps[..steps], inserts: inserts, scene)
+}
+
 pub fn with_token(name: Str, token: Str) -> TestClient {
   as_user(name).with_header("authorization", "Bearer {token}")
 }
