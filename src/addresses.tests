@@ -1,10 +1,12 @@
 import keys
+import sim
 import sql
 import tasks
 import server/scenarios
+import ./spellings
 import ./scenes {
-  add_district, add_homes, office, post_homes, refusal, start_count, test_keys, with_server,
-  with_server_upgraded,
+  add_district, add_homes, close_district, office, post_homes, refusal, start_count, test_keys,
+  with_server, with_server_upgraded,
 }
 
 with scenarios, Keys, keys.KeyChecks = test_keys()
@@ -179,5 +181,63 @@ test "a home that an earlier build listed twice is protected until both are stru
     expect is_refused(2, ["4 MillLane, Ely CB7 4AA"])
     strike(second)
     expect not is_refused(2, ["4 MillLane, Ely CB7 4AA"])
+  })
+}
+
+// ## Against the model in spellings.tests
+
+test "short addresses have the same key exactly when they're the same home" {
+  var home_of = Map<Text, spellings.Home>(), key_of = Map<spellings.Home, Text>()
+  for spelling in spellings.all_up_to(5) {
+    (key, home) = (address_key(spelling.line()), spelling.home())
+    expect home_of.get_or_insert(key, home) == home
+    expect key_of.get_or_insert(home, key) == key
+  }
+}
+
+type Action = list_one | list_three | strike_one | close_one
+type Actions = List<Action> where it.size <= 12
+
+test "an address is refused exactly when the same home is listed" (
+  symbols: spellings.Symbols,
+  actions: Actions,
+) {
+  with_server(() => {
+    var district = add_district("District 0")
+    var shown = List<Text>(), homes = List<spellings.Home>()
+
+    // The addresses in the open district that haven't been struck off.
+    var strikable = List<(Int, spellings.Home)>()
+
+    for step, action in [Action.list_one] + actions {
+      match action {
+        :list_one | :list_three => {
+          sent =
+            List.filled_by(if action is :list_one { 1 } else { 3 }, _ => spellings.draw(symbols))
+          lines = sent.map(spelling => spelling.line())
+          all = homes + sent.map(spelling => spelling.home())
+          reply = post_homes(district, lines.map(line => line[..]))
+          if Set.of(all).size < all.size {
+            expect refusal(reply) == "409 duplicate_address"
+          } else {
+            for at, spelling in sent { strikable.push((reply.int_at("ids.{at}"), spelling.home())) }
+            shown += lines
+            homes = all
+          }
+        }
+        :strike_one => if not strikable.is_empty() {
+          (id, home) = strikable.remove(Sim.below(strikable.size))
+          strike(id)
+          homes.retain(other => other != home)
+        }
+        :close_one => {
+          expect close_district(district).status() == 204
+          district = add_district("District {step}")
+          strikable.clear()
+        }
+      }
+    }
+
+    expect lines_shown() == shown
   })
 }
