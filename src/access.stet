@@ -138,7 +138,7 @@ pub type Addresses {}
 
 Addresses is tables.Shared {
   name = "address"
-  fixed = ["district_id", "line", "line_key"]
+  fixed = ["district_id", "line", "line_key", "address_key"]
 }
 
 pub fn Office.addresses(self) -> Table<Addresses> { Addresses.rows() }

@@ -15,13 +15,16 @@ import ./fieldwork { Home, Status }
 pub fn add_routes(edit router: http.Router<Int>) {
   router.read("GET /addresses", list_addresses)
   router.read("GET /my/addresses", list_own)
-  router.change("POST /districts/:id/addresses", add_addresses)
   router.change("POST /addresses/:id/strike-off", strike_off)
+
+  // The keys of 1,000 long addresses full of accents can take longer than the usual 250 ms.
+  limits = http.Options { cpu: 2s }
+  router.with(limits, group => group.change("POST /districts/:id/addresses", add_addresses))
 }
 
-// Two addresses with the same key are the same home. Punctuation still separates words, so that
-// "Flat 1,23" isn't "Flat 12,3".
-fn address_key(line: Str) -> Text {
+// The line's words without their case, with one space between each. This and `address_key` are
+// stored, so changing either would leave the addresses that are already listed unprotected.
+fn line_key(line: Str) -> Text {
   var spaced = ""
   for char in line.chars {
     spaced.push_char(if char.is_space() or char is ',' | '.' { ' ' } else { char })
@@ -30,8 +33,38 @@ fn address_key(line: Str) -> Text {
   unicode.name_key(spaced.words().list().join(" "))
 }
 
+// Two addresses with the same key are the same home. A space is only kept between digits, so that
+// "Flat 1, 23" isn't "Flat 12, 3", and not even there in a postcode such as "CB7 4AA".
+fn address_key(line: Str) -> Text {
+  var joined = "", is_after_digit = false, is_after_space = false
+  for char in line_key(line).chars {
+    if char != ' ' {
+      if is_after_space and is_after_digit and unicode.is_digit(char) { joined.push(' ') }
+      joined.push_char(char)
+      is_after_digit = unicode.is_digit(char)
+    }
+
+    is_after_space = char == ' '
+  }
+
+  key = unicode.nfc(joined)  // A space may have stood between a letter and its accent.
+  if key.cut_last(' ') is (start, some(end)) and is_end_of_postcode(end) {
+    start + end
+  } else {
+    key
+  }
+}
+
+// One digit and two letters, each with any accents that it has.
+fn is_end_of_postcode(text: Str) -> Bool {
+  unicode.graphemes(text).filter_map(shown => shown.chars.first()) is [digit, first, second]
+    and unicode.is_digit(digit)
+    and unicode.is_letter(first)
+    and unicode.is_letter(second)
+}
+
 // The whole postal address, with its town or postcode.
-type AddressLine = Text where it.size <= 500 and not address_key(it).is_empty()
+type AddressLine = Text where it.size <= 500 and not line_key(it).is_empty()
 type AddressLines = List<AddressLine> where 1 <= it.size <= 1000
 
 data NewAddresses is Json { addresses: AddressLines }
@@ -46,19 +79,40 @@ fn add_addresses(
 ) -> Created<AddedAddresses> {
   districts.check_open(office, edit tx, id)
 
+  keys = new.addresses.map(line => address_key(line))
+  listed_earlier = missing_keys_like(office, edit tx, keys)
   var ids = List<Int>()
   for index, line in new.addresses {
+    if listed_earlier.has(keys[index]) { fail already_listed(index) }
     added = tx.execute_one<Added>("""
-      insert into {office.addresses()} (district_id, line, line_key)
-      values ({id}, {line}, {address_key(line)})
+      insert into {office.addresses()} (district_id, line, line_key, address_key)
+      values ({id}, {line}, {line_key(line)}, {keys[index]})
       on conflict do nothing returning id
       """)
-      else fail error.conflict("addresses[{index}] is already listed.", code: "duplicate_address")
+      else fail already_listed(index)
 
     ids.push(added.id)
   }
 
   Created(AddedAddresses { ids })
+}
+
+fn already_listed(index: Int) -> error.Error {
+  error.conflict("addresses[{index}] is already listed.", code: "duplicate_address")
+}
+
+// An address that an earlier build listed has no stored address_key, so the unique index misses it.
+// Works out the keys of those that aren't struck off, and match one of `keys` apart from spaces.
+// The condition has to agree with the index address_without_key.
+fn missing_keys_like(office: Office, edit tx: Tx, keys: [Text]) -> Set<Text> {
+  unspaced = keys.map(key => key.replace(" ", ""))
+  lines = tx.all<Text>("""
+    select line from {office.addresses()}
+    where address_key is null and not is_struck_off
+      and normalize(replace(line_key, ' ', '')) in (select unnest({unspaced}::text[]))
+    """)
+
+  Set.of(lines.map(line => address_key(line)))
 }
 
 // For an address that's a duplicate, or is in the wrong district. Its return no longer counts.

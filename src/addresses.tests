@@ -11,8 +11,10 @@ import ./scenes {
 
 with scenarios, Keys, keys.KeyChecks = test_keys()
 
-expect address_key(" 12  HIGH St.,\tÉly ") == "12 high st ély"
+expect line_key(" 12  HIGH St.,\tÉly ") == "12 high st ély"
 expect address_key("Flat 1,23 High St") != address_key("Flat 12,3 High St")
+expect address_key("Straße 1 2ß") == address_key("STRASSE 12SS")
+expect address_key("CB7 4İA") == address_key("CB74İA")
 
 test "the office lists each district's addresses" {
   with_server(() => {

@@ -216,5 +216,30 @@ pub Migrations is db.Schema {
     db_rules.on_update("publication_is_final", "publication", "false"),
     db_rules.on_update("published_row_is_final", "publication_row", "false"),
     db_rules.on_delete("published_row_is_kept", "publication_row", "false"),
+    // The key stays null in the rows of earlier builds, since two of those may be the same home,
+    // and a closed district's can't be updated.
+    db.step("add_address_key", "alter table address add address_key text"),
+    db.step(
+      "index_address_keys",
+      """
+        create unique index concurrently if not exists home_listed_once
+          on address (address_key) where not is_struck_off
+        """,
+    ),
+    db.step(
+      "index_addresses_without_keys",
+      """
+        create index concurrently if not exists address_without_key
+          on address (normalize(replace(line_key, ' ', ''))) where address_key is null
+        """,
+    ),
+    // Without these, Postgres would scan the table and not use that index.
+    db.step(
+      "analyze_addresses_without_keys",
+      """
+        create statistics unspaced_line_key on (normalize(replace(line_key, ' ', ''))) from address;
+        analyze address
+        """,
+    ),
   ]
 }

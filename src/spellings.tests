@@ -44,7 +44,9 @@ pub fn Spelling.home(self) -> Home {
   Home { symbols, breaks }
 }
 
-fn draw_gap() -> Text { if Sim.below(2) == 0 { "" } else { sim.one_of(gaps) } }
+fn draw_gap() -> Text {
+  if Sim.below(2) == 0 { "" } else { sim.one_of(gaps) }
+}
 
 // Any way to type these symbols.
 pub fn draw(symbols: [Symbol]) -> Spelling {
