@@ -2,7 +2,9 @@ import keys
 import sim
 import sql
 import tasks
+import server/db { Db }
 import server/scenarios
+import server/test_db
 import ./spellings
 import ./scenes {
   add_district, add_homes, close_district, office, post_homes, refusal, start_count, test_keys,
@@ -147,6 +149,15 @@ test "of several spacings that are sent at once, one is listed" {
   })
 }
 
+test "an earlier build's address is found despite its case or a parted accent, but keeps its breaks" {
+  with_server(() => {
+    north = add_district("North")
+    expect add_as_earlier_build(north, "Flat 1, 23 Straße, E. \u{301}ly") is not none
+    expect is_refused(north, ["FLAT1 23 STRASSE ÉLY"])
+    expect not is_refused(north, ["Flat 12, 3 Straße, Ély", "Flat 123 Straße, Ély"])
+  })
+}
+
 // How many migrations the last build had that could list one home in two spacings.
 const steps_before_spacing = 27
 
@@ -197,7 +208,19 @@ test "short addresses have the same key exactly when they're the same home" {
   }
 }
 
-type Action = list_one | list_three | strike_one | close_one
+// Adds a row as a build that had no address_key did. Returns none if that would have refused it.
+fn add_as_earlier_build(district: Int, line: Str) -> Int? {
+  insert: Sql = """
+    insert into address (district_id, line, line_key) values ({district}, {line}, {line_key(line)})
+    on conflict do nothing returning id
+    """
+
+  with db.Pool = db.new_pool(), Db = test_db.of_scene() {
+    db.transaction(tx => tx.execute_one<Int>(db.unchecked(insert)))
+  }
+}
+
+type Action = list_one | list_three | list_by_earlier_build | strike_one | close_one
 type Actions = List<Action> where it.size <= 12
 
 test "an address is refused exactly when the same home is listed" (
@@ -205,32 +228,39 @@ test "an address is refused exactly when the same home is listed" (
   actions: Actions,
 ) {
   with_server(() => {
-    var district = add_district("District 0")
+    var district = add_district("First")
     var shown = List<Text>(), homes = List<spellings.Home>()
 
     // The addresses in the open district that haven't been struck off.
     var strikable = List<(Int, spellings.Home)>()
 
-    for step, action in [Action.list_one] + actions {
+    for step, action in actions + [Action.list_one] {
       match action {
         :list_one | :list_three => {
           sent =
             List.filled_by(if action is :list_one { 1 } else { 3 }, _ => spellings.draw(symbols))
           lines = sent.map(spelling => spelling.line())
-          all = homes + sent.map(spelling => spelling.home())
+          added = sent.map(spelling => spelling.home())
           reply = post_homes(district, lines.map(line => line[..]))
-          if Set.of(all).size < all.size {
+          if added.any(home => (homes + added).count(other => other == home) > 1) {
             expect refusal(reply) == "409 duplicate_address"
           } else {
             for at, spelling in sent { strikable.push((reply.int_at("ids.{at}"), spelling.home())) }
             shown += lines
-            homes = all
+            homes += added
           }
+        }
+        :list_by_earlier_build => {
+          spelling = spellings.draw(symbols)
+          id = add_as_earlier_build(district, spelling.line()) else continue
+          strikable.push((id, spelling.home()))
+          shown.push(spelling.line())
+          homes.push(spelling.home())
         }
         :strike_one => if not strikable.is_empty() {
           (id, home) = strikable.remove(Sim.below(strikable.size))
           strike(id)
-          homes.retain(other => other != home)
+          _ = homes.remove(homes.find(home) else panic("it was listed"))
         }
         :close_one => {
           expect close_district(district).status() == 204
