@@ -66,7 +66,8 @@ def timed(what):
 
 def run_sql(statements):
     subprocess.run(
-        ["psql", "-q", "-v", "ON_ERROR_STOP=1", os.environ["DATABASE_URL"], "-c", statements],
+        ["psql", "-q", "-v", "ON_ERROR_STOP=1", "--single-transaction", "-f", "-", os.environ["DATABASE_URL"]],
+        input=statements.encode(),
         check=True,
     )
 
