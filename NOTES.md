@@ -12,21 +12,28 @@
 - **Must the choice of hidden cells give nothing away either?** The spec only speaks of subtracting
   figures. The choice depends on the true counts, so someone who studies the method might learn
   something from it. It never prefers the smallest cell, which is the best-known such leak.
+- **What if an earlier build listed a home twice, and both districts are closed?** Neither address
+  can be struck off then, so if both have returns, later tables count that household twice too.
 
 ## Rules that must always hold
 1. Nobody does or sees more than their role allows. Only a home's enumerator sees who lives there.
 2. A return is accepted only from the address's current enumerator.
 3. A return's headcount is the number of people that it lists.
-4. No household is counted twice.
+4. No household is counted twice, unless an earlier build listed it twice (see below).
 5. A visited home stays with its enumerator, unless they've been dismissed.
 6. No published table shows a count below its threshold.
 7. Nobody can work out such a count from the visible figures of all the tables together.
+8. No address is accepted while one that's the same is listed and not struck off, in any district,
+   open or closed. README.md says when two are the same.
+9. Addresses that aren't the same can all be listed.
 
 ## Other rules
 - A home's first return also records a visit, with the outcome `answered`.
 - A return for an empty home has a headcount of 0.
-- Addresses are the same if they differ only in case, spaces, commas and full stops, even in two
-  districts. So each has to include its town or postcode.
+- In comparing addresses, digits and letters are those of any script, and a letter with its accents
+  is one letter.
+- Two addresses that an earlier build listed may be the same. Both stay, and both count, until the
+  office strikes one off. No other like them is accepted until both are struck off.
 - Striking an address off can't be undone, but the same address can then be listed again.
 - A closed district takes no more addresses, assignments, visits, returns or corrections, and has
   nothing outstanding.

@@ -4,7 +4,7 @@ An HTTP service on Postgres that collects census household returns, manages addr
 and publishes tables from which small counts can't be worked out.
 
 ## Running it
-Build it with `stet build`, and give it a database on Postgres 14 or later. It creates its own
+Build it with `stet build`, and give it a UTF8 database on Postgres 14 or later. It creates its own
 tables, and listens on 127.0.0.1:8080 unless HOST or PORT is set. Several copies may share a database.
 
     export OFFICE_TOKEN=$(openssl rand -hex 16)
@@ -59,6 +59,19 @@ write can be retried under an `Idempotency-Key` header, apart from a token's, an
 A table has `columns`, in which null stands for all age groups or both sexes, and `rows`, of which
 the last is the total. Each row has a count for each column, which is null if it's hidden.
 
+## When two addresses are the same
+A request gets 409 `duplicate_address`, and lists nothing, if it has an address twice, or one that's
+the same as an address in any district that hasn't been struck off. So each has to include its town
+or postcode. An address is shown as it was typed.
+
+- Case, spaces, commas and full stops are ignored, so "9 J.F.K. Road" is "9 JFK Road".
+- But between two digits, any run of spaces, commas and full stops is one break, which counts.
+  "Flat 1, 23" is neither "Flat 12, 3" nor "Flat 123".
+- That break is ignored too if only one digit and two letters follow it, so "CB7 4AA" is "CB74AA".
+
+Other spellings aren't noticed, such as "Street" for "St", or an all-digit postcode with and without
+its space.
+
 ## How cells are chosen
 A *group* is one district's people of one age group and sex. For each group below the threshold,
 the service keeps an *alternative*: a made-up population in which that group reaches the threshold,
@@ -91,7 +104,9 @@ at the highest threshold. That grows slowly with the number of tables.
 - That the figures are the right ones, that the search succeeds and hides little, and that earlier
   tables are saved and loaded whole, through races and crashes. Random runs of tables are also
   attacked by a solver that shares no code with the search or the check.
-- Sign-in and roles, spotting an address that's listed twice, and the outstanding counts.
+- That an address is refused exactly when the same one is listed, even by an earlier build. Every
+  short run of a few digits, letters and gaps is compared with a model, and so are random listings.
+- Sign-in and roles, and the outstanding counts.
 
 **Not covered:** what a reader knows from elsewhere, or might infer from which cells were hidden or
 which tables were refused.
