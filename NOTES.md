@@ -1,17 +1,6 @@
 # Notes
 
 ## Open questions about the spec
-- **May a visited home ever be reassigned?** The spec only speaks of unvisited ones. Here it may,
-  but only once its enumerator has been dismissed, since nobody could ever count it otherwise.
-- **What makes two households the same?** Here a household is an address. A family that fills in
-  returns at two homes isn't noticed, nor is one home that's listed as "High St" and "High Street".
-  The office can strike either address off.
-- **May a count change once it has been published?** Here it can't, since the difference between
-  two tables would show one household. The office closes a district for good before it's in a table.
-- **Is zero a count below the threshold?** Here it is, so zeros are hidden too.
-- **Must the choice of hidden cells give nothing away either?** The spec only speaks of subtracting
-  figures. The choice depends on the true counts, so someone who studies the method might learn
-  something from it. It never prefers the smallest cell, which is the best-known such leak.
 - **What if an earlier build listed a home twice, and both districts are closed?** Neither address
   can be struck off then, so if both have returns, later tables count that household twice too.
 
@@ -21,13 +10,20 @@
 3. A return's headcount is the number of people that it lists.
 4. No household is counted twice, unless an earlier build listed it twice (see below).
 5. A visited home stays with its enumerator, unless they've been dismissed.
-6. No published table shows a count below its threshold.
+6. No published table shows a count below its threshold. Zero is such a count.
 7. Nobody can work out such a count from the visible figures of all the tables together.
 8. No address is accepted while one that's the same is listed and not struck off, in any district,
    open or closed. README.md says when two are the same.
 9. Addresses that aren't the same can all be listed.
+10. A count never changes once it has been published. The office closes a district for good before
+    it's in a table.
 
 ## Other rules
+- A household is an address. A family that fills in returns at two homes isn't noticed, nor is one
+  home that's listed as "High St" and "High Street". The office can strike either address off.
+- A visited home can be reassigned once its enumerator has been dismissed.
+- The choice of hidden cells depends on the true counts, and needn't hide them from someone who
+  studies the method. It never prefers the smallest cell, which is the best-known such leak.
 - A home's first return also records a visit, with the outcome `answered`.
 - A return for an empty home has a headcount of 0.
 - In comparing addresses, digits and letters are those of any script, and a letter with its accents
