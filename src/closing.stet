@@ -37,8 +37,25 @@ fn close(office: Office, edit tx: Tx, id: Int, closing: Closing) {
   tx.must_change("update {office.districts()} set is_closed = true where id = {id}")
 }
 
+spec fn people_in(group: Group, cohorts: [Cohort]) -> Int {
+  cohorts.sum(cohort => {
+    is_in = cohort.sex == group.sex and group.age.youngest <= cohort.age <= group.age.oldest
+    if is_in { cohort.people } else { 0 }
+  })
+}
+
 // Leaves out the groups that have nobody.
 fn tallies_of(district: Int, cohorts: [Cohort]) -> List<Tally> {
+  claim every tally in result {
+    tally.group.district == district and tally.people == people_in(tally.group, cohorts)
+  }
+
+  claim every group: Group {
+    if group.district == district and people_in(group, cohorts) > 0 {
+      result.count(tally => tally.group == group) == 1
+    }
+  }
+
   var counts = Map<Group, Size>()
   for cohort in cohorts {
     group = Group { district, age: census.age_group_of(cohort.age), sex: cohort.sex }
