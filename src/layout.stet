@@ -24,8 +24,60 @@ pub data Row { districts: Set<Int>, threshold: Threshold, cells: List<Cell> }
 
 pub data Layout { districts: List<Int>, by: List<Dimension>, threshold: Threshold }
 
+// ## What a table should say
+
+pub spec fn is_in(category: Category, age: AgeGroup, sex: Sex) -> Bool {
+  (category.age_group is none or category.age_group == age)
+    and (category.sex is none or category.sex == sex)
+}
+
+spec fn people_of(truth: Census, districts: Set<Int>, age: AgeGroup, sex: Sex) -> Int {
+  districts.keys().sum(district => truth.people.get(Group { district, age, sex }) else 0)
+}
+
+pub spec fn true_count(truth: Census, districts: Set<Int>, category: Category) -> Int {
+  AgeGroup.all.sum(age => Sex.all.sum(sex => {
+    if is_in(category, age, sex) { people_of(truth, districts, age, sex) } else { 0 }
+  }))
+}
+
+pub spec fn shows_true_counts(truth: Census, row: Row) -> Bool {
+  every cell in row.cells {
+    if cell.count is some(count) { count == true_count(truth, row.districts, cell.category) }
+  }
+}
+
+pub spec fn is_whole(row: Row) -> Bool {
+  every cell in row.cells { cell.count is not none }
+}
+
+// The rows are the ones that were asked for, whichever of their counts are hidden.
+pub spec fn Layout.describes(self, rows: [Row]) -> Bool {
+  rows.size == 1 + (if @by.has(:district) { @districts.size } else { 0 })
+    and every at, row in rows {
+      row.threshold == @threshold
+        and row.cells.map(cell => cell.category) == columns_for(@by)
+        and every id: Int {
+          row.districts.has(id)
+            == if at == rows.size - 1 { @districts.has(id) } else { id == @districts[at] }
+        }
+    }
+}
+
 // Each total comes after its parts.
+spec fn columns_for(by: [Dimension]) -> [Category] {
+  ages: [AgeGroup?] =
+    (if by.has(:age_group) { AgeGroup.all.map(age => some(age)) } else { [] }) + [none]
+  sexes: [Sex?] = if by.has(:sex) { [:female, :male, none] } else { [none] }
+  ages.flat_map(age_group => sexes.map(sex => Category { age_group, sex }))
+}
+
+// ## Working it out
+
+// Stored rows are read by this order, so it can't change.
 pub fn columns(by: [Dimension]) -> List<Category> {
+  claim result == columns_for(by)
+
   var ages = List<AgeGroup?>(), sexes = List<Sex?>()
   if by.has(:age_group) { ages = AgeGroup.all.map(age => some(age)) }
   if by.has(:sex) { sexes = Sex.all.map(sex => some(sex)) }
@@ -36,6 +88,9 @@ pub fn columns(by: [Dimension]) -> List<Category> {
 
 // There's a row for each district if the table is by district. The total's row always comes last.
 pub fn Layout.true_rows(self, truth: Census) -> List<Row> {
+  claim @describes(result)
+  claim every row in result { is_whole(row) and shows_true_counts(truth, row) }
+
   var rows = List<Row>()
   if @by.has(:district) {
     rows = @districts.map(district => @row_of([district], truth))
@@ -45,12 +100,44 @@ pub fn Layout.true_rows(self, truth: Census) -> List<Row> {
   rows
 }
 
-fn Layout.row_of(self, districts: [Int], truth: Census) -> Row {
-  counts = districts.flat_map(census.groups_in).map(group => (group, truth.count(group)))
-  cells = columns(@by).map(category => Cell {
-    category,
-    count: counts.sum(((group, people)) => if category.has(group) { people } else { 0 }),
-  })
+fn Layout.row_of(self, ids: [Int], truth: Census) -> Row {
+  claim is_whole(result) and shows_true_counts(truth, result)
+  claim result.cells.map(cell => cell.category) == columns_for(@by)
+  claim result.threshold == @threshold and every id: Int { result.districts.has(id) == ids.has(id) }
 
-  Row { districts: Set.of(districts), threshold: @threshold, cells }
+  districts = Set.of(ids)
+  people = people_by_age_and_sex(truth, districts)
+  cells = columns(@by).map(category => Cell { category, count: add_up(people, category) })
+  Row { districts, threshold: @threshold, cells }
+}
+
+// A count for each age group and sex.
+type Pyramid = [[Int; 2]; 9]
+
+fn people_by_age_and_sex(truth: Census, districts: Set<Int>) -> Pyramid {
+  claim every age in AgeGroup.all {
+    every sex in Sex.all {
+      result[Int(age)][Int(sex)] == people_of(truth, districts, age, sex)
+    }
+  }
+
+  ids = districts.keys()
+  var people = [[0; 2]; 9]
+  for age in AgeGroup.all {
+    for sex in Sex.all {
+      people[Int(age)][Int(sex)] = ids.sum(district => truth.count(Group { district, age, sex }))
+    }
+  }
+
+  people
+}
+
+fn add_up(people: Pyramid, category: Category) -> Int {
+  claim result == AgeGroup.all.sum(age => Sex.all.sum(sex => {
+    if is_in(category, age, sex) { people[Int(age)][Int(sex)] } else { 0 }
+  }))
+
+  AgeGroup.all.sum(age => Sex.all.sum(sex => {
+    if category.has(Group { district: 0, age, sex }) { people[Int(age)][Int(sex)] } else { 0 }
+  }))
 }

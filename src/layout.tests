@@ -7,6 +7,7 @@ fn figures(districts: List<Int>, by: List<Dimension>) -> List<Text> {
 
 expect figures([1, 2], [:district]) == ["33", "300", "333"]
 expect figures([1, 2, 3], [:sex]) == ["110 230 340"]
+expect figures([1, 2, 1], [:sex]) == ["103 230 333"]  // A district is only counted once.
 expect figures([1, 2], [:district, :sex]) == ["3 30 33", "100 200 300", "103 230 333"]
 
 expect figures([1, 2], [:district, :age_group])
