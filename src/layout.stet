@@ -31,7 +31,7 @@ pub spec fn is_in(category: Category, age: AgeGroup, sex: Sex) -> Bool {
     and (category.sex is none or category.sex == sex)
 }
 
-spec fn people_of(truth: Census, districts: Set<Int>, age: AgeGroup, sex: Sex) -> Int {
+pub spec fn people_of(truth: Census, districts: Set<Int>, age: AgeGroup, sex: Sex) -> Int {
   districts.keys().sum(district => truth.people.get(Group { district, age, sex }) else 0)
 }
 
@@ -109,6 +109,13 @@ fn Layout.row_of(self, ids: [Int], truth: Census) -> Row {
   people = people_by_age_and_sex(truth, districts)
   cells = columns(@by).map(category => Cell { category, count: add_up(people, category) })
   Row { districts, threshold: @threshold, cells }
+}
+
+pub fn Row.agrees_with(self, truth: Census) -> Bool {
+  claim result == shows_true_counts(truth, self)
+
+  people = people_by_age_and_sex(truth, @districts)
+  @cells.all(cell => cell.count is none or cell.count == add_up(people, cell.category))
 }
 
 // A count for each age group and sex.

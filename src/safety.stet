@@ -3,8 +3,10 @@
 // An *alternative* is a population that isn't the true one, but gives exactly the same visible
 // figures in every table. No arithmetic on those figures can tell the two apart. So a small count
 // is safe if there's an alternative in which it isn't small.
+part proofs/safety
+
 import json { Json }
-import ./census { Census, Group }
+import ./census { AgeGroup, Census, Group, Sex }
 import ./layout { Category, Row }
 
 // An alternative is written as the people that it adds to the true counts, or takes from them.
@@ -70,6 +72,49 @@ pub spec fn hides_small_counts(rows: [Row]) -> Bool {
   }
 }
 
+// An alternative leaves the true figures as they are, which only helps if those are the ones shown.
+pub spec fn are_true(truth: Census, rows: [Row]) -> Bool {
+  every row in rows { layout.shows_true_counts(truth, row) }
+}
+
+// What a figure would be if the alternative were the true population.
+spec fn figure_after(
+  truth: Census,
+  shifts: [Shift],
+  districts: Set<Int>,
+  category: Category,
+) -> Int {
+  AgeGroup.all.sum(age => Sex.all.sum(sex => {
+    if layout.is_in(category, age, sex) {
+      people_after(truth, shifts, districts.keys(), age, sex)
+    } else {
+      0
+    }
+  }))
+}
+
+spec fn people_after(
+  truth: Census,
+  shifts: [Shift],
+  districts: [Int],
+  age: AgeGroup,
+  sex: Sex,
+) -> Int {
+  districts.sum(district => count_after(truth, shifts, Group { district, age, sex }))
+}
+
+// Counting an alternative's people afresh gives the very figure that was published.
+pub proof fn alternative_gives_each_visible_figure(truth: Census, rows: [Row], shifts: [Shift]) {
+  require are_true(truth, rows), is_alternative(truth, rows, shifts)
+  claim every row in rows {
+    every cell in row.cells {
+      if cell.count is some(count) {
+        count == figure_after(truth, shifts, row.districts, cell.category)
+      }
+    }
+  }
+}
+
 // Protecting the groups protects every sum of them: a hidden cell or total, the difference between
 // two tables, or any other. If it's below the threshold, it could just as well have reached it.
 pub proof fn no_small_count_can_be_worked_out(
@@ -91,11 +136,13 @@ pub proof fn no_small_count_can_be_worked_out(
 // ## The check
 
 pub fn is_safe(truth: Census, rows: [Row], found: Alternatives) -> Bool {
-  claim if result {
-    hides_small_counts(rows) and protects_small_groups(truth, rows, found)
-  }
+  claim result
+    == (hides_small_counts(rows)
+      and are_true(truth, rows)
+      and protects_small_groups(truth, rows, found))
 
   for row in rows {
+    if not row.agrees_with(truth) { return false }
     if row.cells.any(cell => cell.count is some(count) and count < row.threshold) { return false }
   }
 
@@ -123,6 +170,8 @@ fn is_district_safe(
     }
   }
 
+  claim if protects_small_groups(truth, rows, found) { result }
+
   threshold = highest_threshold(rows, index, district)
   census.groups_in(district).all(group => {
     truth.count(group) >= threshold or has_disguise(truth, rows, index, found, group, threshold)
@@ -135,6 +184,8 @@ pub fn highest_threshold(rows: [Row], index: RowIndex, district: Int) -> Int {
   claim every row in rows {
     if row.districts.has(district) { row.threshold <= result }
   }
+
+  claim result == 0 or any row in rows { row.districts.has(district) and row.threshold == result }
 
   positions = index.get(district) else return 0
   positions.map(at => Int(rows[at].threshold)).max() else 0
@@ -149,7 +200,7 @@ fn has_disguise(
   threshold: Int,
 ) -> Bool {
   proved require is_index_of(index, rows)
-  claim if result { is_disguised(truth, rows, found, group, threshold) }
+  claim result == is_disguised(truth, rows, found, group, threshold)
 
   shifts = found.get(group) else return false
   shifted_count(truth, shifts, group) >= threshold
@@ -172,9 +223,12 @@ pub fn rows_by_district(rows: [Row]) -> RowIndex {
 }
 
 spec fn is_index_of(index: RowIndex, rows: [Row]) -> Bool {
-  every at, row in rows {
+  (every at, row in rows {
     every district in row.districts { index.get(district) is some(positions) and positions.has(at) }
-  }
+  })
+    and (every district, positions in index {
+      every at in positions { at < rows.size and rows[at].districts.has(district) }
+    })
 }
 
 fn shifted_count(truth: Census, shifts: [Shift], group: Group) -> Int {
@@ -186,9 +240,7 @@ fn shifted_count(truth: Census, shifts: [Shift], group: Group) -> Int {
 // Only a row that has one of the shifts' districts could look different.
 fn is_unseen(rows: [Row], index: RowIndex, shifts: [Shift]) -> Bool {
   proved require is_index_of(index, rows)
-  claim if result {
-    every row in rows { looks_the_same(row, shifts) }
-  }
+  claim result == every row in rows { looks_the_same(row, shifts) }
 
   districts = Set.of(shifts.map(shift => shift.group.district))
   for district in districts {

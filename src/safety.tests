@@ -57,3 +57,10 @@ test "tables that are each safe aren't if their difference gives a small count a
   expect not is_safe(truth(), both + second, found)
   expect not is_safe(truth(), both + second, rectangle(3))
 }
+
+test "a figure that isn't the true count fails the check, even if it's large enough" {
+  var rows = table_of([1], corners) + table_of([2], [])
+  expect is_safe(truth(), rows, rectangle(3))
+  rows[each(0, 1)].cells[each(6, 29)].count = 11
+  expect not is_safe(truth(), rows, rectangle(3))
+}
