@@ -33,8 +33,8 @@ pub fn Plan.new(table: Layout) -> Plan {
 pub fn Plan.has(self, district: Int) -> Bool { @in_rows.has(district) }
 
 // ## Hiding
-// The rows that these take are the table's own, as `Layout.true_rows` gives them.
 
+// The rows are the table's own, as `Layout.true_rows` gives them.
 pub fn Plan.hide_small_counts(edit self, rows: [Row]) {
   for at, row in rows {
     small = row.cells.filter(cell => cell.count is some(count) and count < row.threshold)
@@ -43,16 +43,6 @@ pub fn Plan.hide_small_counts(edit self, rows: [Row]) {
       @in_total &= ~hidden
     } else {
       @in_rows[row.districts.keys()[0]] &= ~hidden
-    }
-  }
-}
-
-pub fn Plan.blank_out(self, edit rows: List<Row>) {
-  last = rows.size - 1
-  for at, edit row in rows {
-    shown = if at == last { @in_total } else { @in_rows[row.districts.keys()[0]] }
-    for edit cell in row.cells {
-      if (moves.bit_of(cell.category) & shown) == 0 { cell.count = none }
     }
   }
 }

@@ -7,7 +7,14 @@ fn true_rows() -> List<Row> { by_sex.true_rows(census_of([([2], [20]), ([10], [1
 
 fn Plan.drawing(self) -> List<Text> {
   var rows = true_rows()
-  @blank_out(edit rows)
+  last = rows.size - 1
+  for at, edit row in rows {
+    shown = if at == last { @in_total } else { @in_rows[row.districts.keys()[0]] }
+    for edit cell in row.cells {
+      if (moves.bit_of(cell.category) & shown) == 0 { cell.count = none }
+    }
+  }
+
   drawn(rows)
 }
 

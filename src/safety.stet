@@ -21,7 +21,7 @@ spec fn count_after(truth: Census, shifts: [Shift], group: Group) -> Int {
   truth.count(group) + shifts.sum(shift => if shift.group == group { Int(shift.people) } else { 0 })
 }
 
-spec fn change_in_figure(shifts: [Shift], districts: Set<Int>, category: Category) -> Int {
+pub spec fn change_in_figure(shifts: [Shift], districts: Set<Int>, category: Category) -> Int {
   shifts.sum(shift => {
     is_counted = districts.has(shift.group.district)
       and (category.age_group is none or category.age_group == shift.group.age)

@@ -35,6 +35,14 @@ type Search {
   plan: Plan,
 }
 
+// The group is below the threshold of the new table, or of an earlier one, that has its district.
+pub spec fn is_small(truth: Census, earlier: [Row], table: Layout, group: census.Group) -> Bool {
+  (table.districts.has(group.district) and truth.count(group) < table.threshold)
+    or any row in earlier {
+      row.districts.has(group.district) and truth.count(group) < row.threshold
+    }
+}
+
 // Returns none if some group can't be protected. That only happens to one that's not in `known` at
 // the new threshold, because an alternative from there can always be kept by hiding enough.
 pub fn find_alternatives(
@@ -43,11 +51,15 @@ pub fn find_alternatives(
   known: Alternatives,
   table: Layout,
 ) -> Alternatives? {
+  claim if result is some(found) {
+    every group, _ in found { is_small(truth, earlier, table, group) }
+  }
+
   var search = Search(truth, earlier, table), found = Alternatives()
-  index = safety.rows_by_district(earlier)
+  (index, in_table) = (safety.rows_by_district(earlier), Set.of(table.districts))
   for district in copy search.in_any_table {
     var threshold = safety.highest_threshold(earlier, index, district)
-    if search.plan.has(district) { threshold = max(threshold, table.threshold) }
+    if in_table.has(district) { threshold = max(threshold, table.threshold) }
 
     var circle = Circle {}
     for group in census.groups_in(district) {

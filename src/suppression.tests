@@ -124,6 +124,19 @@ test "no run of tables gives a small count away, and only a raised threshold is 
   expect find_fault(archive.truth, 4, archive.rows) is none
 }
 
+// Its groups may be small, but each can take the rest of its cell's people without any showing.
+test "a first table whose figures all reach the threshold is shown whole" (seed: u64) {
+  var rng = random.new(seed)
+  var archive = Archive { truth: random_census(edit rng, 4) }
+  (districts, by) = (random_part(edit rng, [1, 2, 3, 4]), random_part(edit rng, copy Dimension.all))
+  whole = Layout { districts, by, threshold: 1 }.true_rows(archive.truth)
+  least = whole.flat_map(row => row.cells.filter_map(cell => cell.count)).min()
+    else panic("it has a total")
+  if least > 0 {
+    expect archive.publish(districts, by, min(least, 100)) == drawn(whole)
+  }
+}
+
 test "most of a typical table is left to see, after others of the same districts" {
   var rng = random.new(1), truth = Census {}
   for district in 1..=100 {
