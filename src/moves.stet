@@ -85,6 +85,11 @@ fn Move.new(take own: Change, changes: [Change]) -> Move {
 // For each kind, the moves that add a person to it.
 pub const moves_into: List<List<Move>> = all_kinds().map(list_moves_into)
 
+// One move takes nobody from anywhere, so it never runs out of people.
+pub proof fn someone_can_arrive(target: Kind) {
+  claim any move in moves_into[target] { move.own.losses.is_empty() }
+}
+
 fn list_moves_into(target: Kind) -> List<Move> {
   // The second district may have nobody of the target's kind. In a table that's only by age group
   // or only by sex, one of these does as well.

@@ -227,7 +227,8 @@ spec fn is_index_of(index: RowIndex, rows: [Row]) -> Bool {
     every district in row.districts { index.get(district) is some(positions) and positions.has(at) }
   })
     and (every district, positions in index {
-      every at in positions { at < rows.size and rows[at].districts.has(district) }
+      not positions.is_empty()
+        and every at in positions { at < rows.size and rows[at].districts.has(district) }
     })
 }
 

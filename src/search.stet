@@ -43,6 +43,15 @@ pub spec fn is_small(truth: Census, earlier: [Row], table: Layout, group: census
     }
 }
 
+// One of the table's districts has been in an earlier table, but never at so high a threshold.
+pub spec fn raises_threshold(earlier: [Row], table: Layout) -> Bool {
+  any district in table.districts {
+    (any row in earlier { row.districts.has(district) }) and every row in earlier {
+      not row.districts.has(district) or row.threshold < table.threshold
+    }
+  }
+}
+
 // Returns none if some group can't be protected. That only happens to one that's not in `known` at
 // the new threshold, because an alternative from there can always be kept by hiding enough.
 pub fn find_alternatives(
@@ -53,6 +62,11 @@ pub fn find_alternatives(
 ) -> Alternatives? {
   claim if result is some(found) {
     every group, _ in found { is_small(truth, earlier, table, group) }
+  }
+
+  claim if safety.protects_small_groups(truth, earlier, known)
+      and not raises_threshold(earlier, table) {
+    result is not none
   }
 
   var search = Search(truth, earlier, table), found = Alternatives()
@@ -71,8 +85,8 @@ pub fn find_alternatives(
         continue
       }
 
-      found[group] = try (search.raise(group, threshold, edit circle, [])
-        else search.raise(group, threshold, edit circle, last))
+      found[group] = try (search.raise(group, needed, edit circle, [])
+        else search.raise(group, needed, edit circle, last))
     }
   }
 
@@ -84,6 +98,12 @@ fn added_to(group: census.Group, shifts: [Shift]) -> Int {
 }
 
 fn Search.new(truth: Census, earlier: [Row], table: Layout) -> Search {
+  claim every district: Int {
+    if result.index.has(district) {
+      any row in earlier { row.districts.has(district) }
+    }
+  }
+
   index = safety.rows_by_district(earlier)
   in_any_table = Set.of(index.keys() + table.districts).keys().sorted()
   people = Map.of(in_any_table, district => {
@@ -127,21 +147,25 @@ fn Search.shown_of(self, district: Int, is_wanted: fn(Row) -> Bool) -> Categorie
   shown
 }
 
-// Adds steps to the alternative `start` until the group reaches the threshold, and plans to hide
-// what they change. Returns none if it runs out of steps.
+// Adds steps to the alternative `start` until the group has gained `shortfall` people, and plans to
+// hide what they change. Returns none if it runs out of steps.
 fn Search.raise(
   edit self,
   group: census.Group,
-  threshold: Int,
+  shortfall: Int,
   edit circle: Circle,
   start: [Shift],
 ) -> List<Shift>? {
+  claim if added_to(group, start) >= shortfall or not @index.has(group.district) {
+    result is not none
+  }
+
   kind = moves.kind_of(group)
   var shifts = copy start
   @apply(start, 1)
   @plan.hide(start)
 
-  var needed = threshold - @people[group.district][kind]
+  var needed = shortfall - added_to(group, start)
   while needed > 0 {
     step = @next_step(group.district, kind, needed, edit circle) else break
     added = step.shifts(group.district)
@@ -169,6 +193,8 @@ fn merged(shifts: [Shift]) -> List<Shift> {
 
 // Looks at more and more neighbors, until the best step is good enough or there are no more.
 fn Search.next_step(self, district: Int, target: Kind, needed: Int, edit circle: Circle) -> Step? {
+  claim if needed > 0 and not @index.has(district) { result is not none }
+
   loop {
     best = @best_step(district, target, needed, circle.neighbors)
     if best is some(step) {
@@ -190,25 +216,28 @@ fn Search.best_step(
   needed: Int,
   neighbors: [Neighbor],
 ) -> Step? {
-  var best: Step? = none
-  here = @plan.place_of(district)
-  shown = @shown_of(district, _ => true)
-  for move in moves.moves_into[target] {
-    if (move.own.changed & shown) != 0 { continue }
-    people = room_for(move.own, @people[district], needed)
-    cost = @plan.cost_alone(here, move.own)
-    if is_better(people, cost, best) { best = Step { own: move.own, offset: none, people, cost } }
-  }
+  // Where nothing has been published, people can always be added from nowhere.
+  claim if needed > 0 and not @index.has(district) { result is not none }
 
+  proof moves.someone_can_arrive(target)
+  var best = @best_step_alone(district, moves.moves_into[target], needed)
+  spec was_found = best is not none
+  here = @plan.place_of(district)
   for neighbor in neighbors {
+    invariant if was_found { best is not none }
+
     if best is some(step) and step.cost == 0 { break }
     (there, people_there) = (@plan.place_of(neighbor.id), @people[neighbor.id])
     for move in moves.moves_into[target] {
+      invariant if was_found { best is not none }
+
       if (move.own.changed & neighbor.shown_here) != 0 { continue }
       most = room_for(move.own, @people[district], needed)
       if not is_better(most, @plan.cost_in_row(here, move.own), best) { continue }
 
       for offset in move.offsets {
+        invariant if was_found { best is not none }
+
         if (offset.change.changed & neighbor.shown_there) != 0 { continue }
         if (offset.together & neighbor.shown_together) != 0 { continue }
         people = room_for(offset.change, people_there, most)
@@ -218,6 +247,31 @@ fn Search.best_step(
         }
       }
     }
+  }
+
+  best
+}
+
+// The same, for the steps that have no second district.
+fn Search.best_step_alone(self, district: Int, choices: [Move], needed: Int) -> Step? {
+  claim if needed > 0
+      and not @index.has(district)
+      and choices.any(move => move.own.losses.is_empty()) {
+    result is not none
+  }
+
+  var best: Step? = none
+  here = @plan.place_of(district)
+  shown = @shown_of(district, _ => true)
+  for at, move in choices {
+    invariant if needed > 0 and shown == 0 and best is none {
+      every tried in choices[..at] { not tried.own.losses.is_empty() }
+    }
+
+    if (move.own.changed & shown) != 0 { continue }
+    people = room_for(move.own, @people[district], needed)
+    cost = @plan.cost_alone(here, move.own)
+    if is_better(people, cost, best) { best = Step { own: move.own, offset: none, people, cost } }
   }
 
   best

@@ -34,6 +34,12 @@ pub fn protect(truth: Census, earlier: [Row], known: Alternatives, table: Layout
     }
   }
 
+  // The first claim gives the next call what this one asks of `known`, and no tables need none.
+  claim if safety.protects_small_groups(truth, earlier, known)
+      and not search.raises_threshold(earlier, table) {
+    result is not none
+  }
+
   alternatives = try search.find_alternatives(truth, earlier, known, table)
 
   // The search's own plan may hide more, for steps that it gave up or that cancel out.
