@@ -92,10 +92,16 @@ data Person is json.Json { name: Text, age: Int, sex: Sex }
 
 data Household is json.Json { headcount: Int, occupants: List<Person>, replaces: Int? }
 
-// Each person is an age and a sex.
-pub fn Worker.submit(self, home: Int, people: [(Int, Sex)], replaces: Int? = none) -> Reply {
+// Each person is an age and a sex. The headcount is right unless one is given.
+pub fn Worker.submit(
+  self,
+  home: Int,
+  people: [(Int, Sex)],
+  replaces: Int? = none,
+  headcount: Int? = none,
+) -> Reply {
   occupants = people.map(((age, sex)) => Person { name: "Resident", age, sex })
-  household = Household { headcount: people.size, occupants, replaces }
+  household = Household { headcount: headcount else people.size, occupants, replaces }
   @client.post("/addresses/{home}/return", json.encode(household))
 }
 

@@ -1,0 +1,149 @@
+// Drawn runs of fieldwork through the real server, against the model in ledger.tests.
+import json
+import keys
+import random
+import server/scenarios { Reply }
+import server/test_db
+import ./census
+import ./ledger { Ledger, Step, district_count, enumerator_count }
+import ./scenes { Worker, add_district, hire, office, post_homes, refusal, test_keys, with_server }
+
+with scenarios, Keys, keys.KeyChecks = test_keys()
+
+// The server's ids for what the model numbers.
+data Cast { sue: Worker, enumerators: List<Worker>, districts: List<Int>, homes: List<Int> = [] }
+
+fn Cast.new() -> Cast {
+  Cast {
+    sue: hire("sue", :supervisor),
+    enumerators: List.filled_by(enumerator_count, at => hire("enumerator {at}", :enumerator)),
+    districts: List.filled_by(district_count, at => add_district("District {at}")),
+  }
+}
+
+fn Cast.send(self, step: Step) -> Reply {
+  match step {
+    :list(district, door) => {
+      spellings = [
+        "{door} Mill Lane CB7 4AA",
+        "{door} MILL LANE, CB74AA",
+        "{door}Mill Lane cb7 4 aa.",
+      ]
+      post_homes(@districts[district], [spellings[(district + @homes.size) % 3]])
+    }
+    :assign(enumerator, homes) => {
+      body = json.object()
+        .int("enumerator_id", @enumerators[enumerator].id)
+        .put("address_ids", homes.map(home => @homes[home]))
+      @sue.client.post("/assignments", body.finish())
+    }
+    :visit(enumerator, home) => @enumerators[enumerator].visit(@homes[home])
+    :submit(form) => @enumerators[form.sender].submit(
+      @homes[form.home],
+      form.people,
+      form.replaces,
+      form.headcount,
+    )
+    :strike_off(home) => office().post("/addresses/{@homes[home]}/strike-off", "")
+    :close(district, insists) =>
+      office().post("/districts/{@districts[district]}/close?despite_missing_returns={insists}", "")
+    :dismiss(enumerator) => office().post("/accounts/{@enumerators[enumerator].id}/dismiss", "")
+  }
+}
+
+fn answer_of(reply: Reply) -> Text {
+  if reply.status() is 201 | 204 | 401 { "{reply.status()}" } else { refusal(reply) }
+}
+
+// Takes the step on the server and in the model, which have to give the same answer.
+fn Cast.play(edit self, edit model: Ledger, step: Step) {
+  reply = @send(step)
+  expect (step, answer_of(reply)) == (step, model.apply(step))
+  if model.entries.size > @homes.size { @homes.push(reply.int_at("ids.0")) }
+}
+
+// Each item of a list, as these of its fields.
+fn listed(path: Str, fields: [Str]) -> List<Text> {
+  reply = office().get(path)
+  List.filled_by(reply.int_at("items.size"), at => {
+    fields.map(field => reply.json_at("items.{at}.{field}")).join(" ")
+  })
+}
+
+fn Cast.check_progress(self, model: Ledger) {
+  expect listed("/addresses", ["district_id", "enumerator_id", "status"])
+    == model.entries.map(entry => {
+      holder = entry.assigned_to.last().map(at => @enumerators[at].id)
+      "{@districts[entry.district]} {json.encode(holder)} \"{entry.status()}\""
+    })
+
+  var workloads = List<Text>()
+  for district, district_id in @districts {
+    for at, enumerator in @enumerators {
+      own = model.counted_in(district).filter(entry => entry.assigned_to.last() == at)
+      if own.is_empty() or model.closed.has(district) { continue }
+      outstanding = own.count(entry => entry.returns.is_empty())
+      workloads.push("{district_id} {enumerator.id} {own.size} {outstanding}")
+    }
+  }
+
+  expect listed("/outstanding", ["district_id", "enumerator_id", "assigned", "outstanding"])
+    == workloads
+}
+
+data Resident is json.Json { age: Int, sex: census.Sex }
+
+fn Cast.check_homes(self, model: Ledger) {
+  for home, entry in model.entries {
+    path = "/addresses/{@homes[home]}"
+    for (history, expected) in [("assignments", entry.assigned_to), ("visits", entry.visited_by)] {
+      expect listed("{path}/{history}", ["enumerator_id"])
+        == expected.map(at => "{@enumerators[at].id}")
+    }
+
+    people = entry.returns.last() else continue
+    for at, enumerator in @enumerators {
+      if model.dismissed.has(at) { continue }
+      reply = enumerator.client.get("{path}/return")
+      if entry.assigned_to.last() != at {
+        expect reply.status() == 404
+        continue
+      }
+
+      shown = json.decode<List<Resident>>(reply.json_at("occupants"))
+      expect shown.map(one => (one.age, one.sex)) == people
+      expect reply.int_at("revision") == entry.returns.size
+    }
+  }
+}
+
+// Closes the districts that are still open, and compares each one's tallies with its households.
+fn Cast.check_counts(edit self, edit model: Ledger) {
+  var expected = Map<Text, Int>()
+  for district in 0..district_count {
+    @play(edit model, :close(district, true))
+    for (age, sex) in model.people_in(district) {
+      decade = age - age % 10
+      ages = if age >= 80 { "from_80" } else { "from_{decade}_to_{decade + 9}" }
+      expected.increment("{@districts[district]} {ages} {sex.name}")
+    }
+  }
+
+  stored = test_db.rows("select concat_ws(' ', district_id, age_group, sex, people) from tally")
+  expect stored.filter_map(columns => columns[0]).sorted()
+    == expected.map((group, people) => "{group} {people}").sorted()
+}
+
+test "any run of fieldwork agrees with a ledger, and counts each household once" (seed: u64) {
+  set_time_limit(10m)
+  with_server(() => {
+    var rng = random.new(seed), cast = Cast(), model = Ledger {}
+    for _ in 0..40 {
+      cast.play(edit model, model.draw(edit rng))
+      cast.check_progress(model)
+    }
+
+    cast.check_homes(model)
+    cast.check_counts(edit model)
+  })
+}
