@@ -1,7 +1,9 @@
 // Drawn runs of fieldwork through the real server, against the model in ledger.tests.
+import concurrency_check { Timing }
 import json
 import keys
 import random
+import tasks
 import server/scenarios { Reply }
 import server/test_db
 import ./census
@@ -117,21 +119,24 @@ fn Cast.check_homes(self, model: Ledger) {
   }
 }
 
-// Closes the districts that are still open, and compares each one's tallies with its households.
-fn Cast.check_counts(edit self, edit model: Ledger) {
-  var expected = Map<Text, Int>()
-  for district in 0..district_count {
-    @play(edit model, :close(district, true))
+fn stored_tallies() -> List<Text> {
+  test_db.rows("select concat_ws(' ', district_id, age_group, sex, people) from tally")
+    .filter_map(columns => columns[0])
+    .sorted()
+}
+
+// What `stored_tallies` should be once every district is closed.
+fn Cast.tallies_of(self, model: Ledger) -> List<Text> {
+  var counts = Map<Text, Int>()
+  for district, id in @districts {
     for (age, sex) in model.people_in(district) {
       decade = age - age % 10
       ages = if age >= 80 { "from_80" } else { "from_{decade}_to_{decade + 9}" }
-      expected.increment("{@districts[district]} {ages} {sex.name}")
+      counts.increment("{id} {ages} {sex.name}")
     }
   }
 
-  stored = test_db.rows("select concat_ws(' ', district_id, age_group, sex, people) from tally")
-  expect stored.filter_map(columns => columns[0]).sorted()
-    == expected.map((group, people) => "{group} {people}").sorted()
+  counts.map((group, people) => "{group} {people}").sorted()
 }
 
 test "any run of fieldwork agrees with a ledger, and counts each household once" (seed: u64) {
@@ -144,6 +149,49 @@ test "any run of fieldwork agrees with a ledger, and counts each household once"
     }
 
     cast.check_homes(model)
-    cast.check_counts(edit model)
+    for district in 0..district_count { cast.play(edit model, :close(district, true)) }
+    expect stored_tallies() == cast.tallies_of(model)
+  })
+}
+
+// ## Several callers at once
+
+type Request = step(Step) | read_tallies
+
+// A caller's token is checked before their transaction begins, so a dismissal isn't in the same
+// order as the other steps. A batch's refusal could be that of either home.
+fn can_race(step: Step) -> Bool { step is not :dismiss(_) | :assign(_, [_, _]) }
+
+fn Cast.call(self, request: Request) -> concurrency_check.Call<Request, Text> {
+  concurrency_check.call(request, Timing {}, sent => match sent {
+    :step(step) => answer_of(@send(step))
+    :read_tallies => stored_tallies().join(", ")
+  })
+}
+
+test "steps that are taken at once, and the tallies that they leave, fit some order of them" (
+  seed: u64,
+) {
+  set_time_limit(10m)
+  with_server(() => {
+    var rng = random.new(seed), cast = Cast(), model = Ledger {}
+    for _ in 0..6 { cast.play(edit model, model.draw(edit rng)) }
+
+    plans = List.filled_by(3, _ => List.filled_by(4, _ => model.draw(edit rng)).filter(can_race))
+    var calls = concurrency_check.merge(
+      tasks.map_index(3, at => plans[at].map(step => cast.call(:step(step))))
+    )
+    for district in 0..district_count { calls.push(cast.call(:step(:close(district, true)))) }
+    calls.push(cast.call(:read_tallies))
+
+    expect calls.all(call => call.result is not none)
+    violation = concurrency_check.find_violation(model, calls, (state, call) => {
+      call.result == match call.request {
+        :step(step) => state.apply(step)
+        :read_tallies => cast.tallies_of(state).join(", ")
+      }
+    })
+
+    expect violation is none
   })
 }
