@@ -1,4 +1,5 @@
 // Helpers for writing small censuses and tables in tests.
+import random
 import ./census { AgeGroup, Census, Group }
 import ./layout { Row }
 
@@ -23,4 +24,23 @@ pub fn census_of(districts: [(List<Size>, List<Size>)]) -> Census {
 // Writes each row as a line, with an x for a hidden count.
 pub fn drawn(rows: [Row]) -> List<Text> {
   rows.map(row => row.cells.map(cell => if cell.count is some(n) { "{n}" } else { "x" }).join(" "))
+}
+
+// Counts run from nearly all empty to nearly all large.
+pub fn random_census(edit rng: random.Rng, district_count: Size) -> Census {
+  (most, percent_empty) = (2 + rng.below(30), rng.below(95))
+  var truth = Census {}
+  for district in 1..=district_count {
+    for group in census.groups_in(district) {
+      if rng.below(100) >= percent_empty { truth.people[group] = rng.below(most) }
+    }
+  }
+
+  truth
+}
+
+pub fn random_part<T: Copy + Owned>(edit rng: random.Rng, take items: List<T>) -> List<T> {
+  rng.shuffle(edit items)
+  items.truncate(1 + rng.below(items.size))
+  items
 }

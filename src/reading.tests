@@ -1,6 +1,14 @@
 import keys
-import server/scenarios { anonymous }
-import ./scenes { office, start_publishing, test_keys, with_server }
+import random
+import server/scenarios { TestClient, anonymous }
+import ./attacker { find_fault }
+import ./census { Census }
+import ./examples { random_census, random_part }
+import ./layout { Cell, Row, Threshold }
+import ./scenes {
+  add_district, add_homes, close_district, hire, office, refusal, set_threshold, start_count,
+  start_publishing, test_keys, with_server,
+}
 
 with scenarios, Keys, keys.KeyChecks = test_keys()
 
@@ -20,5 +28,82 @@ test "a published table has its columns, its rows and its totals" {
     expect ada.get("/tables/{id}").text_at("columns.8.age_group") == "80+"
     expect ada.get("/tables").int_at("items.size") == 2
     expect ada.get("/tables/3").status() == 404 and anonymous().get("/tables/1").status() == 401
+  })
+}
+
+// ## From the doorstep to the reader
+
+// Sends in each district's people as one household, and closes it. The districts' ids start at 1.
+fn take_census(truth: Census, district_count: Int, edit rng: random.Rng) {
+  team = start_count()
+  for district in 1..=district_count {
+    if district > 1 { expect add_district("District {district}") == district }
+    var people = List<(Int, census.Sex)>()
+    for group, count in truth.people {
+      if group.district != district { continue }
+      for _ in 0..count {
+        people.push(
+          (if rng.below(2) == 0 { group.age.youngest } else { group.age.oldest }, group.sex)
+        )
+      }
+    }
+
+    homes = add_homes(district, ["{district} Long Lane"])
+    _ = team.assign(team.ann, homes)
+    expect team.ann.submit(homes[0], people).status() == 201
+    expect close_district(district).status() == 204
+  }
+}
+
+// Reads a table as anyone would, by the headings that come with it.
+fn read_table(reader: TestClient, id: Int) -> List<Row> {
+  reply = reader.get("/tables/{id}")
+  columns = json.decode<List<Category>>(reply.json_at("columns"))
+  json.decode<List<Line>>(reply.json_at("rows")).map(line => {
+    expect line.counts.size == columns.size
+    Row {
+      districts: Set.of(line.district_ids),
+      threshold: Threshold(reply.int_at("threshold")),
+      cells: List.filled_by(columns.size, at => Cell {
+        category: columns[at],
+        count: line.counts[at],
+      }),
+    }
+  })
+}
+
+// The other random runs of tables keep them in memory. These are stored, loaded and read back.
+test "the tables that are read are true, never change, and give no small count away" (seed: u64) {
+  set_time_limit(10m)
+  with_server(() => {
+    var rng = random.new(seed)
+    truth = random_census(edit rng, 3)
+    take_census(truth, 3, edit rng)
+
+    ada = hire("ada", :analyst).client
+    var seen = Map<Int, List<Row>>(), threshold = 1 + rng.below(10), lowest = threshold
+    for _ in 0..5 {
+      if rng.below(4) == 0 { threshold = 1 + rng.below(10) }
+      lowest = min(lowest, threshold)
+      set_threshold(threshold)
+
+      (districts, by) =
+        (random_part(edit rng, [1, 2, 3]), random_part(edit rng, copy Dimension.all))
+      reply =
+        ada.post("/tables", json.object().put("by", by).put("district_ids", districts).finish())
+      if reply.status() == 409 {
+        expect refusal(reply) == "409 would_disclose" and threshold > lowest
+        continue
+      }
+
+      rows = read_table(ada, reply.int_at("id"))
+      apart = if by.has(:district) { districts.sorted().map(id => Set.of([id])) } else { [] }
+      expect rows.map(row => copy row.districts) == apart + [Set.of(districts)]
+      expect rows.all(row => row.threshold == threshold)
+      expect seen.get_or_insert(reply.int_at("id"), rows) == rows
+    }
+
+    for id, rows in seen { expect read_table(office(), id) == rows }
+    expect find_fault(truth, 3, seen.values().flat_map(rows => rows)) is none
   })
 }

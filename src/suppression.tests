@@ -1,6 +1,6 @@
 import random
 import ./attacker { find_fault }
-import ./examples { census_of, drawn }
+import ./examples { census_of, drawn, random_census, random_part }
 import ./layout { Dimension, Threshold }
 
 data Archive { truth: Census, rows: List<Row> = [], known: Alternatives = Map() }
@@ -84,25 +84,6 @@ test "the attacker finds what's given away by hiding too little" {
   expect find_fault(truth, 2, rows) == "a count can be shown to be small"
   for at in [6, 7] { rows[0].cells[at].count = none }
   expect find_fault(truth, 2, rows) is none
-}
-
-// Counts run from nearly all empty to nearly all large.
-fn random_census(edit rng: random.Rng, district_count: Size) -> Census {
-  (most, percent_empty) = (2 + rng.below(30), rng.below(95))
-  var truth = Census {}
-  for district in 1..=district_count {
-    for group in census.groups_in(district) {
-      if rng.below(100) >= percent_empty { truth.people[group] = rng.below(most) }
-    }
-  }
-
-  truth
-}
-
-fn random_part<T: Copy + Owned>(edit rng: random.Rng, take items: List<T>) -> List<T> {
-  rng.shuffle(edit items)
-  items.truncate(1 + rng.below(items.size))
-  items
 }
 
 test "no run of tables gives a small count away, and only a raised threshold is refused" (
