@@ -241,5 +241,25 @@ pub Migrations is db.Schema {
         analyze address
         """,
     ),
+    // The record of the count is only added to. Earlier builds keep these rules too.
+    db_rules.on_delete("district_is_kept", "district", "false").ignorable(),
+    db_rules.on_delete("address_is_kept", "address", "false").ignorable(),
+    db_rules.on_delete("assignment_is_kept", "assignment", "false").ignorable(),
+    db_rules.on_delete("visit_is_kept", "visit", "false").ignorable(),
+    db_rules.on_delete("return_is_kept", "household_return", "false").ignorable(),
+    db_rules.on_delete("occupant_is_kept", "occupant", "false").ignorable(),
+    db_rules.on_delete("tally_is_kept", "tally", "false").ignorable(),
+    db_rules.on_update("assignment_is_final", "assignment", "false").ignorable(),
+    db_rules.on_update("visit_is_final", "visit", "false").ignorable(),
+    db_rules.on_update("striking_off_is_final", "address", "not old.is_struck_off").ignorable(),
+    // If an address left a closed district, its household could be counted again in the next.
+    db_rules.on_update(
+      "address_stays_as_listed",
+      "address",
+      """
+        new.district_id = old.district_id and new.line = old.line and new.line_key = old.line_key
+        and new.address_key is not distinct from old.address_key
+        """,
+    ).ignorable(),
   ]
 }

@@ -4,7 +4,10 @@ import sql
 import server/db { Db }
 import server/scenarios
 import server/test_db
-import ./scenes { close_district, start_count, start_publishing, test_keys, with_server }
+import ./scenes {
+  add_district, add_homes, close_district, office, start_count, start_publishing, test_keys,
+  with_server,
+}
 
 with scenarios, Keys, keys.KeyChecks = test_keys()
 
@@ -48,6 +51,10 @@ test "the database refuses a return from another enumerator, or with the wrong h
     _ = team.ann.submit(home, [(30, :male)])
     expect breaks("headcount_matches", "delete from occupant")
     expect breaks(
+      "headcount_matches",
+      "insert into occupant values ({home}, 1, 1, 'Ida', 34, 'female')",
+    )
+    expect breaks(
       "household_return_pkey",
       "insert into household_return values ({home}, 1, {ann}, 0)",
     )
@@ -84,5 +91,59 @@ test "the database keeps a published table as it is" {
     expect breaks("publication_is_final", "update publication set threshold = 1")
     expect breaks("published_row_is_final", "update publication_row set counts = array[2, 20, 22]")
     expect breaks("published_row_is_kept", "delete from publication_row")
+  })
+}
+
+// Each statement leaves the headcounts and the references right, so only its own rule stops it.
+test "the database deletes nothing that has been recorded" {
+  with_server(() => {
+    team = start_count()
+    empty = add_district("Empty")
+    unassigned = add_homes(team.district, ["4 High St"])[0]
+    _ = team.ann.submit(team.homes[0], [])
+    _ = team.ann.submit(team.homes[0], [(30, :male)], replaces: 1)
+    expect breaks("district_is_kept", "delete from district where id = {empty}")
+    expect breaks("address_is_kept", "delete from address where id = {unassigned}")
+    expect breaks("assignment_is_kept", "delete from assignment")
+    expect breaks("visit_is_kept", "delete from visit")
+    expect breaks("return_is_kept", "delete from household_return where revision = 1")
+    expect breaks(
+      "occupant_is_kept",
+      """
+        with gone as (delete from occupant returning address_id, revision)
+        insert into occupant select address_id, revision, 1, 'Ida', 34, 'female' from gone
+        """,
+    )
+
+    _ = close_district(team.district)
+    expect breaks("tally_is_kept", "delete from tally")
+  })
+}
+
+test "the database keeps an address as it was listed, with its history" {
+  with_server(() => {
+    team = start_count()
+    (south, home, struck) = (add_district("South"), team.homes[0], team.homes[2])
+    _ = team.ann.submit(home, [(30, :male)])
+    _ = office().post("/addresses/{struck}/strike-off", "")
+    expect breaks("visit_is_final", "update visit set address_id = {team.homes[1]}")
+    expect breaks("assignment_is_final", "update assignment set enumerator_id = {team.bob.id}")
+    expect breaks(
+      "striking_off_is_final",
+      "update address set is_struck_off = false where id = {struck}",
+    )
+
+    edits: [Sql] = [
+      "update address set line = '9 Low Rd' where id = {home}",
+      "update address set line_key = '9 low rd' where id = {home}",
+      "update address set address_key = null where id = {home}",
+    ]
+
+    for statement in edits { expect breaks("address_stays_as_listed", statement) }
+    _ = close_district(team.district)
+    expect breaks(
+      "address_stays_as_listed",
+      "update address set district_id = {south} where id = {home}",
+    )
   })
 }
