@@ -261,5 +261,66 @@ pub Migrations is db.Schema {
         and new.address_key is not distinct from old.address_key
         """,
     ).ignorable(),
+    // These are triggers and not rules. A rule is checked at the commit, when even a district's own
+    // tallies would find it closed, and it would have all of a district's writers take turns. The
+    // lock only holds up a closing.
+    db.step(
+      "create_closed_district_check",
+      """
+        create function refuse_if_closed() returns trigger language plpgsql as $$
+        begin
+          if (select is_closed from district where id = new.district_id for share) then
+            raise check_violation using
+              constraint = tg_name, message = 'the transaction would break the rule ' || tg_name;
+          end if;
+          return null;
+        end $$
+        """,
+    ).ignorable(),
+    db.step(
+      "no_address_after_closing",
+      """
+        create trigger no_address_after_closing after insert on address
+          for each row execute function refuse_if_closed()
+        """,
+    ).ignorable(),
+    db.step(
+      "no_tally_after_closing",
+      """
+        create trigger no_tally_after_closing after insert on tally
+          for each row execute function refuse_if_closed()
+        """,
+    ).ignorable(),
+    // So a tally can only be added by the transaction that closes its district.
+    db_rules.on_insert(
+      "no_tally_before_closing",
+      "tally",
+      "(select is_closed from district where id = new.district_id)",
+    ).ignorable(),
+    // This works out the age groups for itself, so it also checks census.stet's.
+    db_rules.on_update(
+      "tallies_match_occupants",
+      "district",
+      """
+        not new.is_closed
+        or (
+          select array_agg(array[age_group, sex, people::text] order by age_group, sex)
+          from tally where district_id = new.id
+        ) is not distinct from (
+          select array_agg(
+            array[counted.age_group, counted.sex, counted.people::text]
+            order by counted.age_group, counted.sex)
+          from (
+            select cohort.sex, cohort.people,
+              case when cohort.youngest = 80 then 'from_80'
+                else 'from_' || cohort.youngest || '_to_' || cohort.youngest + 9 end as age_group
+            from (
+              select least(occupant.age / 10 * 10, 80) as youngest, occupant.sex, count(*) as people
+              from address join occupant
+                on occupant.address_id = address.id and occupant.revision = address.revision
+              where address.district_id = new.id and not address.is_struck_off
+              group by 1, 2) cohort) counted)
+        """,
+    ).ignorable(),
   ]
 }

@@ -11,15 +11,22 @@ import ./scenes {
 
 with scenarios, Keys, keys.KeyChecks = test_keys()
 
-// Returns whether the database refuses to commit the statement because of this rule or constraint.
-fn breaks(rule: Str, statement: Sql) -> Bool {
+// Returns why the database refuses to commit the statements, or none if it commits them.
+fn refusal_of(statements: [Sql]) -> Text? {
   with db.Pool = db.new_pool(), Db = test_db.of_scene() {
-    db.transaction(tx => tx.execute(db.unchecked(statement))) catch e {
-      return "{e.detail()}".contains(rule)
+    db.transaction(tx => {
+      for statement in statements { tx.execute(db.unchecked(statement)) }
+    }) catch e {
+      return "{e.detail()}"
     }
   }
 
-  false
+  none
+}
+
+// Returns whether the statement is refused because of this rule or constraint.
+fn breaks(rule: Str, statement: Sql) -> Bool {
+  refusal_of([statement]) is some(why) and why.contains(rule)
 }
 
 test "the database keeps a visited home with its enumerator" {
@@ -144,6 +151,68 @@ test "the database keeps an address as it was listed, with its history" {
     expect breaks(
       "address_stays_as_listed",
       "update address set district_id = {south} where id = {home}",
+    )
+  })
+}
+
+test "the database only closes a district whose tallies are right for each age group and sex" {
+  with_server(() => {
+    team = start_count()
+    _ = team.ann.submit(team.homes[0], [(9, :male), (10, :male), (10, :male), (95, :female)])
+    (boy, teens, woman) = ("from_0_to_9 male 1", "from_10_to_19 male 2", "from_80 female 1")
+    for wrong in [
+      [boy, teens, "from_80 male 1"],
+      [boy, teens, "from_70_to_79 female 1"],
+      ["from_0_to_9 male 2", "from_10_to_19 male 1", woman],
+    ] {
+      expect refusal_to_close(team.district, wrong) is some(why)
+        and why.contains("tallies_match_occupants")
+    }
+
+    expect refusal_to_close(team.district, [boy, teens, woman]) is none
+  })
+}
+
+// Each tally is an age group, a sex and a count.
+fn refusal_to_close(district: Int, tallies: [Str]) -> Text? {
+  refusal_of([
+    """
+      insert into tally select {district}, part[1], part[2], part[3]::bigint
+      from unnest({tallies}::text[]) line, string_to_array(line, ' ') part
+      """,
+    "update district set is_closed = true where id = {district}",
+  ])
+}
+
+test "the database adds nothing to a closed district, and no tally to an open one" {
+  with_server(() => {
+    team = start_count()
+    (north, home, ann) = (team.district, team.homes[0], team.ann.id)
+    expect breaks(
+      "no_tally_before_closing",
+      "insert into tally values ({north}, 'from_80', 'male', 1)",
+    )
+
+    _ = close_district(north)
+    expect breaks(
+      "no_tally_after_closing",
+      "insert into tally values ({north}, 'from_80', 'male', 1)",
+    )
+    expect breaks(
+      "no_address_after_closing",
+      "insert into address (district_id, line, line_key) values ({north}, '4 High St', '4 high st')",
+    )
+
+    expect breaks(
+      "latest_return_counts",
+      "insert into household_return values ({home}, 1, {ann}, 0)",
+    )
+    expect breaks(
+      "closed_address_is_final",
+      """
+        with added as (insert into household_return values ({home}, 1, {ann}, 0))
+        update address set revision = 1 where id = {home}
+        """,
     )
   })
 }

@@ -75,13 +75,16 @@ test "a table is refused if a raised threshold covers a count that's already out
   })
 }
 
-// This runs once for each fault, so it starts from counts that are already closed.
+// This runs once for each fault, so it starts from counts that are already closed. The rules
+// would refuse those, since they have no households.
 const closed_counts: List<Sql> = [
   "insert into district (name, is_closed) values ('North', true), ('South', true)",
+  "alter table tally disable trigger user",
   """
     insert into tally values (1, 'from_80', 'female', 2), (1, 'from_80', 'male', 20),
       (2, 'from_80', 'female', 10), (2, 'from_80', 'male', 10)
     """,
+  "alter table tally enable trigger user",
   "insert into threshold (value, set_by) values (5, 1)",
 ]
 

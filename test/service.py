@@ -77,6 +77,8 @@ def add_closed_districts(count, most):
     run_sql(f"""
         set seed = 0.5;
         insert into district (name, is_closed) select 'D' || n, true from generate_series(1, {count}) n;
+        -- The rules would refuse these, since they have no households.
+        alter table tally disable trigger user;
         insert into tally select * from (
           select id, age_group, sex,
             floor(random() * case when age = 8 then least(8, {most}) else {most} end) as people
@@ -84,6 +86,7 @@ def add_closed_districts(count, most):
             select age, case when age = 8 then 'from_80' else format('from_%s_to_%s', age * 10, age * 10 + 9) end
             from generate_series(0, 8) age) ages (age, age_group)) drawn
         where people > 0;
+        alter table tally enable trigger user;
         analyze district, tally""")
 
 
