@@ -9,6 +9,10 @@ limits src/main.stet
   only src/access may use server/tables
   nobody may use db.unchecked
 
+  // One file reads who lives at a home, for its enumerator, and one counts them for the tallies.
+  only src/returns may use src/access.Enumerator.occupants, src/access.Enumerator.returns
+  only src/closing may use src/access.Office.people_counted_in, src/access.Office.tallies
+
   // One file reads the true counts for an analyst, and it only saves a table that's been checked.
   only src/archive may use src/access.Analyst.tallies, src/access.Analyst.alternatives
   only src/archive may use src/access.Analyst.publication_rows
