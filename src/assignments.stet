@@ -33,14 +33,21 @@ fn assign(supervisor: Supervisor, edit tx: Tx, new: NewAssignment) {
   moved = homes.filter(home => home.enumerator_id != enumerator)
   for home in moved {
     home.enforce(home.refusal_to_reassign())
-    tx.must_change(
-      "update {supervisor.addresses()} set enumerator_id = {enumerator} where id = {home.id}"
-    )
-    tx.execute("""
-      insert into {supervisor.assignments()} (address_id, enumerator_id, supervisor_id)
-      values ({home.id}, {enumerator}, {supervisor.id})
-      """)
+    hand_over(supervisor, edit tx, home, enumerator)
   }
+}
+
+fn hand_over(supervisor: Supervisor, edit tx: Tx, home: Home, enumerator: Int) {
+  proved require home.is_being_counted()
+  proved require home.status is :unassigned | :unvisited or home.is_enumerator_dismissed
+
+  tx.must_change(
+    "update {supervisor.addresses()} set enumerator_id = {enumerator} where id = {home.id}"
+  )
+  tx.execute("""
+    insert into {supervisor.assignments()} (address_id, enumerator_id, supervisor_id)
+    values ({home.id}, {enumerator}, {supervisor.id})
+    """)
 }
 
 data Assignment is Json, Row { id: Int, enumerator_id: Int, supervisor_id: Int, made_at: Moment }

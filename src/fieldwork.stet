@@ -31,7 +31,7 @@ pub type Refusal =
   | not_latest
   | wrong_headcount
 
-spec fn Home.is_being_counted(self) -> Bool {
+pub spec fn Home.is_being_counted(self) -> Bool {
   not @is_district_closed and @status is not :struck_off
 }
 
@@ -69,6 +69,9 @@ pub fn Home.refusal_of_return(self, sent: Submission) -> Refusal? {
       and @enumerator_id == sent.sender
       and sent.headcount == sent.people_listed
       and sent.replaces == @revision)
+
+  // Anyone else gets the same refusal whatever they send, so they can't probe the home's return.
+  claim if @enumerator_id != sent.sender { result == :not_your_address }
 
   if @refusal_of_visit(sent.sender) is some(reason) { return reason }
   if sent.headcount != sent.people_listed { return :wrong_headcount }

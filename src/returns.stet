@@ -42,6 +42,11 @@ fn submit(enumerator: Enumerator, edit tx: Tx, id: Int, household: Household) ->
 data StoredOccupant is Row { address_id: Int, revision: Int, position: Int, occupant: Occupant }
 
 fn save(enumerator: Enumerator, edit tx: Tx, home: Home, household: Household) -> Receipt {
+  // Any route that saves a return has to have checked these.
+  proved require home.is_being_counted() and home.enumerator_id == enumerator.id
+  proved require household.headcount == household.occupants.size
+  proved require household.replaces == home.revision
+
   revision = if home.revision is some(last) { last + 1 } else { 1 }
   tx.execute("""
     insert into {enumerator.returns()} (address_id, revision, enumerator_id, headcount)

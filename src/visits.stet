@@ -29,6 +29,8 @@ fn add_visit(enumerator: Enumerator, edit tx: Tx, id: Int, new: NewVisit) -> Cre
 }
 
 pub fn record(enumerator: Enumerator, edit tx: Tx, home: Home, outcome: Outcome) -> Added {
+  proved require home.is_being_counted() and home.enumerator_id == enumerator.id
+
   row.required(tx.execute_one<Added>("""
     insert into {enumerator.visits()} (address_id, enumerator_id, outcome)
     values ({home.id}, {enumerator.id}, {outcome}) returning id
