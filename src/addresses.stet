@@ -2,13 +2,13 @@
 import error
 import json { Json }
 import sql { Row }
-import unicode
 import server/db { Page, Tx }
 import server/http { Created }
 import server/owned
 import server/verbs { Verbs }
 import ./access { Enumerator, Office, Overseer }
 import ./accounts { Added }
+import ./address_keys { address_key, line_key }
 import ./districts
 import ./fieldwork { Home, Status }
 
@@ -20,47 +20,6 @@ pub fn add_routes(edit router: http.Router<Int>) {
   // The keys of 1,000 long addresses full of accents can take longer than the usual 250 ms.
   limits = http.Options { cpu: 2s }
   router.with(limits, group => group.change("POST /districts/:id/addresses", add_addresses))
-}
-
-// The line's words without their case, with one space between each. This and `address_key` are
-// stored, so changing either would leave the addresses that are already listed unprotected.
-fn line_key(line: Str) -> Text {
-  var spaced = ""
-  for char in line.chars {
-    spaced.push_char(if char.is_space() or char is ',' | '.' { ' ' } else { char })
-  }
-
-  unicode.name_key(spaced.words().list().join(" "))
-}
-
-// Two addresses with the same key are the same home. A space is only kept between digits, so that
-// "Flat 1, 23" isn't "Flat 12, 3", and not even there in a postcode such as "CB7 4AA".
-fn address_key(line: Str) -> Text {
-  var joined = "", is_after_digit = false, is_after_space = false
-  for char in line_key(line).chars {
-    if char != ' ' {
-      if is_after_space and is_after_digit and unicode.is_digit(char) { joined.push(' ') }
-      joined.push_char(char)
-      is_after_digit = unicode.is_digit(char)
-    }
-
-    is_after_space = char == ' '
-  }
-
-  key = unicode.nfc(joined)  // A space may have stood between a letter and its accent.
-  if key.cut_last(' ') is (start, some(end)) and is_end_of_postcode(end) {
-    start + end
-  } else {
-    key
-  }
-}
-
-// One digit and two letters, each with any accents that it has.
-fn is_end_of_postcode(text: Str) -> Bool {
-  unicode.graphemes(text).filter_map(shown => shown.chars.first()) is [digit, first, second]
-    and unicode.is_digit(digit)
-    and unicode.is_letter(first)
-    and unicode.is_letter(second)
 }
 
 // The whole postal address, with its town or postcode.

@@ -5,6 +5,7 @@ import tasks
 import server/db { Db }
 import server/scenarios
 import server/test_db
+import ./address_keys { address_key, line_key }
 import ./spellings
 import ./scenes {
   add_district, add_homes, close_district, office, post_homes, refusal, start_count, test_keys,

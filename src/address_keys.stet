@@ -1,0 +1,98 @@
+// When two addresses are the same home. Both keys are stored, so changing either would leave the
+// addresses that are already listed unprotected.
+import unicode
+
+// The line's words without their case, with one space between each.
+pub fn line_key(line: Str) -> Text {
+  unicode.name_key(with_spaces_for_gaps(line).words().list().join(" "))
+}
+
+// Two addresses with the same key are the same home. A space is only kept between digits, so that
+// "Flat 1, 23" isn't "Flat 12, 3", and not even there in a postcode such as "CB7 4AA".
+pub fn address_key(line: Str) -> Text {
+  // A space may have stood between a letter and its accent.
+  with_postcode_joined(unicode.nfc(with_breaks_only(line_key(line))))
+}
+
+spec fn code_of(char: Char) -> Int { Int(u32(char)) }
+
+fn with_spaces_for_gaps(line: Str) -> Text {
+  claim utf8_chars(result) == line.chars.remaining().map(char => spaced_code(char))
+
+  spec var done: List<Char> = []
+  var spaced = ""
+  for char in line.chars {
+    invariant done + _rest.chars.remaining() == line.chars.remaining()
+    invariant utf8_chars(spaced) == done.map(one => spaced_code(one))
+
+    spaced.push_char(if char.is_space() or char is ',' | '.' { ' ' } else { char })
+    spec done = done + [char]
+  }
+
+  spaced
+}
+
+spec fn spaced_code(char: Char) -> Int {
+  if char.is_space() or char == ',' or char == '.' { 32 } else { code_of(char) }
+}
+
+// Every character but the spaces, with one space wherever there were any between two digits.
+spec fn breaks_only(chars: [Char]) -> [Char] {
+  // Nothing but a space is ever lost or added, so no other difference can be overlooked.
+  claim result.filter(char => char != ' ') == chars.filter(char => char != ' ')
+
+  last = chars.last() else return []
+  before = chars[..chars.size - 1]
+  if last == ' ' { return breaks_only(before) }
+  is_break = before.last() == ' ' and ends_in_digit(before) and unicode.is_digit(last)
+  breaks_only(before) + if is_break { [' ', last] } else { [last] }
+}
+
+// Spaces at the end are passed over.
+spec fn ends_in_digit(chars: [Char]) -> Bool {
+  last = chars.last() else return false
+  if last == ' ' { ends_in_digit(chars[..chars.size - 1]) } else { unicode.is_digit(last) }
+}
+
+fn with_breaks_only(words: Str) -> Text {
+  claim utf8_chars(result) == breaks_only(words.chars.remaining()).map(char => code_of(char))
+
+  spec var done: List<Char> = []
+  var joined = "", is_after_digit = false, is_after_space = false
+  for char in words.chars {
+    invariant done + _rest.chars.remaining() == words.chars.remaining()
+    invariant utf8_chars(joined) == breaks_only(done).map(one => code_of(one))
+    invariant is_after_digit == ends_in_digit(done) and is_after_space == (done.last() == ' ')
+
+    if char != ' ' {
+      if is_after_space and is_after_digit and unicode.is_digit(char) { joined.push(' ') }
+      joined.push_char(char)
+      is_after_digit = unicode.is_digit(char)
+    }
+
+    is_after_space = char == ' '
+    spec done = done + [char]
+  }
+
+  joined
+}
+
+fn with_postcode_joined(key: Str) -> Text {
+  // The last break is the only thing that can go.
+  claim result == key
+    or (key.find_last(' ') is some(at) and result.bytes == key.bytes[..at] + key.bytes[at + 1..])
+
+  if key.cut_last(' ') is (start, some(end)) and is_end_of_postcode(end) {
+    start + end
+  } else {
+    key
+  }
+}
+
+// One digit and two letters, each with any accents that it has.
+fn is_end_of_postcode(text: Str) -> Bool {
+  unicode.graphemes(text).filter_map(shown => shown.chars.first()) is [digit, first, second]
+    and unicode.is_digit(digit)
+    and unicode.is_letter(first)
+    and unicode.is_letter(second)
+}
