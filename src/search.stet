@@ -219,7 +219,7 @@ fn Search.best_step(
   // Where nothing has been published, people can always be added from nowhere.
   claim if needed > 0 and not @index.has(district) { result is not none }
 
-  proof moves.someone_can_arrive(target)
+  proof moves.someone_can_arrive(target)  // That move is always among the choices.
   var best = @best_step_alone(district, moves.moves_into[target], needed)
   spec was_found = best is not none
   here = @plan.place_of(district)
@@ -229,15 +229,11 @@ fn Search.best_step(
     if best is some(step) and step.cost == 0 { break }
     (there, people_there) = (@plan.place_of(neighbor.id), @people[neighbor.id])
     for move in moves.moves_into[target] {
-      invariant if was_found { best is not none }
-
       if (move.own.changed & neighbor.shown_here) != 0 { continue }
       most = room_for(move.own, @people[district], needed)
       if not is_better(most, @plan.cost_in_row(here, move.own), best) { continue }
 
       for offset in move.offsets {
-        invariant if was_found { best is not none }
-
         if (offset.change.changed & neighbor.shown_there) != 0 { continue }
         if (offset.together & neighbor.shown_together) != 0 { continue }
         people = room_for(offset.change, people_there, most)

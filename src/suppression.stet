@@ -16,6 +16,7 @@ pub fn protect(truth: Census, earlier: [Row], known: Alternatives, table: Layout
       and safety.protects_small_groups(truth, earlier + safe.rows, safe.alternatives)
   }
 
+  // It's the table that was asked for, and each visible figure is the true count.
   claim if result is some(safe) {
     table.describes(safe.rows) and safety.are_true(truth, earlier + safe.rows)
   }
@@ -34,7 +35,8 @@ pub fn protect(truth: Census, earlier: [Row], known: Alternatives, table: Layout
     }
   }
 
-  // The first claim gives the next call what this one asks of `known`, and no tables need none.
+  // Only a raised threshold is refused. The condition on `known` holds before the first table, and
+  // the first claim gives it for each one after that.
   claim if safety.protects_small_groups(truth, earlier, known)
       and not search.raises_threshold(earlier, table) {
     result is not none
@@ -67,12 +69,7 @@ fn rows_to_publish(truth: Census, table: Layout, alternatives: Alternatives) -> 
       touched.extend(index.get(shift.group.district) else continue)
     }
 
-    for at in touched {
-      invariant table.describes(rows) and safety.are_true(truth, rows)
-      invariant every row in rows { hides_only_changes(row, alternatives) }
-
-      hide_changes(edit rows[at], shifts)
-    }
+    for at in touched { hide_changes(edit rows[at], shifts) }
   }
 
   rows
