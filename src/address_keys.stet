@@ -78,9 +78,12 @@ fn with_breaks_only(words: Str) -> Text {
 }
 
 fn with_postcode_joined(key: Str) -> Text {
-  // The last break is the only thing that can go.
-  claim result == key
-    or (key.find_last(' ') is some(at) and result.bytes == key.bytes[..at] + key.bytes[at + 1..])
+  // The last break goes exactly when the end of a postcode follows it, and nothing else does.
+  claim if key.find_last(' ') is some(at) and is_end_of_postcode(key[at + 1..]) {
+    result.bytes == key.bytes[..at] + key.bytes[at + 1..]
+  } else {
+    result == key
+  }
 
   if key.cut_last(' ') is (start, some(end)) and is_end_of_postcode(end) {
     start + end
