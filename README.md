@@ -83,30 +83,60 @@ the ones that matter most first. With 10,000 districts a table takes a second or
 at the highest threshold. That grows slowly with the number of tables.
 
 ## What's proved, and what isn't
-**Proved**
-- If the safety check passes a set of tables, none shows a count below its threshold. And for any
-  such count in their districts, be it a cell, a total or a difference between tables, there's a
-  population with no negative counts that gives the same visible figures and in which it isn't
-  small. So no arithmetic on those figures can recover it.
+**Proved**, for the calls that return
+- Closing adds up the people that it's given into the right tally for each age group and sex, and
+  each age is in exactly one age group. The query that finds those people is checked by Postgres's
+  rule below, and tested.
+- A new table has the rows and columns that were asked for, and each visible figure is the sum of
+  its tallies.
+- A figure is only hidden if it's changed by the alternative of a group that's below a threshold, in
+  this table or an earlier one. So if there's no such group, nothing is hidden. That the
+  alternatives change few figures is only tested.
+- A table is only refused as `would_disclose` if one of its districts has been in earlier tables,
+  and all of those had a lower threshold. That assumes that the last table's alternatives were
+  stored and loaded whole.
+- The safety check passes a set of tables exactly when every visible figure is true and reaches its
+  threshold, and each small group has an alternative. Then for any small count in their districts,
+  be it a cell, a total or a difference between tables, there's a population with no negative counts
+  that gives the same visible figures and in which it isn't small. So no arithmetic on those figures
+  can recover it.
 - The rule for returns accepts one exactly when it's from the current enumerator, its headcount
   matches, it replaces the latest revision if there's one, and the address is still being counted.
-  The rules for visits and reassignment are proved in the same way. Loading the facts that they go
-  by, and acting on their answers, is only tested.
-- Each age is in exactly one age group.
+  The rules for visits and reassignment are proved in the same way, and the functions that save the
+  three are only called when their rule allows it. Loading the facts that the rules go by, and the
+  statements that save, are only tested.
+- Three steps of comparing addresses: commas, full stops and every kind of space become plain
+  spaces; those are all dropped, but for one wherever they're between digits; and the last is
+  dropped too if the end of a postcode follows. The steps lose no other character. Trimming, folding
+  case and accents, recognizing the end of a postcode, and putting the steps together are only
+  tested.
 
 **Checked on every call**
 - Each new table goes through the safety check, with all of the earlier ones, before it's saved.
-- Postgres refuses a return or a visit from another enumerator, a wrong headcount, a second counted
-  return for an address, moving a visited home, a district's tally that differs from its headcounts,
-  and any update to a return, a tally or a published table.
+  If the search's answer failed it, the request would get 500, and nothing would be published.
+- Postgres refuses these, unless someone turns its triggers off or truncates a table:
+  - a return or a visit from another enumerator, a wrong headcount, a second counted return for an
+    address, or moving a visited home whose enumerator hasn't been dismissed
+  - closing a district unless each tally is the number of people of its age group and sex on the
+    returns that count, or adding a tally at any other time
+  - adding an address or a return to a closed district, or any update to it or its addresses
+  - changing an address's district or text, or any update to one that's struck off
+  - updating or deleting an assignment, a visit, a return, an occupant, a tally or a published
+    table, and deleting a district or an address
 
 **Only tested**
-- That the figures are the right ones, that the search succeeds and hides little, and that earlier
-  tables are saved and loaded whole, through races and crashes. Random runs of tables are also
-  attacked by a solver that shares no code with the search or the check.
+- That no household is counted twice, and the statuses and outstanding counts. Random runs of
+  listing, assigning, visiting, returning, correcting, striking off, dismissing and closing are
+  compared with a model. So are three callers at once, though not with dismissals.
+- That the search's answer passes the check and hides little, and that tables are saved, loaded and
+  shown whole, through races and crashes. Random runs of tables, both in memory and from the returns
+  to the replies, are attacked by a solver that shares no code with the search or the check.
 - That an address is refused exactly when the same one is listed, even by an earlier build. Every
   short run of a few digits, letters and gaps is compared with a model, and so are random listings.
-- Sign-in and roles, and the outstanding counts.
+- That no reply to anyone but a home's enumerator depends on who lives there, apart from what the
+  tables make of the counts. Three scenes are each played with different households, and every route
+  has to send the others the same bytes.
+- Sign-in and roles.
 
-**Not covered:** what a reader knows from elsewhere, or might infer from which cells were hidden or
-which tables were refused.
+**Not covered:** what a reader knows from elsewhere, or might infer from which cells were hidden,
+which tables were refused, or how long a reply takes.

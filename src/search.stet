@@ -1,6 +1,6 @@
 // Looks for an alternative for each small group (safety.stet says what that is). It has to leave
 // the earlier tables' visible figures as they are, and should change few of the new table's, since
-// each that it changes has to be hidden. The search is greedy, and nothing here is trusted.
+// each that it changes has to be hidden. The search is greedy, and safety doesn't rest on it.
 import ./census { Census }
 import ./layout { Layout, Row }
 import ./moves { Categories, Change, Kind, Move, Offset, kinds }

@@ -1,5 +1,5 @@
 // A model of when two addresses are the same home. It builds each line from parts whose meaning it
-// knows, and so shares no code with addresses.stet, which has to read that from the text.
+// knows, and so shares no code with address_keys.stet, which has to read that from the text.
 import sim
 
 pub type Symbol = one | arabic_two | a | e_acute | dash
