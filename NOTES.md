@@ -17,7 +17,8 @@
 9. Addresses that aren't the same can all be listed.
 10. A count never changes once it has been published. The office closes a district for good before
     it's in a table.
-11. A visible figure is the true count, from the latest return of each address that isn't struck off.
+11. A visible figure is the true count, from the latest return of each address that isn't
+    struck off.
 12. A figure is only hidden to protect a count below a threshold, and a table is only refused for
     what it would disclose if it raises the threshold of one of its districts.
 13. No district, address, assignment, visit, return or tally is ever deleted.
