@@ -75,6 +75,22 @@ test "a table is refused if a raised threshold covers a count that's already out
   })
 }
 
+test "a raised threshold covers a count that's left by subtracting from an earlier table" {
+  with_server(() => {
+    ada = start_publishing([(1, 20), (10, 10)])
+    set_threshold(1)
+    _ = ada.post("/tables", `{"by":["sex"]}`)
+    set_threshold(10)
+    _ = ada.post("/tables", `{"by":["sex"],"district_ids":[2]}`)
+    expect stored_rows() == ["11 30 41", "x x 20"]
+
+    // Lowering it again doesn't show what that table protected.
+    set_threshold(1)
+    _ = ada.post("/tables", `{"by":["sex"],"district_ids":[2]}`)
+    expect stored_rows() == ["11 30 41", "x x 20", "x x 20"]
+  })
+}
+
 // This runs once for each fault, so it starts from counts that are already closed. The rules
 // would refuse those, since they have no households.
 const closed_counts: List<Sql> = [
