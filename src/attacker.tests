@@ -1,7 +1,7 @@
 // A reader who tries to work out counts from the visible figures, written from the spec alone. It
 // knows nothing of alternatives, and calls nothing that the search or the check does.
 import ./census { AgeGroup, Census, Group, Sex }
-import ./layout { Cell, Row }
+import ./layout { Category, Row }
 
 // A figure, as a 1 for each group that it counts and a 0 for the others.
 type Sum = List<Int>
@@ -20,11 +20,11 @@ fn all_groups(district_count: Int) -> List<Group> {
   groups
 }
 
-fn sum_for(row: Row, cell: Cell, groups: [Group]) -> Sum {
+fn sum_for(districts: Set<Int>, category: Category, groups: [Group]) -> Sum {
   groups.map(group => {
-    if not row.districts.has(group.district) { return 0 }
-    if cell.category.age_group is some(age) and age != group.age { return 0 }
-    if cell.category.sex is some(sex) and sex != group.sex { return 0 }
+    if not districts.has(group.district) { return 0 }
+    if category.age_group is some(age) and age != group.age { return 0 }
+    if category.sex is some(sex) and sex != group.sex { return 0 }
     1
   })
 }
@@ -67,19 +67,41 @@ fn value_of(sum: Sum, counts: [Int]) -> Int {
   value
 }
 
+// What someone has learned from some tables' visible figures.
+type Reader { known: List<(Size, Sum)>, most: List<Int> }
+
+fn Reader.new(rows: [Row], groups: [Group]) -> Reader {
+  visible = rows.flat_map(row => {
+    row.cells.filter_map(cell => (sum_for(row.districts, cell.category, groups), try cell.count))
+  })
+
+  var known = List<(Size, Sum)>()
+  for (sum, _) in visible {
+    left = remainder(sum, known)
+    if left.find_where(term => term != 0) is some(pivot) { known.push((pivot, left)) }
+  }
+
+  Reader { known, most: upper_bounds(visible, groups.size) }
+}
+
+fn Reader.can_work_out(self, sum: Sum) -> Bool { remainder(sum, @known).all(term => term == 0) }
+
+fn Reader.can_show_below(self, sum: Sum, threshold: Int) -> Bool {
+  value_of(sum, @most) < threshold
+}
+
 // Says what's wrong with these tables, if anything is. The districts are 1 to `district_count`.
 pub fn find_fault(truth: Census, district_count: Int, rows: [Row]) -> Text? {
   groups = all_groups(district_count)
   counts = groups.map(group => Int(truth.people.get(group) else 0))
 
-  var visible = List<(Sum, Int)>(), secrets = List<(Sum, Int)>()
+  var secrets = List<(Sum, Int)>()
   for row in rows {
     for cell in row.cells {
-      sum = sum_for(row, cell, groups)
+      sum = sum_for(row.districts, cell.category, groups)
       if cell.count is some(count) {
         if count != value_of(sum, counts) { return "a figure is wrong" }
         if count < row.threshold { return "a small count is shown" }
-        visible.push((sum, count))
       } else if value_of(sum, counts) < row.threshold {
         secrets.push((sum, row.threshold))
       }
@@ -94,17 +116,48 @@ pub fn find_fault(truth: Census, district_count: Int, rows: [Row]) -> Text? {
     }
   }
 
-  var known = List<(Size, Sum)>()
-  for (sum, _) in visible {
-    left = remainder(sum, known)
-    if left.find_where(term => term != 0) is some(pivot) { known.push((pivot, left)) }
-  }
-
-  most = upper_bounds(visible, groups.size)
+  reader = Reader(rows, groups)
   for (sum, threshold) in Set.of(secrets) {
-    if remainder(sum, known).all(term => term == 0) { return "a small count can be worked out" }
-    if value_of(sum, most) < threshold { return "a count can be shown to be small" }
+    if reader.can_work_out(sum) { return "a small count can be worked out" }
+    if reader.can_show_below(sum, threshold) { return "a count can be shown to be small" }
   }
 
   none
+}
+
+// Says what the new table gives away that the earlier ones hadn't, of any count that's below its
+// threshold. The count may be of any districts, whether or not the table has them.
+pub fn find_new_leak(truth: Census, district_count: Int, earlier: [Row], table: [Row]) -> Text? {
+  groups = all_groups(district_count)
+  counts = groups.map(group => Int(truth.people.get(group) else 0))
+  (before, after) = (Reader(earlier, groups), Reader(earlier + table, groups))
+  threshold = table[0].threshold
+
+  for districts in every_selection(district_count) {
+    for category in every_category() {
+      sum = sum_for(districts, category, groups)
+      if value_of(sum, counts) >= threshold { continue }
+      if after.can_work_out(sum) and not before.can_work_out(sum) {
+        return "a small count can now be worked out"
+      }
+
+      if after.can_show_below(sum, threshold) and not before.can_show_below(sum, threshold) {
+        return "a count can now be shown to be small"
+      }
+    }
+  }
+
+  none
+}
+
+fn every_selection(district_count: Int) -> List<Set<Int>> {
+  var selections: List<List<Int>> = [[]]
+  for district in 1..=district_count { selections += selections.map(ids => ids + [district]) }
+  selections[1..].map(ids => Set.of(ids))
+}
+
+fn every_category() -> List<Category> {
+  ages: List<AgeGroup?> = AgeGroup.all.map(age => some(age)) + [none]
+  sexes: List<Sex?> = [:female, :male, none]
+  ages.flat_map(age_group => sexes.map(sex => Category { age_group, sex }))
 }

@@ -39,6 +39,17 @@ pub fn random_census(edit rng: random.Rng, district_count: Size) -> Census {
   truth
 }
 
+// Some districts have few people, and others have no small count at all.
+pub fn uneven_census(edit rng: random.Rng, district_count: Size) -> Census {
+  var truth = Census {}
+  for district in 1..=district_count {
+    least = if rng.below(2) == 0 { rng.below(3) } else { 20 }
+    for group in census.groups_in(district) { truth.people[group] = least + rng.below(4) }
+  }
+
+  truth
+}
+
 pub fn random_part<T: Copy + Owned>(edit rng: random.Rng, take items: List<T>) -> List<T> {
   rng.shuffle(edit items)
   items.truncate(1 + rng.below(items.size))

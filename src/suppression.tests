@@ -1,6 +1,6 @@
 import random
-import ./attacker { find_fault }
-import ./examples { census_of, drawn, random_census, random_part }
+import ./attacker { find_fault, find_new_leak }
+import ./examples { census_of, drawn, random_census, random_part, uneven_census }
 import ./layout { Dimension, Threshold }
 
 data Archive { truth: Census, rows: List<Row> = [], known: Alternatives = Map() }
@@ -103,6 +103,22 @@ test "no run of tables gives a small count away, and only a raised threshold is 
   }
 
   expect find_fault(archive.truth, 4, archive.rows) is none
+}
+
+// Tables are easiest to subtract if they have the same columns, and no rows for their districts.
+test "no table gives away a count below its threshold, whatever the earlier ones had" (seed: u64) {
+  set_time_limit(120s)
+  var rng = random.new(seed)
+  var archive = Archive { truth: uneven_census(edit rng, 3) }
+  columns = random_part(edit rng, [Dimension.age_group, :sex])
+  for turn in 0..5 {
+    earlier = copy archive.rows
+    by = if rng.below(4) == 0 { random_part(edit rng, copy Dimension.all) } else { copy columns }
+    districts: List<Int> = if turn == 0 { [1, 2] } else { random_part(edit rng, [1, 2, 3]) }
+    drawing = archive.publish(districts, by, 1 + rng.below(2 + 6 * turn))
+    if drawing.is_empty() { continue }
+    expect find_new_leak(archive.truth, 3, earlier, archive.rows.last_items(drawing.size)) is none
+  }
 }
 
 // Its groups may be small, but each can take the rest of its cell's people without any showing.
