@@ -11,7 +11,8 @@
 4. No household is counted twice, unless an earlier build listed it twice (see below).
 5. A visited home stays with its enumerator, unless they've been dismissed.
 6. No published table shows a count below its threshold. Zero is such a count.
-7. Nobody can work out such a count from the visible figures of all the tables together.
+7. Nobody can work out such a count from the visible figures of all the tables together. Nor does a
+   new table give away a count below its threshold in a district that it doesn't show.
 8. No address is accepted while one that's the same is listed and not struck off, in any district,
    open or closed. README.md says when two are the same.
 9. Addresses that aren't the same can all be listed.
@@ -20,7 +21,7 @@
 11. A visible figure is the true count, from the latest return of each address that isn't
     struck off.
 12. A figure is only hidden to protect a count below a threshold, and a table is only refused for
-    what it would disclose if it raises the threshold of one of its districts.
+    what it would disclose if it raises the threshold of one of its districts, or of a linked one.
 13. No district, address, assignment, visit, return or tally is ever deleted.
 
 ## Other rules
@@ -40,5 +41,5 @@
   nothing outstanding.
 - Asking for a table that's been published at the same threshold gets that one again.
 - Lowering the threshold doesn't show what an earlier table protected. After it's raised, a table is
-  refused if one of its districts has a count below the new threshold that can't be protected any
-  more, even a count that the table wouldn't show.
+  refused if one of its districts, or a linked one, has a count below the new threshold that the
+  search finds no way to protect, even a count that the table wouldn't show.

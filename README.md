@@ -78,8 +78,12 @@ the service keeps an *alternative*: a made-up population in which that group rea
 and which gives the same visible figures in every table. A new table hides each figure that an
 alternative changes, and a greedy search looks for those that change few, and spare the totals.
 
-It doesn't always hide the fewest cells, and each table leaves less room for the next. So publish
-the ones that matter most first. With 10,000 districts a table takes a second or two, and up to 40 s
+Districts are *linked* once a table has had them together, or a chain of tables joins them. A table's
+threshold covers its own districts and all that are linked to them, because a reader can subtract
+one table from another. That only matters after the threshold has been raised.
+
+The search doesn't always hide the fewest cells, and each table leaves less room for the next. So
+publish the ones that matter most first. With 10,000 districts a table takes a second or two, and up to 40 s
 at the highest threshold. That grows slowly with the number of tables.
 
 ## What's proved, and what isn't
@@ -92,9 +96,11 @@ at the highest threshold. That grows slowly with the number of tables.
 - A figure is only hidden if it's changed by the alternative of a group that's below a threshold, in
   this table or an earlier one. So if there's no such group, nothing is hidden. That the
   alternatives change few figures is only tested.
-- A table is only refused as `would_disclose` if one of its districts has been in earlier tables,
-  and all of those had a lower threshold. That assumes that the last table's alternatives were
-  stored and loaded whole.
+- Each group that's below a new table's threshold has an alternative, in the table's districts and
+  in all that are linked to them.
+- A table is only refused as `would_disclose` if one of those districts has been in earlier tables,
+  and was only ever held to a lower threshold. That assumes that the earlier tables and their
+  alternatives were stored and loaded whole.
 - The safety check passes a set of tables exactly when every visible figure is true and reaches its
   threshold, and each small group has an alternative. Then for any small count in their districts,
   be it a cell, a total or a difference between tables, there's a population with no negative counts

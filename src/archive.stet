@@ -27,6 +27,12 @@ fn EarlierRow.to_row(self) -> Row {
   Row { districts: Set.of(@district_ids), threshold: @threshold, cells }
 }
 
+data StoredCover is sql.Row { covered_ids: List<Int>, threshold: Threshold }
+
+fn StoredCover.to_row(self) -> Row {
+  Row { districts: Set.of(@covered_ids), threshold: @threshold, cells: [] }
+}
+
 data StoredAlternative is sql.Row { group: Group, shifts: json.AsText<List<Shift>> }
 
 pub fn load(analyst: Analyst, edit tx: Tx) -> History {
@@ -41,10 +47,14 @@ pub fn load(analyst: Analyst, edit tx: Tx) -> History {
     join {analyst.publications()} on publication.id = publication_row.publication_id
     """)
 
+  covers = tx.all<StoredCover>(
+    "select covered_ids, threshold from {analyst.publications()} where cardinality(covered_ids) > 0"
+  )
+
   History {
     last_id,
     truth: Census { people: Map.of(tallies, tally => (tally.group, tally.people)) },
-    rows: rows.map(earlier => earlier.to_row()),
+    rows: rows.map(earlier => earlier.to_row()) + covers.map(cover => cover.to_row()),
     alternatives: Map.of(stored, one => (one.group, copy one.shifts.value)),
   }
 }
@@ -68,8 +78,11 @@ pub fn save(
 ) -> Int? {
   id = history.last_id + 1
   added = tx.execute_and_count("""
-    insert into {analyst.publications()} (id, district_ids, dimensions, threshold, analyst_id)
-    values ({id}, {table.districts}::int8[], {table.by}::text[], {table.threshold}, {analyst.id})
+    insert into {analyst.publications()}
+      (id, district_ids, dimensions, threshold, analyst_id, covered_ids)
+    values (
+      {id}, {table.districts}::int8[], {table.by}::text[], {table.threshold}, {analyst.id},
+      {safe.cover.districts.keys()}::int8[])
     on conflict (id) do nothing
     """)
 

@@ -322,5 +322,15 @@ pub Migrations is db.Schema {
               group by 1, 2) cohort) counted)
         """,
     ).ignorable(),
+    // The linked districts that a table holds to its threshold, though it doesn't show them. An
+    // earlier build would give their counts away, so it can't start. One that's still serving can't
+    // publish, since the column has no default.
+    db.step(
+      "add_covered_districts",
+      """
+        alter table publication add covered_ids bigint[] not null default '\{}';
+        alter table publication alter covered_ids drop default
+        """,
+    ).block_rollback(),
   ]
 }

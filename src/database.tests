@@ -216,3 +216,13 @@ test "the database adds nothing to a closed district, and no tally to an open on
     )
   })
 }
+
+test "a build that knows nothing of linked districts can't publish" {
+  with_server(() => {
+    without_cover: Sql = "insert into publication values (1, array[1], array['sex'], 5, 1, now())"
+    with_cover: Sql =
+      "insert into publication values (1, array[1], array['sex'], 5, 1, now(), array[2])"
+    expect refusal_of([without_cover]) is not none
+    expect refusal_of([with_cover]) is none
+  })
+}

@@ -41,7 +41,7 @@ pub spec fn is_alternative(truth: Census, rows: [Row], shifts: [Shift]) -> Bool 
     and (every row in rows { looks_the_same(row, shifts) })
 }
 
-spec fn is_disguised(
+pub spec fn is_disguised(
   truth: Census,
   rows: [Row],
   found: Alternatives,

@@ -43,13 +43,10 @@ pub spec fn is_small(truth: Census, earlier: [Row], table: Layout, group: census
     }
 }
 
-// One of the table's districts has been in an earlier table, but never at so high a threshold.
-pub spec fn raises_threshold(earlier: [Row], table: Layout) -> Bool {
-  any district in table.districts {
-    (any row in earlier { row.districts.has(district) }) and every row in earlier {
-      not row.districts.has(district) or row.threshold < table.threshold
-    }
-  }
+// The district has been in an earlier table, but never at so high a threshold.
+pub spec fn is_raised(earlier: [Row], district: Int, threshold: Int) -> Bool {
+  (any row in earlier { row.districts.has(district) })
+    and every row in earlier { not row.districts.has(district) or row.threshold < threshold }
 }
 
 // Returns none if some group can't be protected. That only happens to one that's not in `known` at
@@ -65,7 +62,7 @@ pub fn find_alternatives(
   }
 
   claim if safety.protects_small_groups(truth, earlier, known)
-      and not raises_threshold(earlier, table) {
+      and not any district in table.districts { is_raised(earlier, district, table.threshold) } {
     result is not none
   }
 

@@ -1,24 +1,49 @@
 // Chooses a new table's hidden cells. The search proposes them, and the proved check decides.
-import ./census { Census }
+import ./census { Census, Group }
 import ./layout { Cell, Layout, Row }
+import ./links
 import ./safety { Alternatives, Shift }
 import ./search
 
-// Only `protect` can make one. The alternatives are for all of the tables so far.
-pub type SafeTable { pub readonly rows: List<Row>, pub readonly alternatives: Alternatives }
+// Only `protect` can make one. The alternatives are for all of the tables so far. `cover` is a row
+// with no figures, which isn't published. It holds the linked districts to this table's threshold.
+pub type SafeTable {
+  pub readonly rows: List<Row>,
+  pub readonly cover: Row,
+  pub readonly alternatives: Alternatives,
+}
 
-// `earlier` has the rows of every published table, and `known` the last one's alternatives.
-// Returns none if those tables have given away a count that's below this one's threshold, or come
-// too close to it. That can only be if the threshold has been raised.
+// `earlier` has the rows and covers of every published table, and `known` the last one's
+// alternatives. Returns none if those tables have given away a count that's below this one's
+// threshold, or come too close to it. That can only be if the threshold has been raised.
 pub fn protect(truth: Census, earlier: [Row], known: Alternatives, table: Layout) -> SafeTable? {
   claim if result is some(safe) {
-    safety.hides_small_counts(earlier + safe.rows)
-      and safety.protects_small_groups(truth, earlier + safe.rows, safe.alternatives)
+    rows = earlier + [safe.cover] + safe.rows
+    safety.hides_small_counts(rows) and safety.protects_small_groups(truth, rows, safe.alternatives)
+  }
+
+  // Each count that's below this table's threshold is protected, in whichever district it is,
+  // unless no chain of rows leads there from the table.
+  claim if result is some(safe) {
+    rows = earlier + [safe.cover] + safe.rows
+    every group: Group {
+      if links.linked_to(table.districts, earlier).has(group.district)
+          and truth.count(group) < table.threshold {
+        safety.is_disguised(truth, rows, safe.alternatives, group, table.threshold)
+      }
+    }
   }
 
   // It's the table that was asked for, and each visible figure is the true count.
   claim if result is some(safe) {
-    table.describes(safe.rows) and safety.are_true(truth, earlier + safe.rows)
+    table.describes(safe.rows) and safety.are_true(truth, earlier + [safe.cover] + safe.rows)
+  }
+
+  // The cover only has linked districts, and asks no more of them than this table's threshold.
+  claim if result is some(safe) {
+    safe.cover.threshold == table.threshold
+      and safe.cover.cells.is_empty()
+      and every id in safe.cover.districts { links.linked_to(table.districts, earlier).has(id) }
   }
 
   // A figure is only hidden to protect a group that's below a threshold.
@@ -27,7 +52,7 @@ pub fn protect(truth: Census, earlier: [Row], known: Alternatives, table: Layout
       every cell in row.cells {
         if cell.count is none {
           any group, shifts in safe.alternatives {
-            search.is_small(truth, earlier, table, group)
+            search.is_small(truth, earlier + [safe.cover], table, group)
               and safety.change_in_figure(shifts, row.districts, cell.category) != 0
           }
         }
@@ -38,19 +63,63 @@ pub fn protect(truth: Census, earlier: [Row], known: Alternatives, table: Layout
   // Only a raised threshold is refused. The condition on `known` holds before the first table, and
   // the first claim gives it for each one after that.
   claim if safety.protects_small_groups(truth, earlier, known)
-      and not search.raises_threshold(earlier, table) {
+      and not any id in links.linked_to(table.districts, earlier) {
+        search.is_raised(earlier, id, table.threshold)
+      } {
     result is not none
   }
 
-  alternatives = try search.find_alternatives(truth, earlier, known, table)
+  linked = links.linked_to(table.districts, earlier)
+  cover = cover_for(table, earlier, linked)
+  covered = earlier + [copy cover]
+  spec is_raised = any id in linked { search.is_raised(earlier, id, table.threshold) }
+  prove if not is_raised {
+    every id: Int { not cover.districts.has(id) }
+  }
+
+  prove if not is_raised {
+    every id in table.districts { not search.is_raised(covered, id, table.threshold) }
+  }
+
+  proof empty_cover_asks_nothing(truth, earlier, cover, known)
+
+  alternatives = try search.find_alternatives(truth, covered, known, table)
 
   // The search's own plan may hide more, for steps that it gave up or that cancel out.
   rows = rows_to_publish(truth, table, alternatives)
-  if not safety.is_safe(truth, earlier + rows, alternatives) {
+  if not safety.is_safe(truth, covered + rows, alternatives) {
     panic("the search's alternatives failed the check")
   }
 
-  SafeTable { rows, alternatives }
+  SafeTable { rows, cover, alternatives }
+}
+
+// Leaves out the districts that are held to this threshold anyway, so it's usually empty.
+fn cover_for(table: Layout, earlier: [Row], linked: Set<Int>) -> Row {
+  claim result.threshold == table.threshold and result.cells.is_empty()
+  claim every id: Int {
+    result.districts.has(id)
+      == (linked.has(id)
+        and not table.districts.has(id)
+        and every row in earlier { not row.districts.has(id) or row.threshold < table.threshold })
+  }
+
+  (index, in_table) = (safety.rows_by_district(earlier), Set.of(table.districts))
+  var districts = Set<Int>()
+  for id in linked {
+    if in_table.has(id) { continue }
+    if safety.highest_threshold(earlier, index, id) < table.threshold { _ = districts.add(id) }
+  }
+
+  Row { districts, threshold: table.threshold, cells: [] }
+}
+
+proof fn empty_cover_asks_nothing(truth: Census, rows: [Row], cover: Row, found: Alternatives) {
+  require cover.cells.is_empty()
+  claim if (every id: Int { not cover.districts.has(id) })
+      and safety.protects_small_groups(truth, rows, found) {
+    safety.protects_small_groups(truth, rows + [cover], found)
+  }
 }
 
 // Hides each figure that an alternative changes.

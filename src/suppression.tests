@@ -13,6 +13,7 @@ fn Archive.publish(
   threshold: Threshold = 5,
 ) -> List<Text> {
   safe = protect(@truth, @rows, @known, Layout { districts, by, threshold }) else return []
+  @rows.push(safe.cover)
   @rows.extend(safe.rows)
   @known = safe.alternatives
   drawn(safe.rows)
@@ -72,6 +73,27 @@ test "a higher threshold refuses the districts whose small counts are already ou
   expect archive.publish([1], [:district], threshold: 10).is_empty()
   expect archive.publish([2], [:sex], threshold: 10) == ["x x 27"]
   expect archive.publish([3], [:sex], threshold: 10) == ["x x 27"]
+}
+
+test "a higher threshold follows a chain of tables, and no further" {
+  var archive = Archive {
+    truth: census_of([([1], [20]), ([10], [10]), ([15], [15]), ([1], [20]), ([15], [15])]),
+  }
+
+  expect archive.publish([1, 2], [:sex], threshold: 1) == ["11 30 41"]
+  expect archive.publish([2, 3], [:sex], threshold: 1) == ["25 25 50"]
+  expect archive.publish([4], [:sex], threshold: 1) == ["1 20 21"]
+
+  // Its 15 women would leave 10 in the second district, and so 1 in the first.
+  expect archive.publish([3], [:sex], threshold: 10).is_empty()
+  expect archive.publish([5], [:sex], threshold: 10) == ["15 15 30"]
+}
+
+test "a higher threshold refuses a district that's linked to one that can't be protected" {
+  var archive = Archive { truth: census_of([([3], [5]), ([20], [20])]) }
+  expect archive.publish([1], [:district], threshold: 1) == ["8", "8"]
+  expect archive.publish([1, 2], [:sex], threshold: 1) == ["23 25 48"]
+  expect archive.publish([2], [:sex], threshold: 10).is_empty()
 }
 
 test "the attacker finds what's given away by hiding too little" {
