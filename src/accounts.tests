@@ -1,5 +1,6 @@
 import keys
-import server/scenarios { anonymous }
+import tasks
+import server/scenarios { anonymous, wait }
 import ./scenes { hire, office, refusal, test_keys, with_server, with_token }
 
 with scenarios, Keys, keys.KeyChecks = test_keys()
@@ -35,6 +36,23 @@ test "someone who is dismissed can't sign in again" {
     expect sue.client.get("/accounts").status() == 401
     expect refusal(office().post("/accounts/{sue.id}/token", "")) == "409 dismissed"
     expect refusal(office().post("/accounts/1/dismiss", "")) == "409 first_account"
+  })
+}
+
+test "someone who is dismissed can't finish a request for another account's token" {
+  with_server(() => {
+    (mal, olga) = (hire("mal", :office), hire("olga", :office))
+    statuses = tasks.map_index(2, i => {
+      if i == 0 {
+        return mal.client.with_slow_body(2s).post("/accounts/{olga.id}/token", "\{    }").status()
+      }
+
+      wait(1s)
+      office().post("/accounts/{mal.id}/dismiss", "").status()
+    })
+
+    expect statuses == [401, 204]
+    expect olga.client.get("/accounts").status() == 200
   })
 }
 
