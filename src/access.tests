@@ -1,6 +1,7 @@
 import keys
+import tasks
 import server/access_test { Customer }
-import server/scenarios { anonymous }
+import server/scenarios { anonymous, wait }
 import server/test_db
 import ./scenes {
   add_district, add_homes, close_district, hire, office, set_threshold, test_keys, with_server,
@@ -43,6 +44,25 @@ test "each route lets in its own roles, and nobody else" {
       expect anonymous().call(method, path, "").status() == 401
       let_in = workers.filter(((_, client)) => client.call(method, path, "").status() != 403)
       expect (path, let_in.map(((role, _)) => role)) == (path, allowed)
+    }
+  })
+}
+
+test "no route lets in a write whose token ended while its body was on the way" {
+  ending = each("dismiss", "token")
+  with_server(() => {
+    for (method, path, allowed) in who_may_call.filter(((method, _, _)) => method != "GET") {
+      caller = hire("caller", allowed[0])
+      statuses = tasks.map_index(2, i => {
+        if i == 0 {
+          return caller.client.with_slow_body(2s).call(method, path, "\{    }").status()
+        }
+
+        wait(1s)
+        office().post("/accounts/{caller.id}/{ending}", "").status()
+      })
+
+      expect (path, statuses[0]) == (path, 401) and statuses[1] < 300
     }
   })
 }

@@ -1,7 +1,7 @@
 import keys
 import sql
 import tasks
-import server/scenarios { kill, start }
+import server/scenarios { kill, set_peer, start, wait }
 import server/test_db
 import ./scenes {
   hire, office, refusal, set_threshold, start_count, start_publishing, test_keys, with_server,
@@ -62,6 +62,24 @@ test "of two tables published at once, the second is checked against the first" 
     bodies = [`{"by":["sex"]}`, `{"by":["sex"],"district_ids":[2]}`]
     expect tasks.map_index(2, i => ada.post("/tables", bodies[i]).status()) == [201, 201]
     expect stored_rows() == ["12 30 42", "x x 20"] or stored_rows() == ["10 10 20", "x x 42"]
+  })
+}
+
+test "a table isn't saved if its analyst was dismissed while it was being worked out" {
+  with_server(() => {
+    _ = start_publishing([(2, 20)])
+    eve = hire("eve", :analyst)
+
+    // This keeps her request waiting after she has been let in, as a long search would.
+    set_peer("sql", :slow(1s))
+    statuses = tasks.map_index(2, i => {
+      if i == 0 { return eve.client.post("/tables", `{"by":["sex"]}`).status() }
+      wait(8500ms)
+      set_peer("sql", :ok)
+      office().post("/accounts/{eve.id}/dismiss", "").status()
+    })
+
+    expect statuses == [401, 204] and stored_rows().is_empty()
   })
 }
 
