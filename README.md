@@ -142,7 +142,8 @@ at the highest threshold. That grows slowly with the number of tables.
 - That no reply to anyone but a home's enumerator depends on who lives there, apart from what the
   tables make of the counts. Three scenes are each played with different households, and every route
   has to send the others the same bytes.
-- Sign-in and roles.
+- Sign-in and roles, and that a write gets 401 if its token ends while its body is on the way, or
+  while its table is being worked out.
 
 **Not covered:** what a reader knows from elsewhere, or might infer from which cells were hidden,
 which tables were refused, or how long a reply takes.

@@ -6,6 +6,7 @@ import json { Json }
 import keys
 import sql { Row }
 import server/auth
+import server/db { Tx }
 import server/http { SignedIn }
 import server/tables
 import server/verbs { NoDatabase }
@@ -21,10 +22,13 @@ pub Role is Row
 // The first migration adds this account, whose role is office.
 pub const first_account = 1
 
+// An account, and the token that it signed in with. The first account's has no stored hash.
+pub type Bearer { account: Int, token_hash: [u8; 32]? }
+
 data TokenOwner is Row { id: Int, role: Role }
 
 // The first account's token is a setting. Every other is stored, as its hash.
-pub fn sign_in(request: http.SignInRequest, office_token: keys.Key) -> auth.SignIn<Int> {
+pub fn sign_in(request: http.SignInRequest, office_token: keys.Key) -> auth.SignIn<Bearer> {
   proof = auth.verify_key("OFFICE_TOKEN", request.bearer(), office_token) catch e {
     return auth.key_unavailable(e)
   }
@@ -32,23 +36,32 @@ pub fn sign_in(request: http.SignInRequest, office_token: keys.Key) -> auth.Sign
   if proof is not none {
     return auth.by_proof_lookup_with_id(
       proof,
-      _ => :found(first_account, Int(Role.office)),
+      _ => :found(Bearer { account: first_account, token_hash: none }, Int(Role.office)),
       id_text,
     )
   }
 
   auth.by_hash_with_id(request.bearer(), hash => {
     owner = Accounts.whole().find_by_token<TokenOwner>("token_hash", hash) else return :unknown
-    :found(owner.id, Int(owner.role))
+    :found(Bearer { account: owner.id, token_hash: hash }, Int(owner.role))
   }, id_text)
 }
 
-fn id_text(id: Int) -> Text { "{id}" }
+fn id_text(bearer: Bearer) -> Text { "{bearer.account}" }
+
+// Signing in comes before a request's body, and its token may end before that has all arrived. So
+// a transaction that writes has to look again.
+fn Bearer.check_token(self, edit tx: Tx) {
+  hash = @token_hash else return
+  if tx.one<Int>("select id from {Accounts.rows()} where token_hash = {hash}") is none {
+    fail error.new(401, "That token has ended.", code: "token_ended")
+  }
+}
 
 // Returns the caller's id, or fails with 403 unless they have one of these roles.
-fn id_if_role(caller: SignedIn<Int>, allowed: [Role]) -> Int {
+fn id_if_role(caller: SignedIn<Bearer>, allowed: [Role]) -> Int {
   if not allowed.any(role => Int(role) == caller.role) { fail error.forbidden() }
-  caller.id
+  caller.id.account
 }
 
 fn roles_other_than(allowed: [Role]) -> List<Str> {
@@ -57,46 +70,54 @@ fn roles_other_than(allowed: [Role]) -> List<Str> {
 
 pub check Office { pub id: Int }
 
-pub Office is verbs.Caller<Int> {
+pub Office is verbs.Caller<Bearer> {
   checks = roles_other_than([:office])
-  fn admit(take by: SignedIn<Int>, _given: (), edit _tx: NoDatabase) -> Office {
+  fn admit(take by: SignedIn<Bearer>, _given: (), edit tx: Tx) -> Office {
+    by.id.check_token(edit tx)
     Office { id: id_if_role(by, [:office]) }
   }
 }
 
 pub check Supervisor { pub id: Int }
 
-pub Supervisor is verbs.Caller<Int> {
+pub Supervisor is verbs.Caller<Bearer> {
   checks = roles_other_than([:supervisor])
-  fn admit(take by: SignedIn<Int>, _given: (), edit _tx: NoDatabase) -> Supervisor {
+  fn admit(take by: SignedIn<Bearer>, _given: (), edit tx: Tx) -> Supervisor {
+    by.id.check_token(edit tx)
     Supervisor { id: id_if_role(by, [:supervisor]) }
   }
 }
 
 pub check Enumerator { pub id: Int }
 
-pub Enumerator is verbs.Caller<Int> {
+pub Enumerator is verbs.Caller<Bearer> {
   checks = roles_other_than([:enumerator])
-  fn admit(take by: SignedIn<Int>, _given: (), edit _tx: NoDatabase) -> Enumerator {
+  fn admit(take by: SignedIn<Bearer>, _given: (), edit tx: Tx) -> Enumerator {
+    by.id.check_token(edit tx)
     Enumerator { id: id_if_role(by, [:enumerator]) }
   }
 }
 
-pub check Analyst { pub id: Int }
+pub check Analyst { pub id: Int, bearer: Bearer }
 
-pub Analyst is verbs.Caller<Int> {
+pub Analyst is verbs.Caller<Bearer> {
   checks = roles_other_than([:analyst])
-  fn admit(take by: SignedIn<Int>, _given: (), edit _tx: NoDatabase) -> Analyst {
-    Analyst { id: id_if_role(by, [:analyst]) }
+  fn admit(take by: SignedIn<Bearer>, _given: (), edit tx: Tx) -> Analyst {
+    by.id.check_token(edit tx)
+    Analyst { id: id_if_role(by, [:analyst]), bearer: by.id }
   }
 }
+
+// For a transaction that comes after the one that let the analyst in.
+pub fn Analyst.check_token(self, edit tx: Tx) { @bearer.check_token(edit tx) }
 
 // A supervisor or the office, who both follow the count's progress.
 pub check Overseer { pub id: Int, is_office: Bool }
 
-pub Overseer is verbs.Caller<Int> {
+pub Overseer is verbs.Caller<Bearer> {
   checks = roles_other_than([:supervisor, :office])
-  fn admit(take by: SignedIn<Int>, _given: (), edit _tx: NoDatabase) -> Overseer {
+  may_write = false
+  fn admit(take by: SignedIn<Bearer>, _given: (), edit _tx: NoDatabase) -> Overseer {
     Overseer { id: id_if_role(by, [:supervisor, :office]), is_office: by.role == Int(Role.office) }
   }
 }
@@ -127,7 +148,7 @@ pub fn Supervisor.working_enumerators(self) -> sql.Rows<Accounts> {
 pub type Districts {}
 Districts is tables.Shared { name = "district" }
 
-pub fn districts(_caller: SignedIn<Int>) -> sql.Rows<Districts> { Districts.rows().read_only() }
+pub fn districts(_caller: SignedIn<Bearer>) -> sql.Rows<Districts> { Districts.rows().read_only() }
 pub fn Office.districts(self) -> Table<Districts> { Districts.rows() }
 
 pub fn Analyst.closed_districts(self) -> sql.Rows<Districts> {
@@ -250,14 +271,17 @@ pub fn Analyst.alternatives(self) -> Table<Alternatives> { Alternatives.rows() }
 pub type Thresholds {}
 Thresholds is tables.Shared { name = "threshold" }
 
-pub fn thresholds(_caller: SignedIn<Int>) -> sql.Rows<Thresholds> { Thresholds.rows().read_only() }
+pub fn thresholds(_caller: SignedIn<Bearer>) -> sql.Rows<Thresholds> {
+  Thresholds.rows().read_only()
+}
+
 pub fn Office.thresholds(self) -> Table<Thresholds> { Thresholds.rows() }
 pub fn Analyst.thresholds(self) -> sql.Rows<Thresholds> { Thresholds.rows().read_only() }
 
 pub type Publications {}
 Publications is tables.Shared { name = "publication" }
 
-pub fn publications(_caller: SignedIn<Int>) -> sql.Rows<Publications> {
+pub fn publications(_caller: SignedIn<Bearer>) -> sql.Rows<Publications> {
   Publications.rows().read_only()
 }
 
@@ -266,7 +290,7 @@ pub fn Analyst.publications(self) -> Table<Publications> { Publications.rows() }
 pub type PublicationRows {}
 PublicationRows is tables.Shared { name = "publication_row" }
 
-pub fn publication_rows(_caller: SignedIn<Int>) -> sql.Rows<PublicationRows> {
+pub fn publication_rows(_caller: SignedIn<Bearer>) -> sql.Rows<PublicationRows> {
   PublicationRows.rows().read_only()
 }
 

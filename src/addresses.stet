@@ -6,13 +6,13 @@ import server/db { Page, Tx }
 import server/http { Created }
 import server/owned
 import server/verbs { Verbs }
-import ./access { Enumerator, Office, Overseer }
+import ./access { Bearer, Enumerator, Office, Overseer }
 import ./accounts { Added }
 import ./address_keys { address_key, line_key }
 import ./districts
 import ./fieldwork { Home, Status }
 
-pub fn add_routes(edit router: http.Router<Int>) {
+pub fn add_routes(edit router: http.Router<Bearer>) {
   router.read("GET /addresses", list_addresses)
   router.read("GET /my/addresses", list_own)
   router.change("POST /addresses/:id/strike-off", strike_off)

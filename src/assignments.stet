@@ -7,10 +7,10 @@ import server/db { Page, Tx }
 import server/http
 import server/owned
 import server/verbs { Verbs }
-import ./access { Overseer, Supervisor }
+import ./access { Bearer, Overseer, Supervisor }
 import ./fieldwork { Home }
 
-pub fn add_routes(edit router: http.Router<Int>) {
+pub fn add_routes(edit router: http.Router<Bearer>) {
   router.change("POST /assignments", assign)
   router.query("GET /addresses/:id/assignments", list_assignments)
   router.read("GET /outstanding", list_outstanding)

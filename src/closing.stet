@@ -6,11 +6,11 @@ import server/db { Tx }
 import server/http
 import server/row
 import server/verbs { Verbs }
-import ./access { Office }
+import ./access { Bearer, Office }
 import ./census { Age, Group, Sex }
 import ./districts
 
-pub fn add_routes(edit router: http.Router<Int>) {
+pub fn add_routes(edit router: http.Router<Bearer>) {
   router.change("POST /districts/:id/close", close)
 }
 

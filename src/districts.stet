@@ -7,18 +7,18 @@ import server/http { Created, SignedIn }
 import server/owned
 import server/row
 import server/verbs { Verbs }
-import ./access { Office }
+import ./access { Bearer, Office }
 import ./accounts { Added, Name }
 import ./census { max_districts }
 
-pub fn add_routes(edit router: http.Router<Int>) {
+pub fn add_routes(edit router: http.Router<Bearer>) {
   router.read("GET /districts", list_districts)
   router.change("POST /districts", add_district)
 }
 
 data District is Json, Row { id: Int, name: Text, is_closed: Bool }
 
-fn list_districts(caller: SignedIn<Int>, paging: owned.Wanted<1000>) -> Page<District> {
+fn list_districts(caller: SignedIn<Bearer>, paging: owned.Wanted<1000>) -> Page<District> {
   db.page<District>(access.districts(caller), "id", paging.page())
 }
 

@@ -8,7 +8,7 @@ import system
 import server/config
 import server/db { Db }
 import server/http
-import ./access
+import ./access { Bearer }
 import ./accounts
 import ./database
 import ./reading
@@ -21,7 +21,7 @@ import ./assignments
 import ./addresses
 import ./districts
 
-fn add_routes(edit router: http.Router<Int>) {
+fn add_routes(edit router: http.Router<Bearer>) {
   accounts.add_routes(edit router)
   districts.add_routes(edit router)
   addresses.add_routes(edit router)

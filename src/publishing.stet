@@ -4,14 +4,14 @@ import json { Json }
 import server/db { Tx }
 import server/http
 import server/verbs { Verbs }
-import ./access { Analyst }
+import ./access { Analyst, Bearer }
 import ./archive { History }
 import ./census { max_districts }
 import ./layout { Dimension, Layout }
 import ./suppression
 import ./threshold
 
-pub fn add_routes(edit router: http.Router<Int>) {
+pub fn add_routes(edit router: http.Router<Bearer>) {
   limits = http.Options { time_limit: 5m, cpu: 10s, memory: 2 << 30 }
   router.with(limits, group => group.write("POST /tables", publish))
 }
@@ -42,6 +42,7 @@ fn publish(analyst: Analyst, request: http.Request, wanted: NewTable) -> http.Re
       )
 
     saved = db.transaction(tx => {
+      analyst.check_token(edit tx)
       if threshold.current(edit tx, analyst.thresholds()) != table.threshold { return none }
       archive.save(analyst, edit tx, history, table, safe)
     })

@@ -7,10 +7,10 @@ import server/db { Page, Tx }
 import server/http { SignedIn }
 import server/owned
 import server/verbs { Verbs }
-import ./access
+import ./access { Bearer }
 import ./layout { Category, Dimension }
 
-pub fn add_routes(edit router: http.Router<Int>) {
+pub fn add_routes(edit router: http.Router<Bearer>) {
   router.read("GET /tables", list_tables)
   router.query("GET /tables/:id", show_table)
 }
@@ -18,7 +18,7 @@ pub fn add_routes(edit router: http.Router<Int>) {
 data Heading is Json { id: Int, by: List<Dimension>, threshold: Int, made_at: Moment }
 Heading is sql.Row { by as "dimensions" }
 
-fn list_tables(caller: SignedIn<Int>, paging: owned.Wanted<1000>) -> Page<Heading> {
+fn list_tables(caller: SignedIn<Bearer>, paging: owned.Wanted<1000>) -> Page<Heading> {
   db.page<Heading>(access.publications(caller), "id", paging.page())
 }
 
@@ -26,7 +26,7 @@ fn list_tables(caller: SignedIn<Int>, paging: owned.Wanted<1000>) -> Page<Headin
 data Line is Json, sql.Row { district_ids: List<Int>, counts: List<Int?> }
 data Table is Json { heading: format.Flat<Heading>, columns: List<Category>, rows: List<Line> }
 
-fn show_table(caller: SignedIn<Int>, edit tx: Tx, id: Int) -> Table {
+fn show_table(caller: SignedIn<Bearer>, edit tx: Tx, id: Int) -> Table {
   heading = error.found(tx.find<Heading>(access.publications(caller), id))
   rows = tx.all<Line>("""
     select district_ids, counts from {access.publication_rows(caller)}

@@ -6,13 +6,13 @@ import sql { Row }
 import server/db { Tx }
 import server/http { Created }
 import server/verbs { Verbs }
-import ./access { Enumerator }
+import ./access { Bearer, Enumerator }
 import ./accounts { Name }
 import ./census { Age, Sex }
 import ./fieldwork { Home, Submission }
 import ./visits
 
-pub fn add_routes(edit router: http.Router<Int>) {
+pub fn add_routes(edit router: http.Router<Bearer>) {
   router.change("POST /addresses/:id/return", submit)
   router.query("GET /addresses/:id/return", show_return)
 }

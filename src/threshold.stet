@@ -5,10 +5,10 @@ import sql
 import server/db { Tx }
 import server/http { SignedIn }
 import server/verbs { Verbs }
-import ./access { Office, Thresholds }
+import ./access { Bearer, Office, Thresholds }
 import ./layout { Threshold }
 
-pub fn add_routes(edit router: http.Router<Int>) {
+pub fn add_routes(edit router: http.Router<Bearer>) {
   router.query("GET /threshold", show_threshold)
   router.change("PUT /threshold", set_threshold)
 }
@@ -20,7 +20,7 @@ pub fn current(edit tx: Tx, history: sql.Rows<Thresholds>) -> Threshold? {
   tx.one<Threshold>("select value from {history} order by id desc limit 1")
 }
 
-fn show_threshold(caller: SignedIn<Int>, edit tx: Tx) -> Setting {
+fn show_threshold(caller: SignedIn<Bearer>, edit tx: Tx) -> Setting {
   Setting { threshold: error.found(current(edit tx, access.thresholds(caller))) }
 }
 

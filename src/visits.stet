@@ -7,11 +7,11 @@ import server/http { Created }
 import server/owned
 import server/row
 import server/verbs { Verbs }
-import ./access { Enumerator, Overseer }
+import ./access { Bearer, Enumerator, Overseer }
 import ./accounts { Added }
 import ./fieldwork { Home }
 
-pub fn add_routes(edit router: http.Router<Int>) {
+pub fn add_routes(edit router: http.Router<Bearer>) {
   router.change("POST /addresses/:id/visits", add_visit)
   router.query("GET /addresses/:id/visits", list_visits)
 }
