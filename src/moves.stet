@@ -38,6 +38,12 @@ pub fn set_of(categories: [Category]) -> Categories {
   set
 }
 
+const single_groups =
+  set_of(all_categories.filter(one => one.age_group is not none and one.sex is not none))
+
+// Returns true if the set has each age group of each sex.
+pub fn has_every_group(set: Categories) -> Bool { (set & single_groups) == single_groups }
+
 const members: List<(Categories, List<Kind>)> = all_categories.map(category => {
   (bit_of(category), all_kinds().filter(kind => category.has(group_of(0, kind))))
 })

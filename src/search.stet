@@ -11,6 +11,10 @@ import ./safety { Alternatives, RowIndex, Shift }
 // The farther ones are only tried to save a figure in the total's row.
 const reaches = [16, 64, 256, 1024, census.max_districts]
 
+// How many of those farther ones are tried for one table, over all of its groups. Without a limit,
+// each overlapping table could double the work for the next. Past it, the table hides more.
+const max_far_tries = 150_000_000
+
 // What the earlier tables show of two districts, in the rows that have one or both of them.
 data Neighbor {
   id: Int,
@@ -26,13 +30,13 @@ data Circle { neighbors: List<Neighbor> = [], widenings: Size = 0 }
 data Step { own: Change, offset: (Int, Change)?, people: Int, cost: Int }
 
 type Search {
-  earlier: [Row],
   index: RowIndex,                 // of the earlier rows
   shown: List<Categories>,         // in each earlier row
   people: Map<Int, [Int; kinds]>,  // the true counts, plus the alternative that's being built
   in_table: List<Int>,             // sorted
   in_any_table: List<Int>,         // sorted
   plan: Plan,
+  far_tries_left: Int,
 }
 
 // The group is below the threshold of the new table, or of an earlier one, that has its district.
@@ -56,6 +60,7 @@ pub fn find_alternatives(
   earlier: [Row],
   known: Alternatives,
   table: Layout,
+  far_tries: Int = max_far_tries,
 ) -> Alternatives? {
   claim if result is some(found) {
     every group, _ in found { is_small(truth, earlier, table, group) }
@@ -66,7 +71,7 @@ pub fn find_alternatives(
     result is not none
   }
 
-  var search = Search(truth, earlier, table), found = Alternatives()
+  var search = Search(truth, earlier, table, far_tries), found = Alternatives()
   (index, in_table) = (safety.rows_by_district(earlier), Set.of(table.districts))
   for district in copy search.in_any_table {
     var threshold = safety.highest_threshold(earlier, index, district)
@@ -94,7 +99,7 @@ fn added_to(group: census.Group, shifts: [Shift]) -> Int {
   shifts.sum(shift => if shift.group == group { Int(shift.people) } else { 0 })
 }
 
-fn Search.new(truth: Census, earlier: [Row], table: Layout) -> Search {
+fn Search.new(truth: Census, earlier: [Row], table: Layout, far_tries: Int) -> Search {
   claim every district: Int {
     if result.index.has(district) {
       any row in earlier { row.districts.has(district) }
@@ -116,7 +121,15 @@ fn Search.new(truth: Census, earlier: [Row], table: Layout) -> Search {
   shown = earlier.map(
     row => moves.set_of(row.cells.filter(cell => cell.count is not none).map(cell => cell.category))
   )
-  Search { earlier, index, shown, people, in_table: table.districts.sorted(), in_any_table, plan }
+  Search {
+    index,
+    shown,
+    people,
+    in_table: table.districts.sorted(),
+    in_any_table,
+    plan,
+    far_tries_left: far_tries,
+  }
 }
 
 fn around(district: Int, reach: Int, ids: [Int]) -> [Int] {
@@ -124,23 +137,47 @@ fn around(district: Int, reach: Int, ids: [Int]) -> [Int] {
   ids[max(at - reach, 0)..min(at + reach + 1, ids.size)]
 }
 
+// Leaves out those that no move can use. After a few tables of overlapping districts, that's nearly
+// all of them.
 fn Search.neighbors_of(self, district: Int, reach: Int) -> List<Neighbor> {
+  own_rows = @rows_with(district)
   ids = Set.of(around(district, reach, @in_table) + around(district, reach, @in_any_table))
-  ids.filter(id => id != district).map(id => Neighbor {
-    id,
-    shown_here: @shown_of(district, row => not row.districts.has(id)),
-    shown_there: @shown_of(id, row => not row.districts.has(district)),
-    shown_together: @shown_of(district, row => row.districts.has(id)),
-  })
+  ids.filter_map(id => if id == district { none } else { @as_neighbor(id, own_rows) })
 }
 
-// Returns the categories that are visible in some of a district's earlier rows.
-fn Search.shown_of(self, district: Int, is_wanted: fn(Row) -> Bool) -> Categories {
-  var shown: Categories = 0
-  for at in @index.get(district) else return 0 {
-    if is_wanted(@earlier[at]) { shown |= @shown[at] }
+// Walks both districts' rows together. A move changes some group in each, so this returns none if
+// all of one's groups are shown without the other's.
+fn Search.as_neighbor(self, id: Int, own_rows: [Size]) -> Neighbor? {
+  var neighbor = Neighbor { id, shown_here: 0, shown_there: 0, shown_together: 0 }
+  var ours = own_rows, theirs = @rows_with(id)
+  while not (ours.is_empty() and theirs.is_empty()) {
+    (here, there) = (ours.first() else @shown.size, theirs.first() else @shown.size)
+    if here < there {
+      neighbor.shown_here |= @shown[here]
+    } else if there < here {
+      neighbor.shown_there |= @shown[there]
+    } else {
+      neighbor.shown_together |= @shown[here]
+    }
+
+    if moves.has_every_group(neighbor.shown_here) or moves.has_every_group(neighbor.shown_there) {
+      return none
+    }
+
+    if here <= there { ours = ours[1..] }
+    if there <= here { theirs = theirs[1..] }
   }
 
+  neighbor
+}
+
+// The positions of a district's earlier rows, in order.
+fn Search.rows_with(self, district: Int) -> [Size] { (@index.get(district) else return [])[..] }
+
+// Returns the categories that are visible in some of a district's earlier rows.
+fn Search.shown_of(self, district: Int) -> Categories {
+  var shown: Categories = 0
+  for at in @index.get(district) else return 0 { shown |= @shown[at] }
   shown
 }
 
@@ -188,17 +225,26 @@ fn merged(shifts: [Shift]) -> List<Shift> {
   sums.filter_map((group, people) => if people == 0 { none } else { Shift { group, people } })
 }
 
-// Looks at more and more neighbors, until the best step is good enough or there are no more.
-fn Search.next_step(self, district: Int, target: Kind, needed: Int, edit circle: Circle) -> Step? {
+// Looks at more and more neighbors, until the best step is good enough, there are no more, or the
+// table's far tries have run out.
+fn Search.next_step(
+  edit self,
+  district: Int,
+  target: Kind,
+  needed: Int,
+  edit circle: Circle,
+) -> Step? {
   claim if needed > 0 and not @index.has(district) { result is not none }
 
   loop {
     best = @best_step(district, target, needed, circle.neighbors)
+    if circle.widenings > 1 { @far_tries_left -= circle.neighbors.size }
     if best is some(step) {
       if step.cost == 0 { return best }
       if circle.widenings > 0 and @plan.spares_total(step.shifts(district)) { return best }
     }
 
+    if circle.widenings > 0 and @far_tries_left <= 0 { return best }
     reach = reaches.get(circle.widenings) else return best
     circle = Circle { neighbors: @neighbors_of(district, reach), widenings: circle.widenings + 1 }
   }
@@ -255,7 +301,7 @@ fn Search.best_step_alone(self, district: Int, choices: [Move], needed: Int) -> 
 
   var best: Step? = none
   here = @plan.place_of(district)
-  shown = @shown_of(district, _ => true)
+  shown = @shown_of(district)
   for at, move in choices {
     invariant if needed > 0 and shown == 0 and best is none {
       every tried in choices[..at] { not tried.own.losses.is_empty() }
