@@ -59,6 +59,10 @@ write can be retried under an `Idempotency-Key` header, apart from a token's, an
 A table has `columns`, in which null stands for all age groups or both sexes, and `rows`, of which
 the last is the total. Each row has a count for each column, which is null if it's hidden.
 
+Each copy of the service works out one table at a time, and a request that has waited three minutes
+for its turn gets 429. Send them all to one copy, or quick tables on one can keep overtaking a slow
+table on another, until that gets 503.
+
 ## When two addresses are the same
 A request gets 409 `duplicate_address`, and lists nothing, if it has an address twice, or one that's
 the same as an address in any district that hasn't been struck off. So each has to include its town

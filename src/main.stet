@@ -8,6 +8,7 @@ import system
 import server/config
 import server/db { Db }
 import server/http
+import server/slots
 import ./access { Bearer }
 import ./accounts
 import ./database
@@ -54,16 +55,19 @@ pub fn main() {
   var opened = db.open_from_settings(db.all_serializable())
   opened.migrate<database.Migrations>()
 
-  cores.each(config.core_count(port), _ => {
-    with Db = opened {
-      http.serve(
-        host,
-        port,
-        http_config,
-        request => access.sign_in(request, office_token),
-        http.json_errors,
-        add_routes,
-      )
-    }
-  })
+  // All of the cores share one queue of tables to publish.
+  with slots.Slots = slots.SlotTable.new() {
+    cores.each(config.core_count(port), _ => {
+      with Db = opened {
+        http.serve(
+          host,
+          port,
+          http_config,
+          request => access.sign_in(request, office_token),
+          http.json_errors,
+          add_routes,
+        )
+      }
+    })
+  }
 }

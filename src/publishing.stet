@@ -3,6 +3,7 @@ import error
 import json { Json }
 import server/db { Tx }
 import server/http
+import server/slots
 import server/verbs { Verbs }
 import ./access { Analyst, Bearer }
 import ./archive { History }
@@ -24,9 +25,15 @@ data NewTable is Json { by: Dimensions, district_ids: DistrictIds? = none }
 
 type Prepared = already_published(Int) | new(Layout, History)
 
-// The search can take seconds, so it runs between two transactions. If another table is published
-// or the threshold changes in that time, it starts again.
+// Requests take turns, or a slow table would keep being overtaken by quick ones.
 fn publish(analyst: Analyst, request: http.Request, wanted: NewTable) -> http.Response {
+  slots.run_when_free("tables", () => 1, 3m, () => publish_in_turn(analyst, request, wanted))
+    else fail error.new(429, "Other tables are being worked out.", code: "busy")
+}
+
+// The search can take seconds, so it runs between two transactions. If another copy of the server
+// publishes a table in that time, or the threshold changes, it starts again.
+fn publish_in_turn(analyst: Analyst, request: http.Request, wanted: NewTable) -> http.Response {
   loop {
     (table, history) = match db.snapshot(tx => prepare(analyst, edit tx, wanted)) {
       :already_published(id) => return reply(200, id)

@@ -1,6 +1,7 @@
 import keys
 import sql
 import tasks
+import server/db { Db }
 import server/scenarios { kill, set_peer, start, wait }
 import server/test_db
 import ./scenes {
@@ -62,6 +63,40 @@ test "of two tables published at once, the second is checked against the first" 
     bodies = [`{"by":["sex"]}`, `{"by":["sex"],"district_ids":[2]}`]
     expect tasks.map_index(2, i => ada.post("/tables", bodies[i]).status()) == [201, 201]
     expect stored_rows() == ["12 30 42", "x x 20"] or stored_rows() == ["10 10 20", "x x 42"]
+  })
+}
+
+// Adds a table of the second district, as another copy of the server would.
+fn publish_elsewhere() {
+  with db.Pool = db.new_pool(), Db = test_db.of_scene() {
+    db.transaction(tx => {
+      tx.execute(
+        db.unchecked(
+          "insert into publication values (1, array[2], array['sex'], 5, 1, now(), array[]::int8[])"
+        )
+      )
+      tx.execute(
+        db.unchecked("insert into publication_row values (1, 0, array[2], array[10, 10, 20])")
+      )
+    })
+  }
+}
+
+test "a table is checked again if another copy publishes while it's being worked out" {
+  with_server(() => {
+    ada = start_publishing([(2, 20), (10, 10)])
+    set_peer("sql", :slow(1s))
+    _ = tasks.map_index(2, i => {
+      if i == 0 {
+        expect ada.post("/tables", `{"by":["sex"]}`).int_at("id") == 2
+      } else {
+        wait(8500ms)
+        set_peer("sql", :ok)
+        publish_elsewhere()
+      }
+    })
+
+    expect stored_rows() == ["10 10 20", "x x 42"]
   })
 }
 
