@@ -3,6 +3,17 @@
 ## Open questions about the spec
 - **What if an earlier build listed a home twice, and both districts are closed?** Neither address
   can be struck off then, so if both have returns, later tables count that household twice too.
+- **Is it right that a raised threshold refuses so much?** After a table of the whole country, all
+  districts are linked. One count that's already out and below the new threshold then stops tables
+  of any of them, until it's lowered. Allowing those would let new small counts be subtracted out.
+- **Should characters that can't be seen be ignored in an address?** "1 High St" can be listed again
+  with a byte order mark, a soft hyphen or a zero-width space in it, and is then counted twice. So
+  can "John's" with a curly apostrophe, and "CB7 4AA, UK" as "CB74AA, UK". The other way round,
+  "Flat 1, 2 Rd" is refused beside "Flat 12 Rd", as if it ended in a postcode.
+- **May the office read returns?** No route shows it one, but it can give an enumerator a new token
+  and use that itself. To stop that, enumerators would have to get their tokens some other way.
+- **Should a threshold of 1 be allowed?** It only hides zeros, so a first table of one district whose
+  total is hidden says that nobody lives there. The lowest threshold could be raised.
 
 ## Rules that must always hold
 1. Nobody does or sees more than their role allows. Only a home's enumerator sees who lives there.

@@ -142,6 +142,7 @@ to about a minute and a half. The search's effort is limited, and past that it h
 - That the search's answer passes the check and hides little, and that tables are saved, loaded and
   shown whole, through races and crashes. Random runs of tables, both in memory and from the returns
   to the replies, are attacked by a solver that shares no code with the search or the check.
+- That a table gives away no small count of a district that isn't linked to it.
 - That an address is refused exactly when the same one is listed, even by an earlier build. Every
   short run of a few digits, letters and gaps is compared with a model, and so are random listings.
 - That no reply to anyone but a home's enumerator depends on who lives there, apart from what the
@@ -151,4 +152,5 @@ to about a minute and a half. The search's effort is limited, and past that it h
   while its table is being worked out.
 
 **Not covered:** what a reader knows from elsewhere, or might infer from which cells were hidden,
-which tables were refused, or how long a reply takes.
+which tables were refused, or how long a reply takes. The office hands out the tokens, so it can act
+as anyone.
