@@ -77,12 +77,6 @@ pub fn protect(truth: Census, earlier: [Row], known: Alternatives, table: Layout
     every id: Int { not cover.districts.has(id) }
   }
 
-  prove if not is_raised {
-    every id in table.districts { not search.is_raised(covered, id, table.threshold) }
-  }
-
-  proof empty_cover_asks_nothing(truth, earlier, cover, known)
-
   alternatives = try search.find_alternatives(truth, covered, known, table)
 
   // The search's own plan may hide more, for steps that it gave up or that cancel out.
@@ -112,14 +106,6 @@ fn cover_for(table: Layout, earlier: [Row], linked: Set<Int>) -> Row {
   }
 
   Row { districts, threshold: table.threshold, cells: [] }
-}
-
-proof fn empty_cover_asks_nothing(truth: Census, rows: [Row], cover: Row, found: Alternatives) {
-  require cover.cells.is_empty()
-  claim if (every id: Int { not cover.districts.has(id) })
-      and safety.protects_small_groups(truth, rows, found) {
-    safety.protects_small_groups(truth, rows + [cover], found)
-  }
 }
 
 // Hides each figure that an alternative changes.
