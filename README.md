@@ -89,7 +89,8 @@ one table from another. That only matters after the threshold has been raised.
 The search doesn't always hide the fewest cells, and each table leaves less room for the next. So
 publish the ones that matter most first. With 10,000 districts a table takes a second or two, or
 about 40 s at the highest threshold. Tables of overlapping selections of districts take longer, up
-to about a minute and a half. The search's effort is limited, and past that it hides more, even totals.
+to about two minutes at that threshold. The search's effort is limited, and past that limit it hides
+more, even totals.
 
 ## What's proved, and what isn't
 **Proved**, for the calls that return
