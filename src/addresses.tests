@@ -198,6 +198,90 @@ test "a home that an earlier build listed twice is protected until both are stru
   })
 }
 
+// ## Characters that only look different
+
+test "an invisible or full-width character doesn't make another home, in any district" {
+  with_server(() => {
+    (north, south) = (add_district("North"), add_district("South"))
+    _ = add_homes(north, ["1 High St, Ely"])
+    for line in [
+      "\u{feff}1 High St, Ely",
+      "1 Hi\u{ad}gh St, Ely",
+      "\u{202a}1 High St, Ely\u{202c}",
+      "\u{ff11} High St\u{ff0c} Ely",
+    ] {
+      expect is_refused(north, [line]) and is_refused(south, [line])
+    }
+  })
+}
+
+test "apostrophes and hyphens count, whatever their shape, and are shown as typed" {
+  with_server(() => {
+    north = add_district("North")
+    _ = add_homes(north, ["3 St John\u{2019}s Rd, Ely", "2\u{2013}4 Low Rd, Ely"])
+    expect lines_shown() == ["3 St John\u{2019}s Rd, Ely", "2\u{2013}4 Low Rd, Ely"]
+    for line in ["3 St John's Rd, Ely", "2-4 Low Rd, Ely"] { expect is_refused(north, [line]) }
+    for line in ["3 St Johns Rd, Ely", "24 Low Rd, Ely"] { expect not is_refused(north, [line]) }
+  })
+}
+
+test "an invisible character makes no break between digits, and doesn't hide a postcode" {
+  with_server(() => {
+    north = add_district("North")
+    _ = add_homes(north, ["Flat 1\u{200b}23 High St, Ely", "4 Mill Lane, Ely CB7 4AA\u{200b}"])
+    expect is_refused(north, ["Flat 123 High St, Ely"])
+    expect not is_refused(north, ["Flat 1, 23 High St, Ely"])
+    expect is_refused(north, ["4 Mill Lane, Ely CB74AA"])
+  })
+}
+
+test "a request lists nothing if an address looks blank, or looks like another of its own" {
+  with_server(() => {
+    north = add_district("North")
+    for line in ["\u{200b}", "\u{feff} , ", "\u{ff0e}"] {
+      expect post_homes(north, [line]).status() == 400
+    }
+
+    expect is_refused(north, ["5 Low Rd, Ely", "6 Low Rd, Ely", "\u{feff}6 Low Rd, Ely"])
+    expect lines_shown().is_empty()
+  })
+}
+
+// How many migrations the last build had that told such characters apart.
+const steps_before_lookalikes = 48
+
+test "an earlier build's addresses with such characters are all kept, and protected" {
+  lines: List<Text> = [
+    "\u{feff}1 High St, Ely",
+    "3 St John's Rd, Ely",
+    "3 St John\u{2019}s Rd, Ely",
+    "\u{200b}",
+  ]
+  rows: [Sql] = [
+    "insert into district (name) values ('North'), ('South')",
+    """
+      insert into address (district_id, line, line_key, address_key) values
+        (1, '\u{feff}1 High St, Ely', '\u{feff}1 high st ely', '\u{feff}1highstely'),
+        (2, '3 St John''s Rd, Ely', '3 st john''s rd ely', '3stjohn''srdely'),
+        (2, '3 St John\u{2019}s Rd, Ely', '3 st john\u{2019}s rd ely', '3stjohn\u{2019}srdely'),
+        (2, '\u{200b}', '\u{200b}', '\u{200b}')
+      """,
+    "update district set is_closed = true where id = 1",
+  ]
+
+  (first, second) = each((2, 3), (3, 2))
+  with_server_upgraded(steps_before_lookalikes, rows, () => {
+    expect lines_shown() == lines
+    expect is_refused(2, ["1 High St, Ely"])
+    for home in [first, second] {
+      expect is_refused(2, ["3 St John\u{2018}s Rd, Ely"])
+      strike(home)
+    }
+
+    expect not is_refused(2, ["3 St John\u{2018}s Rd, Ely"])
+  })
+}
+
 // ## Against the model in spellings.tests
 
 test "short addresses have the same key exactly when they're the same home" {
