@@ -153,7 +153,8 @@ test "of several spacings that are sent at once, one is listed" {
 test "an earlier build's address is found despite its case or a parted accent, but keeps its breaks" {
   with_server(() => {
     north = add_district("North")
-    expect add_as_earlier_build(north, "Flat 1, 23 Straße, E. \u{301}ly") is not none
+    expect add_as_earlier_build(:before_spacing, north, "Flat 1, 23 Straße, E. \u{301}ly")
+      is not none
     expect is_refused(north, ["FLAT1 23 STRASSE ÉLY"])
     expect not is_refused(north, ["Flat 12, 3 Straße, Ély", "Flat 123 Straße, Ély"])
   })
@@ -247,6 +248,17 @@ test "a request lists nothing if an address looks blank, or looks like another o
   })
 }
 
+test "a break beside an invisible character counts, though an earlier build overlooked it" {
+  (parted, joined) = ("Flat 1 \u{200b}23 High St", "Flat 1\u{200b}23 High St")
+  (first, second) = each((parted, joined), (joined, parted))
+  build = each(EarlierBuild.all)
+  with_server(() => {
+    north = add_district("North")
+    expect add_as_earlier_build(build, north, first) is not none
+    expect is_refused(north, [first]) and not is_refused(north, [second])
+  })
+}
+
 // How many migrations the last build had that told such characters apart.
 const steps_before_lookalikes = 48
 
@@ -293,10 +305,22 @@ test "short addresses have the same key exactly when they're the same home" {
   }
 }
 
-// Adds a row as a build that had no address_key did. Returns none if that would have refused it.
-fn add_as_earlier_build(district: Int, line: Str) -> Int? {
+test "every character that stands for something else is read as that" {
+  for char in spellings.all_chars() {
+    meaning = spellings.meaning_of(char) else continue
+    expect address_key("1{char}23") == address_key("1{meaning}23")
+  }
+}
+
+// The first stored no address_key, and the second took every character as it was typed.
+type EarlierBuild = before_spacing | before_lookalikes
+
+// Adds a row as that build did. Returns none if a unique index would have refused it.
+fn add_as_earlier_build(build: EarlierBuild, district: Int, line: Str) -> Int? {
+  key = if build is :before_spacing { none } else { some(address_key(line)) }
   insert: Sql = """
-    insert into address (district_id, line, line_key) values ({district}, {line}, {line_key(line)})
+    insert into address (district_id, line, line_key, address_key)
+    values ({district}, {line}, {line_key(line)}, {key})
     on conflict do nothing returning id
     """
 
@@ -337,7 +361,8 @@ test "an address is refused exactly when the same home is listed" (
         }
         :list_by_earlier_build => {
           spelling = spellings.draw(symbols)
-          id = add_as_earlier_build(district, spelling.line()) else continue
+          build = sim.one_of(EarlierBuild.all)
+          id = add_as_earlier_build(build, district, spelling.line()) else continue
           strikable.push((id, spelling.home()))
           shown.push(spelling.line())
           homes.push(spelling.home())
