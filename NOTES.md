@@ -6,10 +6,6 @@
 - **Is it right that a raised threshold refuses so much?** After a table of the whole country, all
   districts are linked. One count that's already out and below the new threshold then stops tables
   of any of them, until it's lowered. Allowing those would let new small counts be subtracted out.
-- **Should characters that can't be seen be ignored in an address?** "1 High St" can be listed again
-  with a byte order mark, a soft hyphen or a zero-width space in it, and is then counted twice. So
-  can "John's" with a curly apostrophe, and "CB7 4AA, UK" as "CB74AA, UK". The other way round,
-  "Flat 1, 2 Rd" is refused beside "Flat 12 Rd", as if it ended in a postcode.
 - **May the office read returns?** No route shows it one, but it can give an enumerator a new token
   and use that itself. To stop that, enumerators would have to get their tokens some other way.
 - **Should a threshold of 1 be allowed?** It only hides zeros, so a first table of one district whose
@@ -25,7 +21,7 @@
 7. Nobody can work out such a count from the visible figures of all the tables together. Nor does a
    new table give away a count below its threshold in a district that it doesn't show.
 8. No address is accepted while one that's the same is listed and not struck off, in any district,
-   open or closed. README.md says when two are the same.
+   open or closed, whichever build listed it. README.md says when two are the same.
 9. Addresses that aren't the same can all be listed.
 10. A count never changes once it has been published. The office closes a district for good before
     it's in a table.
@@ -45,6 +41,8 @@
 - A return for an empty home has a headcount of 0.
 - In comparing addresses, digits and letters are those of any script, and a letter with its accents
   is one letter.
+- An address is also refused if, as typed, it only differs from a listed one by Unicode's case
+  folding. So "ŉ" (U+0149) is refused beside U+02BC and "n", though it isn't read as "'n".
 - Two addresses that an earlier build listed may be the same. Both stay, and both count, until the
   office strikes one off. No other like them is accepted until both are struck off.
 - Striking an address off can't be undone, but the same address can then be listed again.

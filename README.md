@@ -66,7 +66,15 @@ table on another, until that gets 503.
 ## When two addresses are the same
 A request gets 409 `duplicate_address`, and lists nothing, if it has an address twice, or one that's
 the same as an address in any district that hasn't been struck off. So each has to include its town
-or postcode. An address is shown as it was typed.
+or postcode. An address is shown exactly as it was typed, but is read like this:
+
+- Characters that Unicode calls default ignorable, such as the byte order mark, soft hyphen and
+  zero-width space, are as if never typed. So they make no break between digits.
+- U+2018, U+2019 and U+02BC are the plain apostrophe. U+2010 to U+2015, and U+2212, are the plain
+  hyphen. Apostrophes and hyphens count.
+- The full-width forms U+FF01 to U+FF5E are their ASCII characters.
+
+One that then has only spaces, commas and full stops gets 400. The rest are compared like this:
 
 - Case, spaces, commas and full stops are ignored, so "9 J.F.K. Road" is "9 JFK Road".
 - But between two digits, any run of spaces, commas and full stops is one break, which counts.
@@ -74,7 +82,11 @@ or postcode. An address is shown as it was typed.
 - That break is ignored too if only one digit and two letters follow it, so "CB7 4AA" is "CB74AA".
 
 Other spellings aren't noticed, such as "Street" for "St", or an all-digit postcode with and without
-its space.
+its space. The rule for postcodes only goes by how an address ends. So "CB7 4AA, UK" differs from
+"CB74AA, UK", and "Flat 1, 2 Rd" with no town is the same as "Flat 12 Rd".
+
+Addresses that earlier builds listed are protected too. But a copy of an earlier build accepts new
+ones by its own rule, so stop those copies once you've upgraded.
 
 ## How cells are chosen
 A *group* is one district's people of one age group and sex. For each group below the threshold,
@@ -119,9 +131,9 @@ more, even totals.
   statements that save, are only tested.
 - Three steps of comparing addresses: commas, full stops and every kind of space become plain
   spaces; those are all dropped, but for one wherever they're between digits; and the last is
-  dropped too if the end of a postcode follows. The steps lose no other character. Trimming, folding
-  case and accents, recognizing the end of a postcode, and putting the steps together are only
-  tested.
+  dropped too if the end of a postcode follows. The steps lose no other character. Reading
+  invisible and lookalike characters, trimming, folding case and accents, recognizing the end of a
+  postcode, and putting the steps together are only tested.
 
 **Checked on every call**
 - Each new table goes through the safety check, with all of the earlier ones, before it's saved.
@@ -146,6 +158,7 @@ more, even totals.
 - That a table gives away no small count of a district that isn't linked to it.
 - That an address is refused exactly when the same one is listed, even by an earlier build. Every
   short run of a few digits, letters and gaps is compared with a model, and so are random listings.
+  So is the reading of every character of Unicode.
 - That no reply to anyone but a home's enumerator depends on who lives there, apart from what the
   tables make of the counts. Three scenes are each played with different households, and every route
   has to send the others the same bytes.

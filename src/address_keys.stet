@@ -7,11 +7,32 @@ pub fn line_key(line: Str) -> Text {
   unicode.name_key(with_spaces_for_gaps(line).words().list().join(" "))
 }
 
-// Two addresses with the same key are the same home. A space is only kept between digits, so that
-// "Flat 1, 23" isn't "Flat 12, 3", and not even there in a postcode such as "CB7 4AA".
-pub fn address_key(line: Str) -> Text {
+// Two addresses with the same key are the same home.
+pub fn address_key(line: Str) -> Text { key_as_typed(in_plain_chars(line)) }
+
+pub fn is_blank(line: Str) -> Bool { line_key(in_plain_chars(line)).is_empty() }
+
+// A space is only kept between digits, so that "Flat 1, 23" isn't "Flat 12, 3", and not even there
+// in a postcode such as "CB7 4AA". An earlier build stored this as the address_key.
+pub fn key_as_typed(line: Str) -> Text {
   // A space may have stood between a letter and its accent.
   with_postcode_joined(unicode.nfc(with_breaks_only(line_key(line))))
+}
+
+// The database's function without_lookalikes has to drop each character that this changes.
+fn in_plain_chars(line: Str) -> Text {
+  var plain = ""
+  for char in line.chars {
+    if unicode.is_default_ignorable(char) { continue }
+    plain.push_char(match char {
+      '\u{2018}' | '\u{2019}' | '\u{2bc}' => '\''
+      '\u{2010}'..='\u{2015}' | '\u{2212}' => '-'
+      '\u{ff01}'..='\u{ff5e}' => Char(u8(Int(char) - 0xff01) + '!')
+      else => char
+    })
+  }
+
+  plain
 }
 
 spec fn code_of(char: Char) -> Int { Int(u32(char)) }

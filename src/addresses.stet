@@ -23,7 +23,7 @@ pub fn add_routes(edit router: http.Router<Bearer>) {
 }
 
 // The whole postal address, with its town or postcode.
-type AddressLine = Text where it.size <= 500 and not line_key(it).is_empty()
+type AddressLine = Text where it.size <= 500 and not address_keys.is_blank(it)
 type AddressLines = List<AddressLine> where 1 <= it.size <= 1000
 
 data NewAddresses is Json { addresses: AddressLines }
@@ -60,15 +60,15 @@ fn already_listed(index: Int) -> error.Error {
   error.conflict("addresses[{index}] is already listed.", code: "duplicate_address")
 }
 
-// An address that an earlier build listed has no stored address_key, so the unique index misses it.
-// Works out the keys of those that aren't struck off, and match one of `keys` apart from spaces.
-// The condition has to agree with the index address_without_key.
+// An earlier build stored no address_key, or one with the characters as they were typed, so the
+// unique index misses those addresses. Works out today's keys for any that aren't struck off, and
+// roughly match one of `keys`. The condition has to agree with the index address_with_old_key.
 fn missing_keys_like(office: Office, edit tx: Tx, keys: [Text]) -> Set<Text> {
-  unspaced = keys.map(key => key.replace(" ", ""))
   lines = tx.all<Text>("""
     select line from {office.addresses()}
-    where address_key is null and not is_struck_off
-      and normalize(replace(line_key, ' ', '')) in (select unnest({unspaced}::text[]))
+    where (address_key is null or address_key <> without_lookalikes(address_key))
+      and not is_struck_off
+      and rough_key(line_key) in (select rough_key(unnest({keys}::text[])))
     """)
 
   Set.of(lines.map(line => address_key(line)))

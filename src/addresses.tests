@@ -2,10 +2,11 @@ import keys
 import sim
 import sql
 import tasks
+import unicode
 import server/db { Db }
 import server/scenarios
 import server/test_db
-import ./address_keys { address_key, line_key }
+import ./address_keys { address_key, key_as_typed, line_key }
 import ./spellings
 import ./scenes {
   add_district, add_homes, close_district, office, post_homes, refusal, start_count, test_keys,
@@ -259,6 +260,12 @@ test "a break beside an invisible character counts, though an earlier build over
   })
 }
 
+test "the single letter for an apostrophe and n is still refused beside the two that it folds to" {
+  with_server(() => {
+    expect is_refused(add_district("North"), ["\u{149} Huis, Ely", "\u{2bc}n Huis, Ely"])
+  })
+}
+
 // How many migrations the last build had that told such characters apart.
 const steps_before_lookalikes = 48
 
@@ -305,11 +312,37 @@ test "short addresses have the same key exactly when they're the same home" {
   }
 }
 
-test "every character that stands for something else is read as that" {
+test "every character is read as what it stands for" {
   for char in spellings.all_chars() {
-    meaning = spellings.meaning_of(char) else continue
-    expect address_key("1{char}23") == address_key("1{meaning}23")
+    meaning = spellings.meaning_of(char) else "{char}"
+    expect address_key("1{char}23") == key_as_typed("1{meaning}23")
   }
+}
+
+// Lines in which an invisible character keeps this one's parts from being joined, or keeps it from
+// changing places with an accent.
+fn awkward_lines(char: Char) -> List<Text> {
+  parts = unicode.nfd("{char}").char_list().map(part => "{part}")
+  between_accents = "a\u{345}{char}\u{334}"
+  is_ordinary = spellings.meaning_of(char) is none
+    and unicode.fold_full("{char}") == "{char}"
+    and unicode.nfd(between_accents) == between_accents
+  if is_ordinary { return [] }
+  ["a{char}", "a" + parts.join("\u{200b}"), "a\u{301}\u{200b}{char}\u{200b}\u{334}"]
+}
+
+test "the database can find an earlier build's address by today's key, whatever its characters" {
+  lines = spellings.all_chars().flat_map(char => awkward_lines(char))
+  missed: Sql = """
+    select line from unnest(
+      {lines}::text[], {lines.map(line => line_key(line))}::text[],
+      {lines.map(line => key_as_typed(line))}::text[], {lines.map(line => address_key(line))}::text[]
+    ) listed (line, line_key, old_key, new_key)
+    where (rough_key(line_key) <> rough_key(new_key)
+      or (old_key <> new_key and old_key = without_lookalikes(old_key)))
+    """
+
+  with_server(() => { expect test_db.rows(missed) == [] })
 }
 
 // The first stored no address_key, and the second took every character as it was typed.
@@ -317,7 +350,7 @@ type EarlierBuild = before_spacing | before_lookalikes
 
 // Adds a row as that build did. Returns none if a unique index would have refused it.
 fn add_as_earlier_build(build: EarlierBuild, district: Int, line: Str) -> Int? {
-  key = if build is :before_spacing { none } else { some(address_key(line)) }
+  key = if build is :before_spacing { none } else { some(key_as_typed(line)) }
   insert: Sql = """
     insert into address (district_id, line, line_key, address_key)
     values ({district}, {line}, {line_key(line)}, {key})

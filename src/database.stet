@@ -332,5 +332,57 @@ pub Migrations is db.Schema {
         alter table publication alter covered_ids drop default
         """,
     ).block_rollback(),
+    // This drops the default ignorable characters, and the other shapes of apostrophes, hyphens and
+    // ASCII. A stored key that has none of them is the same as today's.
+    db.step(
+      "create_without_lookalikes",
+      """
+        create function without_lookalikes(key text) returns text immutable parallel safe
+        return regexp_replace(
+          key,
+          '[\\u00ad\\u034f\\u061c\\u115f\\u1160\\u17b4\\u17b5\\u180b-\\u180f\\u200b-\\u200f'
+            || '\\u202a-\\u202e\\u2060-\\u206f\\u3164\\ufe00-\\ufe0f\\ufeff\\uffa0\\ufff0-\\ufff8'
+            || '\\U0001bca0-\\U0001bca3\\U0001d173-\\U0001d17a\\U000e0000-\\U000e0fff'
+            || '\\u2018\\u2019\\u02bc\\u2010-\\u2015\\u2212\\uff01-\\uff5e]',
+          '', 'g')
+        """,
+    ),
+    // Every key that any build makes for one home has the same rough key. An invisible character
+    // can keep accents from being joined or put in order, so this also drops those that Postgres
+    // can't mend: iota, which one accent folds to, and any that are newer than its Unicode 13. It's
+    // cut short to fit in an index.
+    db.step(
+      "create_rough_key",
+      """
+        create function rough_key(key text) returns text immutable parallel safe
+        return left(
+          normalize(
+            regexp_replace(
+              without_lookalikes(normalize(key, nfkd)),
+              '[- ,.''\\u03b9\\u0307\\u0897-\\u089f\\u08ca-\\u08d2\\u0c3c\\u1715\\u1ac1-\\u1aeb'
+                || '\\u1dfa\\U000105c0-\\U000105f3\\U00010d69-\\U00010d6d\\U00010efa-\\U00010eff'
+                || '\\U00010f82-\\U00010f85\\U00011070\\U00011380-\\U000113d0\\U00011f41\\U00011f42'
+                || '\\U0001611e-\\U0001612f\\U00016d63-\\U00016d6a\\U0001e08f\\U0001e2ae'
+                || '\\U0001e4ec-\\U0001e4ef\\U0001e5ee\\U0001e5ef\\U0001e6e3-\\U0001e6f5]',
+              '', 'g'),
+            nfkd),
+          500)
+        """,
+    ),
+    db.step(
+      "index_addresses_with_old_keys",
+      """
+        create index concurrently if not exists address_with_old_key
+          on address (rough_key(line_key))
+          where (address_key is null or address_key <> without_lookalikes(address_key))
+        """,
+    ),
+    db.step(
+      "analyze_addresses_with_old_keys",
+      """
+        create statistics rough_line_key on (rough_key(line_key)) from address;
+        analyze address
+        """,
+    ),
   ]
 }

@@ -20,7 +20,19 @@ fn Symbol.ways_to_type(self) -> List<Str> {
   }
 }
 
-const gaps: List<Text> = [" ", ",", ".", ", ", " . ,", "\t", "\u{a0}", "\u{ff0c}", "\u{ff0e}", " \u{200b} ", "\u{e0001},"]
+const gaps: List<Text> = [
+  " ",
+  ",",
+  ".",
+  ", ",
+  " . ,",
+  "\t",
+  "\u{a0}",
+  "\u{ff0c}",
+  "\u{ff0e}",
+  " \u{200b} ",
+  "\u{e0001},",
+]
 
 // The gap comes before the symbol, and may be empty.
 data Piece { gap: Text, symbol: Symbol, typed: Text }
@@ -85,10 +97,23 @@ pub fn all_up_to(most: Size) -> List<Spelling> {
 
 // The first and last of each range of Default_Ignorable_Code_Point, in Unicode 17.
 const ignorables: List<(Int, Int)> = [
-  (0xad, 0xad), (0x34f, 0x34f), (0x61c, 0x61c), (0x115f, 0x1160), (0x17b4, 0x17b5),
-  (0x180b, 0x180f), (0x200b, 0x200f), (0x202a, 0x202e), (0x2060, 0x206f), (0x3164, 0x3164),
-  (0xfe00, 0xfe0f), (0xfeff, 0xfeff), (0xffa0, 0xffa0), (0xfff0, 0xfff8), (0x1bca0, 0x1bca3),
-  (0x1d173, 0x1d17a), (0xe0000, 0xe0fff),
+  (0xad, 0xad),
+  (0x34f, 0x34f),
+  (0x61c, 0x61c),
+  (0x115f, 0x1160),
+  (0x17b4, 0x17b5),
+  (0x180b, 0x180f),
+  (0x200b, 0x200f),
+  (0x202a, 0x202e),
+  (0x2060, 0x206f),
+  (0x3164, 0x3164),
+  (0xfe00, 0xfe0f),
+  (0xfeff, 0xfeff),
+  (0xffa0, 0xffa0),
+  (0xfff0, 0xfff8),
+  (0x1bca0, 0x1bca3),
+  (0x1d173, 0x1d17a),
+  (0xe0000, 0xe0fff),
 ]
 
 // What a character stands for, or none if it only stands for itself.

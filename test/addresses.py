@@ -25,7 +25,19 @@ with serve() as first, serve(1) as second:
     with timed("1,000 addresses of letters that grow when their case is folded"):
         assert post(first, [f"{n} 1" + "\u0390" * 247 for n in range(1000)]) == 201
 
+    # These have keys, but with the byte order mark in them.
+    earlier = ",".join(f"'\ufeff2{lookalike(n)[:490]}'" for n in range(1000))
+    run_sql(f"""
+        insert into address (district_id, line, line_key, address_key)
+        select 1, line, line, line from unnest(array[{earlier}]) line""")
+    with timed("1,000 addresses, of which an earlier build has the last behind a byte order mark"):
+        assert post(first, ["\uff12" + lookalike(n)[:490] for n in range(1998, 998, -1)]) == 409
+    with timed("1,000 addresses of a sign that the rough key spells out"):
+        assert post(first, [f"{n}\u0149" + "\ufdfa" * 165 for n in range(1000)]) == 201
+
     with timed("50 homes, each sent to both servers"), ThreadPoolExecutor(2) as pool:
         for n in range(50):
             spacings = [[f"{n} Mill Lane CB7 4AA"], [f"{n} Mill Lane CB74AA"]]
+            shapes = [[f"{n} St John's Rd"], [f"{n} St John\u2019s Rd"]]
             assert sorted(pool.map(post, [first, second], spacings)) == [201, 409]
+            assert sorted(pool.map(post, [first, second], shapes)) == [201, 409]
