@@ -11,8 +11,9 @@ OFFICE = "the-office-token-for-scripts"
 
 
 class Service:
-    def __init__(self, port):
+    def __init__(self, port, process):
         self.url = f"http://127.0.0.1:{port}"
+        self.process = process
 
     def call(self, token, method, path, body=None):
         """Returns the status and the reply's JSON."""
@@ -30,6 +31,11 @@ class Service:
         assert status < 300, (method, path, status, reply)
         return reply
 
+    def cpu_seconds(self):
+        with open(f"/proc/{self.process.pid}/stat") as stat:
+            fields = stat.read().rpartition(")")[2].split()
+        return (int(fields[11]) + int(fields[12])) / os.sysconf("SC_CLK_TCK")
+
     def hire(self, role):
         """Returns a new account's id and token."""
         account = self.ok(OFFICE, "POST", "/accounts", {"name": role, "role": role})["id"]
@@ -42,7 +48,7 @@ def serve(port_offset=0):
     settings = {**os.environ, "PORT": str(port), "OFFICE_TOKEN": OFFICE}
     process = subprocess.Popen([os.environ["PROGRAM"]], env=settings)
     try:
-        service = Service(port)
+        service = Service(port, process)
         deadline = time.monotonic() + 60
         while True:
             try:
@@ -100,3 +106,13 @@ def publish(service, token, by, district_ids=None):
     assert all(count is None or count >= table["threshold"] for count in counts)
     print(f"  {counts.count(None)} of {len(counts)} hidden, {table['rows'][-1]['counts'].count(None)} in the total's row")
     return table
+
+
+def start_large_table(pool, service, token):
+    """Asks for a table of every district, and returns its future once it's being worked out."""
+    idle = service.cpu_seconds()
+    large = pool.submit(service.call, token, "POST", "/tables", {"by": ["district", "age_group"]})
+    while service.cpu_seconds() < idle + 0.2:
+        assert not large.done(), large.result()
+        time.sleep(0.01)
+    return large
