@@ -3,7 +3,7 @@
 import json
 import keys { FakeKeys }
 import sql
-import server/db { Schema }
+import server/db { Db, Schema }
 import server/scenarios { Reply, TestClient, as_user }
 import server/test_db
 import ./access { Role }
@@ -27,6 +27,18 @@ pub fn with_server_and_rows(inserts: [Sql], scene: fn()) {
 // Starts the server on rows that were written by a build with only the first `steps` migrations.
 pub fn with_server_upgraded(steps: Size, inserts: [Sql], scene: fn()) {
   test_db.run(main.main, database.Migrations.steps[..steps], inserts: inserts, scene)
+}
+
+// Runs `f` while another session holds the lock that this statement takes.
+pub fn while_locked(lock: Sql, f: fn()) {
+  var session = test_db.of_scene()
+  session.idle_transaction_timeout = none
+  with db.Pool = db.new_pool(), Db = session {
+    db.transaction_no_retry(tx => {
+      _ = tx.execute_and_count(db.unchecked(lock))
+      f()
+    })
+  }
 }
 
 pub fn with_token(name: Str, token: Str) -> TestClient {
