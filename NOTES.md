@@ -30,6 +30,9 @@
 12. A figure is only hidden to protect a count below a threshold, and a table is only refused for
     what it would disclose if it raises the threshold of one of its districts, or of a linked one.
 13. No district, address, assignment, visit, return or tally is ever deleted.
+14. A table that's being worked out is never held back by later tables, whichever copies are asked.
+    Fieldwork and reading never wait for a table's turn.
+15. Every table is checked against all that were published before it, even if a copy dies.
 
 ## Other rules
 - A household is an address. A family that fills in returns at two homes isn't noticed, nor is one
@@ -49,6 +52,10 @@
 - A closed district takes no more addresses, assignments, visits, returns or corrections, and has
   nothing outstanding.
 - Asking for a table that's been published at the same threshold gets that one again.
+- Copies that have requests for tables waiting take a turn each, so a request that's only waiting
+  can be passed by a later one to another copy.
+- A copy that the database hasn't heard from for 15 seconds is taken for dead, and is passed. If it
+  comes back, it has its place again, and checks its table against any that were published meanwhile.
 - Lowering the threshold doesn't show what an earlier table protected. After it's raised, a table is
   refused if one of its districts, or a linked one, has a count below the new threshold that the
   search finds no way to protect, even a count that the table wouldn't show.

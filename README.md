@@ -59,9 +59,9 @@ write can be retried under an `Idempotency-Key` header, apart from a token's, an
 A table has `columns`, in which null stands for all age groups or both sexes, and `rows`, of which
 the last is the total. Each row has a count for each column, which is null if it's hidden.
 
-Each copy of the service works out one table at a time, and a request that has waited three minutes
-for its turn gets 429. Send them all to one copy, or quick tables on one can keep overtaking a slow
-table on another, until that gets 503.
+Requests for tables take turns across all copies of the service, and one that has waited three
+minutes gets 429. Fieldwork and reading never wait for a turn. If a copy dies, or can't reach the
+database, the others carry on after 15 seconds. A copy of an earlier build doesn't take turns.
 
 ## When two addresses are the same
 A request gets 409 `duplicate_address`, and lists nothing, if it has an address twice, or one that's
@@ -155,6 +155,8 @@ more, even totals.
 - That the search's answer passes the check and hides little, and that tables are saved, loaded and
   shown whole, through races and crashes. Random runs of tables, both in memory and from the returns
   to the replies, are attacked by a solver that shares no code with the search or the check.
+- That no later request overtakes a table that's being worked out, with random requests to three
+  copies, and that the others carry on when a copy is killed or frozen.
 - That a table gives away no small count of a district that isn't linked to it.
 - That an address is refused exactly when the same one is listed, even by an earlier build. Every
   short run of a few digits, letters and gaps is compared with a model, and so are random listings.

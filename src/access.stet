@@ -295,3 +295,8 @@ pub fn publication_rows(_caller: SignedIn<Bearer>) -> sql.Rows<PublicationRows> 
 }
 
 pub fn Analyst.publication_rows(self) -> Table<PublicationRows> { PublicationRows.rows() }
+
+pub type Places {}
+Places is tables.Shared { name = "queue_place" }
+
+pub fn Analyst.places(self) -> Table<Places> { Places.rows() }

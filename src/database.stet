@@ -384,5 +384,10 @@ pub Migrations is db.Schema {
         analyze address
         """,
     ),
+    // The queue for working out a table. It's the turn of the lowest id that hasn't lapsed.
+    db.step(
+      "create_queue_place",
+      "create table queue_place (id bigserial primary key, lapses_at timestamptz not null)",
+    ),
   ]
 }

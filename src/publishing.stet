@@ -3,7 +3,6 @@ import error
 import json { Json }
 import server/db { Tx }
 import server/http
-import server/slots
 import server/verbs { Verbs }
 import ./access { Analyst, Bearer }
 import ./archive { History }
@@ -11,6 +10,7 @@ import ./census { max_districts }
 import ./layout { Dimension, Layout }
 import ./suppression
 import ./threshold
+import ./turns
 
 pub fn add_routes(edit router: http.Router<Bearer>) {
   limits = http.Options { time_limit: 5m, cpu: 10s, memory: 2 << 30 }
@@ -25,14 +25,13 @@ data NewTable is Json { by: Dimensions, district_ids: DistrictIds? = none }
 
 type Prepared = already_published(Int) | new(Layout, History)
 
-// Requests take turns, or a slow table would keep being overtaken by quick ones.
 fn publish(analyst: Analyst, request: http.Request, wanted: NewTable) -> http.Response {
-  slots.run_when_free("tables", () => 1, 3m, () => publish_in_turn(analyst, request, wanted))
-    else fail error.new(429, "Other tables are being worked out.", code: "busy")
+  turns.run_in_turn(analyst, () => publish_in_turn(analyst, request, wanted))
 }
 
-// The search can take seconds, so it runs between two transactions. If another copy of the server
-// publishes a table in that time, or the threshold changes, it starts again.
+// The search can take seconds, so it runs between two transactions. It starts again if the
+// threshold changes in that time, or if another table is published, as it can be when a copy
+// stalls.
 fn publish_in_turn(analyst: Analyst, request: http.Request, wanted: NewTable) -> http.Response {
   loop {
     (table, history) = match db.snapshot(tx => prepare(analyst, edit tx, wanted)) {

@@ -2,10 +2,11 @@ import keys
 import sql
 import tasks
 import server/db { Db }
-import server/scenarios { kill, set_peer, start, wait }
+import server/scenarios { Reply, TestClient, kill, start, wait }
 import server/test_db
 import ./scenes {
-  hire, office, refusal, set_threshold, start_count, start_publishing, test_keys, with_server,
+  hire, office, refusal, set_threshold, start_count, start_publishing, test_keys, while_locked,
+  with_server,
 }
 
 with scenarios, Keys, keys.KeyChecks = test_keys()
@@ -82,20 +83,31 @@ fn publish_elsewhere() {
   }
 }
 
+// Asks for a table, and runs `meanwhile` once the request has seen which tables are published.
+fn publish_during(analyst: TestClient, meanwhile: fn()) -> Reply {
+  (_, reply) = tasks.all(
+    () => while_locked("lock table alternative", () => {
+      wait(2s)
+      expect test_db.rows("""
+        select count(*) from pg_locks join pg_database on pg_database.oid = database
+        where datname = current_database() and not granted
+        """)
+        == [[some("1")]]
+      meanwhile()
+    }),
+    () => {
+      wait(1s)
+      analyst.post("/tables", `{"by":["sex"]}`)
+    },
+  )
+
+  reply
+}
+
 test "a table is checked again if another copy publishes while it's being worked out" {
   with_server(() => {
     ada = start_publishing([(2, 20), (10, 10)])
-    set_peer("sql", :slow(1s))
-    _ = tasks.map_index(2, i => {
-      if i == 0 {
-        expect ada.post("/tables", `{"by":["sex"]}`).int_at("id") == 2
-      } else {
-        wait(8500ms)
-        set_peer("sql", :ok)
-        publish_elsewhere()
-      }
-    })
-
+    expect publish_during(ada, () => publish_elsewhere()).int_at("id") == 2
     expect stored_rows() == ["10 10 20", "x x 42"]
   })
 }
@@ -104,17 +116,11 @@ test "a table isn't saved if its analyst was dismissed while it was being worked
   with_server(() => {
     _ = start_publishing([(2, 20)])
     eve = hire("eve", :analyst)
-
-    // This keeps her request waiting after she has been let in, as a long search would.
-    set_peer("sql", :slow(1s))
-    statuses = tasks.map_index(2, i => {
-      if i == 0 { return eve.client.post("/tables", `{"by":["sex"]}`).status() }
-      wait(8500ms)
-      set_peer("sql", :ok)
-      office().post("/accounts/{eve.id}/dismiss", "").status()
+    reply = publish_during(eve.client, () => {
+      expect office().post("/accounts/{eve.id}/dismiss", "").status() == 204
     })
 
-    expect statuses == [401, 204] and stored_rows().is_empty()
+    expect reply.status() == 401 and stored_rows().is_empty()
   })
 }
 

@@ -33,7 +33,7 @@ pub fn with_server_upgraded(steps: Size, inserts: [Sql], scene: fn()) {
 pub fn while_locked(lock: Sql, f: fn()) {
   var session = test_db.of_scene()
   session.idle_transaction_timeout = none
-  with db.Pool = db.new_pool(), Db = session {
+  with Db = session {
     db.transaction_no_retry(tx => {
       _ = tx.execute_and_count(db.unchecked(lock))
       f()

@@ -1,12 +1,10 @@
 // Requests for tables, to several copies of the server on one database.
-import json
 import keys
 import net
 import sql
 import tasks
-import server/scenarios { Reply, start_command, wait }
-import server/test_db
-import ./scenes { Worker, hire, refusal, set_threshold, test_keys, while_locked }
+import server/scenarios { HostProcess, Reply, TestClient, start_command, wait }
+import ./scenes { hire, refusal, set_threshold, test_keys, while_locked }
 
 with scenarios, Keys, keys.KeyChecks = test_keys()
 
@@ -27,25 +25,25 @@ const ready_to_publish: List<Sql> = [
 ]
 
 // The scene is given an analyst.
-fn with_copies(scene: fn(Worker)) {
+fn with_copies(scene: fn(TestClient)) {
   scenes.with_server_and_rows(ready_to_publish, () => {
     for server in Server.all[1..] { _ = start_command("PORT={server.port_number}") }
     wait(1s)
     set_threshold(5)
-    scene(hire("ada", :analyst))
+    scene(hire("ada", :analyst).client)
   })
 }
 
-fn at(server: Server, worker: Worker) -> Worker {
-  Worker { id: worker.id, client: worker.client.with_port(server.port_number).with_timeout(6m) }
+fn at(server: Server, client: TestClient) -> TestClient {
+  client.with_port(server.port_number).with_timeout(6m)
 }
 
-fn ask(analyst: Worker, district: Int) -> Reply {
-  analyst.client.post("/tables", "\{\"by\":[\"sex\"],\"district_ids\":[{district}]}")
+fn ask(analyst: TestClient, district: Int) -> Reply {
+  analyst.post("/tables", "\{\"by\":[\"sex\"],\"district_ids\":[{district}]}")
 }
 
 // Asks for a table of the first district that takes this long, and runs `others` a second into it.
-fn ask_for_slow_table(analyst: Worker, takes: Duration, others: fn()) -> Reply {
+fn ask_for_slow_table(analyst: TestClient, takes: Duration, others: fn()) -> Reply {
   tasks.all(
     () => {
       wait(2s)
@@ -73,5 +71,79 @@ test "no table overtakes one that's being worked out" (takes: Seconds, later: La
     })
 
     expect slow.status() == 201 and slow.int_at("id") == 1
+  })
+}
+
+test "a table keeps its turn for minutes, and a request that has waited three gets 429" {
+  with_copies(ada => {
+    slow = ask_for_slow_table(at(:first, ada), 4m, () => {
+      // The last waits behind its own copy's request, and then in the database's queue.
+      servers = [Server.first, Server.second, Server.second]
+      tasks.each_index(servers.size, i => {
+        wait(10s * i)
+        asked = Clock.monotonic()
+        expect refusal(ask(at(servers[i], ada), i + 2)) == "429 busy"
+        expect 3m <= Clock.monotonic() - asked < 3m + 1s
+      })
+    })
+
+    expect slow.int_at("id") == 1
+  })
+}
+
+test "however a request ends, the next on another copy doesn't wait" {
+  with_copies(ada => {
+    began = Clock.monotonic()
+    expect ask(at(:first, ada), 1).status() == 201
+    expect ask(at(:second, ada), 1).status() == 200
+    expect refusal(ask(at(:third, ada), 99)) == "409 district_not_closed"
+    expect ask(at(:first, ada), 2).status() == 201
+    expect Clock.monotonic() - began < 1s
+  })
+}
+
+test "a copy with many requests waiting doesn't keep the turn from another" {
+  with_copies(ada => {
+    _ = ask_for_slow_table(at(:first, ada), 5s, () => {
+      servers = [Server.first, Server.first, Server.first, Server.second]
+      ids = tasks.map_index(servers.size, i => ask(at(servers[i], ada), i + 2).int_at("id"))
+      expect ids[3] == 2
+    })
+  })
+}
+
+// Starts one more copy, and returns its process and a client of it.
+fn start_spare(client: TestClient) -> (HostProcess, TestClient) {
+  process = start_command("PORT=9004")
+  wait(1s)
+  (process, client.with_port(9004))
+}
+
+test "if a copy dies during its turn, the others carry on" {
+  with_copies(ada => {
+    (process, dying) = start_spare(ada)
+    _ = ask_for_slow_table(dying, 5s, () => {
+      process.signal(:kill)
+      began = Clock.monotonic()
+      expect ask(at(:second, ada), 2).int_at("id") == 1
+      expect Clock.monotonic() - began <= 15s
+    })
+
+    expect ask(at(:third, ada), 1).int_at("id") == 2
+  })
+}
+
+test "a copy that stalls is passed, and has its turn again once it wakes" {
+  with_copies(ada => {
+    (process, stalling) = start_spare(ada)
+    slow = ask_for_slow_table(stalling, 30s, () => {
+      process.signal(:stop)
+      expect ask(at(:second, ada), 2).int_at("id") == 1
+      process.signal(:cont)
+      wait(3s)
+      expect ask(at(:second, ada), 3).int_at("id") == 3
+    })
+
+    expect slow.int_at("id") == 2
   })
 }
