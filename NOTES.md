@@ -1,16 +1,5 @@
 # Notes
 
-## Open questions about the spec
-- **What if an earlier build listed a home twice, and both districts are closed?** Neither address
-  can be struck off then, so if both have returns, later tables count that household twice too.
-- **Is it right that a raised threshold refuses so much?** After a table of the whole country, all
-  districts are linked. One count that's already out and below the new threshold then stops tables
-  of any of them, until it's lowered. Allowing those would let new small counts be subtracted out.
-- **May the office read returns?** No route shows it one, but it can give an enumerator a new token
-  and use that itself. To stop that, enumerators would have to get their tokens some other way.
-- **Should a threshold of 1 be allowed?** It only hides zeros, so a first table of one district whose
-  total is hidden says that nobody lives there. The lowest threshold could be raised.
-
 ## Rules that must always hold
 1. Nobody does or sees more than their role allows. Only a home's enumerator sees who lives there.
 2. A return is accepted only from the address's current enumerator.
@@ -48,6 +37,9 @@
   folding. So "ŉ" (U+0149) is refused beside U+02BC and "n", though it isn't read as "'n".
 - Two addresses that an earlier build listed may be the same. Both stay, and both count, until the
   office strikes one off. No other like them is accepted until both are struck off.
+- A home that an earlier build listed in two closed districts stays counted in both, since closed
+  counts never change.
+- The office is trusted with the tokens. No route shows it a return under its own.
 - Striking an address off can't be undone, but the same address can then be listed again.
 - A closed district takes no more addresses, assignments, visits, returns or corrections, and has
   nothing outstanding.
@@ -58,4 +50,6 @@
   comes back, it has its place again, and checks its table against any that were published meanwhile.
 - Lowering the threshold doesn't show what an earlier table protected. After it's raised, a table is
   refused if one of its districts, or a linked one, has a count below the new threshold that the
-  search finds no way to protect, even a count that the table wouldn't show.
+  search finds no way to protect, even a count that the table wouldn't show. That holds even if
+  it refuses many tables.
+- A threshold of 1 is allowed, though it only protects zeros.

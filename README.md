@@ -98,6 +98,13 @@ Districts are *linked* once a table has had them together, or a chain of tables 
 threshold covers its own districts and all that are linked to them, because a reader can subtract
 one table from another. That only matters after the threshold has been raised.
 
+**The office should settle the threshold before anything is published.** After a table of the whole
+country, all districts are linked. If the threshold is then raised, one count that's already out and
+below it can stop tables of any district, until it's lowered again.
+
+**A threshold of 1 shows counts of one person.** It only protects zeros, so a hidden total can also
+reveal that a district is empty.
+
 The search doesn't always hide the fewest cells, and each table leaves less room for the next. So
 publish the ones that matter most first. With 10,000 districts a table takes a second or two, or
 about 40 s at the highest threshold. Tables of overlapping selections of districts take longer, up
