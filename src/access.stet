@@ -10,6 +10,7 @@ import server/db { Tx }
 import server/http { SignedIn }
 import server/tables
 import server/verbs { NoDatabase }
+import ./census { Region }
 import ./fieldwork { Home }
 
 // ## Callers
@@ -154,6 +155,40 @@ pub fn Office.districts(self) -> Table<Districts> { Districts.rows() }
 pub fn Analyst.closed_districts(self) -> sql.Rows<Districts> {
   Districts.rows().where("is_closed").read_only()
 }
+
+pub type RegionNames {}
+RegionNames is tables.Shared { name = "region" }
+
+pub fn Office.region_names(self) -> Table<RegionNames> { RegionNames.rows() }
+
+pub type RegionMembers {}
+RegionMembers is tables.Shared { name = "region_member" }
+
+pub fn region_members(_caller: SignedIn<Bearer>) -> sql.Rows<RegionMembers> {
+  RegionMembers.rows().read_only()
+}
+
+pub fn Office.region_members(self) -> Table<RegionMembers> { RegionMembers.rows() }
+pub fn Overseer.region_members(self) -> sql.Rows<RegionMembers> { RegionMembers.rows().read_only() }
+
+// Each region, with its districts.
+fn whole_regions() -> sql.Rows<Region> {
+  """
+    select region.id, region.name,
+      array(
+        select district_id from {RegionMembers.rows()}
+        where region_member.region_id = region.id order by district_id
+      ) as district_ids,
+      not exists (
+        select 1 from {RegionMembers.rows()}
+        join {Districts.rows()} on district.id = region_member.district_id
+        where region_member.region_id = region.id and not district.is_closed
+      ) as is_closed
+    from {RegionNames.rows()}
+    """
+}
+
+pub fn regions(_caller: SignedIn<Bearer>) -> sql.Rows<Region> { whole_regions() }
 
 pub type Addresses {}
 

@@ -20,6 +20,8 @@ const who_may_call: List<(Text, Text, List<Role>)> = [
   ("POST", "/districts", [:office]),
   ("POST", "/districts/99/addresses", [:office]),
   ("POST", "/districts/99/close", [:office]),
+  ("GET", "/regions", everyone),
+  ("POST", "/regions", [:office]),
   ("GET", "/addresses", [:supervisor, :office]),
   ("GET", "/my/addresses", [:enumerator]),
   ("POST", "/addresses/99/strike-off", [:office]),

@@ -63,7 +63,12 @@ fn list_assignments(
 }
 
 data Workload is Json, Row { district_id: Int, enumerator_id: Int, assigned: Int, outstanding: Int }
-data Filter is http.Query { district_id: Int? = none, enumerator_id: Int? = none }
+
+data Filter is http.Query {
+  district_id: Int? = none,
+  enumerator_id: Int? = none,
+  region_id: Int? = none,
+}
 
 // An address is outstanding until it has a return, however often it has been visited.
 fn list_outstanding(
@@ -80,5 +85,13 @@ fn list_outstanding(
 
   if filter.district_id is some(id) { rows = rows.where("district_id = {id}") }
   if filter.enumerator_id is some(id) { rows = rows.where("enumerator_id = {id}") }
+  if filter.region_id is some(id) {
+    rows = rows.where("""
+      district_id = any(array(
+        select region_member.district_id from {overseer.region_members()}
+        where region_member.region_id = {id}))
+      """)
+  }
+
   db.page<Workload>(rows, "district_id, enumerator_id", paging.page())
 }

@@ -5,6 +5,11 @@ import sql { Row }
 // Publishing a table looks at every district that has been in one, so their number is limited.
 pub const max_districts = 10_000
 
+// The districts are in order of id, and it's closed if they all are.
+pub data Region { id: Int, name: Text, district_ids: List<Int>, is_closed: Bool }
+pub Region is Json
+pub Region is Row
+
 pub type Age = Int where 0 <= it <= 130
 
 pub type Sex = female | male

@@ -389,5 +389,18 @@ pub Migrations is db.Schema {
       "create_queue_place",
       "create table queue_place (id bigserial primary key, lapses_at timestamptz not null)",
     ),
+    // A district's region isn't in its own row, since that can't be updated once it's closed.
+    db.step(
+      "create_region",
+      """
+        create table region (id bigserial primary key, name text not null unique);
+        create table region_member (
+          district_id bigint primary key references district,
+          region_id bigint not null references region);
+        create index member_by_region on region_member (region_id, district_id)
+        """,
+    ),
+    db_rules.on_update("member_is_final", "region_member", "false").ignorable(),
+    db_rules.on_delete("member_is_kept", "region_member", "false").ignorable(),
   ]
 }

@@ -226,3 +226,12 @@ test "a build that knows nothing of linked districts can't publish" {
     expect refusal_of([with_cover]) is none
   })
 }
+
+test "the database keeps a district in one region" {
+  with_server(() => {
+    for name in ["North", "South"] { scenes.make_region(name, [add_district(name)]) }
+    expect breaks("region_member_pkey", "insert into region_member values (1, 2)")
+    expect breaks("member_is_final", "update region_member set region_id = 2")
+    expect breaks("member_is_kept", "delete from region_member")
+  })
+}

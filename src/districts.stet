@@ -16,10 +16,21 @@ pub fn add_routes(edit router: http.Router<Bearer>) {
   router.change("POST /districts", add_district)
 }
 
-data District is Json, Row { id: Int, name: Text, is_closed: Bool }
+data District is Json, Row { id: Int, name: Text, is_closed: Bool, region_id: Int? }
+data Filter is http.Query { region_id: Int? = none }
 
-fn list_districts(caller: SignedIn<Bearer>, paging: owned.Wanted<1000>) -> Page<District> {
-  db.page<District>(access.districts(caller), "id", paging.page())
+fn list_districts(
+  caller: SignedIn<Bearer>,
+  filter: Filter,
+  paging: owned.Wanted<1000>,
+) -> Page<District> {
+  var rows: sql.Rows<District> = """
+    select id, name, is_closed, region_id from {access.districts(caller)}
+    left join {access.region_members(caller)} on region_member.district_id = district.id
+    """
+
+  if filter.region_id is some(id) { rows = rows.where("region_id = {id}") }
+  db.page<District>(rows, "id", paging.page())
 }
 
 data NewDistrict is Json { name: Name }
@@ -38,7 +49,7 @@ fn add_district(office: Office, edit tx: Tx, new: NewDistrict) -> Created<Added>
 }
 
 pub fn check_open(office: Office, edit tx: Tx, id: Int) {
-  if error.found(tx.find<District>(office.districts(), id)).is_closed {
+  if error.found(tx.one<Bool>("select is_closed from {office.districts()} where id = {id}")) {
     fail error.conflict("District {id} is closed.", code: "district_closed")
   }
 }

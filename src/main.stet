@@ -21,10 +21,12 @@ import ./visits
 import ./assignments
 import ./addresses
 import ./districts
+import ./regions
 
 fn add_routes(edit router: http.Router<Bearer>) {
   accounts.add_routes(edit router)
   districts.add_routes(edit router)
+  regions.add_routes(edit router)
   addresses.add_routes(edit router)
   assignments.add_routes(edit router)
   visits.add_routes(edit router)

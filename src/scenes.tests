@@ -65,6 +65,15 @@ pub fn add_district(name: Str) -> Int {
   office().post("/districts", json.object().text("name", name).finish()).int_at("id")
 }
 
+pub fn post_region(name: Str, districts: [Int]) -> Reply {
+  office()
+    .post("/regions", json.object().text("name", name).put("district_ids", districts).finish())
+}
+
+pub fn make_region(name: Str, districts: [Int]) {
+  expect post_region(name, districts).status() == 201
+}
+
 pub fn post_homes(district: Int, lines: [Str]) -> Reply {
   office().post("/districts/{district}/addresses", json.object().put("addresses", lines).finish())
 }
