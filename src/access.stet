@@ -189,6 +189,7 @@ fn whole_regions() -> sql.Rows<Region> {
 }
 
 pub fn regions(_caller: SignedIn<Bearer>) -> sql.Rows<Region> { whole_regions() }
+pub fn Analyst.regions(self) -> sql.Rows<Region> { whole_regions() }
 
 pub type Addresses {}
 
@@ -320,6 +321,7 @@ pub fn publications(_caller: SignedIn<Bearer>) -> sql.Rows<Publications> {
   Publications.rows().read_only()
 }
 
+pub fn Office.publications(self) -> sql.Rows<Publications> { Publications.rows().read_only() }
 pub fn Analyst.publications(self) -> Table<Publications> { Publications.rows() }
 
 pub type PublicationRows {}

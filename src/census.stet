@@ -10,6 +10,12 @@ pub data Region { id: Int, name: Text, district_ids: List<Int>, is_closed: Bool 
 pub Region is Json
 pub Region is Row
 
+// Returns those of the regions that have any of the districts.
+pub fn regions_with(districts: [Int], regions: [Region]) -> List<Region> {
+  wanted = Set.of(districts)
+  regions.filter(region => region.district_ids.any(id => wanted.has(id)))
+}
+
 pub type Age = Int where 0 <= it <= 130
 
 pub type Sex = female | male

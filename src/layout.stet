@@ -2,7 +2,7 @@
 // them all, and a column is a category of people.
 import json { Json }
 import sql
-import ./census { AgeGroup, Census, Group, Sex }
+import ./census { AgeGroup, Census, Group, Region, Sex }
 
 pub type Threshold = Int where 1 <= it <= 100
 
@@ -22,7 +22,12 @@ pub fn Category.has(self, group: Group) -> Bool {
 pub data Cell { category: Category, count: Int? }
 pub data Row { districts: Set<Int>, threshold: Threshold, cells: List<Cell> }
 
-pub data Layout { districts: List<Int>, by: List<Dimension>, threshold: Threshold }
+pub data Layout {
+  districts: List<Int>,
+  by: List<Dimension>,
+  threshold: Threshold,
+  regions: List<Region> = [],  // those that have any of the districts, in order of id
+}
 
 // ## What a table should say
 

@@ -6,8 +6,9 @@ import server/http
 import server/verbs { Verbs }
 import ./access { Analyst, Bearer }
 import ./archive { History }
-import ./census { max_districts }
+import ./census { Region, max_districts, regions_with }
 import ./layout { Dimension, Layout }
+import ./regions { Ids }
 import ./suppression
 import ./threshold
 import ./turns
@@ -20,18 +21,27 @@ pub fn add_routes(edit router: http.Router<Bearer>) {
 type Dimensions = List<Dimension> where 1 <= it.size <= 3
 type DistrictIds = List<Int> where 1 <= it.size <= max_districts
 
-// With no districts listed, the table is of all the closed ones.
-data NewTable is Json { by: Dimensions, district_ids: DistrictIds? = none }
+// With no districts or regions listed, the table is of all the closed districts.
+data NewTable is Json {
+  by: Dimensions,
+  district_ids: DistrictIds? = none,
+  region_ids: Ids? = none,
+  despite_open_regions: Bool = false,
+}
 
 type Prepared = already_published(Int) | new(Layout, History)
 
 fn publish(analyst: Analyst, request: http.Request, wanted: NewTable) -> http.Response {
+  if wanted.district_ids is not none and wanted.region_ids is not none {
+    fail error.bad_request("Give district_ids or region_ids, but not both.")
+  }
+
   turns.run_in_turn(analyst, () => publish_in_turn(analyst, request, wanted))
 }
 
 // The search can take seconds, so it runs between two transactions. It starts again if the
-// threshold changes in that time, or if another table is published, as it can be when a copy
-// stalls.
+// threshold or the districts' regions change in that time, or if another table is published, as it
+// can be when a copy stalls.
 fn publish_in_turn(analyst: Analyst, request: http.Request, wanted: NewTable) -> http.Response {
   loop {
     (table, history) = match db.snapshot(tx => prepare(analyst, edit tx, wanted)) {
@@ -50,6 +60,10 @@ fn publish_in_turn(analyst: Analyst, request: http.Request, wanted: NewTable) ->
     saved = db.transaction(tx => {
       analyst.check_token(edit tx)
       if threshold.current(edit tx, analyst.thresholds()) != table.threshold { return none }
+      if regions_with(table.districts, all_regions(analyst, edit tx)) != table.regions {
+        return none
+      }
+
       archive.save(analyst, edit tx, history, table, safe)
     })
 
@@ -70,11 +84,16 @@ fn prepare(analyst: Analyst, edit tx: Tx, wanted: NewTable) -> Prepared {
       and threshold = {table.threshold}
     """)
 
-  if same is some(id) {
-    :already_published(id)
-  } else {
-    :new(table, archive.load(analyst, edit tx))
+  if same is some(id) { return :already_published(id) }
+  if not wanted.despite_open_regions
+      and table.regions.first_where(region => not region.is_closed) is some(open) {
+    fail error.conflict(
+      "Region {open.id} is still open, and this table could spoil its figures.",
+      code: "region_not_closed",
+    )
   }
+
+  :new(table, archive.load(analyst, edit tx))
 }
 
 // Puts the districts and the dimensions in order, each once.
@@ -82,12 +101,38 @@ fn layout_for(analyst: Analyst, edit tx: Tx, wanted: NewTable) -> Layout {
   least = threshold.current(edit tx, analyst.thresholds())
     else fail error.conflict("The office hasn't set a threshold.", code: "no_threshold")
 
+  all = all_regions(analyst, edit tx)
+  chosen = if wanted.region_ids is some(ids) {
+    districts_of_regions(all, ids)
+  } else {
+    listed_districts(analyst, edit tx, wanted)
+  }
+
+  districts = chosen.sorted()
+  by = Dimension.all.filter(dimension => wanted.by.has(dimension))
+  Layout { regions: regions_with(districts, all), districts, by, threshold: least }
+}
+
+fn listed_districts(analyst: Analyst, edit tx: Tx, wanted: NewTable) -> List<Int> {
   closed = Set.of(tx.all<Int>("select id from {analyst.closed_districts()}"))
   chosen = if wanted.district_ids is some(ids) { Set.of(ids) } else { copy closed }
   if chosen.is_empty() or not closed.has_all(chosen) {
     fail error.conflict("A table can only be of closed districts.", code: "district_not_closed")
   }
 
-  by = Dimension.all.filter(dimension => wanted.by.has(dimension))
-  Layout { districts: chosen.keys().sorted(), by, threshold: least }
+  chosen.keys()
+}
+
+fn districts_of_regions(all: [Region], ids: [Int]) -> List<Int> {
+  closed = Set.of(all.filter_map(region => if region.is_closed { region.id } else { none }))
+  chosen = Set.of(ids)
+  if not closed.has_all(chosen) {
+    fail error.conflict("A table can only be of closed regions.", code: "region_not_closed")
+  }
+
+  all.filter(region => chosen.has(region.id)).flat_map(region => copy region.district_ids)
+}
+
+fn all_regions(analyst: Analyst, edit tx: Tx) -> List<Region> {
+  tx.all<Region>("select * from {analyst.regions()} order by id")
 }

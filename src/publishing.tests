@@ -5,8 +5,8 @@ import server/db { Db }
 import server/scenarios { Reply, TestClient, kill, start, wait }
 import server/test_db
 import ./scenes {
-  hire, office, refusal, set_threshold, start_count, start_publishing, test_keys, while_locked,
-  with_server,
+  ask_for, make_north_and_south, make_region, the_four, with_districts, hire, office, refusal,
+  set_threshold, start_count, start_publishing, test_keys, while_locked, with_server,
 }
 
 with scenarios, Keys, keys.KeyChecks = test_keys()
@@ -171,5 +171,66 @@ test "whatever fails, a table is saved whole and once, and protects the next" {
     expect ada.post("/tables", `{"by":["sex"]}`).int_at("id") == 1
     expect ada.post("/tables", `{"by":["sex"],"district_ids":[2]}`).int_at("id") == 2
     expect stored_rows() == ["12 30 42", "x x 20"]
+  })
+}
+
+// ## Regions
+
+test "region_ids stands for those regions' districts" {
+  with_districts(the_four, ada => {
+    make_north_and_south()
+    expect ask_for(ada, `{"by":["sex"],"region_ids":[1,1]}`) == "201 1"
+    expect stored_rows() == ["172 180 352"]
+    expect ask_for(ada, `{"by":["sex"],"district_ids":[3,1]}`) == "200 1"
+    expect ask_for(ada, `{"by":["sex"],"region_ids":[1,3]}`) == "409 region_not_closed"
+    expect ada.post("/tables", `{"by":["sex"],"region_ids":[]}`).status() == 400
+    expect ada.post("/tables", `{"by":["sex"],"region_ids":[1],"district_ids":[1,3]}`).status()
+      == 400
+  })
+}
+
+test "a new table of part of an open region needs the flag, which lifts no other refusal" {
+  with_districts(the_four, open: [3], ada => {
+    make_north_and_south()
+    for body in [
+      `{"by":["sex"],"region_ids":[1]}`,
+      `{"by":["sex"],"region_ids":[1],"despite_open_regions":true}`,
+      `{"by":["sex"],"district_ids":[1]}`,
+      `{"by":["sex"]}`,
+    ] {
+      expect ask_for(ada, body) == "409 region_not_closed"
+    }
+
+    expect ask_for(ada, `{"by":["sex"],"district_ids":[1,3],"despite_open_regions":true}`)
+      == "409 district_not_closed"
+    expect ask_for(ada, `{"by":["sex"],"district_ids":[1],"despite_open_regions":true}`) == "201 1"
+    expect ask_for(ada, `{"by":["sex"],"district_ids":[1]}`) == "200 1"
+    expect ask_for(ada, `{"by":["sex"],"district_ids":[2]}`) == "201 2"
+  })
+}
+
+test "a table is refused if an open region is made of its district while it's being worked out" {
+  with_districts(the_four, open: [3], ada => {
+    expect refusal(publish_during(ada, () => make_north_and_south())) == "409 region_not_closed"
+  })
+}
+
+test "a table that's being saved can't appear after a region that it didn't know of" {
+  with_districts(the_four, open: [3], ada => {
+    (_, reply) = tasks.all(
+      () => while_locked(
+        each("lock table publication in share mode", "lock table alternative in share mode"),
+        () => {
+          wait(2s)
+          make_region("North", [1, 3])
+        },
+      ),
+      () => {
+        wait(1s)
+        ask_for(ada, `{"by":["sex"]}`)
+      },
+    )
+
+    expect reply == "409 region_not_closed"
   })
 }

@@ -45,6 +45,10 @@ fn add_region(office: Office, edit tx: Tx, new: NewRegion) -> Created<Added> {
     fail error.conflict("There's no room for another region.", code: "too_many_regions")
   }
 
+  // Reading this conflicts with any table that's being saved, so that one which was checked without
+  // this region can't appear after it.
+  _ = tx.one<Int>("select count(*) from {office.publications()}")
+
   added = row.required(
     tx.execute_one<Added>("insert into {regions} (name) values ({new.name}) returning id")
   )

@@ -7,7 +7,7 @@ import server/db { Db, Schema }
 import server/scenarios { Reply, TestClient, as_user }
 import server/test_db
 import ./access { Role }
-import ./census { Sex }
+import ./census { AgeGroup, Sex }
 import ./database
 import ./main
 
@@ -150,4 +150,48 @@ pub fn start_publishing(districts: [(Size, Size)]) -> TestClient {
 
   set_threshold(5)
   hire("ada", :analyst).client
+}
+
+// Starts with a district for each of these counts of women of 80+, which has 10 people in every
+// other group. All but the `open` ones are closed, and those have nobody. The threshold is 5, and
+// the scene is given an analyst.
+pub fn with_districts(old_women: [Int], open: [Int] = [], scene: fn(TestClient)) {
+  with_server_and_rows(
+    counted_districts(old_women, open),
+    () => scene(hire("ada", :analyst).client),
+  )
+}
+
+// The rules would refuse these tallies, since they have no households.
+pub fn counted_districts(old_women: [Int], open: [Int] = []) -> List<Sql> {
+  [
+    """
+      insert into district (name, is_closed)
+      select 'D' || n, n <> all({open}::int8[]) from generate_series(1, {old_women.size}::int8) n
+      """,
+    "alter table tally disable trigger user",
+    """
+      insert into tally
+      select id, age, sex,
+        case when (age, sex) = ('from_80', 'female') then ({old_women}::int8[])[id] else 10 end
+      from district, unnest({AgeGroup.all}::text[]) age, unnest(array['female', 'male']) sex
+      where is_closed
+      """,
+    "alter table tally enable trigger user",
+    "insert into threshold (value, set_by) values (5, 1)",
+  ]
+}
+
+// Each of North and South has one of the two small counts.
+pub const the_four: List<Int> = [2, 3, 10, 10]
+
+pub fn make_north_and_south() {
+  make_region("North", [1, 3])
+  make_region("South", [2, 4])
+}
+
+// Returns the status and the table's id or the refusal's code, as in "201 1".
+pub fn ask_for(analyst: TestClient, body: Str) -> Text {
+  reply = analyst.post("/tables", body)
+  if reply.status() < 300 { "{reply.status()} {reply.int_at("id")}" } else { refusal(reply) }
 }
