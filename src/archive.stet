@@ -6,7 +6,7 @@ import server/row
 import ./access { Analyst }
 import ./census { Census, Group }
 import ./closing { Tally }
-import ./layout { Cell, Dimension, Layout, Row, Threshold }
+import ./layout { Cell, Dimension, Layout, Level, Row, Threshold }
 import ./safety { Alternatives, Shift }
 import ./suppression { SafeTable }
 
@@ -62,6 +62,8 @@ pub fn load(analyst: Analyst, edit tx: Tx) -> History {
 data NewRow is sql.Row {
   publication_id: Int,
   position: Int,
+  level: Level?,
+  region_id: Int?,
   district_ids: List<Int>,
   counts: List<Int?>,
 }
@@ -87,9 +89,12 @@ pub fn save(
     """)
 
   if added == 0 { return none }
+  areas = table.areas()
   rows = List.filled_by(safe.rows.size, position => NewRow {
     publication_id: id,
     position,
+    level: if table.by.has(:region) { areas[position].level } else { none },
+    region_id: areas[position].region_id,
     district_ids: safe.rows[position].districts.keys(),
     counts: safe.rows[position].cells.map(cell => cell.count),
   })

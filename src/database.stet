@@ -402,5 +402,10 @@ pub Migrations is db.Schema {
     ),
     db_rules.on_update("member_is_final", "region_member", "false").ignorable(),
     db_rules.on_delete("member_is_kept", "region_member", "false").ignorable(),
+    // Both are null unless the table is by region.
+    db.step(
+      "add_row_levels",
+      "alter table publication_row add level text, add region_id bigint references region",
+    ),
   ]
 }

@@ -1,7 +1,7 @@
 // Helpers for writing small censuses and tables in tests.
 import random
-import ./census { AgeGroup, Census, Group }
-import ./layout { Row }
+import ./census { AgeGroup, Census, Group, Region }
+import ./layout { Dimension, Row }
 
 // Each list is a district's women and then its men, from the youngest age group up. It may stop
 // early. The districts' ids start at 1.
@@ -54,4 +54,17 @@ pub fn random_part<T: Copy + Owned>(edit rng: random.Rng, take items: List<T>) -
   rng.shuffle(edit items)
   items.truncate(1 + rng.below(items.size))
   items
+}
+
+// What a table can be by if there are no regions.
+pub const plain_dimensions: List<Dimension> = [:district, :age_group, :sex]
+
+// Each list is a closed region's districts. The regions' ids start at 1.
+pub fn regions_of(districts: [List<Int>]) -> List<Region> {
+  List.filled_by(districts.size, at => Region {
+    id: at + 1,
+    name: "R{at + 1}",
+    district_ids: districts[at].sorted(),
+    is_closed: true,
+  })
 }

@@ -1,12 +1,12 @@
-// The shape of a table, and its figures before any are hidden. A row is a district or the total of
-// them all, and a column is a category of people.
+// The shape of a table, and its figures before any are hidden. A row is a district, a region or the
+// total of them all, and a column is a category of people.
 import json { Json }
 import sql
 import ./census { AgeGroup, Census, Group, Region, Sex }
 
 pub type Threshold = Int where 1 <= it <= 100
 
-pub type Dimension = district | age_group | sex
+pub type Dimension = region | district | age_group | sex
 pub Dimension is Json
 pub Dimension is sql.Row
 
@@ -22,6 +22,14 @@ pub fn Category.has(self, group: Group) -> Bool {
 pub data Cell { category: Category, count: Int? }
 pub data Row { districts: Set<Int>, threshold: Threshold, cells: List<Cell> }
 
+pub type Level = district | region | total
+pub Level is Json
+pub Level is sql.Row
+
+// What a row adds up. Only a table by region gives a row's region, and its total has none.
+pub data Area { level: Level, region_id: Int?, districts: List<Int> }
+
+// A table by region is of whole regions.
 pub data Layout {
   districts: List<Int>,
   by: List<Dimension>,
@@ -58,15 +66,26 @@ pub spec fn is_whole(row: Row) -> Bool {
 
 // The rows are the ones that were asked for, whichever of their counts are hidden.
 pub spec fn Layout.describes(self, rows: [Row]) -> Bool {
-  rows.size == 1 + (if @by.has(:district) { @districts.size } else { 0 })
-    and every at, row in rows {
-      row.threshold == @threshold
-        and row.cells.map(cell => cell.category) == columns_for(@by)
-        and every id: Int {
-          row.districts.has(id)
-            == if at == rows.size - 1 { @districts.has(id) } else { id == @districts[at] }
-        }
-    }
+  rows.size == @row_districts().size and every at, row in rows {
+    row.threshold == @threshold
+      and row.cells.map(cell => cell.category) == columns_for(@by)
+      and every id: Int { row.districts.has(id) == @row_districts()[at].has(id) }
+  }
+}
+
+// A region comes after its districts, and the total comes last.
+spec fn Layout.row_districts(self) -> [[Int]] {
+  parts = if @by.has(:region) {
+    @regions.flat_map(region => @each_alone(region.district_ids) + [region.district_ids])
+  } else {
+    @each_alone(@districts)
+  }
+
+  parts + [@districts]
+}
+
+spec fn Layout.each_alone(self, ids: [Int]) -> [[Int]] {
+  if @by.has(:district) { ids.map(id => [id]) } else { [] }
 }
 
 // Each total comes after its parts.
@@ -91,18 +110,32 @@ pub fn columns(by: [Dimension]) -> List<Category> {
   ages.flat_map(age_group => sexes.map(sex => Category { age_group, sex }))
 }
 
-// There's a row for each district if the table is by district. The total's row always comes last.
+// There's one for each row.
+pub fn Layout.areas(self) -> List<Area> {
+  claim result.map(area => area.districts[..]) == @row_districts()
+
+  parts = if @by.has(:region) {
+    @regions.flat_map(region => {
+      whole = Area { level: :region, region_id: region.id, districts: region.district_ids }
+      @district_areas(region.district_ids, region.id) + [whole]
+    })
+  } else {
+    @district_areas(@districts, none)
+  }
+
+  parts + [Area { level: :total, region_id: none, districts: @districts }]
+}
+
+fn Layout.district_areas(self, ids: [Int], region_id: Int?) -> List<Area> {
+  if not @by.has(:district) { return [] }
+  ids.map(id => Area { level: :district, region_id, districts: [id] })
+}
+
 pub fn Layout.true_rows(self, truth: Census) -> List<Row> {
   claim @describes(result)
   claim every row in result { is_whole(row) and shows_true_counts(truth, row) }
 
-  var rows = List<Row>()
-  if @by.has(:district) {
-    rows = @districts.map(district => @row_of([district], truth))
-  }
-
-  rows.push(@row_of(@districts, truth))
-  rows
+  @areas().map(area => @row_of(area.districts, truth))
 }
 
 fn Layout.row_of(self, ids: [Int], truth: Census) -> Row {

@@ -25,7 +25,7 @@ fn girls(district: Int, people: i16) -> Shift {
 test "a plan hides the small counts, and then whatever some shifts change" {
   var plan = Plan(by_sex)
   expect plan.drawing() == ["2 20 22", "10 10 20", "12 30 42"]
-  plan.hide_small_counts(true_rows())
+  plan.hide_small_counts(by_sex.areas(), true_rows())
   expect plan.drawing() == ["x 20 22", "10 10 20", "12 30 42"]
 
   moved = [girls(1, 3), girls(2, -3)]
@@ -41,7 +41,21 @@ test "a total costs more to hide than a cell, and a hidden figure costs nothing"
   expect plan.cost_alone(plan.place_of(1), arrival.own) == 1 + 4 + 4 + 16
   expect plan.cost_alone(plan.place_of(3), arrival.own) == 0
 
-  plan.hide_small_counts(true_rows())
+  plan.hide_small_counts(by_sex.areas(), true_rows())
   (first, second) = (plan.place_of(1), plan.place_of(2))
   expect plan.cost_with_offset(first, arrival.own, second, arrival.offsets[0]) == 4 + 1 + 4
+}
+
+test "a region's row costs more to hide than a district's, and less than the total" {
+  regions = examples.regions_of([[1, 2], [3]])
+  var plan = Plan(Layout { districts: [1, 2, 3], by: [:region, :district], threshold: 5, regions })
+  arrival = moves.moves_into[0].last() else panic("there are moves")
+  (here, offset) = (plan.place_of(1), arrival.offsets[0])
+  expect plan.cost_alone(here, arrival.own) == 1 + 4 + 16
+  expect plan.cost_with_offset(here, arrival.own, plan.place_of(2), offset) == 1 + 1
+  expect plan.cost_with_offset(here, arrival.own, plan.place_of(3), offset) == 1 + 1 + 4 + 4
+
+  plan.hide([girls(1, 3), girls(2, -3)])
+  plan.hide([girls(3, 3)])
+  expect not plan.already_hides([girls(1, 3), girls(3, -3)])
 }

@@ -18,10 +18,11 @@ pub fn add_routes(edit router: http.Router<Bearer>) {
   router.with(limits, group => group.write("POST /tables", publish))
 }
 
-type Dimensions = List<Dimension> where 1 <= it.size <= 3
+type Dimensions = List<Dimension> where 1 <= it.size <= 4
 type DistrictIds = List<Int> where 1 <= it.size <= max_districts
 
-// With no districts or regions listed, the table is of all the closed districts.
+// With nothing listed, a table is of all the closed districts, or by region of all the closed
+// regions.
 data NewTable is Json {
   by: Dimensions,
   district_ids: DistrictIds? = none,
@@ -34,6 +35,10 @@ type Prepared = already_published(Int) | new(Layout, History)
 fn publish(analyst: Analyst, request: http.Request, wanted: NewTable) -> http.Response {
   if wanted.district_ids is not none and wanted.region_ids is not none {
     fail error.bad_request("Give district_ids or region_ids, but not both.")
+  }
+
+  if wanted.district_ids is not none and wanted.by.has(:region) {
+    fail error.bad_request("A table by region is of whole regions, so it takes no district_ids.")
   }
 
   turns.run_in_turn(analyst, () => publish_in_turn(analyst, request, wanted))
@@ -102,8 +107,8 @@ fn layout_for(analyst: Analyst, edit tx: Tx, wanted: NewTable) -> Layout {
     else fail error.conflict("The office hasn't set a threshold.", code: "no_threshold")
 
   all = all_regions(analyst, edit tx)
-  chosen = if wanted.region_ids is some(ids) {
-    districts_of_regions(all, ids)
+  chosen = if wanted.region_ids is not none or wanted.by.has(:region) {
+    districts_of_regions(all, wanted)
   } else {
     listed_districts(analyst, edit tx, wanted)
   }
@@ -123,10 +128,10 @@ fn listed_districts(analyst: Analyst, edit tx: Tx, wanted: NewTable) -> List<Int
   chosen.keys()
 }
 
-fn districts_of_regions(all: [Region], ids: [Int]) -> List<Int> {
+fn districts_of_regions(all: [Region], wanted: NewTable) -> List<Int> {
   closed = Set.of(all.filter_map(region => if region.is_closed { region.id } else { none }))
-  chosen = Set.of(ids)
-  if not closed.has_all(chosen) {
+  chosen = if wanted.region_ids is some(ids) { Set.of(ids) } else { copy closed }
+  if chosen.is_empty() or not closed.has_all(chosen) {
     fail error.conflict("A table can only be of closed regions.", code: "region_not_closed")
   }
 

@@ -8,7 +8,7 @@ import server/http { SignedIn }
 import server/owned
 import server/verbs { Verbs }
 import ./access { Bearer }
-import ./layout { Category, Dimension }
+import ./layout { Category, Dimension, Level }
 
 pub fn add_routes(edit router: http.Router<Bearer>) {
   router.read("GET /tables", list_tables)
@@ -22,14 +22,21 @@ fn list_tables(caller: SignedIn<Bearer>, paging: owned.Wanted<1000>) -> Page<Hea
   db.page<Heading>(access.publications(caller), "id", paging.page())
 }
 
-// There's a count for each of the table's columns, which is null if it's hidden.
-data Line is Json, sql.Row { district_ids: List<Int>, counts: List<Int?> }
+// There's a count for each of the table's columns, which is null if it's hidden. Only the rows of a
+// table by region have a level or a region.
+data Line is Json, sql.Row {
+  level: Level?,
+  region_id: Int?,
+  district_ids: List<Int>,
+  counts: List<Int?>,
+}
+
 data Table is Json { heading: format.Flat<Heading>, columns: List<Category>, rows: List<Line> }
 
 fn show_table(caller: SignedIn<Bearer>, edit tx: Tx, id: Int) -> Table {
   heading = error.found(tx.find<Heading>(access.publications(caller), id))
   rows = tx.all<Line>("""
-    select district_ids, counts from {access.publication_rows(caller)}
+    select level, region_id, district_ids, counts from {access.publication_rows(caller)}
     where publication_id = {id} order by position
     """)
 

@@ -3,11 +3,11 @@ import random
 import server/scenarios { TestClient, anonymous }
 import ./attacker { find_fault }
 import ./census { Census }
-import ./examples { random_census, random_part }
+import ./examples { drawn, plain_dimensions, random_census, random_part }
 import ./layout { Cell, Row, Threshold }
 import ./scenes {
-  add_district, add_homes, close_district, hire, office, refusal, set_threshold, start_count,
-  start_publishing, test_keys, with_server,
+  ask_for, make_north_and_south, the_four, with_districts, add_district, add_homes, close_district,
+  hire, office, refusal, set_threshold, start_count, start_publishing, test_keys, with_server,
 }
 
 with scenarios, Keys, keys.KeyChecks = test_keys()
@@ -28,6 +28,48 @@ test "a published table has its columns, its rows and its totals" {
     expect ada.get("/tables/{id}").text_at("columns.8.age_group") == "80+"
     expect ada.get("/tables").int_at("items.size") == 2
     expect ada.get("/tables/3").status() == 404 and anonymous().get("/tables/1").status() == 401
+  })
+}
+
+test "a table by region has each region's districts, then its row, and then the total" {
+  with_districts(the_four, ada => {
+    expect ask_for(ada, `{"by":["region"]}`) == "409 region_not_closed"
+    make_north_and_south()
+    expect ask_for(ada, `{"by":["sex","district","region"]}`) == "201 1"
+    rows = [
+      `{"level":"district","region_id":1,"district_ids":[1],"counts":[82,90,172]}`,
+      `{"level":"district","region_id":1,"district_ids":[3],"counts":[90,90,180]}`,
+      `{"level":"region","region_id":1,"district_ids":[1,3],"counts":[172,180,352]}`,
+      `{"level":"district","region_id":2,"district_ids":[2],"counts":[83,90,173]}`,
+      `{"level":"district","region_id":2,"district_ids":[4],"counts":[90,90,180]}`,
+      `{"level":"region","region_id":2,"district_ids":[2,4],"counts":[173,180,353]}`,
+      `{"level":"total","district_ids":[1,2,3,4],"counts":[345,360,705]}`,
+    ]
+
+    expect ada.get("/tables/1").json_at("rows") == "[{rows.join(",")}]"
+    expect ask_for(ada, `{"by":["region","district","sex"],"region_ids":[2,1]}`) == "200 1"
+    expect ada.post("/tables", `{"by":["region","district","sex"],"district_ids":[1,3]}`).status()
+      == 400
+    expect ask_for(ada, `{"by":["region","district","age_group","sex"]}`) == "201 2"
+
+    expect ask_for(ada, `{"by":["district"],"region_ids":[1]}`) == "201 3"
+    expect ada.get("/tables/3").json_at("rows.0") == `{"district_ids":[1],"counts":[172]}`
+  })
+}
+
+test "a table by region leaves out an open region until it's closed" {
+  with_districts(the_four, open: [3], ada => {
+    make_north_and_south()
+    expect ask_for(ada, `{"by":["region"]}`) == "201 1"
+    expect drawn(read_table(ada, 1)) == ["353", "353"]
+    expect ask_for(ada, `{"by":["region"],"region_ids":[1],"despite_open_regions":true}`)
+      == "409 region_not_closed"
+    expect ask_for(ada, `{"by":["sex"],"district_ids":[1],"despite_open_regions":true}`) == "201 2"
+
+    _ = close_district(3)
+    expect ask_for(ada, `{"by":["region"]}`) == "201 3"
+    lines = json.decode<List<Line>>(ada.get("/tables/3").json_at("rows"))
+    expect lines.map(line => line.region_id) == [1, 2, none]
   })
 }
 
@@ -88,7 +130,7 @@ test "the tables that are read are true, never change, and give no small count a
       set_threshold(threshold)
 
       (districts, by) =
-        (random_part(edit rng, [1, 2, 3]), random_part(edit rng, copy Dimension.all))
+        (random_part(edit rng, [1, 2, 3]), random_part(edit rng, copy plain_dimensions))
       reply =
         ada.post("/tables", json.object().put("by", by).put("district_ids", districts).finish())
       if reply.status() == 409 {

@@ -8,7 +8,7 @@ import ./plan { Plan }
 import ./safety { Alternatives, RowIndex, Shift }
 
 // How many districts on each side, in order of id, are tried as the second one of a move.
-// The farther ones are only tried to save a figure in the total's row.
+// The farther ones are only tried to save a figure in the total's row or a region's.
 const reaches = [16, 64, 256, 1024, census.max_districts]
 
 // How many of those farther ones are tried for one table, over all of its groups. Without a limit,
@@ -29,12 +29,17 @@ data Circle { neighbors: List<Neighbor> = [], widenings: Size = 0 }
 // A move, made for `people` people at once.
 data Step { own: Change, offset: (Int, Change)?, people: Int, cost: Int }
 
+// A region whose figures the search tries to spare. Its districts are sorted.
+data Spared { districts: List<Int> }
+
 type Search {
   index: RowIndex,                 // of the earlier rows
   shown: List<Categories>,         // in each earlier row
   people: Map<Int, [Int; kinds]>,  // the true counts, plus the alternative that's being built
   in_table: List<Int>,             // sorted
   in_any_table: List<Int>,         // sorted
+  regions: List<Spared>,
+  region_of: Map<Int, Size>,  // a district's position in `regions`
   plan: Plan,
   far_tries_left: Int,
 }
@@ -116,17 +121,29 @@ fn Search.new(truth: Census, earlier: [Row], table: Layout, far_tries: Int) -> S
 
   // The small figures will be hidden anyway, so a move that changes them costs nothing.
   var plan = Plan(table)
-  plan.hide_small_counts(table.true_rows(truth))
+  plan.hide_small_counts(table.areas(), table.true_rows(truth))
 
   shown = earlier.map(
     row => moves.set_of(row.cells.filter(cell => cell.count is not none).map(cell => cell.category))
   )
+
+  var regions = List<Spared>(), region_of = Map<Int, Size>()
+  if table.by.has(:region) {
+    regions = table.regions.map(region => Spared { districts: region.district_ids })
+  }
+
+  for at, region in regions {
+    for id in region.districts { region_of[id] = at }
+  }
+
   Search {
     index,
     shown,
     people,
     in_table: table.districts.sorted(),
     in_any_table,
+    regions,
+    region_of,
     plan,
     far_tries_left: far_tries,
   }
@@ -137,11 +154,20 @@ fn around(district: Int, reach: Int, ids: [Int]) -> [Int] {
   ids[max(at - reach, 0)..min(at + reach + 1, ids.size)]
 }
 
+fn Search.region_with(self, district: Int) -> read Spared? {
+  @regions[try @region_of.get(district)]
+}
+
 // Leaves out those that no move can use. After a few tables of overlapping districts, that's nearly
 // all of them.
 fn Search.neighbors_of(self, district: Int, reach: Int) -> List<Neighbor> {
   own_rows = @rows_with(district)
-  ids = Set.of(around(district, reach, @in_table) + around(district, reach, @in_any_table))
+  var ids = Set<Int>()
+  if @region_with(district) is some(region) {
+    ids.extend(around(district, reach, region.districts))
+  }
+
+  ids.extend(around(district, reach, @in_table) + around(district, reach, @in_any_table))
   ids.filter_map(id => if id == district { none } else { @as_neighbor(id, own_rows) })
 }
 
@@ -241,13 +267,22 @@ fn Search.next_step(
     if circle.widenings > 1 { @far_tries_left -= circle.neighbors.size }
     if best is some(step) {
       if step.cost == 0 { return best }
-      if circle.widenings > 0 and @plan.spares_total(step.shifts(district)) { return best }
+      if circle.widenings > 0 and @is_good_enough(district, step, reaches[circle.widenings - 1]) {
+        return best
+      }
     }
 
     if circle.widenings > 0 and @far_tries_left <= 0 { return best }
     reach = reaches.get(circle.widenings) else return best
     circle = Circle { neighbors: @neighbors_of(district, reach), widenings: circle.widenings + 1 }
   }
+}
+
+// Only a region's own districts can spare its row, so that's given up once they're all in reach.
+fn Search.is_good_enough(self, district: Int, step: Step, reach: Int) -> Bool {
+  shifts = step.shifts(district)
+  has_more = @region_with(district) is some(region) and region.districts.size > reach
+  @plan.spares_total(shifts) and (not has_more or @plan.spares_regions(shifts))
 }
 
 // Returns the step that hides the least for each person that it adds. A tie goes to the first one

@@ -1,7 +1,6 @@
 import random
 import ./census { Group }
-import ./examples { census_of, random_census, random_part }
-import ./layout { Dimension }
+import ./examples { census_of, plain_dimensions, random_census, random_part, regions_of }
 import ./suppression
 
 // Returns the categories that are visible in the wanted rows.
@@ -21,7 +20,8 @@ test "a neighbor has what the earlier rows show, and is only left out if no move
   var rng = random.new(seed), rows = List<Row>()
   truth = random_census(edit rng, 3)
   for _ in 0..rng.below(5) {
-    (districts, by) = (random_part(edit rng, [1, 2, 3]), random_part(edit rng, copy Dimension.all))
+    (districts, by) =
+      (random_part(edit rng, [1, 2, 3]), random_part(edit rng, copy plain_dimensions))
     rows += Layout { districts, by, threshold: 1 }.true_rows(truth)
   }
 
@@ -63,4 +63,30 @@ test "a distant district is used to spare the total, until the far tries run out
 
   shifts = found[Group { district: 1, age: :from_0_to_9, sex: :female }]
   expect Set.of(shifts.map(shift => shift.group.district)) == Set.of([1, partner])
+}
+
+test "a district of the same region is used to spare its row, however far off it is" {
+  tens = List.filled(9, Size(10))
+  no_girls = [Size(0)] + tens[1..]
+
+  // The odd districts are one region, and all of its girls are in the last of them.
+  truth = census_of(
+    List.filled_by(
+      99,
+      at => (if at % 2 == 0 and at < 98 { copy no_girls } else { copy tens }, copy tens),
+    )
+  )
+  table = Layout {
+    districts: List.filled_by(99, at => at + 1),
+    by: [:region, :age_group, :sex],
+    threshold: 5,
+    regions: regions_of([
+      List.filled_by(50, at => 2 * at + 1),
+      List.filled_by(49, at => 2 * at + 2),
+    ]),
+  }
+
+  found = find_alternatives(truth, [], Map(), table) else panic("a first table is never refused")
+  shifts = found[Group { district: 1, age: :from_0_to_9, sex: :female }]
+  expect Set.of(shifts.map(shift => shift.group.district)) == Set.of([1, 99])
 }

@@ -1,6 +1,6 @@
 import random
 import ./attacker { find_fault, find_new_leak }
-import ./examples { census_of, drawn, random_census, random_part, uneven_census }
+import ./examples { census_of, drawn, plain_dimensions, random_census, random_part, uneven_census }
 import ./layout { Dimension, Threshold }
 
 data Archive { truth: Census, rows: List<Row> = [], known: Alternatives = Map() }
@@ -119,7 +119,7 @@ test "no run of tables gives a small count away, and only a raised threshold is 
     if not is_threshold_fixed { threshold = 1 + rng.below(10) }
     lowest = min(lowest, threshold)
     (districts, by) =
-      (random_part(edit rng, [1, 2, 3, 4]), random_part(edit rng, copy Dimension.all))
+      (random_part(edit rng, [1, 2, 3, 4]), random_part(edit rng, copy plain_dimensions))
     drawing = archive.publish(districts, by, threshold)
     expect not drawing.is_empty() or threshold > lowest
   }
@@ -135,7 +135,7 @@ test "no table gives away a count below its threshold, whatever the earlier ones
   columns = random_part(edit rng, [Dimension.age_group, :sex])
   for turn in 0..5 {
     earlier = copy archive.rows
-    by = if rng.below(4) == 0 { random_part(edit rng, copy Dimension.all) } else { copy columns }
+    by = if rng.below(4) == 0 { random_part(edit rng, copy plain_dimensions) } else { copy columns }
     districts: List<Int> = if turn == 0 { [1, 2] } else { random_part(edit rng, [1, 2, 3]) }
     drawing = archive.publish(districts, by, 1 + rng.below(2 + 6 * turn))
     if drawing.is_empty() { continue }
@@ -147,7 +147,8 @@ test "no table gives away a count below its threshold, whatever the earlier ones
 test "a first table whose figures all reach the threshold is shown whole" (seed: u64) {
   var rng = random.new(seed)
   var archive = Archive { truth: random_census(edit rng, 4) }
-  (districts, by) = (random_part(edit rng, [1, 2, 3, 4]), random_part(edit rng, copy Dimension.all))
+  (districts, by) =
+    (random_part(edit rng, [1, 2, 3, 4]), random_part(edit rng, copy plain_dimensions))
   whole = Layout { districts, by, threshold: 1 }.true_rows(archive.truth)
   least = whole.flat_map(row => row.cells.filter_map(cell => cell.count)).min()
     else panic("it has a total")
