@@ -15,4 +15,4 @@ limits src/main.stet
 
   // One file reads the true counts for an analyst, and it only saves a table that's been checked.
   only src/archive may use src/access.Analyst.tallies, src/access.Analyst.alternatives
-  only src/archive may use src/access.Analyst.publication_rows
+  only src/archive may use src/access.Analyst.publication_rows, src/access.Analyst.promises

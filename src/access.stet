@@ -295,14 +295,19 @@ Tallies is tables.Shared { name = "tally" }
 
 pub fn Office.tallies(self) -> Table<Tallies> { Tallies.rows() }
 
-// This and `alternatives` are for making a table, and no reply may show them. package.stet lets
-// only archive.stet call the two.
+// This, `alternatives` and `promises` are for making a table, and no reply may show them.
+// package.stet lets only archive.stet call the three.
 pub fn Analyst.tallies(self) -> sql.Rows<Tallies> { Tallies.rows().read_only() }
 
 pub type Alternatives {}
 Alternatives is tables.Shared { name = "alternative" }
 
 pub fn Analyst.alternatives(self) -> Table<Alternatives> { Alternatives.rows() }
+
+pub type Promises {}
+Promises is tables.Shared { name = "promise" }
+
+pub fn Analyst.promises(self) -> Table<Promises> { Promises.rows() }
 
 pub type Thresholds {}
 Thresholds is tables.Shared { name = "threshold" }

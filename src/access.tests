@@ -87,7 +87,7 @@ fn set_up_team(name: Str) -> Customer {
 
   ada = hire("{name} ada", :analyst).client
   region = scenes.post_region(name, [closed]).int_at("id")
-  _ = ada.post("/tables", `{"by":["sex"]}`)
+  _ = ada.post("/tables", json.object().put("by", ["sex"]).put("district_ids", [closed]).finish())
   _ = ada.post("/tables", json.object().put("by", ["region"]).put("region_ids", [region]).finish())
 
   others = [office(), team.sue.client, ada]

@@ -7,11 +7,18 @@ import ./access { Analyst }
 import ./census { Census, Group }
 import ./closing { Tally }
 import ./layout { Cell, Dimension, Layout, Level, Row, Threshold }
+import ./safeguards { Promise }
 import ./safety { Alternatives, Shift }
 import ./suppression { SafeTable }
 
 // `last_id` is 0 before the first table. The truth has every closed district.
-pub data History { last_id: Int, truth: Census, rows: List<Row>, alternatives: Alternatives }
+pub data History {
+  last_id: Int,
+  truth: Census,
+  rows: List<Row>,
+  alternatives: Alternatives,
+  promises: List<Promise>,
+}
 
 data EarlierRow is sql.Row {
   district_ids: List<Int>,
@@ -51,11 +58,17 @@ pub fn load(analyst: Analyst, edit tx: Tx) -> History {
     "select covered_ids, threshold from {analyst.publications()} where cardinality(covered_ids) > 0"
   )
 
+  promises = tx.all<Promise>("""
+    select whole.*, promise.threshold from {analyst.promises()}
+    join {analyst.regions()} whole on whole.id = promise.region_id order by whole.id
+    """)
+
   History {
     last_id,
     truth: Census { people: Map.of(tallies, tally => (tally.group, tally.people)) },
     rows: rows.map(earlier => earlier.to_row()) + covers.map(cover => cover.to_row()),
     alternatives: Map.of(stored, one => (one.group, copy one.shifts.value)),
+    promises,
   }
 }
 
@@ -100,6 +113,12 @@ pub fn save(
   })
 
   _ = tx.insert_all(analyst.publication_rows(), rows)
+  save_alternatives(analyst, edit tx, history, safe)
+  save_promises(analyst, edit tx, safe.promises)
+  id
+}
+
+fn save_alternatives(analyst: Analyst, edit tx: Tx, history: History, safe: SafeTable) {
   changed = safe.alternatives.filter_map((group, shifts) => {
     if history.alternatives.get(group) == shifts { return none }
     StoredAlternative { group, shifts: json.AsText(copy shifts) }
@@ -111,5 +130,23 @@ pub fn save(
     on_conflict: "(district_id, age_group, sex) do update set shifts = excluded.shifts",
   )
 
-  id
+  // When a promise ends, its districts that no table has had need no alternatives. Later tables
+  // won't keep theirs true, so they mustn't be loaded again.
+  unneeded = Set.of(history.alternatives.filter_map((group, _) => {
+    if safe.alternatives.has(group) { none } else { group.district }
+  }))
+
+  tx.execute("delete from {analyst.alternatives()} where district_id = any({unneeded.keys()})")
+}
+
+data NewPromise is sql.Row { region_id: Int, threshold: Threshold }
+
+fn save_promises(analyst: Analyst, edit tx: Tx, lasting: [Promise]) {
+  tx.execute("delete from {analyst.promises()}")
+  rows = lasting.map(promise => NewPromise {
+    region_id: promise.region.id,
+    threshold: promise.threshold,
+  })
+
+  _ = tx.insert_all(analyst.promises(), rows)
 }

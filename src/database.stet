@@ -407,5 +407,14 @@ pub Migrations is db.Schema {
       "add_row_levels",
       "alter table publication_row add level text, add region_id bigint references region",
     ),
+    // The safeguarded regions whose promises still last. They're as secret as the tallies.
+    db.step(
+      "create_promise",
+      """
+        create table promise (
+          region_id bigint primary key references region,
+          threshold bigint not null)
+        """,
+    ),
   ]
 }

@@ -138,7 +138,7 @@ pub fn Layout.true_rows(self, truth: Census) -> List<Row> {
   @areas().map(area => @row_of(area.districts, truth))
 }
 
-fn Layout.row_of(self, ids: [Int], truth: Census) -> Row {
+pub fn Layout.row_of(self, ids: [Int], truth: Census) -> Row {
   claim is_whole(result) and shows_true_counts(truth, result)
   claim result.cells.map(cell => cell.category) == columns_for(@by)
   claim result.threshold == @threshold and every id: Int { result.districts.has(id) == ids.has(id) }

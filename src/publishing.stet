@@ -55,7 +55,9 @@ fn publish_in_turn(analyst: Analyst, request: http.Request, wanted: NewTable) ->
     }
 
     safe = request.compute(
-      () => suppression.protect(history.truth, history.rows, history.alternatives, table)
+      () => suppression.protect(
+        history.truth, history.rows, history.alternatives, table, history.promises,
+      )
     )
       else fail error.conflict(
         "Earlier tables already tell too much about a count that's below this threshold.",

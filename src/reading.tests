@@ -1,6 +1,6 @@
 import keys
 import random
-import server/scenarios { TestClient, anonymous }
+import server/scenarios { TestClient, anonymous, kill, start }
 import ./attacker { find_fault }
 import ./census { Census }
 import ./examples { drawn, plain_dimensions, random_census, random_part }
@@ -70,6 +70,85 @@ test "a table by region leaves out an open region until it's closed" {
     expect ask_for(ada, `{"by":["region"]}`) == "201 3"
     lines = json.decode<List<Line>>(ada.get("/tables/3").json_at("rows"))
     expect lines.map(line => line.region_id) == [1, 2, none]
+  })
+}
+
+// ## Safeguarded regions
+
+const by_district = `{"by":["district","age_group","sex"]}`
+const by_region = `{"by":["region","age_group","sex"]}`
+
+// Publishes a new table, and reads it.
+fn publish(analyst: TestClient, body: Str) -> List<Row> {
+  reply = analyst.post("/tables", body)
+  expect reply.status() == 201
+  read_table(analyst, reply.int_at("id"))
+}
+
+fn old_women(rows: [Row]) -> List<Int?> {
+  wanted = Category { age_group: :from_80, sex: :female }
+  rows.flat_map(row => row.cells.filter(cell => cell.category == wanted).map(cell => cell.count))
+}
+
+fn count_shown(rows: [Row]) -> Int {
+  rows.sum(row => row.cells.count(cell => cell.count is not none))
+}
+
+test "a region's figures are all shown after a table of its districts, and a restart" {
+  with_districts(the_four, ada => {
+    make_north_and_south()
+    expect old_women(publish(ada, by_district)) == [none, none, none, none, 25]
+    listed = ada.get("/tables")
+    expect listed.int_at("items.size") == 1 and listed.int_at("items.0.id") == 1
+
+    kill()
+    start([])
+    regional = publish(ada, by_region)
+    expect count_shown(regional) == 90 and old_women(regional) == [12, 13, 25]
+    expect count_shown(publish(ada, `{"by":["age_group","sex"],"region_ids":[1]}`)) == 30
+    expect ask_for(ada, `{"by":["age_group","sex"],"district_ids":[1,3]}`) == "200 3"
+  })
+}
+
+test "a tiny region costs the total a figure, and not the safeguarded regions" {
+  with_districts(the_four + [2], ada => {
+    make_north_and_south()
+    scenes.make_region("Isle", [5])
+    rows = publish(ada, by_region)
+    expect count_shown(rows[..2]) == 60 and old_women(rows) == [12, 13, none, none]
+  })
+}
+
+test "a table at a higher threshold ends the promise, and isn't refused for it" {
+  with_districts(the_four, ada => {
+    make_north_and_south()
+    _ = publish(ada, `{"by":["sex"],"district_ids":[1]}`)
+    set_threshold(15)
+    expect old_women(publish(ada, by_region)) == [none, none, 25]
+  })
+}
+
+test "a higher threshold doesn't end the promise if no table is published at it" {
+  with_districts(the_four, ada => {
+    make_north_and_south()
+    _ = publish(ada, `{"by":["age_group","sex"],"district_ids":[3]}`)
+    set_threshold(15)
+    expect ask_for(ada, by_region) == "409 would_disclose"
+    set_threshold(5)
+    _ = publish(ada, by_district)
+    expect count_shown(publish(ada, by_region)) == 90
+  })
+}
+
+test "a district that only an ended promise covered is protected afresh" {
+  with_districts(the_four, ada => {
+    make_north_and_south()
+    _ = publish(ada, `{"by":["sex"],"district_ids":[3]}`)
+    set_threshold(6)
+    expect count_shown(publish(ada, `{"by":["age_group","sex"],"district_ids":[3]}`)) == 30
+    set_threshold(5)
+    expect drawn(publish(ada, `{"by":["sex"],"district_ids":[1]}`)) == ["82 90 172"]
+    expect old_women(publish(ada, by_region)) == [none, 13, none]
   })
 }
 

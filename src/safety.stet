@@ -15,6 +15,10 @@ pub data Shift is Json { group: Group, people: i16 }
 // For each small group, an alternative in which it reaches the threshold.
 pub type Alternatives = Map<Group, List<Shift>>
 
+pub fn added_to(group: Group, shifts: [Shift]) -> Int {
+  shifts.sum(shift => if shift.group == group { Int(shift.people) } else { 0 })
+}
+
 // ## What it means to be safe
 
 spec fn count_after(truth: Census, shifts: [Shift], group: Group) -> Int {

@@ -1,11 +1,11 @@
 // Looks for an alternative for each small group (safety.stet says what that is). It has to leave
 // the earlier tables' visible figures as they are, and should change few of the new table's, since
 // each that it changes has to be hidden. The search is greedy, and safety doesn't rest on it.
-import ./census { Census }
+import ./census { Census, Region }
 import ./layout { Layout, Row }
 import ./moves { Categories, Change, Kind, Move, Offset, kinds }
 import ./plan { Plan }
-import ./safety { Alternatives, RowIndex, Shift }
+import ./safety { Alternatives, RowIndex, Shift, added_to }
 
 // How many districts on each side, in order of id, are tried as the second one of a move.
 // The farther ones are only tried to save a figure in the total's row or a region's.
@@ -30,7 +30,12 @@ data Circle { neighbors: List<Neighbor> = [], widenings: Size = 0 }
 data Step { own: Change, offset: (Int, Change)?, people: Int, cost: Int }
 
 // A region whose figures the search tries to spare. Its districts are sorted.
-data Spared { districts: List<Int> }
+data Spared { districts: List<Int>, in_table: List<Int>, is_safeguarded: Bool }
+
+fn Spared.new(region: Region, plan: Plan, is_safeguarded: Bool) -> Spared {
+  districts = region.district_ids
+  Spared { in_table: districts.filter(id => plan.has(id)), districts, is_safeguarded }
+}
 
 type Search {
   index: RowIndex,                 // of the earlier rows
@@ -60,12 +65,14 @@ pub spec fn is_raised(earlier: [Row], district: Int, threshold: Int) -> Bool {
 
 // Returns none if some group can't be protected. That only happens to one that's not in `known` at
 // the new threshold, because an alternative from there can always be kept by hiding enough.
+// The earlier rows have to include all the figures of the safeguarded regions.
 pub fn find_alternatives(
   truth: Census,
   earlier: [Row],
   known: Alternatives,
   table: Layout,
   far_tries: Int = max_far_tries,
+  safeguarded: [Region] = [],
 ) -> Alternatives? {
   claim if result is some(found) {
     every group, _ in found { is_small(truth, earlier, table, group) }
@@ -76,11 +83,16 @@ pub fn find_alternatives(
     result is not none
   }
 
-  var search = Search(truth, earlier, table, far_tries), found = Alternatives()
+  var search = Search(truth, earlier, table, far_tries, safeguarded), found = Alternatives()
   (index, in_table) = (safety.rows_by_district(earlier), Set.of(table.districts))
   for district in copy search.in_any_table {
-    var threshold = safety.highest_threshold(earlier, index, district)
-    if in_table.has(district) { threshold = max(threshold, table.threshold) }
+    held_to = safety.highest_threshold(earlier, index, district)
+    threshold = if in_table.has(district) { max(held_to, table.threshold) } else { held_to }
+
+    // Safeguards leave fewer districts to pair with, and that shouldn't cost any its population.
+    spares_population = (search.is_safeguarded(district)
+        or (table.by.has(:district) and not safeguarded.is_empty()))
+      and search.people[district].sum() >= threshold
 
     var circle = Circle {}
     for group in census.groups_in(district) {
@@ -92,19 +104,31 @@ pub fn find_alternatives(
         continue
       }
 
-      found[group] = try (search.raise(group, needed, edit circle, [])
-        else search.raise(group, needed, edit circle, last))
+      // A group that might not be protected at all gets every move from the start.
+      all_moves = moves.moves_into[moves.kind_of(group)]
+      is_sure = held_to == 0 or added_to(group, last) >= needed
+      preferred = if spares_population and is_sure {
+        moves.exchanges_into(moves.kind_of(group))
+      } else {
+        all_moves[..]
+      }
+
+      proof moves.someone_can_arrive(moves.kind_of(group))  // That move is always among them all.
+      found[group] = try (search.raise(group, preferred, needed, edit circle, [])
+        else search.raise(group, all_moves, needed, edit circle, last))
     }
   }
 
   found
 }
 
-fn added_to(group: census.Group, shifts: [Shift]) -> Int {
-  shifts.sum(shift => if shift.group == group { Int(shift.people) } else { 0 })
-}
-
-fn Search.new(truth: Census, earlier: [Row], table: Layout, far_tries: Int) -> Search {
+fn Search.new(
+  truth: Census,
+  earlier: [Row],
+  table: Layout,
+  far_tries: Int,
+  safeguarded: [Region] = [],
+) -> Search {
   claim every district: Int {
     if result.index.has(district) {
       any row in earlier { row.districts.has(district) }
@@ -127,11 +151,11 @@ fn Search.new(truth: Census, earlier: [Row], table: Layout, far_tries: Int) -> S
     row => moves.set_of(row.cells.filter(cell => cell.count is not none).map(cell => cell.category))
   )
 
-  var regions = List<Spared>(), region_of = Map<Int, Size>()
-  if table.by.has(:region) {
-    regions = table.regions.map(region => Spared { districts: region.district_ids })
-  }
-
+  // A safeguarded region may be listed twice, and then its second place is the one that's used.
+  in_rows = if table.by.has(:region) { table.regions[..] } else { [] }
+  regions = in_rows.map(region => Spared(region, plan, false))
+    + safeguarded.map(region => Spared(region, plan, true))
+  var region_of = Map<Int, Size>()
   for at, region in regions {
     for id in region.districts { region_of[id] = at }
   }
@@ -158,16 +182,23 @@ fn Search.region_with(self, district: Int) -> read Spared? {
   @regions[try @region_of.get(district)]
 }
 
+fn Search.is_safeguarded(self, district: Int) -> Bool {
+  @region_with(district) is some(region) and region.is_safeguarded
+}
+
 // Leaves out those that no move can use. After a few tables of overlapping districts, that's nearly
 // all of them.
 fn Search.neighbors_of(self, district: Int, reach: Int) -> List<Neighbor> {
   own_rows = @rows_with(district)
   var ids = Set<Int>()
   if @region_with(district) is some(region) {
-    ids.extend(around(district, reach, region.districts))
+    ids.extend(around(district, reach, region.in_table) + around(district, reach, region.districts))
   }
 
-  ids.extend(around(district, reach, @in_table) + around(district, reach, @in_any_table))
+  if not @is_safeguarded(district) {
+    ids.extend(around(district, reach, @in_table) + around(district, reach, @in_any_table))
+  }
+
   ids.filter_map(id => if id == district { none } else { @as_neighbor(id, own_rows) })
 }
 
@@ -207,27 +238,32 @@ fn Search.shown_of(self, district: Int) -> Categories {
   shown
 }
 
+spec fn has_arrival(choices: [Move]) -> Bool {
+  any move in choices { move.own.losses.is_empty() }
+}
+
 // Adds steps to the alternative `start` until the group has gained `shortfall` people, and plans to
 // hide what they change. Returns none if it runs out of steps.
 fn Search.raise(
   edit self,
   group: census.Group,
+  choices: [Move],
   shortfall: Int,
   edit circle: Circle,
   start: [Shift],
 ) -> List<Shift>? {
-  claim if added_to(group, start) >= shortfall or not @index.has(group.district) {
+  claim if added_to(group, start) >= shortfall
+      or (not @index.has(group.district) and has_arrival(choices)) {
     result is not none
   }
 
-  kind = moves.kind_of(group)
   var shifts = copy start
   @apply(start, 1)
   @plan.hide(start)
 
   var needed = shortfall - added_to(group, start)
   while needed > 0 {
-    step = @next_step(group.district, kind, needed, edit circle) else break
+    step = @next_step(group.district, moves.kind_of(group), choices, needed, edit circle) else break
     added = step.shifts(group.district)
     @apply(added, 1)
     @plan.hide(added)
@@ -241,7 +277,9 @@ fn Search.raise(
 
 fn Search.apply(edit self, shifts: [Shift], sign: Int) {
   for shift in shifts {
-    @people[shift.group.district][moves.kind_of(shift.group)] += sign * Int(shift.people)
+    // After a promise has ended, a shift may be in a district that's in no row. No step uses that.
+    edit counts = @people.get(shift.group.district) else continue
+    counts[moves.kind_of(shift.group)] += sign * Int(shift.people)
   }
 }
 
@@ -257,13 +295,14 @@ fn Search.next_step(
   edit self,
   district: Int,
   target: Kind,
+  choices: [Move],
   needed: Int,
   edit circle: Circle,
 ) -> Step? {
-  claim if needed > 0 and not @index.has(district) { result is not none }
+  claim if needed > 0 and not @index.has(district) and has_arrival(choices) { result is not none }
 
   loop {
-    best = @best_step(district, target, needed, circle.neighbors)
+    best = @best_step(district, target, choices, needed, circle.neighbors)
     if circle.widenings > 1 { @far_tries_left -= circle.neighbors.size }
     if best is some(step) {
       if step.cost == 0 { return best }
@@ -291,22 +330,24 @@ fn Search.best_step(
   self,
   district: Int,
   target: Kind,
+  choices: [Move],
   needed: Int,
   neighbors: [Neighbor],
 ) -> Step? {
   // Where nothing has been published, people can always be added from nowhere.
-  claim if needed > 0 and not @index.has(district) { result is not none }
+  claim if needed > 0 and not @index.has(district) and has_arrival(choices) { result is not none }
 
-  proof moves.someone_can_arrive(target)  // That move is always among the choices.
-  var best = @best_step_alone(district, moves.moves_into[target], needed)
+  var best = @best_step_alone(district, choices, needed)
   spec was_found = best is not none
-  here = @plan.place_of(district)
+  (here, is_safeguarded) = (@plan.place_of(district), @is_safeguarded(district))
   for neighbor in neighbors {
     invariant if was_found { best is not none }
 
     if best is some(step) and step.cost == 0 { break }
-    (there, people_there) = (@plan.place_of(neighbor.id), @people[neighbor.id])
-    for move in moves.moves_into[target] {
+    people_there = @people[neighbor.id]
+    if is_safeguarded and people_there[target] == 0 { continue }  // No other kind can stand in.
+    there = @plan.place_of(neighbor.id)
+    for move in choices {
       if (move.own.changed & neighbor.shown_here) != 0 { continue }
       most = room_for(move.own, @people[district], needed)
       if not is_better(most, @plan.cost_in_row(here, move.own), best) { continue }
@@ -328,11 +369,7 @@ fn Search.best_step(
 
 // The same, for the steps that have no second district.
 fn Search.best_step_alone(self, district: Int, choices: [Move], needed: Int) -> Step? {
-  claim if needed > 0
-      and not @index.has(district)
-      and choices.any(move => move.own.losses.is_empty()) {
-    result is not none
-  }
+  claim if needed > 0 and not @index.has(district) and has_arrival(choices) { result is not none }
 
   var best: Step? = none
   here = @plan.place_of(district)

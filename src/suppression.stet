@@ -2,21 +2,30 @@
 import ./census { Census, Group }
 import ./layout { Cell, Layout, Row }
 import ./links
+import ./safeguards { Promise }
 import ./safety { Alternatives, Shift }
 import ./search
 
 // Only `protect` can make one. The alternatives are for all of the tables so far. `cover` is a row
 // with no figures, which isn't published. It holds the linked districts to this table's threshold.
+// The promises are all those that last once it's published.
 pub type SafeTable {
   pub readonly rows: List<Row>,
   pub readonly cover: Row,
   pub readonly alternatives: Alternatives,
+  pub readonly promises: List<Promise>,
 }
 
-// `earlier` has the rows and covers of every published table, and `known` the last one's
-// alternatives. Returns none if those tables have given away a count that's below this one's
-// threshold, or come too close to it. That can only be if the threshold has been raised.
-pub fn protect(truth: Census, earlier: [Row], known: Alternatives, table: Layout) -> SafeTable? {
+// `earlier` has the rows and covers of every published table, and `known` and `made` the last one's
+// alternatives and promises. Returns none if those tables have given away a count that's below this
+// one's threshold, or come too close to it. That can only be if the threshold has been raised.
+pub fn protect(
+  truth: Census,
+  earlier: [Row],
+  known: Alternatives,
+  table: Layout,
+  made: [Promise] = [],
+) -> SafeTable? {
   claim if result is some(safe) {
     rows = earlier + [safe.cover] + safe.rows
     safety.hides_small_counts(rows) and safety.protects_small_groups(truth, rows, safe.alternatives)
@@ -71,13 +80,20 @@ pub fn protect(truth: Census, earlier: [Row], known: Alternatives, table: Layout
 
   linked = links.linked_to(table.districts, earlier)
   cover = cover_for(table, earlier, linked)
-  covered = earlier + [copy cover]
   spec is_raised = any id in linked { search.is_raised(earlier, id, table.threshold) }
   prove if not is_raised {
     every id: Int { not cover.districts.has(id) }
   }
 
-  alternatives = try search.find_alternatives(truth, covered, known, table)
+  // The promised rows link no districts, since no reader has seen them.
+  promises = safeguards.in_force(truth, earlier, made, table)
+  covered = earlier + [copy cover] + promises.map(promise => promise.row(truth))
+  var fallbacks = copy known
+  for promise in promises { promise.add_alternatives(truth, edit fallbacks) }
+
+  safeguarded = promises.map(promise => copy promise.region)
+  alternatives =
+    try search.find_alternatives(truth, covered, fallbacks, table, safeguarded: safeguarded)
 
   // The search's own plan may hide more, for steps that it gave up or that cancel out.
   rows = rows_to_publish(truth, table, alternatives)
@@ -85,7 +101,7 @@ pub fn protect(truth: Census, earlier: [Row], known: Alternatives, table: Layout
     panic("the search's alternatives failed the check")
   }
 
-  SafeTable { rows, cover, alternatives }
+  SafeTable { rows, cover, alternatives, promises }
 }
 
 // Leaves out the districts that are held to this threshold anyway, so it's usually empty.
