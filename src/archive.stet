@@ -130,13 +130,16 @@ fn save_alternatives(analyst: Analyst, edit tx: Tx, history: History, safe: Safe
     on_conflict: "(district_id, age_group, sex) do update set shifts = excluded.shifts",
   )
 
-  // When a promise ends, its districts that no table has had need no alternatives. Later tables
-  // won't keep theirs true, so they mustn't be loaded again.
-  unneeded = Set.of(history.alternatives.filter_map((group, _) => {
-    if safe.alternatives.has(group) { none } else { group.district }
-  }))
-
-  tx.execute("delete from {analyst.alternatives()} where district_id = any({unneeded.keys()})")
+  // When a promise ends, the groups that only it covered need no alternatives. Later tables won't
+  // keep theirs true, so they mustn't be loaded again.
+  unneeded = history.alternatives.keys().filter(group => not safe.alternatives.has(group))
+  tx.execute("""
+    delete from {analyst.alternatives()} where (district_id, age_group, sex) in (
+      select * from unnest(
+        {unneeded.map(group => group.district)}::int8[],
+        {unneeded.map(group => group.age)}::text[],
+        {unneeded.map(group => group.sex)}::text[]))
+    """)
 }
 
 data NewPromise is sql.Row { region_id: Int, threshold: Threshold }

@@ -1,6 +1,7 @@
 import keys
 import random
 import server/scenarios { TestClient, anonymous, kill, start }
+import server/test_db
 import ./attacker { find_fault }
 import ./census { Census }
 import ./examples { drawn, plain_dimensions, random_census, random_part }
@@ -149,6 +150,19 @@ test "a district that only an ended promise covered is protected afresh" {
     set_threshold(5)
     expect drawn(publish(ada, `{"by":["sex"],"district_ids":[1]}`)) == ["82 90 172"]
     expect old_women(publish(ada, by_region)) == [none, 13, none]
+  })
+}
+
+test "when a promise ends, a district keeps the alternatives that its own tables need" {
+  with_districts(the_four + [20], ada => {
+    make_north_and_south()
+    for (threshold, district) in [(12, 3), (5, 1), (13, 5)] {
+      set_threshold(threshold)
+      _ = publish(ada, json.object().put("by", ["sex"]).put("district_ids", [district]).finish())
+    }
+
+    expect test_db.rows("select age_group, sex from alternative where district_id = 1")
+      == [[some("from_80"), some("female")]]
   })
 }
 
