@@ -94,10 +94,10 @@ pub fn save(
   id = history.last_id + 1
   added = tx.execute_and_count("""
     insert into {analyst.publications()}
-      (id, district_ids, dimensions, threshold, analyst_id, covered_ids)
+      (id, district_ids, dimensions, threshold, analyst_id, covered_ids, knows_regions)
     values (
       {id}, {table.districts}::int8[], {table.by}::text[], {table.threshold}, {analyst.id},
-      {safe.cover.districts.keys()}::int8[])
+      {safe.cover.districts.keys()}::int8[], true)
     on conflict (id) do nothing
     """)
 

@@ -416,5 +416,16 @@ pub Migrations is db.Schema {
           threshold bigint not null)
         """,
     ),
+    // A build from before regions would break their promises, so it can only publish until there's
+    // one.
+    db.step(
+      "add_knows_regions",
+      "alter table publication add knows_regions boolean not null default false",
+    ),
+    db_rules.on_insert(
+      "publisher_knows_regions",
+      "publication",
+      "new.knows_regions or not exists (select 1 from region)",
+    ),
   ]
 }

@@ -235,3 +235,17 @@ test "the database keeps a district in one region" {
     expect breaks("member_is_kept", "delete from region_member")
   })
 }
+
+test "a build that knows nothing of regions can publish until there's one" {
+  has_region = each(false, true)
+  with_server(() => {
+    if has_region { scenes.make_region("North", [add_district("North")]) }
+    as_before: Sql =
+      "insert into publication values (1, array[1], array['sex'], 5, 1, now(), array[2])"
+    expect if has_region {
+      breaks("publisher_knows_regions", as_before)
+    } else {
+      refusal_of([as_before]) is none
+    }
+  })
+}

@@ -1,5 +1,6 @@
 import keys
 import random
+import sql
 import server/scenarios { TestClient, anonymous, kill, start }
 import server/test_db
 import ./attacker { find_fault }
@@ -163,6 +164,47 @@ test "when a promise ends, a district keeps the alternatives that its own tables
 
     expect test_db.rows("select age_group, sex from alternative where district_id = 1")
       == [[some("from_80"), some("female")]]
+  })
+}
+
+const steps_before_regions = 53
+
+// What the last build without regions saved for a table of the four by district, age group and sex.
+const published_before_regions: List<Sql> = [
+  """
+    insert into publication
+    values (1, array[1, 2, 3, 4], array['district', 'age_group', 'sex'], 5, 1, now(), array[]::int8[])
+    """,
+  """
+    insert into publication_row
+    select 1, position, ids, young || mid || mid || mid || mid || mid || mid || mid || rest
+    from (values
+      (0, array[1], array[null, null, 20], array[10, 10, 20], array[null, null, 12, 82, 90, 172]),
+      (1, array[2], array[null, null, 20], array[10, 10, 20], array[null, null, 13, 83, 90, 173]),
+      (2, array[3], array[10, 10, 20], array[10, 10, 20], array[10, 10, 20, 90, 90, 180]),
+      (3, array[4], array[10, 10, 20], array[10, 10, 20], array[10, 10, 20, 90, 90, 180]),
+      (4, array[1, 2, 3, 4], array[40, 40, 80], array[40, 40, 80], array[25, 40, 65, 345, 360, 705])
+    ) saved (position, ids, young, mid, rest)
+    """,
+  """
+    insert into alternative
+    select own, 'from_80', 'female', json_agg(json_build_object(
+      'group', json_build_object('district', district, 'age', age, 'sex', sex),
+      'people', case when (district = own) = ((age = '80+') = (sex = 'female')) then 4 - own else own - 4 end))
+    from generate_series(1, 2) own, generate_series(1, 2) district,
+      unnest(array['0-9', '80+']) age, unnest(array['female', 'male']) sex
+    group by own
+    """,
+]
+
+test "an earlier build's table is shown as before, and regions that come after it aren't safeguarded" {
+  rows = scenes.counted_districts(the_four) + published_before_regions
+  scenes.with_server_upgraded(steps_before_regions, rows, () => {
+    ada = hire("ada", :analyst).client
+    expect old_women(read_table(ada, 1)) == [none, none, 10, 10, 25]
+    expect not ada.get("/tables/1").contains("level") and ask_for(ada, by_district) == "200 1"
+    make_north_and_south()
+    expect old_women(publish(ada, by_region)) == [none, none, 25]
   })
 }
 
