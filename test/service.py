@@ -78,8 +78,8 @@ def run_sql(statements):
     )
 
 
-def add_closed_districts(count, most):
-    """Adds districts that are already counted. A group has up to `most` people, or few if it's 80+."""
+def add_closed_districts(count, most, most_old=8):
+    """Adds districts that are already counted. A group has up to `most` people, or `most_old` if it's 80+."""
     run_sql(f"""
         set seed = 0.5;
         insert into district (name, is_closed) select 'D' || n, true from generate_series(1, {count}) n;
@@ -87,13 +87,20 @@ def add_closed_districts(count, most):
         alter table tally disable trigger user;
         insert into tally select * from (
           select id, age_group, sex,
-            floor(random() * case when age = 8 then least(8, {most}) else {most} end) as people
+            floor(random() * case when age = 8 then least({most_old}, {most}) else {most} end) as people
           from district, unnest(array['female', 'male']) sex, (
             select age, case when age = 8 then 'from_80' else format('from_%s_to_%s', age * 10, age * 10 + 9) end
             from generate_series(0, 8) age) ages (age, age_group)) drawn
         where people > 0;
         alter table tally enable trigger user;
         analyze district, tally""")
+
+
+def add_regions(service, regions):
+    """Each region is a list of districts."""
+    with timed(f"make {len(regions)} regions"):
+        for number, districts in enumerate(regions):
+            service.ok(OFFICE, "POST", "/regions", {"name": f"R{number}", "district_ids": districts})
 
 
 def publish(service, token, by, district_ids=None):
