@@ -45,7 +45,7 @@ data StoredAlternative is sql.Row { group: Group, shifts: json.AsText<List<Shift
 pub fn load(analyst: Analyst, edit tx: Tx) -> History {
   last_id = row.required(tx.one<Int>("select coalesce(max(id), 0) from {analyst.publications()}"))
   tallies = tx.all<Tally>("select * from {analyst.tallies()}")
-  stored = tx.all<StoredAlternative>("select * from {analyst.alternatives()}")
+  alternatives = load_alternatives(analyst, edit tx)
 
   // Many tables repeat a district's row exactly, and a repeat tells a reader nothing more.
   rows = tx.all<EarlierRow>("""
@@ -67,9 +67,24 @@ pub fn load(analyst: Analyst, edit tx: Tx) -> History {
     last_id,
     truth: Census { people: Map.of(tallies, tally => (tally.group, tally.people)) },
     rows: rows.map(earlier => earlier.to_row()) + covers.map(cover => cover.to_row()),
-    alternatives: Map.of(stored, one => (one.group, copy one.shifts.value)),
+    alternatives,
     promises,
   }
+}
+
+// In a thinly peopled region, each may take from a hundred districts. So their text is read in
+// parts, since it might not all fit in memory.
+fn load_alternatives(analyst: Analyst, edit tx: Tx) -> Alternatives {
+  var alternatives = Alternatives()
+  districts = tx.all<Int>("select distinct district_id from {analyst.alternatives()} order by 1")
+  for ids in districts.chunks(500) {
+    stored = tx.all<StoredAlternative>(
+      "select * from {analyst.alternatives()} where district_id between {ids[0]} and {ids[ids.size - 1]}"
+    )
+    for one in stored { alternatives[one.group] = one.shifts.value }
+  }
+
+  alternatives
 }
 
 data NewRow is sql.Row {

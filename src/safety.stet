@@ -247,10 +247,13 @@ fn is_unseen(rows: [Row], index: RowIndex, shifts: [Shift]) -> Bool {
   proved require is_index_of(index, rows)
   claim result == every row in rows { looks_the_same(row, shifts) }
 
+  // A row that has many of the districts is still only checked once.
+  var checked = Set<Size>()
   districts = Set.of(shifts.map(shift => shift.group.district))
   for district in districts {
-    positions = index.get(district) else continue
-    if not positions.all(at => is_unchanged(rows[at], shifts)) { return false }
+    for at in index.get(district) else continue {
+      if checked.add(at) and not is_unchanged(rows[at], shifts) { return false }
+    }
   }
 
   prove every row in rows { looks_the_same(row, shifts) } by {
