@@ -91,8 +91,12 @@ fn Move.new(take own: Change, changes: [Change]) -> Move {
 // For each kind, the moves that add a person to it.
 pub const moves_into: List<List<Move>> = all_kinds().map(list_moves_into)
 
-// The moves that change no district's population, which are all but the last.
-pub fn exchanges_into(target: Kind) -> [Move] { moves_into[target][..moves_into[target].size - 1] }
+// Those of them that change no district's population, and then the others, of all kinds together.
+pub const exchanges_into: List<List<Move>> =
+  moves_into.map(all => all.filter(move => not move.own.losses.is_empty()))
+
+pub const arrivals: List<Move> =
+  moves_into.flat_map(all => all.filter(move => move.own.losses.is_empty()))
 
 // One move takes nobody from anywhere, so it never runs out of people.
 pub proof fn someone_can_arrive(target: Kind) {

@@ -81,6 +81,22 @@ test "a promised row isn't shown at a threshold that would make what it gives aw
   expect girls_in(archive.publish([1], [:age_group, :sex], threshold: 3)) == [20]
 }
 
+test "a district in no region keeps its population, though it has nobody to pair with" {
+  ones = List.filled(9, Size(1))
+  var archive = Archive { truth: with_girls([20, 20]), regions: regions_of([[2]]) }
+  for group, count in census_of([(ones, ones)]).people { archive.truth.people[group] = count }
+  rows = archive.publish([1, 2], [:district, :age_group], threshold: 10)
+  expect rows.map(row => row.cells[9].count) == [18, 360, 378]
+}
+
+test "a tiny district costs its region one more population at most, though no other has every kind" {
+  (tens, nobody) = (List.filled(9, Size(10)), List<Size>())
+  (people, expected) = each((Size(4), "x 90 90 x 187"), (Size(9), "x x 90 9 192"))
+  truth = census_of([([3], []), (tens, nobody), (nobody, tens), ([people], [])])
+  var archive = Archive { truth, regions: regions_of([[1, 2, 3, 4]]) }
+  expect drawn(archive.publish([1, 2, 3, 4], [:district])).join(" ") == expected
+}
+
 // ## Random runs
 
 // Each district has up to its own number in each group, so some are tiny and some have gaps.
@@ -220,14 +236,6 @@ test "a district's population is shown, unless its safeguarded region has a tiny
         .all(line => not line.ends_with("x"))
     }
   }
-}
-
-test "a district in no region keeps its population, though it has nobody to pair with" {
-  ones = List.filled(9, Size(1))
-  var archive = Archive { truth: with_girls([20, 20]), regions: regions_of([[2]]) }
-  for group, count in census_of([(ones, ones)]).people { archive.truth.people[group] = count }
-  rows = archive.publish([1, 2], [:district, :age_group], threshold: 10)
-  expect rows.map(row => row.cells[9].count) == [18, 360, 378]
 }
 
 test "a new promise's own alternatives pass the check" (seed: u64) {

@@ -3,7 +3,7 @@
 // each that it changes has to be hidden. The search is greedy, and safety doesn't rest on it.
 import ./census { Census, Region }
 import ./layout { Layout, Row }
-import ./moves { Categories, Change, Kind, Move, Offset, kinds }
+import ./moves { Categories, Change, Move, Offset, kinds }
 import ./plan { Plan }
 import ./safety { Alternatives, RowIndex, Shift, added_to }
 
@@ -89,11 +89,6 @@ pub fn find_alternatives(
     held_to = safety.highest_threshold(earlier, index, district)
     threshold = if in_table.has(district) { max(held_to, table.threshold) } else { held_to }
 
-    // Safeguards leave fewer districts to pair with, and that shouldn't cost any its population.
-    spares_population = (search.is_safeguarded(district)
-        or (table.by.has(:district) and not safeguarded.is_empty()))
-      and search.people[district].sum() >= threshold
-
     var circle = Circle {}
     for group in census.groups_in(district) {
       if truth.count(group) >= threshold { continue }
@@ -104,18 +99,15 @@ pub fn find_alternatives(
         continue
       }
 
-      // A group that might not be protected at all gets every move from the start.
-      all_moves = moves.moves_into[moves.kind_of(group)]
+      // Safeguards leave fewer districts to pair with, which shouldn't cost one its population. But
+      // they mustn't get a table refused, so a group that's in doubt has every move from the start.
       is_sure = held_to == 0 or added_to(group, last) >= needed
-      preferred = if spares_population and is_sure {
-        moves.exchanges_into(moves.kind_of(group))
-      } else {
-        all_moves[..]
-      }
+      spares_population = is_sure and table.by.has(:district) and not safeguarded.is_empty()
 
-      proof moves.someone_can_arrive(moves.kind_of(group))  // That move is always among them all.
-      found[group] = try (search.raise(group, preferred, needed, edit circle, [])
-        else search.raise(group, all_moves, needed, edit circle, last))
+      kind = moves.kind_of(group)
+      proof moves.someone_can_arrive(kind)  // So the second try can't fail in a new district.
+      found[group] = try (search.raise_afresh(group, threshold, spares_population, edit circle)
+        else search.raise(group, moves.moves_into[kind], needed, edit circle, last))
     }
   }
 
@@ -238,12 +230,31 @@ fn Search.shown_of(self, district: Int) -> Categories {
   shown
 }
 
+// Looks for a new alternative. Populations are always spared in a safeguarded region.
+fn Search.raise_afresh(
+  edit self,
+  group: census.Group,
+  threshold: Int,
+  spares_population: Bool,
+  edit circle: Circle,
+) -> List<Shift>? {
+  (kind, people) = (moves.kind_of(group), @people[group.district])
+  (needed, population_needed) = (threshold - people[kind], threshold - people.sum())
+  if not (@is_safeguarded(group.district) or (spares_population and population_needed <= 0)) {
+    return @raise(group, moves.moves_into[kind], needed, edit circle, [])
+  }
+
+  // A tiny district first takes people of any kind, so that one other can usually give them all.
+  arrived = try @raise(group, moves.arrivals, population_needed, edit circle, [])
+  @raise(group, moves.exchanges_into[kind], needed, edit circle, arrived)
+}
+
 spec fn has_arrival(choices: [Move]) -> Bool {
   any move in choices { move.own.losses.is_empty() }
 }
 
-// Adds steps to the alternative `start` until the group has gained `shortfall` people, and plans to
-// hide what they change. Returns none if it runs out of steps.
+// Adds steps to the alternative `start` until they, and what it adds to the group, come to
+// `shortfall` people. Plans to hide what they change. Returns none if it runs out of steps.
 fn Search.raise(
   edit self,
   group: census.Group,
@@ -263,7 +274,7 @@ fn Search.raise(
 
   var needed = shortfall - added_to(group, start)
   while needed > 0 {
-    step = @next_step(group.district, moves.kind_of(group), choices, needed, edit circle) else break
+    step = @next_step(group.district, choices, needed, edit circle) else break
     added = step.shifts(group.district)
     @apply(added, 1)
     @plan.hide(added)
@@ -294,7 +305,6 @@ fn merged(shifts: [Shift]) -> List<Shift> {
 fn Search.next_step(
   edit self,
   district: Int,
-  target: Kind,
   choices: [Move],
   needed: Int,
   edit circle: Circle,
@@ -302,7 +312,7 @@ fn Search.next_step(
   claim if needed > 0 and not @index.has(district) and has_arrival(choices) { result is not none }
 
   loop {
-    best = @best_step(district, target, choices, needed, circle.neighbors)
+    best = @best_step(district, choices, needed, circle.neighbors)
     if circle.widenings > 1 { @far_tries_left -= circle.neighbors.size }
     if best is some(step) {
       if step.cost == 0 { return best }
@@ -329,7 +339,6 @@ fn Search.is_good_enough(self, district: Int, step: Step, reach: Int) -> Bool {
 fn Search.best_step(
   self,
   district: Int,
-  target: Kind,
   choices: [Move],
   needed: Int,
   neighbors: [Neighbor],
@@ -344,10 +353,9 @@ fn Search.best_step(
     invariant if was_found { best is not none }
 
     if best is some(step) and step.cost == 0 { break }
-    people_there = @people[neighbor.id]
-    if is_safeguarded and people_there[target] == 0 { continue }  // No other kind can stand in.
-    there = @plan.place_of(neighbor.id)
+    (there, people_there) = (@plan.place_of(neighbor.id), @people[neighbor.id])
     for move in choices {
+      if is_safeguarded and people_there[move.own.gains[0]] == 0 { continue }  // No stand-in fits.
       if (move.own.changed & neighbor.shown_here) != 0 { continue }
       most = room_for(move.own, @people[district], needed)
       if not is_better(most, @plan.cost_in_row(here, move.own), best) { continue }
