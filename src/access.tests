@@ -86,9 +86,17 @@ fn set_up_team(name: Str) -> Customer {
   set_threshold(5)
 
   ada = hire("{name} ada", :analyst).client
+  wanted = json.object().put("by", ["district", "sex"]).put("district_ids", [closed, closed])
   region = scenes.post_region(name, [closed]).int_at("id")
-  _ = ada.post("/tables", json.object().put("by", ["sex"]).put("district_ids", [closed]).finish())
-  _ = ada.post("/tables", json.object().put("by", ["region"]).put("region_ids", [region]).finish())
+  _ = ada.post("/tables", wanted.put("despite_open_regions", true).finish())
+  _ = ada.post(
+    "/tables",
+    json.object()
+      .put("by", ["region"])
+      .put("region_ids", [region])
+      .put("despite_open_regions", false)
+      .finish(),
+  )
 
   others = [office(), team.sue.client, ada]
   Customer {

@@ -84,7 +84,7 @@ fn publish_elsewhere() {
 }
 
 // Asks for a table, and runs `meanwhile` once the request has seen which tables are published.
-fn publish_during(analyst: TestClient, meanwhile: fn()) -> Reply {
+fn publish_during(analyst: TestClient, body: Str = `{"by":["sex"]}`, meanwhile: fn()) -> Reply {
   (_, reply) = tasks.all(
     () => while_locked("lock table alternative", () => {
       wait(2s)
@@ -97,7 +97,7 @@ fn publish_during(analyst: TestClient, meanwhile: fn()) -> Reply {
     }),
     () => {
       wait(1s)
-      analyst.post("/tables", `{"by":["sex"]}`)
+      analyst.post("/tables", body)
     },
   )
 
@@ -232,5 +232,32 @@ test "a table that's being saved can't appear after a region that it didn't know
     )
 
     expect reply == "409 region_not_closed"
+  })
+}
+
+test "a table safeguards a region that's made, or closed, while it's being worked out" {
+  is_made_late = each(true, false)
+  with_districts(the_four + [0], open: [5], ada => {
+    if not is_made_late { make_region("North", [1, 3, 5]) }
+    third = `{"by":["age_group","sex"],"district_ids":[3],"despite_open_regions":true}`
+    reply = publish_during(ada, third, () => {
+      expect scenes.close_district(5).status() == 204
+      if is_made_late { make_region("North", [1, 3, 5]) }
+    })
+
+    expect reply.status() == 201
+    expect ask_for(ada, `{"by":["age_group","sex"],"region_ids":[1]}`) == "201 2"
+    expect stored_rows().map(row => row.contains("x")) == [true, false]
+  })
+}
+
+test "whatever fails, a table is saved together with its promise" {
+  set_time_limit(10m)
+  with_districts(the_four, ada => {
+    make_region("North", [1, 3])
+    first = `{"by":["sex"],"district_ids":[3]}`
+    _ = simulate(only: [:crash], () => ada.post("/tables", first))
+    expect ada.post("/tables", first).int_at("id") == 1
+    expect test_db.rows("select region_id, threshold from promise") == [[some("1"), some("5")]]
   })
 }

@@ -4,7 +4,6 @@ import sql
 import server/scenarios { TestClient, anonymous, kill, start }
 import server/test_db
 import ./attacker { find_fault }
-import ./census { Census }
 import ./examples { drawn, plain_dimensions, random_census, random_part }
 import ./layout { Cell, Row, Threshold }
 import ./scenes {
@@ -210,28 +209,6 @@ test "an earlier build's table is shown as before, and regions that come after i
 
 // ## From the doorstep to the reader
 
-// Sends in each district's people as one household, and closes it. The districts' ids start at 1.
-fn take_census(truth: Census, district_count: Int, edit rng: random.Rng) {
-  team = start_count()
-  for district in 1..=district_count {
-    if district > 1 { expect add_district("District {district}") == district }
-    var people = List<(Int, census.Sex)>()
-    for group, count in truth.people {
-      if group.district != district { continue }
-      for _ in 0..count {
-        people.push(
-          (if rng.below(2) == 0 { group.age.youngest } else { group.age.oldest }, group.sex)
-        )
-      }
-    }
-
-    homes = add_homes(district, ["{district} Long Lane"])
-    _ = team.assign(team.ann, homes)
-    expect team.ann.submit(homes[0], people).status() == 201
-    expect close_district(district).status() == 204
-  }
-}
-
 // Reads a table as anyone would, by the headings that come with it.
 fn read_table(reader: TestClient, id: Int) -> List<Row> {
   reply = reader.get("/tables/{id}")
@@ -255,7 +232,7 @@ test "the tables that are read are true, never change, and give no small count a
   with_server(() => {
     var rng = random.new(seed)
     truth = random_census(edit rng, 3)
-    take_census(truth, 3, edit rng)
+    scenes.take_census(truth, 3, edit rng)
 
     ada = hire("ada", :analyst).client
     var seen = Map<Int, List<Row>>(), threshold = 1 + rng.below(10), lowest = threshold

@@ -1,7 +1,11 @@
+import json
+import keys
 import random
+import server/scenarios
 import ./attacker { find_fault, find_new_leak }
 import ./examples { census_of, drawn, plain_dimensions, random_part, regions_of }
 import ./layout { Dimension }
+import ./scenes
 import ./suppression
 
 data Archive {
@@ -245,4 +249,41 @@ test "a new promise's own alternatives pass the check" (seed: u64) {
   promises = in_force(archive.truth, [], [], table)
   for promise in promises { promise.add_alternatives(archive.truth, edit known) }
   expect safety.is_safe(archive.truth, promises.map(promise => promise.row(archive.truth)), known)
+}
+
+data Shown is json.Json { counts: List<Int?> }
+
+// So what the runs above show also holds when the promises are stored, loaded and ended.
+test "the server publishes the same tables as a run in memory" (seed: u64)
+    with scenarios, Keys, keys.KeyChecks = scenes.test_keys() {
+  set_time_limit(10m)
+  scenes.with_server(() => {
+    var rng = random.new(seed)
+    var archive = random_archive(edit rng, 4), threshold = Threshold(1 + rng.below(8))
+    scenes.take_census(archive.truth, 4, edit rng)
+    for region in archive.regions { scenes.make_region(region.name, region.district_ids) }
+
+    ada = scenes.hire("ada", :analyst).client
+    for _ in 0..6 {
+      if rng.below(2) == 0 { threshold = 1 + rng.below(8) }
+      scenes.set_threshold(threshold)
+      (districts, by) = archive.random_request(edit rng, 4)
+      (field, ids) = if by.has(:region) {
+        ("region_ids", census.regions_with(districts, archive.regions).map(region => region.id))
+      } else {
+        ("district_ids", copy districts)
+      }
+
+      reply = ada.post("/tables", json.object().put("by", by).put(field, ids).finish())
+      if reply.status() == 200 { continue }
+      rows = archive.publish(districts, by, threshold)
+      if rows.is_empty() {
+        expect scenes.refusal(reply) == "409 would_disclose"
+        continue
+      }
+
+      shown = json.decode<List<Shown>>(ada.get("/tables/{reply.int_at("id")}").json_at("rows"))
+      expect shown == rows.map(row => Shown { counts: row.cells.map(cell => cell.count) })
+    }
+  })
 }

@@ -2,12 +2,13 @@
 // and clock.
 import json
 import keys { FakeKeys }
+import random
 import sql
 import server/db { Db, Schema }
 import server/scenarios { Reply, TestClient, as_user }
 import server/test_db
 import ./access { Role }
-import ./census { AgeGroup, Sex }
+import ./census { AgeGroup, Census, Sex }
 import ./database
 import ./main
 
@@ -194,4 +195,26 @@ pub fn make_north_and_south() {
 pub fn ask_for(analyst: TestClient, body: Str) -> Text {
   reply = analyst.post("/tables", body)
   if reply.status() < 300 { "{reply.status()} {reply.int_at("id")}" } else { refusal(reply) }
+}
+
+// Sends in each district's people as one household, and closes it. The districts' ids start at 1.
+pub fn take_census(truth: Census, district_count: Int, edit rng: random.Rng) {
+  team = start_count()
+  for district in 1..=district_count {
+    if district > 1 { expect add_district("District {district}") == district }
+    var people = List<(Int, Sex)>()
+    for group, count in truth.people {
+      if group.district != district { continue }
+      for _ in 0..count {
+        people.push(
+          (if rng.below(2) == 0 { group.age.youngest } else { group.age.oldest }, group.sex)
+        )
+      }
+    }
+
+    homes = add_homes(district, ["{district} Long Lane"])
+    _ = team.assign(team.ann, homes)
+    expect team.ann.submit(homes[0], people).status() == 201
+    expect close_district(district).status() == 204
+  }
 }

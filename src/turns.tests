@@ -147,3 +147,21 @@ test "a copy that stalls is passed, and has its turn again once it wakes" {
     expect slow.int_at("id") == 2
   })
 }
+
+test "a region's figures are shown after tables of its districts from all copies at once" {
+  scenes.with_districts(scenes.the_four, ada => {
+    for server in Server.all[1..] { _ = start_command("PORT={server.port_number}") }
+    wait(1s)
+    scenes.make_north_and_south()
+    bodies = [
+      `{"by":["age_group","sex"],"district_ids":[3]}`,
+      `{"by":["age_group","sex"],"district_ids":[1,2]}`,
+      `{"by":["district","age_group","sex"]}`,
+    ]
+
+    expect tasks.map_index(3, i => at(Server.all[i], ada).post("/tables", bodies[i]).status())
+      == [201, 201, 201]
+    expect scenes.ask_for(ada, `{"by":["region","age_group","sex"]}`) == "201 4"
+    expect not ada.get("/tables/4").json_at("rows").contains("null")
+  })
+}
