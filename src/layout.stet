@@ -75,13 +75,13 @@ pub spec fn Layout.describes(self, rows: [Row]) -> Bool {
 
 // A region comes after its districts, and the total comes last.
 spec fn Layout.row_districts(self) -> [[Int]] {
-  parts = if @by.has(:region) {
-    @regions.flat_map(region => @each_alone(region.district_ids) + [region.district_ids])
-  } else {
-    @each_alone(@districts)
-  }
+  parts = if @by.has(:region) { @region_rows(@regions) } else { @each_alone(@districts) }
 
   parts + [@districts]
+}
+
+spec fn Layout.region_rows(self, regions: [Region]) -> [[Int]] {
+  regions.flat_map(region => @each_alone(region.district_ids) + [region.district_ids])
 }
 
 spec fn Layout.each_alone(self, ids: [Int]) -> [[Int]] {
@@ -94,6 +94,21 @@ spec fn columns_for(by: [Dimension]) -> [Category] {
     (if by.has(:age_group) { AgeGroup.all.map(age => some(age)) } else { [] }) + [none]
   sexes: [Sex?] = if by.has(:sex) { [:female, :male, none] } else { [none] }
   ages.flat_map(age_group => sexes.map(sex => Category { age_group, sex }))
+}
+
+pub proof fn is_a_column(by: [Dimension], category: Category) {
+  require by.has(:age_group), by.has(:sex)
+  claim columns_for(by).has(category)
+
+  ages: [AgeGroup?] = AgeGroup.all.map(age => some(age)) + [none]
+  sexes: [Sex?] = [:female, :male, none]
+  if category.age_group is some(age) { prove ages[Int(age)] == age }
+  has_each_pair(ages, sexes, category)
+}
+
+proof fn has_each_pair(ages: [AgeGroup?], sexes: [Sex?], category: Category) {
+  require ages.has(category.age_group), sexes.has(category.sex)
+  claim ages.flat_map(age_group => sexes.map(sex => Category { age_group, sex })).has(category)
 }
 
 // ## Working it out
@@ -112,21 +127,31 @@ pub fn columns(by: [Dimension]) -> List<Category> {
 
 // There's one for each row.
 pub fn Layout.areas(self) -> List<Area> {
-  claim result.map(area => area.districts[..]) == @row_districts()
+  claim districts_of(result) == @row_districts()
 
-  parts = if @by.has(:region) {
-    @regions.flat_map(region => {
-      whole = Area { level: :region, region_id: region.id, districts: region.district_ids }
-      @district_areas(region.district_ids, region.id) + [whole]
-    })
-  } else {
-    @district_areas(@districts, none)
-  }
-
+  parts = if @by.has(:region) { @region_areas() } else { @district_areas(@districts, none) }
   parts + [Area { level: :total, region_id: none, districts: @districts }]
 }
 
+spec fn districts_of(areas: [Area]) -> [[Int]] { areas.map(area => area.districts[..]) }
+
+fn Layout.region_areas(self) -> List<Area> {
+  claim districts_of(result) == @region_rows(@regions)
+
+  var areas = List<Area>()
+  for at, region in @regions {
+    invariant districts_of(areas) == @region_rows(@regions[..at])
+
+    areas.append(@district_areas(region.district_ids, region.id))
+    areas.push(Area { level: :region, region_id: region.id, districts: region.district_ids })
+  }
+
+  areas
+}
+
 fn Layout.district_areas(self, ids: [Int], region_id: Int?) -> List<Area> {
+  claim districts_of(result) == @each_alone(ids)
+
   if not @by.has(:district) { return [] }
   ids.map(id => Area { level: :district, region_id, districts: [id] })
 }

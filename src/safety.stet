@@ -68,6 +68,21 @@ pub spec fn protects_small_groups(truth: Census, rows: [Row], found: Alternative
   }
 }
 
+// This is the part of that which the search needs of the alternatives that it falls back on.
+pub spec fn raises_small_groups(truth: Census, rows: [Row], found: Alternatives) -> Bool {
+  every row in rows {
+    every group: Group {
+      if row.districts.has(group.district) {
+        raised_count(truth, found, group) >= row.threshold or truth.count(group) >= row.threshold
+      }
+    }
+  }
+}
+
+pub spec fn raised_count(truth: Census, found: Alternatives, group: Group) -> Int {
+  count_after(truth, found.get(group) else [], group)
+}
+
 pub spec fn hides_small_counts(rows: [Row]) -> Bool {
   every row in rows {
     every cell in row.cells {
@@ -247,20 +262,32 @@ fn is_unseen(rows: [Row], index: RowIndex, shifts: [Shift]) -> Bool {
   proved require is_index_of(index, rows)
   claim result == every row in rows { looks_the_same(row, shifts) }
 
-  // A row that has many of the districts is still only checked once.
-  var checked = Set<Size>()
-  districts = Set.of(shifts.map(shift => shift.group.district))
-  for district in districts {
-    for at in index.get(district) else continue {
-      if checked.add(at) and not is_unchanged(rows[at], shifts) { return false }
-    }
-  }
-
+  if not touched_rows(index, shifts).all(at => is_unchanged(rows[at], shifts)) { return false }
   prove every row in rows { looks_the_same(row, shifts) } by {
     untouched_looks_the_same(row, shifts)
   }
 
   true
+}
+
+// Each is there once, however many of the districts it has.
+pub fn touched_rows(index: RowIndex, shifts: [Shift]) -> Set<Size> {
+  claim every at: Size { result.has(at) == is_touched(index, shifts, at) }
+
+  var touched = Set<Size>()
+  for done, shift in shifts {
+    invariant every at: Size { touched.has(at) == is_touched(index, shifts[..done], at) }
+
+    touched.extend(index.get(shift.group.district) else continue)
+  }
+
+  touched
+}
+
+spec fn is_touched(index: RowIndex, shifts: [Shift], at: Size) -> Bool {
+  any shift in shifts {
+    index.get(shift.group.district) is some(positions) and positions.has(at)
+  }
 }
 
 proof fn untouched_looks_the_same(row: Row, shifts: [Shift]) {

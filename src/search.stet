@@ -78,7 +78,7 @@ pub fn find_alternatives(
     every group, _ in found { is_small(truth, earlier, table, group) }
   }
 
-  claim if safety.protects_small_groups(truth, earlier, known)
+  claim if safety.raises_small_groups(truth, earlier, known)
       and not any district in table.districts { is_raised(earlier, district, table.threshold) } {
     result is not none
   }

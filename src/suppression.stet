@@ -55,18 +55,25 @@ pub fn protect(
       and every id in safe.cover.districts { links.linked_to(table.districts, earlier).has(id) }
   }
 
-  // A figure is only hidden to protect a group that's below a threshold.
+  // A figure is only hidden to protect a group that's below a table's threshold, or a promise's.
   claim if result is some(safe) {
     every row in safe.rows {
       every cell in row.cells {
         if cell.count is none {
           any group, shifts in safe.alternatives {
-            search.is_small(truth, earlier + [safe.cover], table, group)
+            (search.is_small(truth, earlier + [safe.cover], table, group)
+                or is_promised_small(truth, safe.promises, group))
               and safety.change_in_figure(shifts, row.districts, cell.category) != 0
           }
         }
       }
     }
+  }
+
+  // Nothing is hidden in the row of a safeguarded region, or in one that adds up only such regions.
+  claim if result is some(safe) {
+    safe.promises == safeguards.in_force(truth, earlier, made, table)
+      and keeps_promises(safe.rows, safe.promises)
   }
 
   // Only a raised threshold is refused. The condition on `known` holds before the first table, and
@@ -87,9 +94,16 @@ pub fn protect(
 
   // The promised rows link no districts, since no reader has seen them.
   promises = safeguards.in_force(truth, earlier, made, table)
-  covered = earlier + [copy cover] + promises.map(promise => promise.row(truth))
-  var fallbacks = copy known
-  for promise in promises { promise.add_alternatives(truth, edit fallbacks) }
+  promised = promises.map(promise => promise.row(truth))
+  covered = earlier + [copy cover] + promised
+  fallbacks = with_promised_alternatives(truth, promises, known)
+  prove if not is_raised and safety.protects_small_groups(truth, earlier, known) {
+    safety.raises_small_groups(truth, covered, fallbacks)
+  }
+
+  prove if not is_raised {
+    every id in table.districts { not search.is_raised(covered, id, table.threshold) }
+  }
 
   safeguarded = promises.map(promise => copy promise.region)
   alternatives =
@@ -97,11 +111,85 @@ pub fn protect(
 
   // The search's own plan may hide more, for steps that it gave up or that cancel out.
   rows = rows_to_publish(truth, table, alternatives)
-  if not safety.is_safe(truth, covered + rows, alternatives) {
+  all = covered + rows
+  if not safety.is_safe(truth, all, alternatives) {
     panic("the search's alternatives failed the check")
   }
 
+  prove every _, shifts in alternatives { safety.is_alternative(truth, all, shifts) }
+  proof promises_are_kept(truth, all, alternatives, rows, promises)
   SafeTable { rows, cover, alternatives, promises }
+}
+
+spec fn keeps_promises(rows: [Row], promises: [Promise]) -> Bool {
+  every row in rows {
+    every parts: List<Promise> {
+      if safeguards.adds_up(row, parts) and every promise in parts { promises.has(promise) } {
+        layout.is_whole(row)
+      }
+    }
+  }
+}
+
+proof fn promises_are_kept(
+  truth: Census,
+  all: [Row],
+  alternatives: Alternatives,
+  rows: [Row],
+  promises: [Promise],
+) {
+  require every _, shifts in alternatives { safety.is_alternative(truth, all, shifts) }
+  require every promise in promises {
+    any promised in all { safeguards.is_row_of(promise, promised) }
+  }
+
+  require every row in rows { hides_only_changes(row, alternatives) }
+  claim keeps_promises(rows, promises)
+
+  prove every row in rows {
+    every parts: List<Promise> {
+      every cell in row.cells {
+        every _, shifts in alternatives {
+          if safeguards.adds_up(row, parts) and every promise in parts { promises.has(promise) } {
+            safety.change_in_figure(shifts, row.districts, cell.category) == 0
+          }
+        }
+      }
+    }
+  } by {
+    safeguards.sum_is_unchanged(truth, all, shifts, row, parts, cell.category)
+  }
+}
+
+fn with_promised_alternatives(
+  truth: Census,
+  promises: [Promise],
+  known: Alternatives,
+) -> Alternatives {
+  claim every group: Group {
+    safety.raised_count(truth, result, group) >= safety.raised_count(truth, known, group)
+  }
+
+  claim every promise in promises { safeguards.has_alternatives(truth, promise, result) }
+
+  var all = copy known
+  for at, promise in promises {
+    invariant every group: Group {
+      safety.raised_count(truth, all, group) >= safety.raised_count(truth, known, group)
+    }
+
+    invariant every done in promises[..at] { safeguards.has_alternatives(truth, done, all) }
+
+    promise.add_alternatives(truth, edit all)
+  }
+
+  all
+}
+
+spec fn is_promised_small(truth: Census, promises: [Promise], group: Group) -> Bool {
+  any promise in promises {
+    promise.region.district_ids.has(group.district) and truth.count(group) < promise.threshold
+  }
 }
 
 // Leaves out the districts that are held to this threshold anyway, so it's usually empty.
@@ -135,12 +223,7 @@ fn rows_to_publish(truth: Census, table: Layout, alternatives: Alternatives) -> 
     invariant table.describes(rows) and safety.are_true(truth, rows)
     invariant every row in rows { hides_only_changes(row, alternatives) }
 
-    var touched = Set<Size>()
-    for shift in shifts {
-      touched.extend(index.get(shift.group.district) else continue)
-    }
-
-    for at in touched { hide_changes(edit rows[at], shifts) }
+    for at in safety.touched_rows(index, shifts) { hide_changes(edit rows[at], shifts) }
   }
 
   rows
