@@ -76,7 +76,8 @@ already out. North can still be published whole at 3. The other choice is to end
 - `?region_id` of an unknown region gives an empty list.
 - A table of an open district gets `district_not_closed`, even if it also has part of an open region.
 - If a region is made or closed while a table of its districts is being worked out, the table starts
-  again. So it safeguards that region, or is refused because the region is open.
+  again. So it safeguards that region, or is refused because the region is open. A closing that comes
+  while the table is already being saved counts as coming after it.
 - While a promise lasts, all of the region's districts are held to its first table's threshold, even
   those that no table has had, and even if the threshold is lowered.
 - A safeguarded region's districts have their populations shown, unless one has fewer people than

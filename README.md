@@ -11,7 +11,7 @@ tables, and listens on 127.0.0.1:8080 unless HOST or PORT is set. Several copies
     DATABASE_URL=postgres://… tmp/main
 
 To try it on a development database, run `kit/bin/with-database tmp/main`. Then, with the same
-OFFICE_TOKEN, this counts one household and publishes a table:
+OFFICE_TOKEN, this counts one household and publishes tables of its district and its region:
 
     call() { curl -s -H "Authorization: Bearer $1" -X "$2" "127.0.0.1:8080$3" ${4:+--json "$4"}; }
     hire() {
@@ -20,14 +20,16 @@ OFFICE_TOKEN, this counts one household and publishes a table:
     }
     ann=$(hire Ann enumerator); sue=$(hire Sue supervisor); ada=$(hire Ada analyst)
     call $OFFICE_TOKEN POST /districts '{"name":"North"}'
+    call $OFFICE_TOKEN POST /regions '{"name":"Fens","district_ids":[1]}'
     call $OFFICE_TOKEN POST /districts/1/addresses '{"addresses":["1 High St, Ely"]}'
     call $sue POST /assignments '{"enumerator_id":2,"address_ids":[1]}'
-    call $sue GET /outstanding
+    call $sue GET '/outstanding?region_id=1'
     call $ann POST /addresses/1/return '{"headcount":1,"occupants":[{"name":"Ida","age":34,"sex":"female"}]}'
     call $OFFICE_TOKEN POST /districts/1/close
     call $OFFICE_TOKEN PUT /threshold '{"threshold":5}'
     call $ada POST /tables '{"by":["district","age_group"]}'
-    call $ada GET /tables/1
+    call $ada POST /tables '{"by":["region","sex"],"region_ids":[1]}'
+    call $ada GET /tables/2
 
 ## Routes
 | Route | Who | What it takes |
@@ -37,20 +39,22 @@ OFFICE_TOKEN, this counts one household and publishes a table:
 | `POST /accounts/:id/dismiss` | office | Nothing. It can't be undone |
 | `GET /accounts` | office, supervisor | A supervisor only sees enumerators |
 | `POST /districts` | office | `name`. There may be 10,000 |
-| `GET /districts` | all | |
+| `GET /districts` | all | `?region_id`. It gives each one's `region_id`, if it has one |
+| `POST /regions` | office | `name`, and `district_ids` that are in no other region. There may be 1,000 |
+| `GET /regions` | all | |
 | `POST /districts/:id/addresses` | office | `addresses`: up to 1,000 postal addresses |
 | `POST /addresses/:id/strike-off` | office | Nothing. Its return no longer counts |
 | `GET /addresses` | office, supervisor | `?district_id`, `?enumerator_id`, and `?status`: `unassigned`, `unvisited`, `visited`, `returned` or `struck_off` |
 | `GET /my/addresses` | enumerator | The same |
 | `POST /assignments` | supervisor | `enumerator_id`, and up to 1,000 `address_ids`. It assigns or reassigns all or none |
-| `GET /outstanding` | office, supervisor | `?district_id`, `?enumerator_id`. It counts assigned addresses with no return |
+| `GET /outstanding` | office, supervisor | `?district_id`, `?enumerator_id`, `?region_id`. It counts assigned addresses with no return |
 | `POST /addresses/:id/visits` | its enumerator | `outcome`: `answered`, `no_answer`, `refused` or `not_found` |
 | `GET /addresses/:id/visits`, `…/assignments` | office, supervisor | |
 | `POST /addresses/:id/return` | its enumerator | `headcount`, and up to 2,000 `occupants`, each with `name`, `age` and `sex`. A correction also has `replaces`, the latest revision |
 | `GET /addresses/:id/return` | its enumerator | |
 | `POST /districts/:id/close` | office | `?despite_missing_returns=true` if some are missing. It fixes the counts for good |
 | `PUT /threshold` | office | `threshold`, from 1 to 100 |
-| `POST /tables` | analyst | `by`: any of `district`, `age_group` and `sex`. `district_ids` defaults to all the closed ones |
+| `POST /tables` | analyst | `by`: any of `region`, `district`, `age_group` and `sex`. `district_ids` or `region_ids`, by default all the closed ones. `despite_open_regions` |
 | `GET /threshold`, `/tables`, `/tables/:id` | all | |
 
 A list is `{"items", "next"}`, and takes `?limit` and `?after`. A refusal is `{"error", "code"}`. A
@@ -62,6 +66,30 @@ the last is the total. Each row has a count for each column, which is null if it
 Requests for tables take turns across all copies of the service, and one that has waited three
 minutes gets 429. Fieldwork and reading never wait for a turn. If a copy dies, or can't reach the
 database, the others carry on after 15 seconds. A copy of an earlier build doesn't take turns.
+
+## Regions
+A region is a set of districts that can't be changed, and it's closed when they all are. Any table can
+give `region_ids` in place of `district_ids`. A table by `region` is of whole, closed regions, and
+takes no `district_ids`. It has a row for each region, after its districts' if it's also by
+`district`. Each row has a `level`, which is `district`, `region` or `total`, and all but the total
+have a `region_id`.
+
+**Make the regions before publishing anything.** A region is *safeguarded* if, when a table first has
+any of its districts, it exists, is closed, and has at least the threshold of people of each age
+group and sex. From then on, nothing is hidden in a row of exactly its districts, or in one that
+adds up only safeguarded regions, whatever order the tables come in. That promise lasts until any
+table is published at a higher threshold than that first one's. No reply says which regions have it.
+Other regions can be published too, with figures hidden as needed.
+
+So a new table that has a closed district of an open region gets 409 `region_not_closed`. With
+`"despite_open_regions": true` it's published, and that region will never be safeguarded.
+
+**A tiny region, or a district in none, can cost a table its totals.** Its small counts can't be
+hidden among a safeguarded region's figures, so the total's may be hidden instead. The same goes for a
+table of part of a region. Districts' populations are spared where the search finds a way.
+
+Once there's a region, a copy of an earlier build gets 500 if it's asked for a new table, and it
+can't list or show tables by region. So stop those copies first.
 
 ## When two addresses are the same
 A request gets 409 `duplicate_address`, and lists nothing, if it has an address twice, or one that's
@@ -94,6 +122,9 @@ the service keeps an *alternative*: a made-up population in which that group rea
 and which gives the same visible figures in every table. A new table hides each figure that an
 alternative changes, and a greedy search looks for those that change few, and spare the totals.
 
+A safeguarded region's figures are treated as if they were already published, so the alternatives
+of its groups only move people between its own districts.
+
 Districts are *linked* once a table has had them together, or a chain of tables joins them. A table's
 threshold covers its own districts and all that are linked to them, because a reader can subtract
 one table from another. That only matters after the threshold has been raised.
@@ -117,10 +148,14 @@ more, even totals.
   each age is in exactly one age group. The query that finds those people is checked by Postgres's
   rule below, and tested.
 - A new table has the rows and columns that were asked for, and each visible figure is the sum of
-  its tallies.
+  its tallies, a region's too. Finding the districts and regions that a request means, and each row's
+  `level` and `region_id`, are only tested.
+- A table keeps exactly the earlier promises whose thresholds it doesn't exceed, and makes one for
+  each of its regions that's due one. Nothing is hidden in a row that adds up one or more of those
+  regions and nothing else. That rests on the check below, and storing the promises is only tested.
 - A figure is only hidden if it's changed by the alternative of a group that's below a threshold, in
-  this table or an earlier one. So if there's no such group, nothing is hidden. That the
-  alternatives change few figures is only tested.
+  this table, an earlier one or a safeguarded region. So if there's no such group, nothing is
+  hidden. That the alternatives change few figures is only tested.
 - Each group that's below a new table's threshold has an alternative, in the table's districts and
   in all that are linked to them.
 - A table is only refused as `would_disclose` if one of those districts has been in earlier tables,
@@ -143,8 +178,9 @@ more, even totals.
   postcode, and putting the steps together are only tested.
 
 **Checked on every call**
-- Each new table goes through the safety check, with all of the earlier ones, before it's saved.
-  If the search's answer failed it, the request would get 500, and nothing would be published.
+- Each new table goes through the safety check, with all of the earlier ones and every figure of the
+  safeguarded regions, before it's saved. If the search's answer failed it, the request would get
+  500, and nothing would be published.
 - Postgres refuses these, unless someone turns its triggers off or truncates a table:
   - a return or a visit from another enumerator, a wrong headcount, a second counted return for an
     address, or moving a visited home whose enumerator hasn't been dismissed
@@ -154,6 +190,7 @@ more, even totals.
   - changing an address's district or text, or any update to one that's struck off
   - updating or deleting an assignment, a visit, a return, an occupant, a tally or a published
     table, and deleting a district or an address
+  - putting a district in a second region, or taking it out of its own
 
 **Only tested**
 - That no household is counted twice, and the statuses and outstanding counts. Random runs of
@@ -162,6 +199,13 @@ more, even totals.
 - That the search's answer passes the check and hides little, and that tables are saved, loaded and
   shown whole, through races and crashes. Random runs of tables, both in memory and from the returns
   to the replies, are attacked by a solver that shares no code with the search or the check.
+- That a safeguarded region always has alternatives that pass the check, and that its districts'
+  populations are shown unless one is below the threshold. Random runs are compared with a model of
+  the promise, and the server's tables with those runs.
+- That a promise gets no table refused, unless the threshold is lowered and then raised again
+  (NOTES.md has that case).
+- The refusals about regions, and that a table takes account of a region that's made or closed while
+  it's being worked out.
 - That no later request overtakes a table that's being worked out, with random requests to three
   copies, and that the others carry on when a copy is killed or frozen.
 - That a table gives away no small count of a district that isn't linked to it.
