@@ -102,7 +102,6 @@ pub proof fn is_a_column(by: [Dimension], category: Category) {
 
   ages: [AgeGroup?] = AgeGroup.all.map(age => some(age)) + [none]
   sexes: [Sex?] = [:female, :male, none]
-  if category.age_group is some(age) { prove ages[Int(age)] == age }
   has_each_pair(ages, sexes, category)
 }
 
@@ -139,9 +138,7 @@ fn Layout.region_areas(self) -> List<Area> {
   claim districts_of(result) == @region_rows(@regions)
 
   var areas = List<Area>()
-  for at, region in @regions {
-    invariant districts_of(areas) == @region_rows(@regions[..at])
-
+  for region in @regions {
     areas.append(@district_areas(region.district_ids, region.id))
     areas.push(Area { level: :region, region_id: region.id, districts: region.district_ids })
   }

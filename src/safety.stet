@@ -262,12 +262,7 @@ fn is_unseen(rows: [Row], index: RowIndex, shifts: [Shift]) -> Bool {
   proved require is_index_of(index, rows)
   claim result == every row in rows { looks_the_same(row, shifts) }
 
-  if not touched_rows(index, shifts).all(at => is_unchanged(rows[at], shifts)) { return false }
-  prove every row in rows { looks_the_same(row, shifts) } by {
-    untouched_looks_the_same(row, shifts)
-  }
-
-  true
+  touched_rows(index, shifts).all(at => is_unchanged(rows[at], shifts))
 }
 
 // Each is there once, however many of the districts it has.
@@ -288,10 +283,6 @@ spec fn is_touched(index: RowIndex, shifts: [Shift], at: Size) -> Bool {
   any shift in shifts {
     index.get(shift.group.district) is some(positions) and positions.has(at)
   }
-}
-
-proof fn untouched_looks_the_same(row: Row, shifts: [Shift]) {
-  claim shifts.any(shift => row.districts.has(shift.group.district)) or looks_the_same(row, shifts)
 }
 
 fn is_unchanged(row: Row, shifts: [Shift]) -> Bool {

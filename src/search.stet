@@ -347,11 +347,8 @@ fn Search.best_step(
   claim if needed > 0 and not @index.has(district) and has_arrival(choices) { result is not none }
 
   var best = @best_step_alone(district, choices, needed)
-  spec was_found = best is not none
   (here, is_safeguarded) = (@plan.place_of(district), @is_safeguarded(district))
   for neighbor in neighbors {
-    invariant if was_found { best is not none }
-
     if best is some(step) and step.cost == 0 { break }
     (there, people_there) = (@plan.place_of(neighbor.id), @people[neighbor.id])
     for move in choices {

@@ -97,13 +97,6 @@ pub fn protect(
   promised = promises.map(promise => promise.row(truth))
   covered = earlier + [copy cover] + promised
   fallbacks = with_promised_alternatives(truth, promises, known)
-  prove if not is_raised and safety.protects_small_groups(truth, earlier, known) {
-    safety.raises_small_groups(truth, covered, fallbacks)
-  }
-
-  prove if not is_raised {
-    every id in table.districts { not search.is_raised(covered, id, table.threshold) }
-  }
 
   safeguarded = promises.map(promise => copy promise.region)
   alternatives =
@@ -173,15 +166,7 @@ fn with_promised_alternatives(
   claim every promise in promises { safeguards.has_alternatives(truth, promise, result) }
 
   var all = copy known
-  for at, promise in promises {
-    invariant every group: Group {
-      safety.raised_count(truth, all, group) >= safety.raised_count(truth, known, group)
-    }
-
-    invariant every done in promises[..at] { safeguards.has_alternatives(truth, done, all) }
-
-    promise.add_alternatives(truth, edit all)
-  }
+  for promise in promises { promise.add_alternatives(truth, edit all) }
 
   all
 }

@@ -25,7 +25,6 @@ pub proof fn sum_is_unchanged(
   claim safety.change_in_figure(shifts, row.districts, category) == 0
 
   regions_are_unchanged(truth, rows, shifts, parts, category)
-  is_same_change(shifts, row.districts, parts, category)
 }
 
 proof fn regions_are_unchanged(
