@@ -98,6 +98,16 @@ pub fn protect(
   covered = earlier + [copy cover] + promised
   fallbacks = with_promised_alternatives(truth, promises, known)
 
+  // Unless the threshold is raised, the promised rows can't make the search give up. Each small
+  // group has an alternative to fall back on, and those rows raise no district's threshold.
+  prove if not is_raised and safety.protects_small_groups(truth, earlier, known) {
+    safety.raises_small_groups(truth, covered, fallbacks)
+  }
+
+  prove if not is_raised {
+    every id in table.districts { not search.is_raised(covered, id, table.threshold) }
+  }
+
   safeguarded = promises.map(promise => copy promise.region)
   alternatives =
     try search.find_alternatives(truth, covered, fallbacks, table, safeguarded: safeguarded)
