@@ -139,8 +139,8 @@ reveal that a district is empty.
 The search doesn't always hide the fewest cells, and each table leaves less room for the next. So
 publish the ones that matter most first. With 10,000 districts a table takes a second or two, or
 about 40 s at the highest threshold. Tables of overlapping selections of districts take longer, up
-to about two minutes at that threshold. The search's effort is limited, and past that limit it hides
-more, even totals.
+to about two minutes at that threshold, and so do tables of many regions whose counts are close to
+it. The search's effort is limited, and past that limit it hides more, even totals.
 
 ## What's proved, and what isn't
 **Proved**, for the calls that return
