@@ -1,12 +1,13 @@
 # Notes
 
 ## Open question
-**Which gives way when the threshold is lowered and then raised again?** Say North is safeguarded at
-10. At 3, a table shows the total of North and Isle, which has 4 women of 80+. Back at 10, North's
-promise still lasts, but its row would give away those 4. The ticket says that the row is never
-hidden, and that the promise is never a reason to refuse, and rule 7 forbids showing it. Rules 7 and
-17 are kept: a table that would hold Isle to 10 gets 409 `would_disclose`, as if North's figures were
-already out. North can still be published whole at 3. The other choice is to end the promise there.
+**Should a move be able to end a region's promise?** Say North, of districts 1 and 3, is safeguarded,
+and district 1 has 2 women of 80+. If district 3 left, rule 17 would have North's row show those 2,
+and rule 6 forbids it. A district that joined could be given away by subtraction. The ticket on moves
+allows both, but doesn't name rule 17, so that's kept and the move gets 409 `region_pinned`. Refusing
+only for safeguarded regions would say which they are, against rule 19, so it's refused for each
+region that could be one (rule 21). So after a table of the whole country, few districts can move.
+The other choice is to allow every move, and end both regions' promises.
 
 ## Rules that must always hold
 1. Nobody does or sees more than their role allows. Only a home's enumerator sees who lives there.
@@ -24,21 +25,27 @@ already out. North can still be published whole at 3. The other choice is to end
 10. A count never changes once it has been published. The office closes a district for good before
     it's in a table.
 11. A visible figure is the true count, from the latest return of each address that isn't
-    struck off. A region's is the sum of its districts'.
+    struck off. A region's is the sum of the districts that it had when the table was published.
 12. A figure is only hidden to protect a count below a threshold, and a table is only refused for
     what it would disclose if it raises the threshold of one of its districts, or of a linked one.
 13. No district, address, assignment, visit, return or tally is ever deleted.
 14. A table that's being worked out is never held back by later tables, whichever copies are asked.
     Fieldwork and reading never wait for a table's turn.
 15. Every table is checked against all that were published before it, even if a copy dies.
-16. No district is in two regions.
+16. No district is in two regions, and no region is empty, even when moves are made at once.
 17. While a region's promise lasts, nothing is hidden in a row of exactly its districts, or in one
     that adds up only whole safeguarded regions, whatever tables came first, from whichever copies.
     A region is safeguarded if, when a table first has any of its districts, it exists, is closed,
     and has at least the threshold of people of each age group and sex. The promise lasts until any
     table is published at a higher threshold than that one's.
-18. The promise is never a reason to refuse a table, apart from the open question above.
+18. The promise is never a reason to refuse a table, unless the threshold was lowered and then raised
+    again, so that a promised row would give away a count that's small once more. That table gets 409
+    `would_disclose`, as if the region's figures were already out.
 19. No reply says which regions are safeguarded.
+20. A move changes no address, assignment, visit or return, and no published table.
+21. No district leaves or joins a pinned region. A region is pinned if, when a table first has any of
+    its districts, it exists and is closed, whatever its counts. It stays pinned until any table is
+    published at a higher threshold than that one's.
 
 ## Other rules
 - A household is an address. A family that fills in returns at two homes isn't noticed, nor is one
@@ -60,7 +67,8 @@ already out. North can still be published whole at 3. The other choice is to end
 - Striking an address off can't be undone, but the same address can then be listed again.
 - A closed district takes no more addresses, assignments, visits, returns or corrections, and has
   nothing outstanding.
-- Asking for a table that's been published at the same threshold gets that one again.
+- Asking for a table that's been published at the same threshold gets that one again. A table by
+  region is only the same one if each region has the same districts.
 - Copies that have requests for tables waiting take a turn each, so a request that's only waiting
   can be passed by a later one to another copy.
 - A copy that the database hasn't heard from for 15 seconds is taken for dead, and is passed. If it
@@ -70,16 +78,24 @@ already out. North can still be published whole at 3. The other choice is to end
   search finds no way to protect, even a count that the table wouldn't show. That holds even if
   it refuses many tables.
 - A threshold of 1 is allowed, though it only protects zeros.
-- A region can't be changed or deleted. It may have the same name as a district.
+- A region can't be renamed or deleted. It may have the same name as a district.
+- A district can't go back to being in no region.
+- A move is refused for an unknown district or region first, then for `last_district`, and last for
+  `region_pinned`. Moving a district to its own region gets 204, even if that's pinned.
+- For rules 17 and 21, a region that a move has changed is like one that was made then. So it can't be
+  safeguarded while it has a district that was already in a table, and can be once those have left.
+- Builds from before moves didn't record whether a region existed and was closed at its first table.
+  So at the upgrade, one that's closed is pinned as if it was, unless that table is from a build
+  without regions.
 - A new region is refused for an unknown district first, then for its name, then for a district
   that's in a region, and last for being one too many.
 - `?region_id` of an unknown region gives an empty list.
 - A table of an open district gets `district_not_closed`, even if it also has part of an open region.
-- If a region is made or closed while a table of its districts is being worked out, the table starts
-  again. So it safeguards that region, or is refused because the region is open. A closing that comes
-  while the table is already being saved counts as coming after it.
+- If a region is made, changed or closed while a table of its districts is being worked out, the table
+  starts again. So it safeguards that region, or is refused because the region is open. A closing that
+  comes while the table is already being saved counts as coming after it.
 - While a promise lasts, all of the region's districts are held to its first table's threshold, even
   those that no table has had, and even if the threshold is lowered.
 - A safeguarded region's districts have their populations shown, unless one has fewer people than
   that threshold.
-- Once there's a region, a copy of a build from before regions can't publish.
+- Once there's a region, a copy of a build from before moves can't publish.
