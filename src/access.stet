@@ -309,6 +309,11 @@ Promises is tables.Shared { name = "promise" }
 
 pub fn Analyst.promises(self) -> Table<Promises> { Promises.rows() }
 
+pub type Pins {}
+Pins is tables.Shared { name = "pin" }
+
+pub fn Analyst.pins(self) -> Table<Pins> { Pins.rows() }
+
 pub type Thresholds {}
 Thresholds is tables.Shared { name = "threshold" }
 

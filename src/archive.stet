@@ -7,6 +7,7 @@ import ./access { Analyst }
 import ./census { Census, Group }
 import ./closing { Tally }
 import ./layout { Cell, Dimension, Layout, Level, Row, Threshold }
+import ./pins { Pin }
 import ./safeguards { Promise }
 import ./safety { Alternatives, Shift }
 import ./suppression { SafeTable }
@@ -18,6 +19,7 @@ pub data History {
   rows: List<Row>,
   alternatives: Alternatives,
   promises: List<Promise>,
+  pins: List<Pin>,
 }
 
 data EarlierRow is sql.Row {
@@ -69,6 +71,7 @@ pub fn load(analyst: Analyst, edit tx: Tx) -> History {
     rows: rows.map(earlier => earlier.to_row()) + covers.map(cover => cover.to_row()),
     alternatives,
     promises,
+    pins: tx.all<Pin>("select * from {analyst.pins()}"),
   }
 }
 
@@ -109,10 +112,10 @@ pub fn save(
   id = history.last_id + 1
   added = tx.execute_and_count("""
     insert into {analyst.publications()}
-      (id, district_ids, dimensions, threshold, analyst_id, covered_ids, knows_regions)
+      (id, district_ids, dimensions, threshold, analyst_id, covered_ids, knows_regions, knows_pins)
     values (
       {id}, {table.districts}::int8[], {table.by}::text[], {table.threshold}, {analyst.id},
-      {safe.cover.districts.keys()}::int8[], true)
+      {safe.cover.districts.keys()}::int8[], true, true)
     on conflict (id) do nothing
     """)
 
@@ -130,6 +133,7 @@ pub fn save(
   _ = tx.insert_all(analyst.publication_rows(), rows)
   save_alternatives(analyst, edit tx, history, safe)
   save_promises(analyst, edit tx, safe.promises)
+  save_pins(analyst, edit tx, pins.in_force(history.rows, history.pins, table))
   id
 }
 
@@ -167,4 +171,9 @@ fn save_promises(analyst: Analyst, edit tx: Tx, lasting: [Promise]) {
   })
 
   _ = tx.insert_all(analyst.promises(), rows)
+}
+
+fn save_pins(analyst: Analyst, edit tx: Tx, lasting: [Pin]) {
+  tx.execute("delete from {analyst.pins()}")
+  _ = tx.insert_all(analyst.pins(), lasting)
 }

@@ -427,5 +427,41 @@ pub Migrations is db.Schema {
       "publication",
       "new.knows_regions or not exists (select 1 from region)",
     ),
+    // The regions that could have a promise, for all that anyone can tell without the tallies.
+    db.step(
+      "create_pin",
+      "create table pin (region_id bigint primary key references region, threshold bigint not null)",
+    ),
+    // A build from before moves would make promises without their pins.
+    db.step(
+      "add_knows_pins",
+      "alter table publication add knows_pins boolean not null default false",
+    ),
+    db_rules.on_insert(
+      "table_pins_its_regions",
+      "publication",
+      "new.knows_pins or not exists (select 1 from region)",
+    ),
+    // This mustn't read the promises. Nothing else says when a region was made or closed, so it
+    // takes that to be before the region's first table.
+    db.step(
+      "pin_published_regions",
+      """
+        insert into pin
+        select firsts.region_id, earliest.threshold
+        from (
+          select region_id, min(publication.id) as id
+          from publication, unnest(district_ids) shown (id), region_member
+          where district_id = shown.id group by region_id) firsts
+        join publication earliest using (id)
+        where earliest.knows_regions
+          and not exists (
+            select 1 from publication later
+            where later.id > earliest.id and later.threshold > earliest.threshold)
+          and not exists (
+            select 1 from region_member join district on district.id = district_id
+            where region_id = firsts.region_id and not is_closed)
+        """,
+    ),
   ]
 }

@@ -249,3 +249,16 @@ test "a build that knows nothing of regions can publish until there's one" {
     }
   })
 }
+
+test "a build that knows nothing of pins can publish until there's a region" {
+  with_server(() => {
+    as_before: Sql = """
+      insert into publication
+      select count(*) + 1, array[1], array['sex'], 5, 1, now(), array[2], true from publication
+      """
+
+    expect refusal_of([as_before]) is none
+    scenes.make_region("North", [add_district("North")])
+    expect breaks("table_pins_its_regions", as_before)
+  })
+}

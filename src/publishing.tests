@@ -251,7 +251,7 @@ test "a table safeguards a region that's made, or closed, while it's being worke
   })
 }
 
-test "whatever fails, a table is saved together with its promise" {
+test "whatever fails, a table is saved together with its promise and its pin" {
   set_time_limit(10m)
   with_districts(the_four, ada => {
     make_region("North", [1, 3])
@@ -259,5 +259,6 @@ test "whatever fails, a table is saved together with its promise" {
     _ = simulate(only: [:crash], () => ada.post("/tables", first))
     expect ada.post("/tables", first).int_at("id") == 1
     expect test_db.rows("select region_id, threshold from promise") == [[some("1"), some("5")]]
+    expect test_db.rows("select region_id, threshold from pin") == [[some("1"), some("5")]]
   })
 }

@@ -30,6 +30,8 @@ pub fn with_server_upgraded(steps: Size, inserts: [Sql], scene: fn()) {
   test_db.run(main.main, database.Migrations.steps[..steps], inserts: inserts, scene)
 }
 
+pub const steps_before_moves = 60
+
 // Runs `f` while another session holds the lock that this statement takes.
 pub fn while_locked(lock: Sql, f: fn()) {
   var session = test_db.of_scene()
