@@ -5,6 +5,7 @@ import server/scenarios
 import ./attacker { find_fault, find_new_leak }
 import ./examples { census_of, drawn, plain_dimensions, random_part, regions_of }
 import ./layout { Dimension }
+import ./pins { Pin }
 import ./scenes
 import ./suppression
 
@@ -14,6 +15,7 @@ data Archive {
   rows: List<Row> = [],
   known: Alternatives = Map(),
   promises: List<Promise> = [],
+  pins: List<Pin> = [],
 }
 
 fn Archive.layout(self, districts: [Int], by: List<Dimension>, threshold: Threshold) -> Layout {
@@ -34,11 +36,31 @@ fn Archive.publish(
 ) -> List<Row> {
   table = @layout(districts, by, threshold)
   safe = suppression.protect(@truth, @rows, @known, table, @promises) else return []
+  @pins = pins.in_force(@rows, @pins, table)
   @rows.push(safe.cover)
   @rows.extend(safe.rows)
   @known = safe.alternatives
   @promises = safe.promises
   safe.rows
+}
+
+// Returns the code that the move is refused with, or none once it's made.
+fn Archive.move(edit self, district: Int, to: Int) -> Text? {
+  left = @regions.filter(region => region.district_ids.has(district))
+  if left.any(region => region.id == to) { return none }
+  if left.any(region => region.district_ids.size == 1) { return "last_district" }
+  if @pins.any(pin => pin.region_id == to or left.any(region => region.id == pin.region_id)) {
+    return "region_pinned"
+  }
+
+  for edit region in @regions {
+    region.district_ids.retain(id => id != district)
+    if region.id == to {
+      region.district_ids = (region.district_ids + [district]).sorted()
+    }
+  }
+
+  none
 }
 
 // Each district has so many girls under 10, and 20 people in every other group.
@@ -76,7 +98,7 @@ test "a promise doesn't link a region's districts, so it refuses no table that r
   expect girls_in(archive.publish([2], [:age_group, :sex], threshold: 10)) == [20]
 }
 
-// This is the open question in NOTES.md.
+// This is the exception in rule 18 of NOTES.md.
 test "a promised row isn't shown at a threshold that would make what it gives away small" {
   var archive = Archive { truth: with_girls([20, 4]), regions: regions_of([[1], [2]]) }
   _ = archive.publish([1], [:sex], threshold: 10)
@@ -99,6 +121,17 @@ test "a tiny district costs its region one more population at most, though no ot
   truth = census_of([([3], []), (tens, nobody), (nobody, tens), ([people], [])])
   var archive = Archive { truth, regions: regions_of([[1, 2, 3, 4]]) }
   expect drawn(archive.publish([1, 2, 3, 4], [:district])).join(" ") == expected
+}
+
+test "a district that an ended promise drew on can be safeguarded in another region" {
+  var archive = Archive { truth: with_girls([2, 20, 20, 20]), regions: regions_of([[1, 3], [2]]) }
+  _ = archive.publish([1], [:age_group, :sex])
+  _ = archive.publish([4], [:sex], threshold: 6)
+  expect archive.move(3, to: 2) is none
+
+  // The first district's alternative still takes its girls from the third.
+  expect girls_in(archive.publish([2], [:age_group, :sex])) == [20]
+  expect girls_in(archive.publish([1, 2, 3], [:region, :age_group, :sex])) == [none, 40, none]
 }
 
 // ## Random runs
@@ -136,28 +169,27 @@ fn Archive.random_request(
   (districts, if rng.below(2) == 0 { by + [Dimension.region] } else { by })
 }
 
-// The promises as NOTES.md words them. Each region that a table has had is a key, and its value is
-// its first table's threshold for as long as it's promised.
-data Model { promised: Map<Int, Int?> = Map() }
+// The promises as NOTES.md words them. Each promised region has its first table's threshold.
+data Model { promised: Map<Int, Int> = Map(), published: Set<Int> = Set() }
 
 fn Model.record(edit self, archive: Archive, districts: [Int], threshold: Int) {
-  for _, edit first in @promised {
-    if first is some(lower) and lower < threshold { first = none }
-  }
-
+  @promised.retain((_, first) => first >= threshold)
   for region in archive.regions {
-    if @promised.has(region.id) or not districts.any(id => region.district_ids.has(id)) { continue }
+    if region.district_ids.any(id => @published.has(id)) { continue }
+    if not districts.any(id => region.district_ids.has(id)) { continue }
     is_large = census.groups_in(0).all(kind => {
       region.district_ids.sum(district => archive.truth.people[Group { ..kind, district }])
         >= threshold
     })
 
-    @promised[region.id] = if is_large { threshold } else { none }
+    if is_large { @promised[region.id] = threshold }
   }
+
+  @published.extend(districts)
 }
 
 fn Model.safeguarded(self, regions: [Region]) -> List<Region> {
-  regions.filter(region => @promised.get(region.id) is some(some(_)))
+  regions.filter(region => @promised.has(region.id))
 }
 
 fn adds_up_only(row: Row, regions: [Region]) -> Bool {
@@ -191,6 +223,45 @@ test "no run of tables hides a promised figure, or gives a small count away" (
   }
 
   expect find_fault(archive.truth, 5, archive.rows) is none
+}
+
+// Tables are often of one district, so that regions are still new when a promise has ended.
+test "no run of moves and tables hides a promised figure, or gives a small count away" (seed: u64) {
+  set_time_limit(120s)
+  var rng = random.new(seed), model = Model {}
+  var archive = Archive {
+    truth: rural_census(edit rng, 6),
+    regions: regions_of([[1, 2, 3], [4], [5]]),
+  }
+
+  var threshold = Threshold(1 + rng.below(8)), lowest = threshold
+  for turn in 0..7 {
+    before = model.safeguarded(archive.regions)
+    for _ in 0..2 { _ = archive.move(1 + rng.below(6), to: 1 + rng.below(3)) }
+    expect model.safeguarded(archive.regions) == before
+
+    if rng.below(2) == 0 { threshold = 1 + rng.below(8) }
+    lowest = min(lowest, threshold)
+    (districts, by) = if turn < 4 and rng.below(4) > 0 {
+      (List.filled(1, 1 + rng.below(6)), random_part(edit rng, copy plain_dimensions))
+    } else {
+      archive.random_request(edit rng, 6)
+    }
+
+    rows = archive.publish(districts, by, threshold)
+    if rows.is_empty() {
+      expect threshold > lowest
+      continue
+    }
+
+    model.record(archive, districts, threshold)
+    safeguarded = model.safeguarded(archive.regions)
+    expect archive.promises.map(promise => copy promise.region).sorted_by(region => region.id)
+      == safeguarded
+    expect not drawn(rows.filter(row => adds_up_only(row, safeguarded))).join(" ").contains("x")
+  }
+
+  expect find_fault(archive.truth, 6, archive.rows) is none
 }
 
 test "with regions too, no table gives away a count below its threshold" (seed: u64) {

@@ -96,7 +96,7 @@ pub fn protect(
   promises = safeguards.in_force(truth, earlier, made, table)
   promised = promises.map(promise => promise.row(truth))
   covered = earlier + [copy cover] + promised
-  fallbacks = with_promised_alternatives(truth, promises, known)
+  fallbacks = with_promised_alternatives(truth, promises, made, known)
 
   // Unless the threshold is raised, the promised rows can't make the search give up. Each small
   // group has an alternative to fall back on, and those rows raise no district's threshold.
@@ -167,6 +167,7 @@ proof fn promises_are_kept(
 fn with_promised_alternatives(
   truth: Census,
   promises: [Promise],
+  made: [Promise],
   known: Alternatives,
 ) -> Alternatives {
   claim every group: Group {
@@ -175,8 +176,25 @@ fn with_promised_alternatives(
 
   claim every promise in promises { safeguards.has_alternatives(truth, promise, result) }
 
-  var all = copy known
+  new = promises.filter(promise => not made.has(promise))
+  var all = kept_out_of(Set.of(new.flat_map(promise => copy promise.region.district_ids)), known)
   for promise in promises { promise.add_alternatives(truth, edit all) }
+
+  all
+}
+
+// An ended promise's alternatives may still draw on a district that's in no table, and a move can
+// put that in a region that's promised later. No earlier figure has it, so none needs those shifts.
+fn kept_out_of(districts: Set<Int>, known: Alternatives) -> Alternatives {
+  claim every group: Group {
+    safety.added_to(group, result.get(group) else [])
+      == safety.added_to(group, known.get(group) else [])
+  }
+
+  var all = copy known
+  for group, edit shifts in all {
+    shifts.retain(shift => shift.group == group or not districts.has(shift.group.district))
+  }
 
   all
 }
