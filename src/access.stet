@@ -162,7 +162,11 @@ RegionNames is tables.Shared { name = "region" }
 pub fn Office.region_names(self) -> Table<RegionNames> { RegionNames.rows() }
 
 pub type RegionMembers {}
-RegionMembers is tables.Shared { name = "region_member" }
+
+RegionMembers is tables.Shared {
+  name = "region_member"
+  fixed = ["district_id"]
+}
 
 pub fn region_members(_caller: SignedIn<Bearer>) -> sql.Rows<RegionMembers> {
   RegionMembers.rows().read_only()
@@ -312,6 +316,7 @@ pub fn Analyst.promises(self) -> Table<Promises> { Promises.rows() }
 pub type Pins {}
 Pins is tables.Shared { name = "pin" }
 
+pub fn Office.pins(self) -> sql.Rows<Pins> { Pins.rows().read_only() }
 pub fn Analyst.pins(self) -> Table<Pins> { Pins.rows() }
 
 pub type Thresholds {}

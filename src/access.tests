@@ -20,6 +20,7 @@ const who_may_call: List<(Text, Text, List<Role>)> = [
   ("POST", "/districts", [:office]),
   ("POST", "/districts/99/addresses", [:office]),
   ("POST", "/districts/99/close", [:office]),
+  ("PUT", "/districts/99/region", [:office]),
   ("GET", "/regions", everyone),
   ("POST", "/regions", [:office]),
   ("GET", "/addresses", [:supervisor, :office]),

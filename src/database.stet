@@ -463,5 +463,27 @@ pub Migrations is db.Schema {
             where region_id = firsts.region_id and not is_closed)
         """,
     ),
+    // These take the place of `member_is_final`, so that a district can move.
+    db_rules.on_update(
+      "member_keeps_its_district",
+      "region_member",
+      "new.district_id = old.district_id",
+    ),
+    db_rules.on_update(
+      "region_keeps_a_district",
+      "region_member",
+      "exists (select 1 from region_member where region_id = old.region_id)",
+    ),
+    db_rules.on_update(
+      "no_move_if_pinned",
+      "region_member",
+      "not exists (select 1 from pin where region_id in (old.region_id, new.region_id))",
+    ),
+    db_rules.on_insert(
+      "no_joining_if_pinned",
+      "region_member",
+      "not exists (select 1 from pin where region_id = new.region_id)",
+    ),
+    db_rules.drop("member_is_final"),
   ]
 }

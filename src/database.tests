@@ -227,12 +227,32 @@ test "a build that knows nothing of linked districts can't publish" {
   })
 }
 
-test "the database keeps a district in one region" {
+test "the database keeps a district in one region, and a district in each region" {
   with_server(() => {
     for name in ["North", "South"] { scenes.make_region(name, [add_district(name)]) }
     expect breaks("region_member_pkey", "insert into region_member values (1, 2)")
-    expect breaks("member_is_final", "update region_member set region_id = 2")
+    expect breaks("region_keeps_a_district", "update region_member set region_id = 2")
     expect breaks("member_is_kept", "delete from region_member")
+    expect breaks(
+      "member_keeps_its_district",
+      "update region_member set district_id = {add_district("Isle")} where district_id = 1",
+    )
+  })
+}
+
+test "the database lets no district leave or join a pinned region" {
+  scenes.with_districts(scenes.the_four + [10], ada => {
+    scenes.make_north_and_south()
+    _ = ada.post("/tables", `{"by":["sex"],"region_ids":[1]}`)
+    expect breaks(
+      "no_move_if_pinned",
+      "update region_member set region_id = 2 where district_id = 3",
+    )
+    expect breaks(
+      "no_move_if_pinned",
+      "update region_member set region_id = 1 where district_id = 4",
+    )
+    expect breaks("no_joining_if_pinned", "insert into region_member values (5, 1)")
   })
 }
 

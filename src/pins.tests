@@ -3,7 +3,8 @@ import sql
 import server/scenarios
 import server/test_db
 import ./scenes {
-  ask_for, make_north_and_south, make_region, set_threshold, test_keys, the_four, with_districts,
+  ask_for, boundaries, ask_to_move, make_north_and_south, make_region, set_threshold, test_keys,
+  the_four, with_districts,
 }
 
 with scenarios, Keys, keys.KeyChecks = test_keys()
@@ -59,5 +60,24 @@ test "an upgrade pins each region that an earlier build could have safeguarded" 
   rows = scenes.counted_districts([10, 10, 10, 10, 2, 10, 0], open: [7]) + published
   scenes.with_server_upgraded(scenes.steps_before_moves, rows, () => {
     expect stored_pins() == ["3 at 5", "5 at 3"]
+  })
+}
+
+// North is only safeguarded with 10 women of 80+ in district 3, and the replies mustn't tell.
+test "no district leaves or joins a pinned region, until a table at a higher threshold" {
+  with_districts([2, 10, each(1, 10), 10, 10], ada => {
+    make_north_and_south()
+    expect ask_for(ada, `{"by":["sex"],"district_ids":[1]}`) == "201 1"
+    for (district, region) in [(1, 2), (3, 2), (2, 1), (5, 1)] {
+      expect ask_to_move(district, to: region) == "409 region_pinned"
+    }
+
+    expect ask_to_move(3, to: 1) == "204" and boundaries() == "[1,3] [2,4]"
+    expect ask_to_move(5, to: 2) == "204"
+
+    set_threshold(6)
+    expect ask_to_move(3, to: 2) == "409 region_pinned"
+    expect ask_for(ada, `{"by":["sex"],"district_ids":[1]}`) == "201 2"
+    expect ask_to_move(3, to: 2) == "204" and boundaries() == "[1] [2,3,4,5]"
   })
 }

@@ -1,4 +1,4 @@
-// The office groups districts into regions, which never change once they're made.
+// The office groups districts into regions, and moves them from one to another.
 import error
 import json { Json }
 import sql
@@ -16,6 +16,7 @@ const max_regions = 1000
 pub fn add_routes(edit router: http.Router<Bearer>) {
   router.read("GET /regions", list_regions)
   router.change("POST /regions", add_region)
+  router.change("PUT /districts/:id/region", move_district)
 }
 
 fn list_regions(caller: SignedIn<Bearer>, paging: owned.Wanted<1000>) -> Page<Region> {
@@ -45,10 +46,7 @@ fn add_region(office: Office, edit tx: Tx, new: NewRegion) -> Created<Added> {
     fail error.conflict("There's no room for another region.", code: "too_many_regions")
   }
 
-  // Reading this conflicts with any table that's being saved, so that one which was checked without
-  // this region can't appear after it.
-  _ = tx.one<Int>("select count(*) from {office.publications()}")
-
+  restart_unsaved_tables(office, edit tx)
   added = row.required(
     tx.execute_one<Added>("insert into {regions} (name) values ({new.name}) returning id")
   )
@@ -58,3 +56,48 @@ fn add_region(office: Office, edit tx: Tx, new: NewRegion) -> Created<Added> {
 }
 
 data Member is sql.Row { district_id: Int, region_id: Int }
+
+data Destination is Json { region_id: Int }
+
+fn move_district(office: Office, edit tx: Tx, id: Int, destination: Destination) {
+  (members, to) = (office.region_members(), destination.region_id)
+  if tx.one<Int>("select id from {office.districts()} where id = {id}") is none {
+    fail error.not_found("That district wasn't found.")
+  }
+
+  if tx.one<Int>("select id from {office.region_names()} where id = {to}") is none {
+    fail error.not_found("That region wasn't found.")
+  }
+
+  from = tx.one<Int>("select region_id from {members} where district_id = {id}")
+  if from == to { return }
+  if from is some(region) {
+    if row.required(tx.one<Int>("select count(*) from {members} where region_id = {region}")) == 1 {
+      fail error.conflict("That's the only district of region {region}.", code: "last_district")
+    }
+
+    check_unpinned(office, edit tx, region)
+  }
+
+  check_unpinned(office, edit tx, to)
+  restart_unsaved_tables(office, edit tx)
+  tx.execute("""
+    insert into {members} (district_id, region_id) values ({id}, {to})
+    on conflict (district_id) do update set region_id = excluded.region_id
+    """)
+}
+
+fn check_unpinned(office: Office, edit tx: Tx, region: Int) {
+  if tx.one<Int>("select region_id from {office.pins()} where region_id = {region}") is not none {
+    fail error.conflict(
+      "Region {region} has been in a table, so changing it could lose its figures.",
+      code: "region_pinned",
+    )
+  }
+}
+
+// Reading this conflicts with any table that's being saved, so that one which was checked against
+// the regions as they were can't appear after they've changed.
+fn restart_unsaved_tables(office: Office, edit tx: Tx) {
+  _ = tx.one<Int>("select count(*) from {office.publications()}")
+}

@@ -77,6 +77,20 @@ pub fn make_region(name: Str, districts: [Int]) {
   expect post_region(name, districts).status() == 201
 }
 
+// Returns the status, and the code too if it's a conflict.
+pub fn ask_to_move(district: Int, to: Int) -> Text {
+  reply = office().put("/districts/{district}/region", json.object().int("region_id", to).finish())
+  if reply.status() == 409 { refusal(reply) } else { "{reply.status()}" }
+}
+
+// Each region's districts, as in "[1,3] [2,4]".
+pub fn boundaries() -> Text {
+  reply = office().get("/regions")
+  List
+    .filled_by(reply.int_at("items.size"), at => reply.json_at("items.{at}.district_ids"))
+    .join(" ")
+}
+
 pub fn post_homes(district: Int, lines: [Str]) -> Reply {
   office().post("/districts/{district}/addresses", json.object().put("addresses", lines).finish())
 }
