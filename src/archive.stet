@@ -90,6 +90,35 @@ fn load_alternatives(analyst: Analyst, edit tx: Tx) -> Alternatives {
   alternatives
 }
 
+data StoredRegion is sql.Row { region_id: Int?, district_ids: List<Int> }
+
+// Returns the table's id, if it has been published. After a move, a table by region can have the
+// same districts as an earlier one, but divide them differently.
+pub fn find(analyst: Analyst, edit tx: Tx, table: Layout) -> Int? {
+  alike = tx.all<Int>("""
+    select id from {analyst.publications()}
+    where district_ids = {table.districts}::int8[] and dimensions = {table.by}::text[]
+      and threshold = {table.threshold}
+    """)
+
+  if not table.by.has(:region) { return alike.first() }
+  wanted = table.regions.map(region => StoredRegion {
+    region_id: region.id,
+    district_ids: region.district_ids,
+  })
+
+  for id in alike {
+    stored = tx.all<StoredRegion>("""
+      select region_id, district_ids from {analyst.publication_rows()}
+      where publication_id = {id} and level = 'region' order by position
+      """)
+
+    if stored == wanted { return id }
+  }
+
+  none
+}
+
 data NewRow is sql.Row {
   publication_id: Int,
   position: Int,

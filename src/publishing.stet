@@ -85,13 +85,7 @@ fn reply(status: u16, id: Int) -> http.Response {
 // Asking again gets the same table, so a retry is safe, and can't draw another choice of cells.
 fn prepare(analyst: Analyst, edit tx: Tx, wanted: NewTable) -> Prepared {
   table = layout_for(analyst, edit tx, wanted)
-  same = tx.one<Int>("""
-    select id from {analyst.publications()}
-    where district_ids = {table.districts}::int8[] and dimensions = {table.by}::text[]
-      and threshold = {table.threshold}
-    """)
-
-  if same is some(id) { return :already_published(id) }
+  if archive.find(analyst, edit tx, table) is some(id) { return :already_published(id) }
   if not wanted.despite_open_regions
       and table.regions.first_where(region => not region.is_closed) is some(open) {
     fail error.conflict(

@@ -7,8 +7,9 @@ import ./attacker { find_fault }
 import ./examples { drawn, plain_dimensions, random_census, random_part }
 import ./layout { Cell, Row, Threshold }
 import ./scenes {
-  ask_for, make_north_and_south, the_four, with_districts, add_district, add_homes, close_district,
-  hire, office, refusal, set_threshold, start_count, start_publishing, test_keys, with_server,
+  ask_for, ask_to_move, make_north_and_south, the_four, with_districts, add_district, add_homes,
+  close_district, hire, office, refusal, set_threshold, start_count, start_publishing, test_keys,
+  with_server,
 }
 
 with scenarios, Keys, keys.KeyChecks = test_keys()
@@ -204,6 +205,87 @@ test "an earlier build's table is shown as before, and regions that come after i
     expect not ada.get("/tables/1").contains("level") and ask_for(ada, by_district) == "200 1"
     make_north_and_south()
     expect old_women(publish(ada, by_region)) == [none, none, 25]
+  })
+}
+
+// ## After a move
+
+// Districts 1 to 4 have 10, 20, 30 and 40 people in each group, unless they're open. District 5 is
+// open, and in no region.
+fn with_growing_districts(open: [Int], scene: fn(TestClient)) {
+  grown: List<Sql> = [
+    "alter table tally disable trigger user",
+    "update tally set people = 10 * district_id",
+    "alter table tally enable trigger user",
+  ]
+
+  rows = scenes.counted_districts([10, 10, 10, 10, 10], open + [5]) + grown
+  scenes.with_server_and_rows(rows, () => {
+    make_north_and_south()
+    scene(hire("ada", :analyst).client)
+  })
+}
+
+fn districts_in(rows: [Row]) -> List<List<Int>> { rows.map(row => row.districts.keys()) }
+
+test "moving an open district closes the region that it leaves, and opens the one that it joins" {
+  with_growing_districts(open: [3], ada => {
+    for closed in ["false true", "true false"] {
+      listed = ada.get("/regions")
+      expect "{listed.json_at("items.0.is_closed")} {listed.json_at("items.1.is_closed")}" == closed
+      expect ask_to_move(3, to: 2) == "204"
+    }
+
+    expect ask_for(ada, `{"by":["sex"],"region_ids":[2]}`) == "409 region_not_closed"
+    rows = publish(ada, `{"by":["region"]}`)
+    expect districts_in(rows) == [[1], [1]] and drawn(rows) == ["180", "180"]
+  })
+}
+
+test "a table by region goes by the new boundaries" {
+  with_growing_districts(open: [], ada => {
+    expect ask_to_move(3, to: 2) == "204"
+    rows = publish(ada, `{"by":["region","sex"]}`)
+    expect districts_in(rows) == [[1], [2, 3, 4], [1, 2, 3, 4]]
+    expect drawn(rows) == ["90 90 180", "810 810 1620", "900 900 1800"]
+  })
+}
+
+test "after a move, a table by region is only the same as an earlier one if its regions are" {
+  body = each(`{"by":["region"]}`, `{"by":["region","district"]}`)
+  with_districts(the_four, ada => {
+    expect ask_for(ada, `{"by":["sex"]}`) == "201 1"  // So the regions won't be pinned.
+    make_north_and_south()
+    expect ask_for(ada, body) == "201 2"
+    first = ada.get("/tables/2").json_at("rows")
+
+    expect ask_to_move(3, to: 2) == "204"
+    expect ask_for(ada, body) == "201 3" and ask_for(ada, body) == "200 3"
+    expect districts_in(read_table(ada, 3)).has([2, 3, 4])
+    expect ask_for(ada, `{"by":["sex"]}`) == "200 1"
+    expect ada.get("/tables/2").json_at("rows") == first
+
+    // Now North and South have each other's first districts.
+    for (district, region) in [(2, 1), (4, 1), (1, 2)] {
+      expect ask_to_move(district, to: region) == "204"
+    }
+
+    expect ask_for(ada, body) == "201 4"
+    for (district, region) in [(1, 1), (2, 2), (4, 2), (3, 1)] {
+      expect ask_to_move(district, to: region) == "204"
+    }
+
+    expect ask_for(ada, body) == "200 2"
+  })
+}
+
+test "a region's figures before and after a move don't give away the district that moved" {
+  with_districts([10, 10, 2, 10], ada => {
+    _ = publish(ada, `{"by":["district"]}`)
+    make_north_and_south()
+    expect old_women(publish(ada, by_region)) == [12, 20, 32]
+    expect ask_to_move(3, to: 2) == "204"
+    expect old_women(publish(ada, by_region)) == [none, none, 32]
   })
 }
 

@@ -324,7 +324,7 @@ test "a new promise's own alternatives pass the check" (seed: u64) {
 
 data Shown is json.Json { counts: List<Int?> }
 
-// So what the runs above show also holds when the promises are stored, loaded and ended.
+// So what the runs above show also holds when the promises and pins are stored, loaded and ended.
 test "the server publishes the same tables as a run in memory" (seed: u64)
     with scenarios, Keys, keys.KeyChecks = scenes.test_keys() {
   set_time_limit(10m)
@@ -335,7 +335,14 @@ test "the server publishes the same tables as a run in memory" (seed: u64)
     for region in archive.regions { scenes.make_region(region.name, region.district_ids) }
 
     ada = scenes.hire("ada", :analyst).client
+    var published = List<(Set<Dimension>, Threshold, List<layout.Area>)>()
     for _ in 0..6 {
+      if not archive.regions.is_empty() and rng.below(2) == 0 {
+        (district, to) = (1 + rng.below(4), 1 + rng.below(archive.regions.size))
+        expected = if archive.move(district, to) is some(code) { "409 {code}" } else { "204" }
+        expect scenes.ask_to_move(district, to) == expected
+      }
+
       if rng.below(2) == 0 { threshold = 1 + rng.below(8) }
       scenes.set_threshold(threshold)
       (districts, by) = archive.random_request(edit rng, 4)
@@ -346,6 +353,9 @@ test "the server publishes the same tables as a run in memory" (seed: u64)
       }
 
       reply = ada.post("/tables", json.object().put("by", by).put(field, ids).finish())
+      table = archive.layout(districts, by, threshold)
+      asked = (Set.of(by), threshold, table.areas())
+      expect (reply.status() == 200) == published.has(asked)
       if reply.status() == 200 { continue }
       rows = archive.publish(districts, by, threshold)
       if rows.is_empty() {
@@ -353,6 +363,7 @@ test "the server publishes the same tables as a run in memory" (seed: u64)
         continue
       }
 
+      published.push(asked)
       shown = json.decode<List<Shown>>(ada.get("/tables/{reply.int_at("id")}").json_at("rows"))
       expect shown == rows.map(row => Shown { counts: row.cells.map(cell => cell.count) })
     }
