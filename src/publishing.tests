@@ -5,8 +5,8 @@ import server/db { Db }
 import server/scenarios { Reply, TestClient, kill, start, wait }
 import server/test_db
 import ./scenes {
-  ask_for, make_north_and_south, make_region, the_four, with_districts, hire, office, refusal,
-  set_threshold, start_count, start_publishing, test_keys, while_locked, with_server,
+  ask_for, ask_to_move, make_north_and_south, make_region, the_four, with_districts, hire, office,
+  refusal, set_threshold, start_count, start_publishing, test_keys, while_locked, with_server,
 }
 
 with scenarios, Keys, keys.KeyChecks = test_keys()
@@ -260,5 +260,72 @@ test "whatever fails, a table is saved together with its promise and its pin" {
     expect ada.post("/tables", first).int_at("id") == 1
     expect test_db.rows("select region_id, threshold from promise") == [[some("1"), some("5")]]
     expect test_db.rows("select region_id, threshold from pin") == [[some("1"), some("5")]]
+  })
+}
+
+// ## Moves
+
+test "a table goes by a move that's made while it's being worked out" {
+  with_districts(the_four, ada => {
+    make_north_and_south()
+    reply =
+      publish_during(ada, `{"by":["region"]}`, () => { expect ask_to_move(3, to: 2) == "204" })
+
+    expect reply.status() == 201 and stored_rows() == ["172", "533", "705"]
+    expect ask_to_move(3, to: 1) == "409 region_pinned"
+  })
+}
+
+test "a table that's being saved can't appear after a move that it didn't know of" {
+  will_pin = each(true, false)
+  with_districts(the_four, ada => {
+    if not will_pin { _ = ask_for(ada, `{"by":["district"]}`) }
+    make_north_and_south()
+    (_, reply) = tasks.all(
+      () => while_locked(
+        each("lock table publication in share mode", "lock table pin in share mode"),
+        () => {
+          wait(2s)
+          expect ask_to_move(3, to: 2) == "204"
+        },
+      ),
+      () => {
+        wait(1s)
+        ada.post("/tables", `{"by":["region"]}`)
+      },
+    )
+
+    expect reply.status() == 201 and stored_rows().last_items(3) == ["172", "533", "705"]
+  })
+}
+
+test "a move that's being saved is refused if a table pins its region first" {
+  with_districts(the_four, ada => {
+    make_north_and_south()
+    (_, moved) = tasks.all(
+      () => while_locked("lock table region_member in share mode", () => {
+        wait(2s)
+        expect ask_for(ada, `{"by":["region"]}`) == "201 1"
+      }),
+      () => {
+        wait(1s)
+        ask_to_move(3, to: 2)
+      },
+    )
+
+    expect moved == "409 region_pinned" and stored_rows() == ["352", "353", "705"]
+  })
+}
+
+test "of a move and a region's first table at once, the second goes by the first" {
+  with_districts(the_four, ada => {
+    make_north_and_south()
+    (moved, table) = tasks.all(() => ask_to_move(3, to: 2), () => ask_for(ada, `{"by":["region"]}`))
+    expect table == "201 1"
+    expect (moved, scenes.boundaries(), stored_rows().join(" ")) is (
+      "204",
+      "[1] [2,3,4]",
+      "172 533 705",
+    ) | ("409 region_pinned", "[1,3] [2,4]", "352 353 705")
   })
 }
