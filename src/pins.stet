@@ -2,6 +2,7 @@
 // But refusing a move for a promise would say that there is one. So each region that could have one
 // is pinned, and nothing here may look at a count.
 import sql
+import ./census { Region }
 import ./layout { Layout, Row, Threshold }
 import ./safety
 
@@ -9,8 +10,23 @@ import ./safety
 pub data Pin { region_id: Int, threshold: Threshold }
 pub Pin is sql.Row
 
+// The table is the first to have any of the region's districts, and finds it closed.
+spec fn is_due(earlier: [Row], region: Region) -> Bool {
+  region.is_closed and every row in earlier {
+    every id in region.district_ids { not row.districts.has(id) }
+  }
+}
+
 // Returns the pins that last once this table is published, of those `made` so far and its own.
 pub fn in_force(earlier: [Row], made: [Pin], table: Layout) -> List<Pin> {
+  claim every pin: Pin {
+    result.has(pin)
+      == ((made.has(pin) and table.threshold <= pin.threshold)
+        or (pin.threshold == table.threshold and any region in table.regions {
+          region.id == pin.region_id and is_due(earlier, region)
+        }))
+  }
+
   index = safety.rows_by_district(earlier)
   new = table.regions.filter(region => {
     region.is_closed and not region.district_ids.any(id => index.has(id))

@@ -6,6 +6,7 @@ part proofs/safeguards
 import sql
 import ./census { AgeGroup, Census, Group, Region, Sex }
 import ./layout { Category, Layout, Row, Threshold }
+import ./pins { Pin }
 import ./safety { Alternatives, Shift, raised_count }
 
 // The threshold is that of the first table that had any of the region's districts.
@@ -45,6 +46,24 @@ pub fn in_force(truth: Census, earlier: [Row], made: [Promise], table: Layout) -
 
   made.filter(promise => table.threshold <= promise.threshold)
     + new.map(region => Promise { region, threshold: table.threshold })
+}
+
+spec fn are_pinned(promises: [Promise], pinned: [Pin]) -> Bool {
+  every promise in promises {
+    pinned.has(Pin { region_id: promise.region.id, threshold: promise.threshold })
+  }
+}
+
+// A region is pinned for as long as its promise lasts, so no move can change what was promised.
+pub proof fn promises_stay_pinned(
+  truth: Census,
+  earlier: [Row],
+  made: [Promise],
+  pinned: [Pin],
+  table: Layout,
+) {
+  require are_pinned(made, pinned)
+  claim are_pinned(in_force(truth, earlier, made, table), pins.in_force(earlier, pinned, table))
 }
 
 fn has_enough_people(truth: Census, region: Region, threshold: Threshold) -> Bool {
