@@ -11,7 +11,8 @@ tables, and listens on 127.0.0.1:8080 unless HOST or PORT is set. Several copies
     DATABASE_URL=postgres://… tmp/main
 
 To try it on a development database, run `kit/bin/with-database tmp/main`. Then, with the same
-OFFICE_TOKEN, this counts one household and publishes tables of its district and its region:
+OFFICE_TOKEN, this moves a district to the right region, counts one household there, and publishes
+tables of its region:
 
     call() { curl -s -H "Authorization: Bearer $1" -X "$2" "127.0.0.1:8080$3" ${4:+--json "$4"}; }
     hire() {
@@ -19,13 +20,16 @@ OFFICE_TOKEN, this counts one household and publishes tables of its district and
       call $OFFICE_TOKEN POST /accounts/$id/token | cut -d'"' -f4
     }
     ann=$(hire Ann enumerator); sue=$(hire Sue supervisor); ada=$(hire Ada analyst)
-    call $OFFICE_TOKEN POST /districts '{"name":"North"}'
-    call $OFFICE_TOKEN POST /regions '{"name":"Fens","district_ids":[1]}'
+    for name in North South East; do call $OFFICE_TOKEN POST /districts "{\"name\":\"$name\"}"; done
+    call $OFFICE_TOKEN POST /regions '{"name":"Fens","district_ids":[2]}'
+    call $OFFICE_TOKEN POST /regions '{"name":"Coast","district_ids":[1,3]}'
+    call $OFFICE_TOKEN PUT /districts/1/region '{"region_id":1}'
+    call $sue GET /regions
     call $OFFICE_TOKEN POST /districts/1/addresses '{"addresses":["1 High St, Ely"]}'
     call $sue POST /assignments '{"enumerator_id":2,"address_ids":[1]}'
     call $sue GET '/outstanding?region_id=1'
     call $ann POST /addresses/1/return '{"headcount":1,"occupants":[{"name":"Ida","age":34,"sex":"female"}]}'
-    call $OFFICE_TOKEN POST /districts/1/close
+    for id in 1 2; do call $OFFICE_TOKEN POST /districts/$id/close; done
     call $OFFICE_TOKEN PUT /threshold '{"threshold":5}'
     call $ada POST /tables '{"by":["district","age_group"]}'
     call $ada POST /tables '{"by":["region","sex"],"region_ids":[1]}'
@@ -42,6 +46,7 @@ OFFICE_TOKEN, this counts one household and publishes tables of its district and
 | `GET /districts` | all | `?region_id`. It gives each one's `region_id`, if it has one |
 | `POST /regions` | office | `name`, and `district_ids` that are in no other region. There may be 1,000 |
 | `GET /regions` | all | |
+| `PUT /districts/:id/region` | office | `region_id`. It moves the district there, from another region or from none |
 | `POST /districts/:id/addresses` | office | `addresses`: up to 1,000 postal addresses |
 | `POST /addresses/:id/strike-off` | office | Nothing. Its return no longer counts |
 | `GET /addresses` | office, supervisor | `?district_id`, `?enumerator_id`, and `?status`: `unassigned`, `unvisited`, `visited`, `returned` or `struck_off` |
@@ -68,7 +73,7 @@ minutes gets 429. Fieldwork and reading never wait for a turn. If a copy dies, o
 database, the others carry on after 15 seconds. A copy of an earlier build doesn't take turns.
 
 ## Regions
-A region is a set of districts that can't be changed, and it's closed when they all are. Any table can
+A region is a set of districts, and it's closed when they all are. Any table can
 give `region_ids` in place of `district_ids`. A table by `region` is of whole, closed regions, and
 takes no `district_ids`. It has a row for each region, after its districts' if it's also by
 `district`. Each row has a `level`, which is `district`, `region` or `total`, and all but the total
@@ -82,14 +87,33 @@ table is published at a higher threshold than that first one's. No reply says wh
 Other regions can be published too, with figures hidden as needed.
 
 So a new table that has a closed district of an open region gets 409 `region_not_closed`. With
-`"despite_open_regions": true` it's published, and that region will never be safeguarded.
+`"despite_open_regions": true` it's published, and that region can't be safeguarded while it has
+that district.
 
 **A tiny region, or a district in none, can cost a table its totals.** Its small counts can't be
 hidden among a safeguarded region's figures, so the total's may be hidden instead. The same goes for a
 table of part of a region. Districts' populations are spared where the search finds a way.
 
-Once there's a region, a copy of an earlier build gets 500 if it's asked for a new table, and it
-can't list or show tables by region. So stop those copies first.
+Once there's a region, a copy of an earlier build gets 500 if it's asked for a new table. One from
+before regions can't list or show tables by region, and one from before moves may answer with a table
+of the old boundaries. So stop those copies first.
+
+## Moving a district
+The office can move any district, open or closed, to another region. That changes none of its
+fieldwork, but it can open or close either region. A region's only district gets 409 `last_district`.
+
+Lists and new tables then go by the new boundaries. A published table keeps those that it had, so
+asking for a table by region again gets a new one if its regions have changed. Figures are hidden in
+that if subtracting the old one would give away a small count.
+
+**Settle the boundaries before publishing anything.** A region is *pinned* if it exists and is closed
+when a table first has any of its districts, until any table is published at a higher threshold than
+that one's. Moving a district into or out of it gets 409 `region_pinned`, since that could break its
+promise. Small regions are pinned too, or the refusal would say which are safeguarded. And a region
+that hasn't been in a table can't be safeguarded if it takes in a district that has.
+
+An upgrade pins each closed region that an earlier build could have safeguarded. Those builds didn't
+record when a region was made or closed, so that includes one which came after its first table.
 
 ## When two addresses are the same
 A request gets 409 `duplicate_address`, and lists nothing, if it has an address twice, or one that's
@@ -153,6 +177,9 @@ it. The search's effort is limited, and past that limit it hides more, even tota
 - A table keeps exactly the earlier promises whose thresholds it doesn't exceed, and makes one for
   each of its regions that's due one. Nothing is hidden in a row that adds up one or more of those
   regions and nothing else. That rests on the check below, and storing the promises is only tested.
+- A table keeps exactly the earlier pins whose thresholds it doesn't exceed, and pins each closed
+  region that it's the first to have, without looking at a count. If every promise had a pin before
+  a table, each has one after it. Storing the pins, and those that an upgrade makes, are only tested.
 - A figure is only hidden if it's changed by the alternative of a group that's below a threshold, in
   this table, an earlier one or a safeguarded region. So if there's no such group, nothing is
   hidden. That the alternatives change few figures is only tested.
@@ -190,7 +217,8 @@ it. The search's effort is limited, and past that limit it hides more, even tota
   - changing an address's district or text, or any update to one that's struck off
   - updating or deleting an assignment, a visit, a return, an occupant, a tally or a published
     table, and deleting a district or an address
-  - putting a district in a second region, or taking it out of its own
+  - putting a district in a second region, or leaving it in none once it's been in one
+  - moving a region's last district, or moving any into or out of a pinned region
 
 **Only tested**
 - That no household is counted twice, and the statuses and outstanding counts. Random runs of
@@ -201,11 +229,13 @@ it. The search's effort is limited, and past that limit it hides more, even tota
   to the replies, are attacked by a solver that shares no code with the search or the check.
 - That a safeguarded region always has alternatives that pass the check, and that its districts'
   populations are shown unless one is below the threshold. Random runs are compared with a model of
-  the promise, and the server's tables with those runs.
+  the promise, with moves and without, and the server's tables and moves with those runs.
 - That a promise gets no table refused, unless the threshold is lowered and then raised again
-  (NOTES.md has that case).
-- The refusals about regions, and that a table takes account of a region that's made or closed while
-  it's being worked out.
+  (rule 18 in NOTES.md).
+- The refusals about regions, and that a table takes account of a region that's made, changed or
+  closed while it's being worked out.
+- That a move changes no fieldwork, that moves at once get the right answers, even from two copies,
+  and that lists and tables then go by the new boundaries.
 - That no later request overtakes a table that's being worked out, with random requests to three
   copies, and that the others carry on when a copy is killed or frozen.
 - That a table gives away no small count of a district that isn't linked to it.
