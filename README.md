@@ -167,47 +167,46 @@ to about two minutes at that threshold, and so do tables of many regions whose c
 it. The search's effort is limited, and past that limit it hides more, even totals.
 
 ## What's proved, and what isn't
-**Proved**, for the calls that return
-- Closing adds up the people that it's given into the right tally for each age group and sex, and
-  each age is in exactly one age group. The query that finds those people is checked by Postgres's
-  rule below, and tested.
-- A new table has the rows and columns that were asked for, and each visible figure is the sum of
-  its tallies, a region's too. Finding the districts and regions that a request means, and each row's
-  `level` and `region_id`, are only tested.
-- A table keeps exactly the earlier promises whose thresholds it doesn't exceed, and makes one for
-  each of its regions that's due one. Nothing is hidden in a row that adds up one or more of those
-  regions and nothing else. That rests on the check below, and storing the promises is only tested.
-- A table keeps exactly the earlier pins whose thresholds it doesn't exceed, and pins each closed
-  region that it's the first to have, without looking at a count. If every promise had a pin before
-  a table, each has one after it. Storing the pins, and those that an upgrade makes, are only tested.
-- A figure is only hidden if it's changed by the alternative of a group that's below a threshold, in
-  this table, an earlier one or a safeguarded region. So if there's no such group, nothing is
-  hidden. That the alternatives change few figures is only tested.
-- Each group that's below a new table's threshold has an alternative, in the table's districts and
-  in all that are linked to them.
-- A table is only refused as `would_disclose` if one of those districts has been in earlier tables,
-  and was only ever held to a lower threshold. That assumes that the earlier tables and their
-  alternatives were stored and loaded whole.
+The proofs are about the code that decides, and hold whenever it returns an answer. The code around it
+is only tested: finding the districts and regions that a request means, loading the facts from the
+database, saving the answer and showing it.
+
+**Proved**
+- Closing a district adds each person to the right tally for their age group and sex, and each age is
+  in exactly one age group.
+- A new table has the rows and columns that were asked for, and each visible figure is the sum of its
+  tallies, a region's too. A row's `level` and `region_id` are only tested.
 - The safety check passes a set of tables exactly when every visible figure is true and reaches its
-  threshold, and each small group has an alternative. Then for any small count in their districts,
-  be it a cell, a total or a difference between tables, there's a population with no negative counts
-  that gives the same visible figures and in which it isn't small. So no arithmetic on those figures
-  can recover it.
-- The rule for returns accepts one exactly when it's from the current enumerator, its headcount
-  matches, it replaces the latest revision if there's one, and the address is still being counted.
-  The rules for visits and reassignment are proved in the same way, and the functions that save the
-  three are only called when their rule allows it. Loading the facts that the rules go by, and the
-  statements that save, are only tested.
-- Three steps of comparing addresses: commas, full stops and every kind of space become plain
-  spaces; those are all dropped, but for one wherever they're between digits; and the last is
-  dropped too if the end of a postcode follows. The steps lose no other character. Reading
-  invisible and lookalike characters, trimming, folding case and accents, recognizing the end of a
-  postcode, and putting the steps together are only tested.
+  threshold, and each small group has an alternative.
+- If tables pass that check, no arithmetic on their visible figures can recover a small count in their
+  districts, be it a cell, a total or a difference between tables. The same figures would come from a
+  population in which it isn't small. But see "Not covered" below.
+- A figure is only hidden if a small group's alternative changes it. That group may be in this table,
+  an earlier one or a safeguarded region. If there's no small group in any of those, nothing is
+  hidden. Once there's one, the proof doesn't limit how much is hidden.
+- A table is only refused as `would_disclose` if it raises a threshold: one of its districts, or a
+  linked one, has been published before, and was only ever held to a lower threshold.
+- A table makes a promise for exactly the regions that "Regions" says it safeguards, and pins exactly
+  those that "Moving a district" says it pins. No count affects a pin.
+- A table ends a promise or a pin exactly when its threshold is higher than theirs. So a region stays
+  pinned for as long as its promise lasts. The pins that an upgrade makes are only tested.
+- A return is accepted exactly when it's from the current enumerator, its headcount matches, it
+  replaces the latest revision if there's one, and the address isn't struck off or in a closed
+  district. The rules for visits and reassignment are proved too, and the functions that save the
+  three are only called when their rule allows it.
+- In comparing addresses, commas, full stops and every kind of space are dropped, and one break is
+  kept wherever they're between digits. The last break is dropped too if the end of a postcode
+  follows. Those steps lose no other character. The rest is only tested: reading invisible and
+  lookalike characters, trimming, folding case and accents, recognizing the end of a postcode, and
+  putting the steps together.
 
 **Checked on every call**
-- Each new table goes through the safety check, with all of the earlier ones and every figure of the
-  safeguarded regions, before it's saved. If the search's answer failed it, the request would get
-  500, and nothing would be published.
+- Each new table goes through the safety check before it's saved, with all of the earlier ones and
+  every figure of the safeguarded regions. If it failed, the request would get 500, and nothing would
+  be published. It's proved that a table which passes keeps these two rules:
+  - Each group that's below its threshold has an alternative, in its districts and in all that are
+    linked to them.
+  - Nothing is hidden in the row of a safeguarded region, or in one that adds up only such regions.
 - Postgres refuses these, unless someone turns its triggers off or truncates a table:
   - a return or a visit from another enumerator, a wrong headcount, a second counted return for an
     address, or moving a visited home whose enumerator hasn't been dismissed
@@ -249,5 +248,6 @@ it. The search's effort is limited, and past that limit it hides more, even tota
   while its table is being worked out.
 
 **Not covered:** what a reader knows from elsewhere, or might infer from which cells were hidden,
-which tables were refused, or how long a reply takes. The office hands out the tokens, so it can act
-as anyone.
+which tables were refused, or how long a reply takes. Someone who knows how cells are chosen can
+sometimes tell a small count exactly from which ones are hidden, and REVIEWS.md has an example. The
+office hands out the tokens, so it can act as anyone.
