@@ -1,7 +1,7 @@
 # Reviews
 
 ## 2027-01-07, at 7ae4177
-One bug, and no way to get a small count by arithmetic.
+I found one bug, and no way to get a small count by arithmetic.
 
 ### Bug: a large table gets 500 for as long as the office keeps changing other regions
 **Input.** On a fresh database, with one copy of the service:
@@ -27,7 +27,7 @@ README.md or NOTES.md allows each of these, but they could hurt someone. The thr
    under 70, and 8 people who are older, all women. Publish it by `age_group`. If they're 4 in their
    70s and 4 of 80+, just those two cells are hidden, and the total says that they add up to 8. Each of
    the eight other splits hides 0-9 and one of the two. So a reader who knows the method gets 4 and 4.
-2. **One empty district in no region can hide every national figure, for good.** Two regions have two
+2. **One empty district in no region can hide every national figure.** Two regions have two
    districts each, with 1,000 in every group, and district 5 has nobody. A table of them all by `sex`
    hides 3 of 3 figures, and one by `age_group` and `sex` hides 30 of 30. With no regions, the first is
    shown whole. Nothing warns the analyst, and moving district 5 in then gets `region_pinned`. Even with
