@@ -204,8 +204,8 @@ database, saving the answer and showing it.
 - Each new table goes through the safety check before it's saved, with all of the earlier ones and
   every figure of the safeguarded regions. If it failed, the request would get 500, and nothing would
   be published. It's proved that a table which passes keeps these two rules:
-  - Each group that's below its threshold has an alternative, in its districts and in all that are
-    linked to them.
+  - Each group that's below the table's threshold has an alternative, in the table's districts and in
+    all that are linked to them.
   - Nothing is hidden in the row of a safeguarded region, or in one that adds up only such regions.
 - Postgres refuses these, unless someone turns its triggers off or truncates a table:
   - a return or a visit from another enumerator, a wrong headcount, a second counted return for an
