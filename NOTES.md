@@ -1,14 +1,5 @@
 # Notes
 
-## Open question
-**Should a move be able to end a region's promise?** Say North, of districts 1 and 3, is safeguarded,
-and district 1 has 2 women of 80+. If district 3 left, rule 17 would have North's row show those 2,
-and rule 6 forbids it. A district that joined could be given away by subtraction. The ticket on moves
-allows both, but doesn't name rule 17, so that's kept and the move gets 409 `region_pinned`. Refusing
-only for safeguarded regions would say which they are, against rule 19, so it's refused for each
-region that could be one (rule 21). So after a table of the whole country, few districts can move.
-The other choice is to allow every move, and end both regions' promises.
-
 ## Rules that must always hold
 1. Nobody does or sees more than their role allows. Only a home's enumerator sees who lives there.
 2. A return is accepted only from the address's current enumerator.
@@ -43,9 +34,9 @@ The other choice is to allow every move, and end both regions' promises.
     `would_disclose`, as if the region's figures were already out.
 19. No reply says which regions are safeguarded.
 20. A move changes no address, assignment, visit or return, and no published table.
-21. No district leaves or joins a pinned region. A region is pinned if, when a table first has any of
-    its districts, it exists and is closed, whatever its counts. It stays pinned until any table is
-    published at a higher threshold than that one's.
+21. No district leaves or joins a pinned region, so a move never ends a promise. A region is pinned
+    if, when a table first has any of its districts, it exists and is closed, whatever its counts. It
+    stays pinned until any table is published at a higher threshold than that one's.
 
 ## Other rules
 - A household is an address. A family that fills in returns at two homes isn't noticed, nor is one
