@@ -2,7 +2,10 @@ import keys
 import tasks
 import server/scenarios
 import server/test_db
-import ./scenes { close_district, office, post_homes, refusal, start_count, test_keys, with_server }
+import ./scenes {
+  add_district, add_homes, close_district, office, post_homes, refusal, start_count, test_keys,
+  with_server,
+}
 
 with scenarios, Keys, keys.KeyChecks = test_keys()
 
@@ -44,6 +47,27 @@ test "a district with missing returns only closes if the office insists, and the
 
     for reply in attempts { expect refusal(reply) == "409 district_closed" }
     expect office().get("/outstanding").int_at("items.size") == 0
+  })
+}
+
+test "a district with no addresses only closes if the office insists on that" {
+  with_server(() => {
+    north = add_district("North")
+    path = "/districts/{north}/close"
+    for query in ["", "?despite_missing_returns=true"] {
+      expect refusal(office().post(path + query, "")) == "409 no_addresses"
+    }
+
+    home = add_homes(north, ["1 High St"])[0]
+    for query in ["", "?despite_no_addresses=true"] {
+      expect refusal(office().post(path + query, "")) == "409 missing_returns"
+    }
+
+    expect office().post("/addresses/{home}/strike-off", "").status() == 204
+    expect refusal(office().post(path, "")) == "409 no_addresses"
+    expect office().post("{path}?despite_no_addresses=true", "").status() == 204
+    expect refusal(office().post(path, "")) == "409 district_closed"
+    expect office().post("/districts/99/close", "").status() == 404
   })
 }
 
