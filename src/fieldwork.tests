@@ -47,8 +47,10 @@ fn Cast.send(self, step: Step) -> Reply {
       form.headcount,
     )
     :strike_off(home) => office().post("/addresses/{@homes[home]}/strike-off", "")
-    :close(district, insists) =>
-      office().post("/districts/{@districts[district]}/close?despite_missing_returns={insists}", "")
+    :close(district, despite_missing, despite_none) => {
+      flags = "despite_missing_returns={despite_missing}&despite_no_addresses={despite_none}"
+      office().post("/districts/{@districts[district]}/close?{flags}", "")
+    }
     :dismiss(enumerator) => office().post("/accounts/{@enumerators[enumerator].id}/dismiss", "")
   }
 }
@@ -149,7 +151,7 @@ test "any run of fieldwork agrees with a ledger, and counts each household once"
     }
 
     cast.check_homes(model)
-    for district in 0..district_count { cast.play(edit model, :close(district, true)) }
+    for district in 0..district_count { cast.play(edit model, :close(district, true, true)) }
     expect stored_tallies() == cast.tallies_of(model)
   })
 }
@@ -181,7 +183,7 @@ test "steps that are taken at once, and the tallies that they leave, fit some or
     var calls = concurrency_check.merge(
       tasks.map_index(3, at => plans[at].map(step => cast.call(:step(step))))
     )
-    for district in 0..district_count { calls.push(cast.call(:step(:close(district, true)))) }
+    for district in 0..district_count { calls.push(cast.call(:step(:close(district, true, true)))) }
     calls.push(cast.call(:read_tallies))
 
     expect calls.all(call => call.result is not none)

@@ -30,7 +30,7 @@ pub type Step =
   | visit(enumerator: Int, home: Int)
   | submit(Form)
   | strike_off(home: Int)
-  | close(district: Int, insists: Bool)
+  | close(district: Int, despite_missing: Bool, despite_none: Bool)
   | dismiss(enumerator: Int)
 
 // ## What the service should do
@@ -51,7 +51,7 @@ pub fn Ledger.apply(edit self, step: Step) -> Text {
       entry.returns.push(form.people)
     }
     :strike_off(home) => @entries[home].is_struck_off = true
-    :close(district, _) => _ = @closed.add(district)
+    :close(district, _, _) => _ = @closed.add(district)
     :dismiss(enumerator) => _ = @dismissed.add(enumerator)
   }
 
@@ -81,9 +81,10 @@ fn Ledger.refusal(self, step: Step) -> Str? {
       }
     }
     :strike_off(home) => return @refusal_to_change(home)
-    :close(district, insists) => {
+    :close(district, despite_missing, despite_none) => {
       if @closed.has(district) { return "409 district_closed" }
-      if not insists and @counted_in(district).any(entry => entry.returns.is_empty()) {
+      if not despite_none and @counted_in(district).is_empty() { return "409 no_addresses" }
+      if not despite_missing and @counted_in(district).any(entry => entry.returns.is_empty()) {
         return "409 missing_returns"
       }
     }
@@ -152,7 +153,10 @@ pub fn Ledger.draw(self, edit rng: random.Rng) -> Step {
   worker = if holder is some(id) and rng.below(6) > 0 { id } else { anyone }
   if holder is none and rng.below(2) == 0 { return :assign(anyone, [home]) }
   match rng.below(24) {
-    0 => :close(district, rng.below(2) == 0)
+    0 => {
+      flags = rng.below(4)
+      :close(district, flags < 2, flags % 2 == 0)
+    }
     1 => :dismiss(worker)
     2..=3 => :strike_off(home)
     4 => :list(district, rng.below(4))
@@ -196,5 +200,5 @@ test "the drawn runs reach every answer, and count homes that were corrected or 
     }))
   }
 
-  expect answers.size == 13 and corrected >= 10 and relisted >= 3
+  expect answers.size == 14 and corrected >= 10 and relisted >= 3
 }
