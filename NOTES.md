@@ -56,6 +56,8 @@
   counts never change.
 - The office is trusted with the tokens. No route shows it a return under its own.
 - Striking an address off can't be undone, but the same address can then be listed again.
+- Closing is refused for an unknown or closed district first. Then it gets `no_addresses` or
+  `missing_returns`, each of which only its own flag lifts. A flag that isn't needed does no harm.
 - A closed district takes no more addresses, assignments, visits, returns or corrections, and has
   nothing outstanding.
 - Asking for a table that's been published at the same threshold gets that one again. A table by

@@ -29,7 +29,8 @@ tables of its region:
     call $sue POST /assignments '{"enumerator_id":2,"address_ids":[1]}'
     call $sue GET '/outstanding?region_id=1'
     call $ann POST /addresses/1/return '{"headcount":1,"occupants":[{"name":"Ida","age":34,"sex":"female"}]}'
-    for id in 1 2; do call $OFFICE_TOKEN POST /districts/$id/close; done
+    call $OFFICE_TOKEN POST /districts/1/close
+    call $OFFICE_TOKEN POST '/districts/2/close?despite_no_addresses=true'
     call $OFFICE_TOKEN PUT /threshold '{"threshold":5}'
     call $ada POST /tables '{"by":["district","age_group"]}'
     call $ada POST /tables '{"by":["region","sex"],"region_ids":[1]}'
@@ -57,7 +58,7 @@ tables of its region:
 | `GET /addresses/:id/visits`, `…/assignments` | office, supervisor | |
 | `POST /addresses/:id/return` | its enumerator | `headcount`, and up to 2,000 `occupants`, each with `name`, `age` and `sex`. A correction also has `replaces`, the latest revision |
 | `GET /addresses/:id/return` | its enumerator | |
-| `POST /districts/:id/close` | office | `?despite_missing_returns=true` if some are missing. It fixes the counts for good |
+| `POST /districts/:id/close` | office | `?despite_missing_returns=true` if some are missing, and `?despite_no_addresses=true` if it has none, or only struck-off ones. It fixes the counts for good |
 | `PUT /threshold` | office | `threshold`, from 1 to 100 |
 | `POST /tables` | analyst | `by`: any of `region`, `district`, `age_group` and `sex`. `district_ids` or `region_ids`, by default all the closed ones. `despite_open_regions` |
 | `GET /threshold`, `/tables`, `/tables/:id` | all | |

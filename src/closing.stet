@@ -14,16 +14,25 @@ pub fn add_routes(edit router: http.Router<Bearer>) {
   router.change("POST /districts/:id/close", close)
 }
 
-data Closing is http.Query { despite_missing_returns: Bool = false }
+data Closing is http.Query {
+  despite_missing_returns: Bool = false,
+  despite_no_addresses: Bool = false,
+}
+
+data Progress is Row { listed: Int, missing: Int }
 data Cohort is Row { age: Age, sex: Sex, people: Size }
 pub data Tally is Row { group: Group, people: Size }
 
 fn close(office: Office, edit tx: Tx, id: Int, closing: Closing) {
   districts.check_open(office, edit tx, id)
-  missing = row.required(tx.one<Int>("""
-    select count(*) from {office.addresses()}
-    where district_id = {id} and revision is null and not is_struck_off
+  Progress { listed, missing } = row.required(tx.one<Progress>("""
+    select count(*) as listed, count(*) filter (where revision is null) as missing
+    from {office.addresses()} where district_id = {id} and not is_struck_off
     """))
+
+  if listed == 0 and not closing.despite_no_addresses {
+    fail error.conflict("District {id} has no addresses.", code: "no_addresses")
+  }
 
   if missing > 0 and not closing.despite_missing_returns {
     fail error.conflict("{missing} of its addresses have no return.", code: "missing_returns")

@@ -144,7 +144,7 @@ pub fn Worker.submit(
 }
 
 pub fn close_district(id: Int) -> Reply {
-  office().post("/districts/{id}/close?despite_missing_returns=true", "")
+  office().post("/districts/{id}/close?despite_missing_returns=true&despite_no_addresses=true", "")
 }
 
 pub fn set_threshold(threshold: Int) {
