@@ -11,7 +11,7 @@ with scenarios, Keys, keys.KeyChecks = test_keys()
 
 const everyone: List<Role> = [:enumerator, :supervisor, :analyst, :office]
 
-const who_may_call: List<(Text, Text, List<Role>)> = [
+pub const who_may_call: List<(Text, Text, List<Role>)> = [
   ("GET", "/accounts", [:supervisor, :office]),
   ("POST", "/accounts", [:office]),
   ("POST", "/accounts/99/token", [:office]),

@@ -1,5 +1,6 @@
 import keys
 import server/scenarios { Reply, anonymous }
+import ./access { Role, who_may_call }
 import ./scenes { hire, office, test_keys, with_server }
 
 with scenarios, Keys, keys.KeyChecks = test_keys()
@@ -25,5 +26,56 @@ test "a write with a parameter that it doesn't take does nothing" {
   with_server(() => {
     expect refused_name(office().post("/districts?dry_run=true", `{"name":"North"}`)) == "dry_run"
     expect office().get("/districts").int_at("items.size") == 0
+  })
+}
+
+const lists: List<Text> = [
+  "GET /accounts",
+  "GET /districts",
+  "GET /regions",
+  "GET /addresses",
+  "GET /my/addresses",
+  "GET /addresses/99/assignments",
+  "GET /outstanding",
+  "GET /addresses/99/visits",
+  "GET /tables",
+]
+
+// A name, a good value for it, and the routes that take it, as README.md has them.
+const parameters: List<(Text, Text, List<Text>)> = [
+  ("limit", "5", lists),
+  ("after", "", lists),
+  ("district_id", "1", ["GET /addresses", "GET /my/addresses", "GET /outstanding"]),
+  ("enumerator_id", "1", ["GET /addresses", "GET /my/addresses", "GET /outstanding"]),
+  ("status", "returned", ["GET /addresses", "GET /my/addresses"]),
+  ("region_id", "1", ["GET /districts", "GET /outstanding"]),
+  ("despite_missing_returns", "true", ["POST /districts/99/close"]),
+  ("despite_no_addresses", "true", ["POST /districts/99/close"]),
+  ("despite_open_regions", "true", []),
+  ("id", "", []),
+  ("Limit", "5", []),
+]
+
+test "each route takes its own parameters and no others, and refuses a wrong caller first" {
+  with_server(() => {
+    workers = Role.all.map(role => (role, hire(role.name, role).client))
+    for (method, path, allowed) in who_may_call {
+      expect anonymous().call(method, "{path}?typo", "").status() == 401
+      for (role, client) in workers {
+        reply = client.call(method, "{path}?typo", "")
+        expect if allowed.has(role) { refused_name(reply) == "typo" } else { reply.status() == 403 }
+      }
+
+      (_, client) = workers[Int(allowed[0])]
+      plain = client.call(method, path, "")
+      for (name, value, routes) in parameters {
+        reply = client.call(method, "{path}?{name}={value}", "")
+        if routes.has("{method} {path}") {
+          expect (path, name, reply.status()) == (path, name, plain.status())
+        } else {
+          expect (path, refused_name(reply)) == (path, some(name))
+        }
+      }
+    }
   })
 }
