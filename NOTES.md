@@ -82,6 +82,8 @@
   without regions.
 - A new region is refused for an unknown district first, then for its name, then for a district
   that's in a region, and last for being one too many.
+- An unknown query parameter is refused even if it has no value, and ahead of a bad body or a repeated
+  `Idempotency-Key`. Its code is `unknown_name`, as in a body. Of several, the first is named.
 - `?region_id` of an unknown region gives an empty list.
 - A table of an open district gets `district_not_closed`, even if it also has part of an open region.
 - If a region is made, changed or closed while a table of its districts is being worked out, the table

@@ -64,7 +64,9 @@ tables of its region:
 | `GET /threshold`, `/tables`, `/tables/:id` | all | |
 
 A list is `{"items", "next"}`, and takes `?limit` and `?after`. A refusal is `{"error", "code"}`. A
-write can be retried under an `Idempotency-Key` header, apart from a token's, and a table's needs none.
+query parameter that the route doesn't take gets 400, with a `field` that names it, and nothing is
+done. 401 and 403 come first. A write can be retried under an `Idempotency-Key` header, apart from a
+token's, and a table's needs none.
 
 A table has `columns`, in which null stands for all age groups or both sexes, and `rows`, of which
 the last is the total. Each row has a count for each column, which is null if it's hidden.
@@ -245,6 +247,7 @@ database, saving the answer and showing it.
 - That no reply to anyone but a home's enumerator depends on who lives there, apart from what the
   tables make of the counts. Three scenes are each played with different households, and every route
   has to send the others the same bytes.
+- That each route takes its own query parameters, and refuses others.
 - Sign-in and roles, and that a write gets 401 if its token ends while its body is on the way, or
   while its table is being worked out.
 

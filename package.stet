@@ -9,6 +9,9 @@ limits src/main.stet
   only src/access may use server/tables
   nobody may use db.unchecked
 
+  // Every route takes one of that file's callers, which also refuse an unknown query parameter.
+  nobody may use http.SignedIn.admit
+
   // One file reads who lives at a home, for its enumerator, and one counts them for the tallies.
   only src/returns may use src/access.Enumerator.occupants, src/access.Enumerator.returns
   only src/closing may use src/access.Office.people_counted_in, src/access.Office.tallies

@@ -12,6 +12,7 @@ import server/tables
 import server/verbs { NoDatabase }
 import ./census { Region }
 import ./fieldwork { Home }
+import ./queries
 
 // ## Callers
 
@@ -59,9 +60,13 @@ fn Bearer.check_token(self, edit tx: Tx) {
   }
 }
 
-// Returns the caller's id, or fails with 403 unless they have one of these roles.
-fn id_if_role(caller: SignedIn<Bearer>, allowed: [Role]) -> Int {
+pub data Given { request: http.Request }
+
+// Returns the caller's id, or fails with 403 unless they have one of these roles. Every route
+// comes through here, so this is also where a query parameter that it doesn't take is refused.
+fn let_in(caller: SignedIn<Bearer>, given: Given, allowed: [Role]) -> Int {
   if not allowed.any(role => Int(role) == caller.role) { fail error.forbidden() }
+  queries.check_names(given.request)
   caller.id.account
 }
 
@@ -73,9 +78,9 @@ pub check Office { pub id: Int }
 
 pub Office is verbs.Caller<Bearer> {
   checks = roles_other_than([:office])
-  fn admit(take by: SignedIn<Bearer>, _given: (), edit tx: Tx) -> Office {
+  fn admit(take by: SignedIn<Bearer>, given: Given, edit tx: Tx) -> Office {
     by.id.check_token(edit tx)
-    Office { id: id_if_role(by, [:office]) }
+    Office { id: let_in(by, given, [:office]) }
   }
 }
 
@@ -83,9 +88,9 @@ pub check Supervisor { pub id: Int }
 
 pub Supervisor is verbs.Caller<Bearer> {
   checks = roles_other_than([:supervisor])
-  fn admit(take by: SignedIn<Bearer>, _given: (), edit tx: Tx) -> Supervisor {
+  fn admit(take by: SignedIn<Bearer>, given: Given, edit tx: Tx) -> Supervisor {
     by.id.check_token(edit tx)
-    Supervisor { id: id_if_role(by, [:supervisor]) }
+    Supervisor { id: let_in(by, given, [:supervisor]) }
   }
 }
 
@@ -93,9 +98,9 @@ pub check Enumerator { pub id: Int }
 
 pub Enumerator is verbs.Caller<Bearer> {
   checks = roles_other_than([:enumerator])
-  fn admit(take by: SignedIn<Bearer>, _given: (), edit tx: Tx) -> Enumerator {
+  fn admit(take by: SignedIn<Bearer>, given: Given, edit tx: Tx) -> Enumerator {
     by.id.check_token(edit tx)
-    Enumerator { id: id_if_role(by, [:enumerator]) }
+    Enumerator { id: let_in(by, given, [:enumerator]) }
   }
 }
 
@@ -103,9 +108,9 @@ pub check Analyst { pub id: Int, bearer: Bearer }
 
 pub Analyst is verbs.Caller<Bearer> {
   checks = roles_other_than([:analyst])
-  fn admit(take by: SignedIn<Bearer>, _given: (), edit tx: Tx) -> Analyst {
+  fn admit(take by: SignedIn<Bearer>, given: Given, edit tx: Tx) -> Analyst {
     by.id.check_token(edit tx)
-    Analyst { id: id_if_role(by, [:analyst]), bearer: by.id }
+    Analyst { id: let_in(by, given, [:analyst]), bearer: by.id }
   }
 }
 
@@ -118,8 +123,22 @@ pub check Overseer { pub id: Int, is_office: Bool }
 pub Overseer is verbs.Caller<Bearer> {
   checks = roles_other_than([:supervisor, :office])
   may_write = false
-  fn admit(take by: SignedIn<Bearer>, _given: (), edit _tx: NoDatabase) -> Overseer {
-    Overseer { id: id_if_role(by, [:supervisor, :office]), is_office: by.role == Int(Role.office) }
+  fn admit(take by: SignedIn<Bearer>, given: Given, edit _tx: NoDatabase) -> Overseer {
+    Overseer {
+      id: let_in(by, given, [:supervisor, :office]),
+      is_office: by.role == Int(Role.office),
+    }
+  }
+}
+
+// Anyone who's signed in, whatever their role.
+pub check Reader { pub id: Int }
+
+pub Reader is verbs.Caller<Bearer> {
+  checks = []
+  may_write = false
+  fn admit(take by: SignedIn<Bearer>, given: Given, edit _tx: NoDatabase) -> Reader {
+    Reader { id: let_in(by, given, Role.all) }
   }
 }
 
@@ -149,7 +168,7 @@ pub fn Supervisor.working_enumerators(self) -> sql.Rows<Accounts> {
 pub type Districts {}
 Districts is tables.Shared { name = "district" }
 
-pub fn districts(_caller: SignedIn<Bearer>) -> sql.Rows<Districts> { Districts.rows().read_only() }
+pub fn Reader.districts(self) -> sql.Rows<Districts> { Districts.rows().read_only() }
 pub fn Office.districts(self) -> Table<Districts> { Districts.rows() }
 
 pub fn Analyst.closed_districts(self) -> sql.Rows<Districts> {
@@ -168,9 +187,7 @@ RegionMembers is tables.Shared {
   fixed = ["district_id"]
 }
 
-pub fn region_members(_caller: SignedIn<Bearer>) -> sql.Rows<RegionMembers> {
-  RegionMembers.rows().read_only()
-}
+pub fn Reader.region_members(self) -> sql.Rows<RegionMembers> { RegionMembers.rows().read_only() }
 
 pub fn Office.region_members(self) -> Table<RegionMembers> { RegionMembers.rows() }
 pub fn Overseer.region_members(self) -> sql.Rows<RegionMembers> { RegionMembers.rows().read_only() }
@@ -192,7 +209,7 @@ fn whole_regions() -> sql.Rows<Region> {
     """
 }
 
-pub fn regions(_caller: SignedIn<Bearer>) -> sql.Rows<Region> { whole_regions() }
+pub fn Reader.regions(self) -> sql.Rows<Region> { whole_regions() }
 pub fn Analyst.regions(self) -> sql.Rows<Region> { whole_regions() }
 
 pub type Addresses {}
@@ -322,9 +339,7 @@ pub fn Analyst.pins(self) -> Table<Pins> { Pins.rows() }
 pub type Thresholds {}
 Thresholds is tables.Shared { name = "threshold" }
 
-pub fn thresholds(_caller: SignedIn<Bearer>) -> sql.Rows<Thresholds> {
-  Thresholds.rows().read_only()
-}
+pub fn Reader.thresholds(self) -> sql.Rows<Thresholds> { Thresholds.rows().read_only() }
 
 pub fn Office.thresholds(self) -> Table<Thresholds> { Thresholds.rows() }
 pub fn Analyst.thresholds(self) -> sql.Rows<Thresholds> { Thresholds.rows().read_only() }
@@ -332,9 +347,7 @@ pub fn Analyst.thresholds(self) -> sql.Rows<Thresholds> { Thresholds.rows().read
 pub type Publications {}
 Publications is tables.Shared { name = "publication" }
 
-pub fn publications(_caller: SignedIn<Bearer>) -> sql.Rows<Publications> {
-  Publications.rows().read_only()
-}
+pub fn Reader.publications(self) -> sql.Rows<Publications> { Publications.rows().read_only() }
 
 pub fn Office.publications(self) -> sql.Rows<Publications> { Publications.rows().read_only() }
 pub fn Analyst.publications(self) -> Table<Publications> { Publications.rows() }
@@ -342,7 +355,7 @@ pub fn Analyst.publications(self) -> Table<Publications> { Publications.rows() }
 pub type PublicationRows {}
 PublicationRows is tables.Shared { name = "publication_row" }
 
-pub fn publication_rows(_caller: SignedIn<Bearer>) -> sql.Rows<PublicationRows> {
+pub fn Reader.publication_rows(self) -> sql.Rows<PublicationRows> {
   PublicationRows.rows().read_only()
 }
 

@@ -3,11 +3,11 @@ import error
 import json { Json }
 import sql { Row }
 import server/db { Page, Tx }
-import server/http { Created, SignedIn }
+import server/http { Created }
 import server/owned
 import server/row
 import server/verbs { Verbs }
-import ./access { Bearer, Office }
+import ./access { Bearer, Office, Reader }
 import ./accounts { Added, Name }
 import ./census { max_districts }
 
@@ -19,14 +19,10 @@ pub fn add_routes(edit router: http.Router<Bearer>) {
 data District is Json, Row { id: Int, name: Text, is_closed: Bool, region_id: Int? }
 data Filter is http.Query { region_id: Int? = none }
 
-fn list_districts(
-  caller: SignedIn<Bearer>,
-  filter: Filter,
-  paging: owned.Wanted<1000>,
-) -> Page<District> {
+fn list_districts(reader: Reader, filter: Filter, paging: owned.Wanted<1000>) -> Page<District> {
   var rows: sql.Rows<District> = """
-    select id, name, is_closed, region_id from {access.districts(caller)}
-    left join {access.region_members(caller)} on region_member.district_id = district.id
+    select id, name, is_closed, region_id from {reader.districts()}
+    left join {reader.region_members()} on region_member.district_id = district.id
     """
 
   if filter.region_id is some(id) { rows = rows.where("region_id = {id}") }

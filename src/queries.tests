@@ -19,6 +19,8 @@ test "a misspelt filter is refused, once the caller has been let in" {
     expect anonymous().get("/outstanding?district=2").status() == 401
     expect ada.get("/outstanding?district=2").status() == 403
     expect sue.get("/outstanding?district_id=2&limit=5").status() == 200
+    expect sue.call("HEAD", "/outstanding?district_id=2&limit=5", "").status() == 200
+    expect sue.get("/outstanding?district%5Fid=2&").status() == 200
   })
 }
 

@@ -4,10 +4,10 @@ import format
 import json { Json }
 import sql
 import server/db { Page, Tx }
-import server/http { SignedIn }
+import server/http
 import server/owned
 import server/verbs { Verbs }
-import ./access { Bearer }
+import ./access { Bearer, Reader }
 import ./layout { Category, Dimension, Level }
 
 pub fn add_routes(edit router: http.Router<Bearer>) {
@@ -18,8 +18,8 @@ pub fn add_routes(edit router: http.Router<Bearer>) {
 data Heading is Json { id: Int, by: List<Dimension>, threshold: Int, made_at: Moment }
 Heading is sql.Row { by as "dimensions" }
 
-fn list_tables(caller: SignedIn<Bearer>, paging: owned.Wanted<1000>) -> Page<Heading> {
-  db.page<Heading>(access.publications(caller), "id", paging.page())
+fn list_tables(reader: Reader, paging: owned.Wanted<1000>) -> Page<Heading> {
+  db.page<Heading>(reader.publications(), "id", paging.page())
 }
 
 // There's a count for each of the table's columns, which is null if it's hidden. Only the rows of a
@@ -33,10 +33,10 @@ data Line is Json, sql.Row {
 
 data Table is Json { heading: format.Flat<Heading>, columns: List<Category>, rows: List<Line> }
 
-fn show_table(caller: SignedIn<Bearer>, edit tx: Tx, id: Int) -> Table {
-  heading = error.found(tx.find<Heading>(access.publications(caller), id))
+fn show_table(reader: Reader, edit tx: Tx, id: Int) -> Table {
+  heading = error.found(tx.find<Heading>(reader.publications(), id))
   rows = tx.all<Line>("""
-    select level, region_id, district_ids, counts from {access.publication_rows(caller)}
+    select level, region_id, district_ids, counts from {reader.publication_rows()}
     where publication_id = {id} order by position
     """)
 

@@ -3,11 +3,11 @@ import error
 import json { Json }
 import sql
 import server/db { Page, Tx }
-import server/http { Created, SignedIn }
+import server/http { Created }
 import server/owned
 import server/row
 import server/verbs { Verbs }
-import ./access { Bearer, Office }
+import ./access { Bearer, Office, Reader }
 import ./accounts { Added, Name }
 import ./census { Region }
 
@@ -19,8 +19,8 @@ pub fn add_routes(edit router: http.Router<Bearer>) {
   router.change("PUT /districts/:id/region", move_district)
 }
 
-fn list_regions(caller: SignedIn<Bearer>, paging: owned.Wanted<1000>) -> Page<Region> {
-  db.page<Region>(access.regions(caller), "id", paging.page())
+fn list_regions(reader: Reader, paging: owned.Wanted<1000>) -> Page<Region> {
+  db.page<Region>(reader.regions(), "id", paging.page())
 }
 
 pub type Ids = List<Int> where not it.is_empty(), "can't be empty"

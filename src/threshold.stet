@@ -3,9 +3,9 @@ import error
 import json { Json }
 import sql
 import server/db { Tx }
-import server/http { SignedIn }
+import server/http
 import server/verbs { Verbs }
-import ./access { Bearer, Office, Thresholds }
+import ./access { Bearer, Office, Reader, Thresholds }
 import ./layout { Threshold }
 
 pub fn add_routes(edit router: http.Router<Bearer>) {
@@ -20,8 +20,8 @@ pub fn current(edit tx: Tx, history: sql.Rows<Thresholds>) -> Threshold? {
   tx.one<Threshold>("select value from {history} order by id desc limit 1")
 }
 
-fn show_threshold(caller: SignedIn<Bearer>, edit tx: Tx) -> Setting {
-  Setting { threshold: error.found(current(edit tx, access.thresholds(caller))) }
+fn show_threshold(reader: Reader, edit tx: Tx) -> Setting {
+  Setting { threshold: error.found(current(edit tx, reader.thresholds())) }
 }
 
 fn set_threshold(office: Office, edit tx: Tx, setting: Setting) {
