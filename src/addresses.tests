@@ -301,6 +301,81 @@ test "an earlier build's addresses with such characters are all kept, and protec
   })
 }
 
+// ## Turkish and Greek capitals
+
+const in_small_letters: List<Str> = [
+  "5 Moda Cd, Kadıköy",
+  "5 Gazi Cd, İzmir",
+  "Ερμού 5, Αθήνα",
+  "Οδός Μαΐου 3, Βόλος",
+]
+
+fn check_capitals() {
+  for line in [
+    "5 MODA CD, KADIKÖY",
+    "5 Moda Cd, Kadiköy",
+    "5 GAZİ CD, İZMİR",
+    "5 gazi cd, izmir",
+    "ΕΡΜΟΥ 5, ΑΘΗΝΑ",
+    "ΟΔΟΣ ΜΑΙΟΥ 3, ΒΟΛΟΣ",
+  ] {
+    expect is_refused(2, [line])
+  }
+
+  others = ["5 Moda Cd, Kadıkoy", "ΕΡΜΟΥ 6, ΑΘΗΝΑ", "1 Rue Pré, Lyon", "1 Rue Pre, Lyon"]
+  for line in others { expect not is_refused(2, [line]) }
+  expect lines_shown().join("; ") == (in_small_letters + others).join("; ")
+}
+
+test "a Turkish or Greek address is the same in capitals, and other accents still count" {
+  with_server(() => {
+    (north, _) = (add_district("North"), add_district("South"))
+    _ = add_homes(north, in_small_letters)
+    check_capitals()
+  })
+}
+
+// How many migrations the last build had that could list such an address again in capitals.
+const steps_before_capitals = 69
+
+test "an earlier build's Turkish or Greek address is the same in capitals too" {
+  rows: [Sql] = [
+    "insert into district (name) values ('North'), ('South')",
+    """
+      insert into address (district_id, line, line_key, address_key) values
+        (1, '5 Moda Cd, Kadıköy', '5 moda cd kadıköy', '5modacdkadıköy'),
+        (1, '5 Gazi Cd, İzmir', '5 gazi cd i\u{307}zmir', '5gazicdi\u{307}zmir'),
+        (1, 'Ερμού 5, Αθήνα', 'ερμού 5 αθήνα', 'ερμού5αθήνα'),
+        (1, 'Οδός Μαΐου 3, Βόλος', 'οδόσ μαΐου 3 βόλοσ', 'οδόσμαΐου3βόλοσ')
+      """,
+    "update district set is_closed = true where id = 1",
+  ]
+
+  with_server_upgraded(steps_before_capitals, rows, () => check_capitals())
+}
+
+test "a home that an earlier build listed again in capitals is protected until both are struck off" {
+  rows: [Sql] = [
+    "insert into district (name) values ('North')",
+    """
+      insert into address (district_id, line, line_key, address_key) values
+        (1, '5 Moda Cd, Kadıköy', '5 moda cd kadıköy', '5modacdkadıköy'),
+        (1, '5 MODA CD, KADIKÖY', '5 moda cd kadiköy', '5modacdkadiköy')
+      """,
+  ]
+
+  (first, second) = each((1, 2), (2, 1))
+  with_server_upgraded(steps_before_capitals, rows, () => {
+    expect lines_shown() == ["5 Moda Cd, Kadıköy", "5 MODA CD, KADIKÖY"]
+    for home in [first, second] {
+      expect is_refused(1, ["5 moda cd, kadiköy"])
+      strike(home)
+    }
+
+    expect not is_refused(1, ["5 moda cd, kadiköy"])
+  })
+}
+
 // ## Against the model in spellings.tests
 
 test "short addresses have the same key exactly when they're the same home" {

@@ -39,5 +39,7 @@ with serve() as first, serve(1) as second:
         for n in range(50):
             spacings = [[f"{n} Mill Lane CB7 4AA"], [f"{n} Mill Lane CB74AA"]]
             shapes = [[f"{n} St John's Rd"], [f"{n} St John\u2019s Rd"]]
-            assert sorted(pool.map(post, [first, second], spacings)) == [201, 409]
-            assert sorted(pool.map(post, [first, second], shapes)) == [201, 409]
+            turkish = [[f"{n} Moda Cd, Kadıköy"], [f"{n} MODA CD, KADIKÖY"]]
+            greek = [[f"Ερμού {n}, Αθήνα"], [f"ΕΡΜΟΥ {n}, ΑΘΗΝΑ"]]
+            for pair in [spacings, shapes, turkish, greek]:
+                assert sorted(pool.map(post, [first, second], pair)) == [201, 409]
