@@ -389,9 +389,34 @@ test "short addresses have the same key exactly when they're the same home" {
 
 test "every character is read as what it stands for" {
   for char in spellings.all_chars() {
-    meaning = spellings.meaning_of(char) else "{char}"
+    meaning = spellings.meaning_of(char) else spellings.letter_of(char) else "{char}"
     expect address_key("1{char}23") == key_as_typed("1{meaning}23")
   }
+}
+
+test "every character is the same in capitals and in small letters" {
+  for char in spellings.all_chars() {
+    line = "1{char}23"
+    for other in [unicode.upper(line), unicode.lower(line)] {
+      // An address is refused if it has either key of one that's listed.
+      expect address_key(other) == address_key(line) or line_key(other) == line_key(line)
+    }
+  }
+}
+
+test "an accent counts, unless it's the dot of an i, or a Greek letter's tonos or dialytika" {
+  for letter in ["i", "e", "j", "\u{456}", "α", "ἁ", "Ω"] {
+    for code in 0x300..0x340 {
+      accent = Char.of(u32(code)) else panic("it's a character")
+      is_ignored =
+        (letter == "i" and code == 0x307) or (letter is "α" | "ἁ" | "Ω" and code is 0x301 | 0x308)
+      expect (address_key("{letter}{accent}") == address_key(letter)) == is_ignored
+    }
+  }
+
+  // An accent below doesn't come between an i and its dot, but one above does.
+  expect address_key("İ\u{328}") == address_key("į") and address_key("İ\u{301}") == address_key("í")
+  expect address_key("í\u{307}") != address_key("í") and address_key("αé") != address_key("αe")
 }
 
 // Lines in which an invisible character keeps this one's parts from being joined, or keeps it from
@@ -400,18 +425,27 @@ fn awkward_lines(char: Char) -> List<Text> {
   parts = unicode.nfd("{char}").char_list().map(part => "{part}")
   between_accents = "a\u{345}{char}\u{334}"
   is_ordinary = spellings.meaning_of(char) is none
+    and spellings.letter_of(char) is none
     and unicode.fold_full("{char}") == "{char}"
     and unicode.nfd(between_accents) == between_accents
   if is_ordinary { return [] }
-  ["a{char}", "a" + parts.join("\u{200b}"), "a\u{301}\u{200b}{char}\u{200b}\u{334}"]
+  [
+    "a{char}",
+    "a" + parts.join("\u{200b}"),
+    "a\u{301}\u{200b}{char}\u{200b}\u{334}",
+    "α{char}\u{301}",
+    "{char}\u{308}",
+    "I{char}\u{307}",
+  ]
 }
 
 test "the database can find an earlier build's address by today's key, whatever its characters" {
   lines = spellings.all_chars().flat_map(char => awkward_lines(char))
+  build = each(EarlierBuild.before_lookalikes, EarlierBuild.before_capitals)
   missed: Sql = """
     select line from unnest(
       {lines}::text[], {lines.map(line => line_key(line))}::text[],
-      {lines.map(line => key_as_typed(line))}::text[], {lines.map(line => address_key(line))}::text[]
+      {lines.map(line => build.key_of(line))}::text[], {lines.map(line => address_key(line))}::text[]
     ) listed (line, line_key, old_key, new_key)
     where (rough_key(line_key) <> rough_key(new_key)
       or (old_key <> new_key and old_key = without_lookalikes(old_key)))
@@ -420,15 +454,24 @@ test "the database can find an earlier build's address by today's key, whatever 
   with_server(() => { expect test_db.rows(missed) == [] })
 }
 
-// The first stored no address_key, and the second took every character as it was typed.
-type EarlierBuild = before_spacing | before_lookalikes
+// The first stored no address_key, the second took every character as it was typed, and the third
+// only read the invisible ones and the lookalikes.
+type EarlierBuild = before_spacing | before_lookalikes | before_capitals
+
+fn EarlierBuild.key_of(self, line: Str) -> Text? {
+  match self {
+    :before_spacing => none
+    :before_lookalikes => key_as_typed(line)
+    :before_capitals =>
+      key_as_typed(line.chars.map(char => spellings.meaning_of(char) else "{char}").join(""))
+  }
+}
 
 // Adds a row as that build did. Returns none if a unique index would have refused it.
 fn add_as_earlier_build(build: EarlierBuild, district: Int, line: Str) -> Int? {
-  key = if build is :before_spacing { none } else { some(key_as_typed(line)) }
   insert: Sql = """
     insert into address (district_id, line, line_key, address_key)
-    values ({district}, {line}, {line_key(line)}, {key})
+    values ({district}, {line}, {line_key(line)}, {build.key_of(line)})
     on conflict do nothing returning id
     """
 

@@ -3,11 +3,11 @@
 import sim
 import unicode
 
-pub type Symbol = one | arabic_two | a | e_acute | dash | apostrophe
+pub type Symbol = one | arabic_two | a | e_acute | i | upsilon | dash | apostrophe
 pub type Symbols = List<Symbol> where 1 <= it.size <= 7
 
 fn Symbol.is_digit(self) -> Bool { self is :one | :arabic_two }
-fn Symbol.is_letter(self) -> Bool { self is :a | :e_acute }
+fn Symbol.is_letter(self) -> Bool { self is :a | :e_acute | :i | :upsilon }
 
 fn Symbol.ways_to_type(self) -> List<Str> {
   match self {
@@ -15,6 +15,8 @@ fn Symbol.ways_to_type(self) -> List<Str> {
     :arabic_two => ["\u{662}", "\u{202b}\u{662}\u{202c}"]
     :a => ["a", "A", "\u{ff41}", "\u{ff21}", "\u{feff}a"]
     :e_acute => ["\u{e9}", "\u{c9}", "e\u{301}", "E. \u{301}", "\u{ff25}\u{34f}\u{301}"]
+    :i => ["i", "I", "\u{131}", "\u{130}", "i\u{307}", "\u{ff29}\u{200b}\u{307}", "\u{131} \u{307}"]
+    :upsilon => ["υ", "Υ", "ύ", "Ύ", "ϋ", "Ϋ", "ΰ", "Υ\u{344}", "υ\u{ad}\u{308}.\u{301}"]
     :dash => ["-", "\u{2010}", "\u{2015}", "\u{2212}", "\u{ff0d}"]
     :apostrophe => ["'", "\u{2018}", "\u{2019}", "\u{2bc}", "\u{ff07}"]
   }
@@ -123,6 +125,14 @@ pub fn meaning_of(char: Char) -> Text? {
   if code is 0x2018 | 0x2019 | 0x2bc { return "'" }
   if code is 0x2010..=0x2015 | 0x2212 { return "-" }
   if code is 0xff01..=0xff5e { unicode.nfkc("{char}") } else { none }
+}
+
+// The letter that a character is one with, or none if it's only itself.
+pub fn letter_of(char: Char) -> Text? {
+  code = Int(char)
+  if code is 0x130 | 0x131 { return "i" }
+  if code is not 0x370..=0x3ff | 0x1f00..=0x1fff or not unicode.is_letter(char) { return none }
+  unicode.nfd("{char}").replace("\u{301}", "").replace("\u{308}", "")
 }
 
 // All but NUL, which Postgres can't store.
