@@ -48,6 +48,8 @@
 - A return for an empty home has a headcount of 0.
 - In comparing addresses, digits and letters are those of any script, and a letter with its accents
   is one letter.
+- A dot above is ignored on any of the four i's, even with an accent below, but not on top of another
+  accent. Polytonic Greek's oxia is the tonos, and its breathings and other accents count.
 - An address is also refused if, as typed, it only differs from a listed one by Unicode's case
   folding. So "ŉ" (U+0149) is refused beside U+02BC and "n", though it isn't read as "'n".
 - Two addresses that an earlier build listed may be the same. Both stay, and both count, until the

@@ -135,6 +135,13 @@ One that then has only spaces, commas and full stops gets 400. The rest are comp
 - But between two digits, any run of spaces, commas and full stops is one break, which counts.
   "Flat 1, 23" is neither "Flat 12, 3" nor "Flat 123".
 - That break is ignored too if only one digit and two letters follow it, so "CB7 4AA" is "CB74AA".
+- i, I, ı (U+0131) and İ (U+0130) are one letter, and so is i followed by a dot above (U+0307). The
+  tonos and the dialytika on a Greek letter are ignored. So "KADIKÖY" is "Kadıköy", and "ΑΘΗΝΑ" is
+  "Αθήνα".
+
+An address doesn't say its language, so those rules hold for all of them, and no other accent is
+ignored. So "Pré" differs from "Pre", and from "PRE" if its capitals were typed without the accent. Two
+Turkish addresses that differ only by ı and i can't both be listed, nor two Greek ones by a tonos.
 
 Other spellings aren't noticed, such as "Street" for "St", or an all-digit postcode with and without
 its space. The rule for postcodes only goes by how an address ends. So "CB7 4AA, UK" differs from
@@ -243,7 +250,7 @@ database, saving the answer and showing it.
 - That a table gives away no small count of a district that isn't linked to it.
 - That an address is refused exactly when the same one is listed, even by an earlier build. Every
   short run of a few digits, letters and gaps is compared with a model, and so are random listings.
-  So is the reading of every character of Unicode.
+  So is the reading of every character of Unicode, which also has to match its capital's.
 - That no reply to anyone but a home's enumerator depends on who lives there, apart from what the
   tables make of the counts. Three scenes are each played with different households, and every route
   has to send the others the same bytes.

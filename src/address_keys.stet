@@ -8,7 +8,7 @@ pub fn line_key(line: Str) -> Text {
 }
 
 // Two addresses with the same key are the same home.
-pub fn address_key(line: Str) -> Text { key_as_typed(in_plain_chars(line)) }
+pub fn address_key(line: Str) -> Text { in_plain_letters(key_as_typed(in_plain_chars(line))) }
 
 pub fn is_blank(line: Str) -> Bool { line_key(in_plain_chars(line)).is_empty() }
 
@@ -33,6 +33,35 @@ fn in_plain_chars(line: Str) -> Text {
   }
 
   plain
+}
+
+// Folding case misses that Turkish pairs ı with I and i with İ, and that Greek capitals drop their
+// accents. The database's function may_be_old_key has to find each key that this changes.
+fn in_plain_letters(key: Str) -> Text {
+  var plain = "", is_on_i = false, is_on_greek = false
+  for char in unicode.nfd(key).chars {
+    if (is_on_i and char == dot_above) or (is_on_greek and char is '\u{301}' | '\u{308}') {
+      continue
+    }
+
+    plain.push_char(if char == 'ı' { 'i' } else { char })
+    if unicode.category(char) is :nonspacing_mark {
+      is_on_i = is_on_i and is_sorted_before_dot(char)
+    } else {
+      is_on_i = char is 'i' | 'ı'
+      is_on_greek = unicode.is_letter(char) and unicode.script(char) is :greek
+    }
+  }
+
+  unicode.nfc(plain)
+}
+
+const dot_above: Char = '\u{307}'
+
+// An accent below a letter is put ahead of one above, even if it was typed after it.
+fn is_sorted_before_dot(accent: Char) -> Bool {
+  typed = "{dot_above}{accent}"
+  unicode.nfd(typed) != typed
 }
 
 spec fn code_of(char: Char) -> Int { Int(u32(char)) }

@@ -60,15 +60,14 @@ fn already_listed(index: Int) -> error.Error {
   error.conflict("addresses[{index}] is already listed.", code: "duplicate_address")
 }
 
-// An earlier build stored no address_key, or one with the characters as they were typed, so the
+// An earlier build stored no address_key, or one that tells more characters apart, so the
 // unique index misses those addresses. Works out today's keys for any that aren't struck off, and
-// roughly match one of `keys`. The condition has to agree with the index address_with_old_key.
+// roughly match one of `keys`. The condition has to agree with the index address_by_rougher_key.
 fn missing_keys_like(office: Office, edit tx: Tx, keys: [Text]) -> Set<Text> {
   lines = tx.all<Text>("""
     select line from {office.addresses()}
-    where (address_key is null or address_key <> without_lookalikes(address_key))
-      and not is_struck_off
-      and rough_key(line_key) in (select rough_key(unnest({keys}::text[])))
+    where may_be_old_key(address_key) and not is_struck_off
+      and rougher_key(line_key) in (select rougher_key(unnest({keys}::text[])))
     """)
 
   Set.of(lines.map(line => address_key(line)))

@@ -447,8 +447,8 @@ test "the database can find an earlier build's address by today's key, whatever 
       {lines}::text[], {lines.map(line => line_key(line))}::text[],
       {lines.map(line => build.key_of(line))}::text[], {lines.map(line => address_key(line))}::text[]
     ) listed (line, line_key, old_key, new_key)
-    where (rough_key(line_key) <> rough_key(new_key)
-      or (old_key <> new_key and old_key = without_lookalikes(old_key)))
+    where (rougher_key(line_key) <> rougher_key(new_key)
+      or (old_key <> new_key and not may_be_old_key(old_key)))
     """
 
   with_server(() => { expect test_db.rows(missed) == [] })

@@ -485,5 +485,37 @@ pub Migrations is db.Schema {
       "not exists (select 1 from pin where region_id = new.region_id)",
     ),
     db_rules.drop("member_is_final"),
+    // A stored key that this passes over is the same as today's. It also finds a dotless i, a dot
+    // above, and a tonos or a dialytika, whether or not that's joined to its letter.
+    db.step(
+      "create_may_be_old_key",
+      """
+        create function may_be_old_key(key text) returns boolean immutable parallel safe
+        return (key is null or key <> without_lookalikes(key)
+          or key ~ '[\\u0131\\u0301\\u0307\\u0308\\u0390\\u03ac-\\u03b0\\u03ca-\\u03d4\\u1f00-\\u1fff]')
+        """,
+    ),
+    // This takes the place of rough_key, which already drops every dot above.
+    db.step(
+      "create_rougher_key",
+      """
+        create function rougher_key(key text) returns text immutable parallel safe
+        return rough_key(translate(normalize(key, nfkd), U&'\\0131\\0301\\0308', 'i'))
+        """,
+    ),
+    db.step(
+      "index_addresses_by_rougher_key",
+      """
+        create index concurrently if not exists address_by_rougher_key
+          on address (rougher_key(line_key)) where may_be_old_key(address_key)
+        """,
+    ),
+    db.step(
+      "analyze_addresses_by_rougher_key",
+      """
+        create statistics rougher_line_key on (rougher_key(line_key)) from address;
+        analyze address
+        """,
+    ),
   ]
 }
