@@ -1,11 +1,13 @@
 """Starts the built program and calls it, for the scripts."""
 import contextlib
+import itertools
 import json
 import os
 import subprocess
 import time
 import urllib.error
 import urllib.request
+from concurrent.futures import ThreadPoolExecutor, wait
 
 OFFICE = "the-office-token-for-scripts"
 
@@ -94,6 +96,22 @@ def add_closed_districts(count, most, most_old=8):
         where people > 0;
         alter table tally enable trigger user;
         analyze district, tally""")
+
+
+def add_open_districts(count):
+    run_sql(f"insert into district (name) select 'Open ' || n from generate_series(1, {count}) n")
+
+
+def publish_during(service, change):
+    """Calls `change(n)` every 2 s while a table of every closed district is made, and returns its rows."""
+    _, analyst = service.hire("analyst")
+    service.ok(OFFICE, "PUT", "/threshold", {"threshold": 30})
+    with ThreadPoolExecutor(1) as pool:
+        table = pool.submit(publish, service, analyst, ["district", "age_group"])
+        for n in itertools.count():
+            change(n)
+            if wait([table], timeout=2).done:
+                return table.result()["rows"]
 
 
 def add_regions(service, regions):
