@@ -329,3 +329,52 @@ test "of a move and a region's first table at once, the second goes by the first
     ) | ("409 region_pinned", "[1,3] [2,4]", "352 353 705")
   })
 }
+
+// ## Regions that aren't in the table
+
+// A sequence isn't rolled back, so this counts each try at saving a table.
+const counting_saves: List<Sql> = [
+  "create sequence saves",
+  """
+    create function count_save() returns trigger language plpgsql as $$
+    begin perform nextval('saves'); return null; end $$
+    """,
+  "create trigger counted before insert on publication execute function count_save()",
+]
+
+type RegionChange = make | move | join | close
+
+test "a table is saved at its first try, whenever and however another region is changed" {
+  (change, has_own_region) = (each(RegionChange.all), each(true, false))
+  lock: Sql = each(
+    "lock table alternative",
+    "lock table publication in share mode",
+    "lock table publication_row in share mode",
+    "lock table pin in share mode",
+  )
+
+  rows = scenes.counted_districts([2, 10, 0, 0, 0, 0], open: [3, 4, 5, 6]) + counting_saves
+  scenes.with_server_and_rows(rows, () => {
+    ada = hire("ada", :analyst).client
+    make_region("West", [3, 4])
+    make_region("East", [5])
+    if has_own_region { make_region("North", [1, 2]) }
+    (_, reply) = tasks.all(
+      () => while_locked(lock, () => {
+        wait(2s)
+        match change {
+          :make => make_region("Isle", [6])
+          :move => { expect ask_to_move(4, to: 2) == "204" }
+          :join => { expect ask_to_move(6, to: 2) == "204" }
+          :close => { expect scenes.close_district(5).status() == 204 }
+        }
+      }),
+      () => {
+        wait(1s)
+        ask_for(ada, `{"by":["district","sex"]}`)
+      },
+    )
+
+    expect reply == "201 1" and test_db.rows("select last_value from saves") == [[some("1")]]
+  })
+}
