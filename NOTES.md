@@ -37,6 +37,8 @@
 21. No district leaves or joins a pinned region, so a move never ends a promise. A region is pinned
     if, when a table first has any of its districts, it exists and is closed, whatever its counts. It
     stays pinned until any table is published at a higher threshold than that one's.
+22. Making, changing or closing a region that has none of a table's districts never fails the table,
+    or makes it start again.
 
 ## Other rules
 - A household is an address. A family that fills in returns at two homes isn't noticed, nor is one
@@ -90,7 +92,7 @@
 - A table of an open district gets `district_not_closed`, even if it also has part of an open region.
 - If a region is made, changed or closed while a table of its districts is being worked out, the table
   starts again. So it safeguards that region, or is refused because the region is open. A closing that
-  comes while the table is already being saved counts as coming after it.
+  comes just as the table is committed counts as coming after it.
 - While a promise lasts, all of the region's districts are held to its first table's threshold, even
   those that no table has had, and even if the threshold is lowered.
 - A safeguarded region's districts have their populations shown, unless one has fewer people than

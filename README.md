@@ -242,7 +242,7 @@ database, saving the answer and showing it.
 - That a promise gets no table refused, unless the threshold is lowered and then raised again
   (rule 18 in NOTES.md).
 - The refusals about regions, and that a table takes account of a region that's made, changed or
-  closed while it's being worked out.
+  closed while it's being worked out, and isn't held back by one that has none of its districts.
 - That a move changes no fieldwork, that moves at once get the right answers, even from two copies,
   and that lists and tables then go by the new boundaries.
 - That no later request overtakes a table that's being worked out, with random requests to three

@@ -349,7 +349,6 @@ Publications is tables.Shared { name = "publication" }
 
 pub fn Reader.publications(self) -> sql.Rows<Publications> { Publications.rows().read_only() }
 
-pub fn Office.publications(self) -> sql.Rows<Publications> { Publications.rows().read_only() }
 pub fn Analyst.publications(self) -> Table<Publications> { Publications.rows() }
 
 pub type PublicationRows {}

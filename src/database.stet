@@ -517,5 +517,21 @@ pub Migrations is db.Schema {
         analyze address
         """,
     ),
+    // A table holds this lock from its last look at the regions until it commits. So any change to
+    // them, even by an earlier build, is either seen by the table or comes after it and its pins.
+    db.step(
+      "create_boundary_lock",
+      """
+        create function boundary_lock() returns integer stable
+        return hashtext(current_schema() || '.region_member');
+        create function share_boundary_lock() returns trigger language plpgsql as $$
+        begin
+          perform pg_advisory_xact_lock_shared(boundary_lock());
+          return null;
+        end $$;
+        create trigger member_waits_for_table before insert or update on region_member
+          for each statement execute function share_boundary_lock()
+        """,
+    ).ignorable(),
   ]
 }

@@ -64,18 +64,24 @@ fn publish_in_turn(analyst: Analyst, request: http.Request, wanted: NewTable) ->
         code: "would_disclose",
       )
 
-    saved = db.transaction(tx => {
-      analyst.check_token(edit tx)
-      if threshold.current(edit tx, analyst.thresholds()) != table.threshold { return none }
-      if regions_with(table.districts, all_regions(analyst, edit tx)) != table.regions {
-        return none
-      }
-
-      archive.save(analyst, edit tx, history, table, safe)
+    // Saving can take seconds too, so what may have changed is looked at afterward.
+    saved = db.read_committed(tx => {
+      id = try archive.save(analyst, edit tx, history, table, safe)
+      if is_still_current(analyst, edit tx, table) { return id }
+      tx.rollback()
+      none
     })
 
     if saved is some(id) { return reply(201, id) }
   }
+}
+
+// No district changes its region from here until the commit.
+fn is_still_current(analyst: Analyst, edit tx: Tx, table: Layout) -> Bool {
+  tx.execute("select pg_advisory_xact_lock(boundary_lock())")
+  analyst.check_token(edit tx)
+  threshold.current(edit tx, analyst.thresholds()) == table.threshold
+    and regions_with(table.districts, all_regions(analyst, edit tx)) == table.regions
 }
 
 fn reply(status: u16, id: Int) -> http.Response {

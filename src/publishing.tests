@@ -317,6 +317,38 @@ test "a move that's being saved is refused if a table pins its region first" {
   })
 }
 
+// This holds a table up after its last look at the regions.
+const slow_commit: List<Sql> = [
+  """
+    create function wait_for_test() returns trigger language plpgsql as $$
+    begin perform pg_advisory_xact_lock_shared(1); return null; end $$
+    """,
+  """
+    create constraint trigger held after insert on publication initially deferred
+    for each row execute function wait_for_test()
+    """,
+]
+
+test "a move that comes as a table commits waits for it, and is refused by its pins" {
+  scenes.with_server_and_rows(scenes.counted_districts(the_four) + slow_commit, () => {
+    ada = hire("ada", :analyst).client
+    make_north_and_south()
+    (_, table, moved) = tasks.all(
+      () => while_locked("select pg_advisory_xact_lock(1)", () => wait(3s)),
+      () => {
+        wait(1s)
+        ask_for(ada, `{"by":["region"]}`)
+      },
+      () => {
+        wait(2s)
+        ask_to_move(3, to: 2)
+      },
+    )
+
+    expect table == "201 1" and moved == "409 region_pinned"
+  })
+}
+
 test "of a move and a region's first table at once, the second goes by the first" {
   with_districts(the_four, ada => {
     make_north_and_south()

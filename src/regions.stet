@@ -46,7 +46,6 @@ fn add_region(office: Office, edit tx: Tx, new: NewRegion) -> Created<Added> {
     fail error.conflict("There's no room for another region.", code: "too_many_regions")
   }
 
-  restart_unsaved_tables(office, edit tx)
   added = row.required(
     tx.execute_one<Added>("insert into {regions} (name) values ({new.name}) returning id")
   )
@@ -80,7 +79,6 @@ fn move_district(office: Office, edit tx: Tx, id: Int, destination: Destination)
   }
 
   check_unpinned(office, edit tx, to)
-  restart_unsaved_tables(office, edit tx)
   tx.execute("""
     insert into {members} (district_id, region_id) values ({id}, {to})
     on conflict (district_id) do update set region_id = excluded.region_id
@@ -94,10 +92,4 @@ fn check_unpinned(office: Office, edit tx: Tx, region: Int) {
       code: "region_pinned",
     )
   }
-}
-
-// Reading this conflicts with any table that's being saved, so that one which was checked against
-// the regions as they were can't appear after they've changed.
-fn restart_unsaved_tables(office: Office, edit tx: Tx) {
-  _ = tx.one<Int>("select count(*) from {office.publications()}")
 }
