@@ -45,9 +45,9 @@ class Service:
 
 
 @contextlib.contextmanager
-def serve(port_offset=0):
+def serve(port_offset=0, **overrides):
     port = int(os.environ["PORT"]) + port_offset
-    settings = {**os.environ, "PORT": str(port), "OFFICE_TOKEN": OFFICE}
+    settings = {**os.environ, "PORT": str(port), "OFFICE_TOKEN": OFFICE, **overrides}
     process = subprocess.Popen([os.environ["PROGRAM"]], env=settings)
     try:
         service = Service(port, process)
