@@ -4,10 +4,10 @@ import json
 import keys
 import random
 import tasks
-import server/scenarios { Reply }
+import server/scenarios { Reply, wait }
 import server/test_db
 import ./census
-import ./ledger { Ledger, Step, district_count, enumerator_count }
+import ./ledger { Form, Ledger, Step, district_count, enumerator_count }
 import ./scenes { Worker, add_district, hire, office, post_homes, refusal, test_keys, with_server }
 
 with scenarios, Keys, keys.KeyChecks = test_keys()
@@ -195,5 +195,89 @@ test "steps that are taken at once, and the tallies that they leave, fit some or
     })
 
     expect violation is none
+  })
+}
+
+// ## One write in the middle of another
+
+// While lock 1 is taken, the first transaction to write stops there. `tries` counts them all, even
+// those that are rolled back.
+const holding_one_write: List<Sql> = [
+  "create sequence tries",
+  """
+    create function hold() returns trigger language plpgsql as $$
+    begin
+      if current_setting('test.is_counted', true) = 'yes' then return null; end if;
+      perform set_config('test.is_counted', 'yes', true), nextval('tries');
+      if not pg_try_advisory_xact_lock_shared(1) and pg_try_advisory_xact_lock(2) then
+        perform pg_advisory_xact_lock_shared(1);
+      end if;
+      return null;
+    end $$
+    """,
+  "create trigger held after insert or update on address execute function hold()",
+  "create trigger held after insert on visit execute function hold()",
+  "create trigger held after update on district execute function hold()",
+]
+
+fn count_tries() -> Int {
+  [[some(count)]] = test_db.rows("select last_value from tries") else panic("it has one row")
+  count.to_int() else panic("it's a number")
+}
+
+// Each kind of write, to a district whose one home has the same number, and is enumerator 0's.
+fn writes_in(district: Int) -> List<Step> {
+  [
+    :list(district, 10 + district),
+    :assign(1, [district]),
+    :visit(0, district),
+    :submit(Form {
+      sender: 0,
+      home: district,
+      headcount: 1,
+      people: [(30, :male)],
+      replaces: none,
+    }),
+    :strike_off(district),
+    :close(district, true, false),
+  ]
+}
+
+// Sends `second` while `first` is held up, and expects the answers that they'd get in that order.
+// Returns whether it was answered before the first, and how many tries the two took.
+fn interrupt(first: Step, second: Step) -> (Bool, Int) {
+  var cast = Cast(), model = Ledger {}
+  for at in 0..2 {
+    for step in [Step.list(at, at), :assign(0, [at])] { cast.play(edit model, step) }
+  }
+
+  (tries, released) = (count_tries(), Clock.monotonic() + 10s)
+  (_, held, (other, is_early)) = tasks.all(
+    () => scenes.while_locked("select pg_advisory_xact_lock(1)", () => wait(10s)),
+    () => {
+      wait(1s)
+      answer_of(cast.send(first))
+    },
+    () => {
+      wait(2s)
+      (answer_of(cast.send(second)), Clock.monotonic() < released)
+    },
+  )
+
+  outcome = (is_early, count_tries() - tries)
+  expect held == model.apply(first) and other == model.apply(second)
+  for district in 0..2 {
+    closing = Step.close(district, true, true)
+    expect answer_of(cast.send(closing)) == model.apply(closing)
+  }
+
+  expect stored_tallies() == cast.tallies_of(model)
+  outcome
+}
+
+test "a write neither waits for one in another district, nor makes it start again" {
+  (first, second) = (each(writes_in(0)), each(writes_in(1)))
+  scenes.with_server_and_rows(holding_one_write, () => {
+    expect interrupt(first, second) == (true, 2)
   })
 }

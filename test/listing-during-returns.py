@@ -17,7 +17,9 @@ with serve(DATABASE_URL=database.url) as service:
         service.ok(OFFICE, "POST", "/districts", {"name": name})
     homes = []
     for first in range(0, 10_000, 1000):
+        database.replies = 0
         homes += add_assigned_homes(service, supervisor, ann, 1, range(first, first + 1000))
+        assert database.replies < 200, f"{database.replies} round trips to list and assign 1,000 homes"
     run_sql("analyze address")
 
     database.delay = 0.002

@@ -52,10 +52,10 @@ def returns_coming_in(service, homes, per_second):
 
 
 class DistantDatabase:
-    """A proxy at `url` that holds each of the database's replies for `delay` seconds."""
+    """A proxy at `url` that holds each of the database's replies for `delay` seconds, and counts them."""
 
     def __init__(self):
-        self.delay = 0
+        self.delay, self.replies = 0, 0
         self.real = urllib.parse.urlsplit(os.environ["DATABASE_URL"])
         self.listener = socket.create_server(("127.0.0.1", 0))
         login = self.real.netloc.rpartition("@")[0]
@@ -73,6 +73,7 @@ class DistantDatabase:
         with contextlib.suppress(OSError):
             while data := source.recv(1 << 20):
                 if is_reply:
+                    self.replies += 1
                     time.sleep(self.delay)
                 sink.sendall(data)
             sink.shutdown(socket.SHUT_WR)
