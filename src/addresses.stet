@@ -7,7 +7,6 @@ import server/http { Created }
 import server/owned
 import server/verbs { Verbs }
 import ./access { Bearer, Enumerator, Office, Overseer }
-import ./accounts { Added }
 import ./address_keys { address_key, line_key }
 import ./districts
 import ./fieldwork { Home, Status }
@@ -27,6 +26,7 @@ type AddressLine = Text where it.size <= 500 and not address_keys.is_blank(it)
 type AddressLines = List<AddressLine> where 1 <= it.size <= 1000
 
 data NewAddresses is Json { addresses: AddressLines }
+data AddedLine is Row { id: Int, line: Text }
 data AddedAddresses is Json { ids: List<Int> }
 
 // Adds all of them or none. The ids are in the order of the request.
@@ -40,20 +40,24 @@ fn add_addresses(
 
   keys = new.addresses.map(line => address_key(line))
   listed_earlier = missing_keys_like(office, edit tx, keys)
-  var ids = List<Int>()
-  for index, line in new.addresses {
-    if listed_earlier.has(keys[index]) { fail already_listed(index) }
-    added = tx.execute_one<Added>("""
-      insert into {office.addresses()} (district_id, line, line_key, address_key)
-      values ({id}, {line}, {line_key(line)}, {keys[index]})
-      on conflict do nothing returning id
-      """)
-      else fail already_listed(index)
+  added = tx.execute_all<AddedLine>("""
+    insert into {office.addresses()} (district_id, line, line_key, address_key)
+    select {id}, line, line_key, address_key
+    from unnest(
+      {new.addresses}::text[], {new.addresses.map(line => line_key(line))}::text[], {keys}::text[]
+    ) with ordinality sent (line, line_key, address_key, position)
+    order by position
+    on conflict do nothing returning id, line
+    """)
 
-    ids.push(added.id)
+  // The rows come back in order, without those that a unique index refused.
+  for index, line in new.addresses {
+    if listed_earlier.has(keys[index]) or added.get(index)?.line != line {
+      fail already_listed(index)
+    }
   }
 
-  Created(AddedAddresses { ids })
+  Created(AddedAddresses { ids: added.map(one => one.id) })
 }
 
 fn already_listed(index: Int) -> error.Error {

@@ -31,22 +31,23 @@ fn assign(supervisor: Supervisor, edit tx: Tx, new: NewAssignment) {
   if homes.size != Set.of(new.address_ids).size { fail error.not_found("An address wasn't found.") }
 
   moved = homes.filter(home => home.enumerator_id != enumerator)
-  for home in moved {
-    home.enforce(home.refusal_to_reassign())
-    hand_over(supervisor, edit tx, home, enumerator)
-  }
+  for home in moved { home.enforce(home.refusal_to_reassign()) }
+  hand_over(supervisor, edit tx, moved, enumerator)
 }
 
-fn hand_over(supervisor: Supervisor, edit tx: Tx, home: Home, enumerator: Int) {
-  proved require home.is_being_counted()
-  proved require home.status is :unassigned | :unvisited or home.is_enumerator_dismissed
+fn hand_over(supervisor: Supervisor, edit tx: Tx, homes: [Home], enumerator: Int) {
+  proved require every home in homes { home.is_being_counted() }
+  proved require every home in homes {
+    home.status is :unassigned | :unvisited or home.is_enumerator_dismissed
+  }
 
-  tx.must_change(
-    "update {supervisor.addresses()} set enumerator_id = {enumerator} where id = {home.id}"
+  ids = homes.map(home => home.id)
+  tx.execute(
+    "update {supervisor.addresses()} set enumerator_id = {enumerator} where id = any({ids})"
   )
   tx.execute("""
     insert into {supervisor.assignments()} (address_id, enumerator_id, supervisor_id)
-    values ({home.id}, {enumerator}, {supervisor.id})
+    select unnest({ids}::int8[]), {enumerator}, {supervisor.id}
     """)
 }
 
