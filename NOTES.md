@@ -39,6 +39,8 @@
     stays pinned until any table is published at a higher threshold than that one's.
 22. Making, changing or closing a region that has none of a table's districts never fails the table,
     or makes it start again.
+23. A listing or an assignment is all or nothing. Fieldwork in other districts never makes it fail or
+    start again, and only waits for it while it commits.
 
 ## Other rules
 - A household is an address. A family that fills in returns at two homes isn't noticed, nor is one
@@ -62,6 +64,7 @@
 - Striking an address off can't be undone, but the same address can then be listed again.
 - Closing is refused for an unknown or closed district first. Then it gets `no_addresses` or
   `missing_returns`, each of which only its own flag lifts. A flag that isn't needed does no harm.
+- Writes to one district's homes take turns, so a return can wait for a listing or an assignment there.
 - A closed district takes no more addresses, assignments, visits, returns or corrections, and has
   nothing outstanding.
 - Asking for a table that's been published at the same threshold gets that one again. A table by

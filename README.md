@@ -71,6 +71,9 @@ token's, and a table's needs none.
 A table has `columns`, in which null stands for all age groups or both sexes, and `rows`, of which
 the last is the total. Each row has a count for each column, which is null if it's hidden.
 
+Writes to one district take turns. Those to different districts only wait for each other's commits, when
+Postgres checks the rules. Listing or assigning 1,000 homes takes about 0.2 s.
+
 Requests for tables take turns across all copies of the service, and one that has waited three
 minutes gets 429. Fieldwork and reading never wait for a turn. If a copy dies, or can't reach the
 database, the others carry on after 15 seconds. A copy of an earlier build doesn't take turns.
@@ -233,6 +236,8 @@ database, saving the answer and showing it.
 - That no household is counted twice, and the statuses and outstanding counts. Random runs of
   listing, assigning, visiting, returning, correcting, striking off, dismissing and closing are
   compared with a model. So are three callers at once, though not with dismissals.
+- That a write to a home goes by one that's under way in its district, and neither waits for one in
+  another nor makes it start again. Each kind of write is held up while each kind is made.
 - That the search's answer passes the check and hides little, and that tables are saved, loaded and
   shown whole, through races and crashes. Random runs of tables, both in memory and from the returns
   to the replies, are attacked by a solver that shares no code with the search or the check.

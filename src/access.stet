@@ -74,33 +74,33 @@ fn roles_other_than(allowed: [Role]) -> List<Str> {
   Role.all.filter(role => not allowed.has(role)).map(role => role.name)
 }
 
-pub check Office { pub id: Int }
+pub check Office { pub id: Int, bearer: Bearer }
 
 pub Office is verbs.Caller<Bearer> {
   checks = roles_other_than([:office])
   fn admit(take by: SignedIn<Bearer>, given: Given, edit tx: Tx) -> Office {
     by.id.check_token(edit tx)
-    Office { id: let_in(by, given, [:office]) }
+    Office { id: let_in(by, given, [:office]), bearer: by.id }
   }
 }
 
-pub check Supervisor { pub id: Int }
+pub check Supervisor { pub id: Int, bearer: Bearer }
 
 pub Supervisor is verbs.Caller<Bearer> {
   checks = roles_other_than([:supervisor])
   fn admit(take by: SignedIn<Bearer>, given: Given, edit tx: Tx) -> Supervisor {
     by.id.check_token(edit tx)
-    Supervisor { id: let_in(by, given, [:supervisor]) }
+    Supervisor { id: let_in(by, given, [:supervisor]), bearer: by.id }
   }
 }
 
-pub check Enumerator { pub id: Int }
+pub check Enumerator { pub id: Int, bearer: Bearer }
 
 pub Enumerator is verbs.Caller<Bearer> {
   checks = roles_other_than([:enumerator])
   fn admit(take by: SignedIn<Bearer>, given: Given, edit tx: Tx) -> Enumerator {
     by.id.check_token(edit tx)
-    Enumerator { id: let_in(by, given, [:enumerator]) }
+    Enumerator { id: let_in(by, given, [:enumerator]), bearer: by.id }
   }
 }
 
@@ -140,6 +140,55 @@ pub Reader is verbs.Caller<Bearer> {
   fn admit(take by: SignedIn<Bearer>, given: Given, edit _tx: NoDatabase) -> Reader {
     Reader { id: let_in(by, given, Role.all) }
   }
+}
+
+// ## Locks
+// A handler takes one of these before it reads what it decides by, and holds it until the commit.
+// A token may end during the wait, so each looks at it again.
+
+// Every write to a district or its homes locks the district's row, so it has nothing to do with any
+// other district's. Returns whether it's closed, or none if there's no such district.
+pub fn Office.lock_district(self, edit tx: Tx, id: Int) -> Bool? {
+  is_closed =
+    tx.one<Bool>("select is_closed from {Districts.rows()} where id = {id} for no key update")
+  @bearer.check_token(edit tx)
+  is_closed
+}
+
+// Locks their districts, and returns those of the homes that exist.
+fn Bearer.lock_homes(self, edit tx: Tx, ids: [Int]) -> List<Home> {
+  locked = Set.of(tx.all<Int>("""
+    select id from {Districts.rows()}
+    where id in (select address.district_id from {Addresses.rows()} where address.id = any({ids}))
+    order by id for no key update
+    """))
+
+  @check_token(edit tx)
+
+  // One that has only just been listed may be in a district that wasn't locked.
+  tx.all<Home>("select * from {homes()} where id = any({ids})")
+    .filter(home => locked.has(home.district_id))
+}
+
+pub fn Supervisor.lock_homes(self, edit tx: Tx, ids: [Int]) -> List<Home> {
+  @bearer.lock_homes(edit tx, ids)
+}
+
+pub fn Office.lock_home(self, edit tx: Tx, id: Int) -> Home? {
+  @bearer.lock_homes(edit tx, [id]).first()
+}
+
+// Anyone's home, for asking the rules in fieldwork.stet whether this enumerator may work on it.
+pub fn Enumerator.lock_home(self, edit tx: Tx, id: Int) -> Home? {
+  @bearer.lock_homes(edit tx, [id]).first()
+}
+
+pub type Register = accounts | districts | regions
+
+// The office's changes to one of these take turns. No fieldwork waits for that.
+pub fn Office.lock_register(self, edit tx: Tx, register: Register) {
+  tx.execute("select pg_advisory_xact_lock(hashtext(current_schema() || '.' || {register.name}))")
+  @bearer.check_token(edit tx)
 }
 
 // ## Tables
@@ -260,13 +309,8 @@ fn homes() -> sql.Rows<Home> {
     """
 }
 
-pub fn Office.homes(self) -> sql.Rows<Home> { homes() }
 pub fn Overseer.homes(self) -> sql.Rows<Home> { homes() }
-pub fn Supervisor.homes(self) -> sql.Rows<Home> { homes() }
 pub fn Enumerator.homes(self) -> sql.Rows<Home> { homes().where("enumerator_id = {@id}") }
-
-// Anyone's home, for asking the rules in fieldwork.stet whether this enumerator may work on it.
-pub fn Enumerator.home(self, id: Int) -> sql.Rows<Home> { homes().where("id = {id}") }
 
 pub type Assignments {}
 Assignments is tables.Shared { name = "assignment" }

@@ -42,6 +42,7 @@ fn list_accounts(overseer: Overseer, paging: owned.Wanted<1000>) -> Page<Account
 
 // The first account is left alone, so that the office can't lock itself out.
 fn changeable_account(office: Office, edit tx: Tx, id: Int) -> Account {
+  office.lock_register(edit tx, :accounts)
   if id == access.first_account {
     fail error.conflict("This account's token is a setting.", code: "first_account")
   }

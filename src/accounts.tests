@@ -56,6 +56,26 @@ test "someone who is dismissed can't finish a request for another account's toke
   })
 }
 
+test "a dismissal that's under way stops that account's own writes, and a new token for it" {
+  with_server(() => {
+    (mal, olga, ann) = (hire("mal", :office), hire("olga", :office), hire("ann", :enumerator))
+    (dismissal, revenge) = scenes.overlap(
+      "lock table account in share mode",
+      () => olga.client.post("/accounts/{mal.id}/dismiss", ""),
+      () => mal.client.post("/accounts/{olga.id}/dismiss", ""),
+    )
+
+    expect dismissal.status() == 204 and revenge.status() == 401
+    (_, token) = scenes.overlap(
+      "lock table account in share mode",
+      () => office().post("/accounts/{ann.id}/dismiss", ""),
+      () => office().post("/accounts/{ann.id}/token", ""),
+    )
+
+    expect refusal(token) == "409 dismissed"
+  })
+}
+
 test "the office sees every account, and a supervisor only the enumerators" {
   with_server(() => {
     (sue, ann) = (hire("sue", :supervisor), hire("ann", :enumerator))

@@ -36,7 +36,7 @@ fn add_addresses(
   id: Int,
   new: NewAddresses,
 ) -> Created<AddedAddresses> {
-  districts.check_open(office, edit tx, id)
+  districts.lock_open(office, edit tx, id)
 
   keys = new.addresses.map(line => address_key(line))
   listed_earlier = missing_keys_like(office, edit tx, keys)
@@ -79,7 +79,7 @@ fn missing_keys_like(office: Office, edit tx: Tx, keys: [Text]) -> Set<Text> {
 
 // For an address that's a duplicate, or is in the wrong district. Its return no longer counts.
 fn strike_off(office: Office, edit tx: Tx, id: Int) {
-  home = error.found(tx.find<Home>(office.homes(), id))
+  home = error.found(office.lock_home(edit tx, id))
   home.enforce(home.refusal_of_any_change())
   tx.must_change("update {office.addresses()} set is_struck_off = true where id = {id}")
 }

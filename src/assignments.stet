@@ -21,13 +21,13 @@ data NewAssignment is Json { enumerator_id: Int, address_ids: AddressIds }
 
 // Assigns all of the homes or none. Any that the enumerator already has are left as they are.
 fn assign(supervisor: Supervisor, edit tx: Tx, new: NewAssignment) {
+  homes = supervisor.lock_homes(edit tx, new.address_ids)
   enumerator = new.enumerator_id
   if tx.one<Int>("select id from {supervisor.working_enumerators()} where id = {enumerator}")
       is none {
     fail error.conflict("That isn't a working enumerator.", code: "not_an_enumerator")
   }
 
-  homes = tx.all<Home>("select * from {supervisor.homes()} where id = any({new.address_ids})")
   if homes.size != Set.of(new.address_ids).size { fail error.not_found("An address wasn't found.") }
 
   moved = homes.filter(home => home.enumerator_id != enumerator)

@@ -24,7 +24,7 @@ data Cohort is Row { age: Age, sex: Sex, people: Size }
 pub data Tally is Row { group: Group, people: Size }
 
 fn close(office: Office, edit tx: Tx, id: Int, closing: Closing) {
-  districts.check_open(office, edit tx, id)
+  districts.lock_open(office, edit tx, id)
   Progress { listed, missing } = row.required(tx.one<Progress>("""
     select count(*) as listed, count(*) filter (where revision is null) as missing
     from {office.addresses()} where district_id = {id} and not is_struck_off

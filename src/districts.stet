@@ -32,6 +32,7 @@ fn list_districts(reader: Reader, filter: Filter, paging: owned.Wanted<1000>) ->
 data NewDistrict is Json { name: Name }
 
 fn add_district(office: Office, edit tx: Tx, new: NewDistrict) -> Created<Added> {
+  office.lock_register(edit tx, :districts)
   districts = office.districts()
   if row.required(tx.one<Int>("select count(*) from {districts}")) >= max_districts {
     fail error.conflict("There's no room for another district.", code: "too_many_districts")
@@ -44,8 +45,8 @@ fn add_district(office: Office, edit tx: Tx, new: NewDistrict) -> Created<Added>
   )
 }
 
-pub fn check_open(office: Office, edit tx: Tx, id: Int) {
-  if error.found(tx.one<Bool>("select is_closed from {office.districts()} where id = {id}")) {
+pub fn lock_open(office: Office, edit tx: Tx, id: Int) {
+  if error.found(office.lock_district(edit tx, id)) {
     fail error.conflict("District {id} is closed.", code: "district_closed")
   }
 }

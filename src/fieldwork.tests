@@ -281,3 +281,11 @@ test "a write neither waits for one in another district, nor makes it start agai
     expect interrupt(first, second) == (true, 2)
   })
 }
+
+test "a write waits for one in its own district, and goes by it" {
+  (first, second) = (each(writes_in(0)), each(writes_in(0)))
+  scenes.with_server_and_rows(holding_one_write, () => {
+    (is_early, _) = interrupt(first, second)
+    expect not is_early
+  })
+}

@@ -52,9 +52,9 @@ pub fn main() {
   http_config = http.Config {}
   http_config.validate(host)
 
-  // Transactions behave as if they ran one at a time, across all copies of the server. So what a
-  // handler has checked is still true when it commits.
-  var opened = db.open_from_settings(db.all_serializable())
+  // Serializable writes would conflict across districts. So a handler first takes one of the locks
+  // in access.stet, which keeps what it checks true until it commits.
+  var opened = db.open_from_settings(db.all_read_committed())
   opened.migrate<database.Migrations>()
 
   // All of the cores share one queue of tables to publish.

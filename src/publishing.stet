@@ -65,7 +65,7 @@ fn publish_in_turn(analyst: Analyst, request: http.Request, wanted: NewTable) ->
       )
 
     // Saving can take seconds too, so what may have changed is looked at afterward.
-    saved = db.read_committed(tx => {
+    saved = db.transaction(tx => {
       id = try archive.save(analyst, edit tx, history, table, safe)
       if is_still_current(analyst, edit tx, table) { return id }
       tx.rollback()

@@ -28,6 +28,7 @@ pub type Ids = List<Int> where not it.is_empty(), "can't be empty"
 data NewRegion is Json { name: Name, district_ids: Ids }
 
 fn add_region(office: Office, edit tx: Tx, new: NewRegion) -> Created<Added> {
+  office.lock_register(edit tx, :regions)
   (regions, members) = (office.region_names(), office.region_members())
   wanted = Set.of(new.district_ids).keys()
   ids = tx.all<Int>("select id from {office.districts()} where id = any({wanted})")
@@ -59,6 +60,7 @@ data Member is sql.Row { district_id: Int, region_id: Int }
 data Destination is Json { region_id: Int }
 
 fn move_district(office: Office, edit tx: Tx, id: Int, destination: Destination) {
+  office.lock_register(edit tx, :regions)
   (members, to) = (office.region_members(), destination.region_id)
   if tx.one<Int>("select id from {office.districts()} where id = {id}") is none {
     fail error.not_found("That district wasn't found.")
@@ -74,15 +76,17 @@ fn move_district(office: Office, edit tx: Tx, id: Int, destination: Destination)
     if row.required(tx.one<Int>("select count(*) from {members} where region_id = {region}")) == 1 {
       fail error.conflict("That's the only district of region {region}.", code: "last_district")
     }
-
-    check_unpinned(office, edit tx, region)
   }
 
-  check_unpinned(office, edit tx, to)
   tx.execute("""
     insert into {members} (district_id, region_id) values ({id}, {to})
     on conflict (district_id) do update set region_id = excluded.region_id
     """)
+
+  // That write waited for any table that was committing, and no other can add a pin until this
+  // ends.
+  if from is some(region) { check_unpinned(office, edit tx, region) }
+  check_unpinned(office, edit tx, to)
 }
 
 fn check_unpinned(office: Office, edit tx: Tx, region: Int) {

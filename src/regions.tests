@@ -101,6 +101,19 @@ test "there may be 1,000 regions, even if two ask for the last place at once" {
   })
 }
 
+test "there may be 10,000 districts, even if two ask for the last place at once" {
+  rows: [Sql] = ["insert into district (name) select 'D' || n from generate_series(1, 9999) n"]
+  scenes.with_server_and_rows(rows, () => {
+    (first, second) = scenes.overlap(
+      "lock table district in share mode",
+      () => office().post("/districts", `{"name":"North"}`),
+      () => office().post("/districts", `{"name":"South"}`),
+    )
+
+    expect first.status() == 201 and refusal(second) == "409 too_many_districts"
+  })
+}
+
 // ## Moves
 
 // North has districts 1 and 3, South has 2 and 4, and district 5 is in neither.

@@ -26,7 +26,7 @@ data Household is Json { headcount: Int, occupants: Occupants, replaces: Int? = 
 data Receipt is Json { address_id: Int, revision: Int, headcount: Int }
 
 fn submit(enumerator: Enumerator, edit tx: Tx, id: Int, household: Household) -> Created<Receipt> {
-  home = error.found(tx.one<Home>("select * from {enumerator.home(id)}"))
+  home = error.found(enumerator.lock_home(edit tx, id))
   submission = Submission {
     sender: enumerator.id,
     headcount: household.headcount,

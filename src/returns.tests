@@ -71,6 +71,19 @@ test "when a return and a reassignment race, only one of them is saved" {
   })
 }
 
+test "a return isn't saved if its enumerator is dismissed while it waits for its district" {
+  with_server(() => {
+    team = start_count()
+    (sent, dismissal) = scenes.overlap(
+      "select from district for update",
+      () => team.ann.submit(team.homes[0], [(30, :male)]),
+      () => scenes.office().post("/accounts/{team.ann.id}/dismiss", ""),
+    )
+
+    expect sent.status() == 401 and dismissal.status() == 204
+  })
+}
+
 test "a retry after a lost reply gets its receipt, and isn't counted again" {
   with_server(() => {
     team = start_count()

@@ -4,8 +4,9 @@ import json
 import keys { FakeKeys }
 import random
 import sql
+import tasks
 import server/db { Db, Schema }
-import server/scenarios { Reply, TestClient, as_user }
+import server/scenarios { Reply, TestClient, as_user, wait }
 import server/test_db
 import ./access { Role }
 import ./census { AgeGroup, Census, Sex }
@@ -42,6 +43,23 @@ pub fn while_locked(lock: Sql, f: fn()) {
       f()
     })
   }
+}
+
+// Starts two calls a second apart, while another session holds the lock that this statement takes.
+pub fn overlap(lock: Sql, first: fn() -> Reply, second: fn() -> Reply) -> (Reply, Reply) {
+  (_, one, other) = tasks.all(
+    () => while_locked(lock, () => wait(3s)),
+    () => {
+      wait(1s)
+      first()
+    },
+    () => {
+      wait(2s)
+      second()
+    },
+  )
+
+  (one, other)
 }
 
 pub fn with_token(name: Str, token: Str) -> TestClient {

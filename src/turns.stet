@@ -2,7 +2,6 @@
 // overtaken by quick ones. A table's safety doesn't rest on this, but on `archive.save`.
 //
 // A turn is a row and not a lock, since a request that holds a connection can't search for long.
-// The rows are written at read committed, since serializable conflicts can pause the fieldwork.
 import error
 import tasks
 import server/db
@@ -43,7 +42,7 @@ fn busy() -> error.Error {
 }
 
 fn join_queue(analyst: Analyst) -> Int {
-  db.read_committed(tx => {
+  db.transaction(tx => {
     // Places have to appear in the order of their ids, or two could each seem to be first.
     tx.execute("select pg_advisory_xact_lock(hashtext(current_schema() || '.queue_place'))")
 
@@ -70,7 +69,7 @@ fn wait_until_first(analyst: Analyst, place: Int, deadline: MonotonicTime) {
 
 fn keep_renewing(analyst: Analyst, place: Int) {
   while tasks.sleep(2s) is :woke {
-    db.read_committed(tx => {
+    db.transaction(tx => {
       tx.execute("update {analyst.places()} set lapses_at = now() + {lease} where id = {place}")
     }) catch e {
       if not tasks.is_canceled() {
@@ -83,7 +82,7 @@ fn keep_renewing(analyst: Analyst, place: Int) {
 // A failure here mustn't replace the request's own answer, and the place will lapse anyway.
 fn leave_queue(analyst: Analyst, place: Int) {
   as_cleanup(() => {
-    db.read_committed(tx => tx.execute("delete from {analyst.places()} where id = {place}"))
+    db.transaction(tx => tx.execute("delete from {analyst.places()} where id = {place}"))
   }) catch e {
     Log.line("couldn't leave the queue for tables: {e}")
   }

@@ -23,7 +23,7 @@ Outcome is Row
 data NewVisit is Json { outcome: Outcome }
 
 fn add_visit(enumerator: Enumerator, edit tx: Tx, id: Int, new: NewVisit) -> Created<Added> {
-  home = error.found(tx.one<Home>("select * from {enumerator.home(id)}"))
+  home = error.found(enumerator.lock_home(edit tx, id))
   home.enforce(home.refusal_of_visit(enumerator.id))
   Created(record(enumerator, edit tx, home, new.outcome))
 }

@@ -28,7 +28,7 @@ with serve(DATABASE_URL=database.url) as service:
         for batch in range(5):
             new = {"addresses": [f"{n} Low Rd, Village {batch}" for n in range(1000)]}
             listings.append(timed_call(service, OFFICE, "POST", "/districts/2/addresses", new))
-            check("listings", listings, 201, listing_limit)
+    check("listings", listings, 201, listing_limit)
     check("returns", returns, 201, return_limit)
 
     listed, after = 0, ""
