@@ -100,9 +100,9 @@ that district.
 hidden among a safeguarded region's figures, so the total's may be hidden instead. The same goes for a
 table of part of a region. Districts' populations are spared where the search finds a way.
 
-Once there's a region, a copy of an earlier build gets 500 if it's asked for a new table. One from
-before regions can't list or show tables by region, and one from before moves may answer with a table
-of the old boundaries. So stop those copies first.
+Once there's a region, a copy of a build from before moves gets 500 if it's asked for a new table, and
+may answer with a table of the old boundaries. One from before regions can't list or show tables by
+region. So stop those copies first.
 
 ## Moving a district
 The office can move any district, open or closed, to another region. That changes none of its
@@ -182,7 +182,7 @@ it. The search's effort is limited, and past that limit it hides more, even tota
 ## What's proved, and what isn't
 The proofs are about the code that decides, and hold whenever it returns an answer. The code around it
 is only tested: finding the districts and regions that a request means, loading the facts from the
-database, saving the answer and showing it.
+database, the locks that keep them true, saving the answer and showing it.
 
 **Proved**
 - Closing a district adds each person to the right tally for their age group and sex, and each age is
@@ -210,8 +210,8 @@ database, saving the answer and showing it.
 - In comparing addresses, commas, full stops and every kind of space are dropped, and one break is
   kept wherever they're between digits. The last break is dropped too if the end of a postcode
   follows. Those steps lose no other character. The rest is only tested: reading invisible and
-  lookalike characters, trimming, folding case and accents, recognizing the end of a postcode, and
-  putting the steps together.
+  lookalike characters, trimming, folding case and accents, the Turkish and Greek letters,
+  recognizing the end of a postcode, and putting the steps together.
 
 **Checked on every call**
 - Each new table goes through the safety check before it's saved, with all of the earlier ones and
