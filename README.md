@@ -245,7 +245,7 @@ database, the locks that keep them true, saving the answer and showing it.
   populations are shown unless one is below the threshold. Random runs are compared with a model of
   the promise, with moves and without, and the server's tables and moves with those runs.
 - That a promise gets no table refused, unless the threshold is lowered and then raised again
-  (rule 18 in NOTES.md).
+  (rule 13 in NOTES.md).
 - The refusals about regions, and that a table takes account of a region that's made, changed or
   closed while it's being worked out, and isn't held back by one that has none of its districts.
 - That a move changes no fieldwork, that moves at once get the right answers, even from two copies,

@@ -98,7 +98,7 @@ test "a promise doesn't link a region's districts, so it refuses no table that r
   expect girls_in(archive.publish([2], [:age_group, :sex], threshold: 10)) == [20]
 }
 
-// This is the exception in rule 18 of NOTES.md.
+// This is the exception in rule 13 of NOTES.md.
 test "a promised row isn't shown at a threshold that would make what it gives away small" {
   var archive = Archive { truth: with_girls([20, 4]), regions: regions_of([[1], [2]]) }
   _ = archive.publish([1], [:sex], threshold: 10)
