@@ -29,6 +29,18 @@ test "only the office hands out tokens, and a new token ends the last one" {
   })
 }
 
+test "a repeated request for a token gets a new one, and the first account gets none" {
+  with_server(() => {
+    path = "/accounts/{hire("ann", :enumerator).id}/token"
+    keyed = office().with_header("idempotency-key", "k")
+    (first, second) = (keyed.post(path, ""), keyed.post(path, ""))
+    expect first.status() == 201 and second.status() == 201
+    expect with_token("ann", first.text_at("token")).get("/my/addresses").status() == 401
+    expect with_token("ann", second.text_at("token")).get("/my/addresses").status() == 200
+    expect refusal(keyed.post("/accounts/1/token", "")) == "409 first_account"
+  })
+}
+
 test "someone who is dismissed can't sign in again" {
   with_server(() => {
     sue = hire("sue", :supervisor)

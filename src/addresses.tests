@@ -9,8 +9,8 @@ import server/test_db
 import ./address_keys { address_key, key_as_typed, line_key }
 import ./spellings
 import ./scenes {
-  add_district, add_homes, close_district, office, post_homes, refusal, start_count, test_keys,
-  with_server, with_server_upgraded,
+  add_district, add_homes, close_district, office, post_homes, refusal, refused_field, start_count,
+  test_keys, with_server, with_server_upgraded,
 }
 
 with scenarios, Keys, keys.KeyChecks = test_keys()
@@ -34,6 +34,17 @@ test "the office lists each district's addresses" {
     expect in_south.int_at("items.size") == 1 and in_south.int_at("items.0.id") == ids[0]
     expect post_homes(99, ["3 High St"]).status() == 404
     expect post_homes(north, [" , "]).status() == 400
+  })
+}
+
+test "a list has 1 to 1,000 addresses, and each has up to 500 bytes" {
+  with_server(() => {
+    north = add_district("North")
+    too_many = List.filled_by(1001, at => "{at} High St")
+    expect refused_field(post_homes(north, [])) == "addresses"
+    expect refused_field(post_homes(north, too_many.map(line => line[..]))) == "addresses"
+    expect refused_field(post_homes(north, ["é".repeat(250) + "a"])) == "addresses[0]"
+    expect post_homes(north, ["é".repeat(250)]).status() == 201
   })
 }
 

@@ -2,7 +2,8 @@ import json
 import keys
 import server/scenarios
 import ./scenes {
-  add_district, add_homes, hire, office, refusal, start_count, test_keys, with_server,
+  add_district, add_homes, hire, office, refusal, refused_field, start_count, test_keys,
+  with_server,
 }
 
 with scenarios, Keys, keys.KeyChecks = test_keys()
@@ -35,6 +36,18 @@ test "homes only go to a working enumerator, and only if all of them exist" {
     expect refusal(team.assign(team.sue, team.homes)) == "409 not_an_enumerator"
     expect team.assign(team.bob, [team.homes[0], 99]).status() == 404
     expect team.bob.client.get("/my/addresses").int_at("items.size") == 0
+  })
+}
+
+test "an assignment has 1 to 1,000 ids, counting repeats" {
+  with_server(() => {
+    team = start_count()
+    for count in [0, 1001] {
+      expect refused_field(team.assign(team.bob, List.filled(count, team.homes[0])))
+        == "address_ids"
+    }
+
+    expect team.assign(team.bob, List.filled(1000, team.homes[0])).status() == 204
   })
 }
 

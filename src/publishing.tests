@@ -124,6 +124,16 @@ test "a table isn't saved if its analyst was dismissed while it was being worked
   })
 }
 
+test "a table has the threshold that's set while it's being worked out" {
+  with_server(() => {
+    ada = start_publishing([(7, 20)])
+    expect publish_during(ada, () => set_threshold(10)).status() == 201
+    expect ada.get("/tables").int_at("items.size") == 1
+    expect ada.get("/tables/1").int_at("threshold") == 10
+    expect ada.get("/tables/1").json_at("rows.0.counts") == "[null,null,27]"
+  })
+}
+
 test "a table is refused if a raised threshold covers a count that's already out" {
   with_server(() => {
     ada = start_publishing([(7, 20)])

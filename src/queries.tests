@@ -1,21 +1,16 @@
 import keys
-import server/scenarios { Reply, anonymous }
+import server/scenarios { anonymous }
 import ./access { Role, who_may_call }
-import ./scenes { hire, office, test_keys, with_server }
+import ./scenes { hire, office, refused_field, test_keys, with_server }
 
 with scenarios, Keys, keys.KeyChecks = test_keys()
-
-// Returns the parameter that a 400 names.
-fn refused_name(reply: Reply) -> Text? {
-  if reply.status() == 400 { reply.text_at("field") } else { none }
-}
 
 test "a misspelt filter is refused, once the caller has been let in" {
   with_server(() => {
     (sue, ada) = (hire("sue", :supervisor).client, hire("ada", :analyst).client)
-    expect refused_name(sue.get("/outstanding?district=2")) == "district"
-    expect refused_name(sue.get("/districts?region=1")) == "region"
-    expect refused_name(sue.get("/addresses?district_id=1&staus=returned")) == "staus"
+    expect refused_field(sue.get("/outstanding?district=2")) == "district"
+    expect refused_field(sue.get("/districts?region=1")) == "region"
+    expect refused_field(sue.get("/addresses?district_id=1&staus=returned")) == "staus"
     expect anonymous().get("/outstanding?district=2").status() == 401
     expect ada.get("/outstanding?district=2").status() == 403
     expect sue.get("/outstanding?district_id=2&limit=5").status() == 200
@@ -26,7 +21,7 @@ test "a misspelt filter is refused, once the caller has been let in" {
 
 test "a write with a parameter that it doesn't take does nothing" {
   with_server(() => {
-    expect refused_name(office().post("/districts?dry_run=true", `{"name":"North"}`)) == "dry_run"
+    expect refused_field(office().post("/districts?dry_run=true", `{"name":"North"}`)) == "dry_run"
     expect office().get("/districts").int_at("items.size") == 0
   })
 }
@@ -65,7 +60,11 @@ test "each route takes its own parameters and no others, and refuses a wrong cal
       expect anonymous().call(method, "{path}?typo", "").status() == 401
       for (role, client) in workers {
         reply = client.call(method, "{path}?typo", "")
-        expect if allowed.has(role) { refused_name(reply) == "typo" } else { reply.status() == 403 }
+        expect if allowed.has(role) {
+          refused_field(reply) == "typo"
+        } else {
+          reply.status() == 403
+        }
       }
 
       (_, client) = workers[Int(allowed[0])]
@@ -75,7 +74,7 @@ test "each route takes its own parameters and no others, and refuses a wrong cal
         if routes.has("{method} {path}") {
           expect (path, name, reply.status()) == (path, name, plain.status())
         } else {
-          expect (path, refused_name(reply)) == (path, some(name))
+          expect (path, refused_field(reply)) == (path, some(name))
         }
       }
     }

@@ -33,6 +33,16 @@ test "the office makes regions of districts that are in no other, and a refusal 
   })
 }
 
+test "a new region is refused for an unknown district, then for its name, then for a taken district" {
+  with_server(() => {
+    add_districts(1)
+    make_region("North", [1])
+    expect post_region("North", [1, 99]).status() == 404
+    expect refusal(post_region("North", [1])) == "409 name_taken"
+    expect refusal(post_region("South", [1])) == "409 district_in_region"
+  })
+}
+
 test "a region is closed once all of its districts are, and regions come in pages" {
   with_server(() => {
     add_districts(3)

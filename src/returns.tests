@@ -2,7 +2,7 @@ import keys
 import tasks
 import server/scenarios
 import server/test_db
-import ./scenes { office, refusal, start_count, test_keys, with_server }
+import ./scenes { office, refusal, refused_field, start_count, test_keys, with_server }
 
 with scenarios, Keys, keys.KeyChecks = test_keys()
 
@@ -46,6 +46,14 @@ test "the headcount has to match the people listed, and an empty home has none" 
     expect team.ann.submit(team.homes[0], [(131, :male)]).status() == 400
     expect ann.get("/my/addresses?status=unvisited").int_at("items.size") == 3
     expect team.ann.submit(team.homes[0], []).int_at("headcount") == 0
+  })
+}
+
+test "a return of more than 2,000 people is refused" {
+  with_server(() => {
+    team = start_count()
+    expect refused_field(team.ann.submit(team.homes[0], List.filled(2001, (30, Sex.male))))
+      == "occupants"
   })
 }
 

@@ -82,6 +82,11 @@ pub fn hire(name: Str, role: Role) -> Worker {
 // Returns the status and the code, as in "409 dismissed".
 pub fn refusal(reply: Reply) -> Text { "{reply.status()} {reply.text_at("code")}" }
 
+// Returns the field or the query parameter that a 400 names.
+pub fn refused_field(reply: Reply) -> Text? {
+  if reply.status() == 400 { reply.text_at("field") } else { none }
+}
+
 pub fn add_district(name: Str) -> Int {
   office().post("/districts", json.object().text("name", name).finish()).int_at("id")
 }

@@ -15,3 +15,11 @@ test "only the office sets the threshold, and there's none until it does" {
     expect ada.get("/threshold").int_at("threshold") == 5
   })
 }
+
+test "the threshold is at most 100" {
+  with_server(() => {
+    expect office().put("/threshold", `{"threshold":100}`).status() == 204
+    expect office().put("/threshold", `{"threshold":101}`).status() == 400
+    expect office().get("/threshold").int_at("threshold") == 100
+  })
+}

@@ -1,7 +1,7 @@
 import keys
 import tasks
 import server/scenarios
-import ./scenes { office, refusal, start_count, test_keys, with_server }
+import ./scenes { office, refusal, refused_field, start_count, test_keys, with_server }
 
 with scenarios, Keys, keys.KeyChecks = test_keys()
 
@@ -16,6 +16,27 @@ test "only a home's enumerator records a visit to it" {
     visits = team.sue.client.get("/addresses/{home}/visits")
     expect visits.int_at("items.size") == 1 and visits.text_at("items.0.outcome") == "no_answer"
     expect team.ann.client.get("/my/addresses?status=unvisited").int_at("items.size") == 2
+  })
+}
+
+test "a home's visits are kept in order, with one for its first return and none for a correction" {
+  with_server(() => {
+    team = start_count()
+    (ann, home) = (team.ann, team.homes[0])
+    path = "/addresses/{home}/visits"
+    replies = [
+      ann.client.post(path, `{"outcome":"refused"}`),
+      ann.client.post(path, `{"outcome":"not_found"}`),
+      ann.submit(home, [(30, :male)]),
+      ann.submit(home, [(31, :male)], replaces: 1),
+      ann.client.post(path, `{"outcome":"no_answer"}`),
+    ]
+
+    expect replies.all(reply => reply.status() == 201)
+    expect json.decode<List<Visit>>(office().get(path).json_at("items")).map(one => one.outcome)
+      == [:refused, :not_found, :answered, :no_answer]
+    expect office().get("/addresses").text_at("items.0.status") == "returned"
+    expect refused_field(ann.client.post(path, `{"outcome":"away"}`)) == "outcome"
   })
 }
 
