@@ -5,11 +5,11 @@ limits src/main.stet
   may listen on ($HOST or 127.0.0.1):($PORT or 8080)
   may connect to $DATABASE_URL
 
-  // One file says which rows a statement can reach.
+  // One module says which rows a statement can reach.
   only src/access may use server/tables
   nobody may use db.unchecked
 
-  // Every route takes one of that file's callers, which also refuse an unknown query parameter.
+  // Every route takes one of that module's callers, which also refuse an unknown query parameter.
   nobody may use http.SignedIn.admit
 
   // One file reads who lives at a home, for its enumerator, and one counts them for the tallies.

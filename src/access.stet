@@ -1,5 +1,8 @@
-// Who is calling, and which rows they may reach. A statement takes each table from one of these
-// functions, and each asks for a caller whose role may use it.
+// Which rows each caller may reach. A statement takes each table from one of these functions, and
+// each asks for a caller whose role may use it.
+//
+// The callers and the locks are parts of this module, since they need its tables too.
+part callers, locks
 
 import error
 import json { Json }
@@ -13,185 +16,6 @@ import server/verbs { NoDatabase }
 import ./census { Region }
 import ./fieldwork { Home }
 import ./queries
-
-// ## Callers
-
-// No role includes another. An account keeps the one that it was created with.
-pub type Role = enumerator | supervisor | analyst | office
-pub Role is Json
-pub Role is Row
-
-// The first migration adds this account, whose role is office.
-pub const first_account = 1
-
-// An account, and the token that it signed in with. The first account's has no stored hash.
-pub type Bearer { account: Int, token_hash: [u8; 32]? }
-
-data TokenOwner is Row { id: Int, role: Role }
-
-// The first account's token is a setting. Every other is stored, as its hash.
-pub fn sign_in(request: http.SignInRequest, office_token: keys.Key) -> auth.SignIn<Bearer> {
-  proof = auth.verify_key("OFFICE_TOKEN", request.bearer(), office_token) catch e {
-    return auth.key_unavailable(e)
-  }
-
-  if proof is not none {
-    return auth.by_proof_lookup_with_id(
-      proof,
-      _ => :found(Bearer { account: first_account, token_hash: none }, Int(Role.office)),
-      id_text,
-    )
-  }
-
-  auth.by_hash_with_id(request.bearer(), hash => {
-    owner = Accounts.whole().find_by_token<TokenOwner>("token_hash", hash) else return :unknown
-    :found(Bearer { account: owner.id, token_hash: hash }, Int(owner.role))
-  }, id_text)
-}
-
-fn id_text(bearer: Bearer) -> Text { "{bearer.account}" }
-
-// Signing in comes before a request's body, and its token may end before that has all arrived. So
-// a transaction that writes has to look again.
-fn Bearer.check_token(self, edit tx: Tx) {
-  hash = @token_hash else return
-  if tx.one<Int>("select id from {Accounts.rows()} where token_hash = {hash}") is none {
-    fail error.new(401, "That token has ended.", code: "token_ended")
-  }
-}
-
-pub data Given { request: http.Request }
-
-// Returns the caller's id, or fails with 403 unless they have one of these roles. Every route
-// comes through here, so this is also where a query parameter that it doesn't take is refused.
-fn let_in(caller: SignedIn<Bearer>, given: Given, allowed: [Role]) -> Int {
-  if not allowed.any(role => Int(role) == caller.role) { fail error.forbidden() }
-  queries.check_names(given.request)
-  caller.id.account
-}
-
-fn roles_other_than(allowed: [Role]) -> List<Str> {
-  Role.all.filter(role => not allowed.has(role)).map(role => role.name)
-}
-
-pub check Office { pub id: Int, bearer: Bearer }
-
-pub Office is verbs.Caller<Bearer> {
-  checks = roles_other_than([:office])
-  fn admit(take by: SignedIn<Bearer>, given: Given, edit tx: Tx) -> Office {
-    by.id.check_token(edit tx)
-    Office { id: let_in(by, given, [:office]), bearer: by.id }
-  }
-}
-
-pub check Supervisor { pub id: Int, bearer: Bearer }
-
-pub Supervisor is verbs.Caller<Bearer> {
-  checks = roles_other_than([:supervisor])
-  fn admit(take by: SignedIn<Bearer>, given: Given, edit tx: Tx) -> Supervisor {
-    by.id.check_token(edit tx)
-    Supervisor { id: let_in(by, given, [:supervisor]), bearer: by.id }
-  }
-}
-
-pub check Enumerator { pub id: Int, bearer: Bearer }
-
-pub Enumerator is verbs.Caller<Bearer> {
-  checks = roles_other_than([:enumerator])
-  fn admit(take by: SignedIn<Bearer>, given: Given, edit tx: Tx) -> Enumerator {
-    by.id.check_token(edit tx)
-    Enumerator { id: let_in(by, given, [:enumerator]), bearer: by.id }
-  }
-}
-
-pub check Analyst { pub id: Int, bearer: Bearer }
-
-pub Analyst is verbs.Caller<Bearer> {
-  checks = roles_other_than([:analyst])
-  fn admit(take by: SignedIn<Bearer>, given: Given, edit tx: Tx) -> Analyst {
-    by.id.check_token(edit tx)
-    Analyst { id: let_in(by, given, [:analyst]), bearer: by.id }
-  }
-}
-
-// For a transaction that comes after the one that let the analyst in.
-pub fn Analyst.check_token(self, edit tx: Tx) { @bearer.check_token(edit tx) }
-
-// A supervisor or the office, who both follow the count's progress.
-pub check Overseer { pub id: Int, is_office: Bool }
-
-pub Overseer is verbs.Caller<Bearer> {
-  checks = roles_other_than([:supervisor, :office])
-  may_write = false
-  fn admit(take by: SignedIn<Bearer>, given: Given, edit _tx: NoDatabase) -> Overseer {
-    Overseer {
-      id: let_in(by, given, [:supervisor, :office]),
-      is_office: by.role == Int(Role.office),
-    }
-  }
-}
-
-// Anyone who's signed in, whatever their role.
-pub check Reader { pub id: Int }
-
-pub Reader is verbs.Caller<Bearer> {
-  checks = []
-  may_write = false
-  fn admit(take by: SignedIn<Bearer>, given: Given, edit _tx: NoDatabase) -> Reader {
-    Reader { id: let_in(by, given, Role.all) }
-  }
-}
-
-// ## Locks
-// A handler takes one of these before it reads what it decides by, and holds it until the commit.
-// A token may end during the wait, so each looks at it again.
-
-// Every write to a district or its homes locks the district's row, so it has nothing to do with any
-// other district's. Returns whether it's closed, or none if there's no such district.
-pub fn Office.lock_district(self, edit tx: Tx, id: Int) -> Bool? {
-  is_closed =
-    tx.one<Bool>("select is_closed from {Districts.rows()} where id = {id} for no key update")
-  @bearer.check_token(edit tx)
-  is_closed
-}
-
-// Locks their districts, and returns those of the homes that exist.
-fn Bearer.lock_homes(self, edit tx: Tx, ids: [Int]) -> List<Home> {
-  locked = Set.of(tx.all<Int>("""
-    select id from {Districts.rows()}
-    where id in (select address.district_id from {Addresses.rows()} where address.id = any({ids}))
-    order by id for no key update
-    """))
-
-  @check_token(edit tx)
-
-  // One that has only just been listed may be in a district that wasn't locked.
-  tx.all<Home>("select * from {homes()} where id = any({ids})")
-    .filter(home => locked.has(home.district_id))
-}
-
-pub fn Supervisor.lock_homes(self, edit tx: Tx, ids: [Int]) -> List<Home> {
-  @bearer.lock_homes(edit tx, ids)
-}
-
-pub fn Office.lock_home(self, edit tx: Tx, id: Int) -> Home? {
-  @bearer.lock_homes(edit tx, [id]).first()
-}
-
-// Anyone's home, for asking the rules in fieldwork.stet whether this enumerator may work on it.
-pub fn Enumerator.lock_home(self, edit tx: Tx, id: Int) -> Home? {
-  @bearer.lock_homes(edit tx, [id]).first()
-}
-
-pub type Register = accounts | districts | regions
-
-// The office's changes to one of these take turns. No fieldwork waits for that.
-pub fn Office.lock_register(self, edit tx: Tx, register: Register) {
-  tx.execute("select pg_advisory_xact_lock(hashtext(current_schema() || '.' || {register.name}))")
-  @bearer.check_token(edit tx)
-}
-
-// ## Tables
 
 pub type Table<T> = sql.Writable<T, sql.Everyone>
 

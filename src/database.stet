@@ -263,7 +263,7 @@ pub Migrations is db.Schema {
     ).ignorable(),
     // These are triggers and not rules. A rule is checked at the commit, when even a district's own
     // tallies would find it closed, and it would have all of a district's writers take turns. The
-    // lock only holds up a closing.
+    // lock holds up a closing, and a handler has already locked that district (locks.stet).
     db.step(
       "create_closed_district_check",
       """

@@ -45,8 +45,10 @@ fn add_district(office: Office, edit tx: Tx, new: NewDistrict) -> Created<Added>
   )
 }
 
+// Locks the district, and fails unless it exists and is open.
 pub fn lock_open(office: Office, edit tx: Tx, id: Int) {
-  if error.found(office.lock_district(edit tx, id)) {
+  state = error.found(office.lock_district(edit tx, id))
+  if state is :closed {
     fail error.conflict("District {id} is closed.", code: "district_closed")
   }
 }

@@ -53,7 +53,7 @@ pub fn main() {
   http_config.validate(host)
 
   // Serializable writes would conflict across districts. So a handler first takes one of the locks
-  // in access.stet, which keeps what it checks true until it commits.
+  // in locks.stet, which keeps what it checks true until it commits.
   var opened = db.open_from_settings(db.all_read_committed())
   opened.migrate<database.Migrations>()
 

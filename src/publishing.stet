@@ -67,6 +67,7 @@ fn publish_in_turn(analyst: Analyst, request: http.Request, wanted: NewTable) ->
     // Saving can take seconds too, so what may have changed is looked at afterward.
     saved = db.transaction(tx => {
       id = try archive.save(analyst, edit tx, history, table, safe)
+      analyst.lock_boundaries(edit tx)
       if is_still_current(analyst, edit tx, table) { return id }
       tx.rollback()
       none
@@ -76,10 +77,8 @@ fn publish_in_turn(analyst: Analyst, request: http.Request, wanted: NewTable) ->
   }
 }
 
-// No district changes its region from here until the commit.
+// The threshold, and the regions of its districts, are as they were when the table was laid out.
 fn is_still_current(analyst: Analyst, edit tx: Tx, table: Layout) -> Bool {
-  tx.execute("select pg_advisory_xact_lock(boundary_lock())")
-  analyst.check_token(edit tx)
   threshold.current(edit tx, analyst.thresholds()) == table.threshold
     and regions_with(table.districts, all_regions(analyst, edit tx)) == table.regions
 }

@@ -83,8 +83,8 @@ fn move_district(office: Office, edit tx: Tx, id: Int, destination: Destination)
     on conflict (district_id) do update set region_id = excluded.region_id
     """)
 
-  // That write waited for any table that was committing, and no other can add a pin until this
-  // ends.
+  // That write shares the lock on the boundaries (locks.stet). So it waited for any table that was
+  // committing, and no other can add a pin until this ends.
   if from is some(region) { check_unpinned(office, edit tx, region) }
   check_unpinned(office, edit tx, to)
 }

@@ -44,7 +44,7 @@ fn busy() -> error.Error {
 fn join_queue(analyst: Analyst) -> Int {
   db.transaction(tx => {
     // Places have to appear in the order of their ids, or two could each seem to be first.
-    tx.execute("select pg_advisory_xact_lock(hashtext(current_schema() || '.queue_place'))")
+    analyst.lock_queue(edit tx)
 
     // A copy that only stalled gets its place back, so a row outlasts any request.
     tx.execute("delete from {analyst.places()} where lapses_at < now() - {1h}")
