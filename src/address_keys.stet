@@ -1,5 +1,20 @@
-// When two addresses are the same home. Both keys are stored, so changing either would leave the
-// addresses that are already listed unprotected.
+// When two addresses are the same home.
+//
+// Each address is stored with two keys, and both decide. A unique index on each refuses an address
+// whose key is that of one that hasn't been struck off.
+// - `address_key` is today's rule, as README.md gives it.
+// - `line_key` is the first build's rule, and has never changed. It refuses next to nothing that
+//   `address_key` doesn't (NOTES.md has the exception), but it's the one key that every row has.
+//
+// Stored keys are never rewritten, so an earlier build's row may not have today's `address_key`.
+// The first build stored none, and the rule has changed twice since: `in_plain_chars` was added,
+// and then `in_plain_letters`. `keys_taken_by_old_rows` in addresses.stet finds such rows, and
+// works out today's key from each one's line.
+//
+// The functions in database.stet only find those rows, and decide nothing. `may_be_old_key` picks
+// the rows whose stored key may not be today's, and `rougher_key` narrows them to those that are
+// roughly like a new address. `without_lookalikes` and `rough_key` are steps of those two. So if
+// the rule changes again, a new migration has to replace those two and their index.
 import unicode
 
 // The line's words without their case, with one space between each.
@@ -8,15 +23,17 @@ pub fn line_key(line: Str) -> Text {
 }
 
 // Two addresses with the same key are the same home.
-pub fn address_key(line: Str) -> Text { in_plain_letters(key_as_typed(in_plain_chars(line))) }
+pub fn address_key(line: Str) -> Text {
+  in_plain_letters(with_words_joined(line_key(in_plain_chars(line))))
+}
 
 pub fn is_blank(line: Str) -> Bool { line_key(in_plain_chars(line)).is_empty() }
 
 // A space is only kept between digits, so that "Flat 1, 23" isn't "Flat 12, 3", and not even there
-// in a postcode such as "CB7 4AA". An earlier build stored this as the address_key.
-pub fn key_as_typed(line: Str) -> Text {
+// in a postcode such as "CB7 4AA".
+pub fn with_words_joined(words: Str) -> Text {
   // A space may have stood between a letter and its accent.
-  with_postcode_joined(unicode.nfc(with_breaks_only(line_key(line))))
+  with_postcode_joined(unicode.nfc(with_breaks_only(words)))
 }
 
 // The database's function without_lookalikes has to drop each character that this changes.

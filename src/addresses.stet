@@ -39,7 +39,7 @@ fn add_addresses(
   districts.lock_open(office, edit tx, id)
 
   keys = new.addresses.map(line => address_key(line))
-  listed_earlier = missing_keys_like(office, edit tx, keys)
+  taken = keys_taken_by_old_rows(office, edit tx, keys)
   added = tx.execute_all<AddedLine>("""
     insert into {office.addresses()} (district_id, line, line_key, address_key)
     select {id}, line, line_key, address_key
@@ -52,9 +52,7 @@ fn add_addresses(
 
   // The rows come back in order, without those that a unique index refused.
   for index, line in new.addresses {
-    if listed_earlier.has(keys[index]) or added.get(index)?.line != line {
-      fail already_listed(index)
-    }
+    if taken.has(keys[index]) or added.get(index)?.line != line { fail already_listed(index) }
   }
 
   Created(AddedAddresses { ids: added.map(one => one.id) })
@@ -64,10 +62,10 @@ fn already_listed(index: Int) -> error.Error {
   error.conflict("addresses[{index}] is already listed.", code: "duplicate_address")
 }
 
-// An earlier build stored no address_key, or one that tells more characters apart, so the
-// unique index misses those addresses. Works out today's keys for any that aren't struck off, and
-// roughly match one of `keys`. The condition has to agree with the index address_by_rougher_key.
-fn missing_keys_like(office: Office, edit tx: Tx, keys: [Text]) -> Set<Text> {
+// An earlier build stored no address_key, or one that tells more characters apart, so the unique
+// index misses those addresses. Returns today's keys of those that aren't struck off, and roughly
+// match one of `keys`. The condition has to agree with the index address_by_rougher_key.
+fn keys_taken_by_old_rows(office: Office, edit tx: Tx, keys: [Text]) -> Set<Text> {
   lines = tx.all<Text>("""
     select line from {office.addresses()}
     where may_be_old_key(address_key) and not is_struck_off

@@ -6,7 +6,7 @@ import unicode
 import server/db { Db }
 import server/scenarios
 import server/test_db
-import ./address_keys { address_key, key_as_typed, line_key }
+import ./address_keys { address_key, line_key, with_words_joined }
 import ./spellings
 import ./scenes {
   add_district, add_homes, close_district, office, post_homes, refusal, refused_field, start_count,
@@ -401,7 +401,7 @@ test "short addresses have the same key exactly when they're the same home" {
 test "every character is read as what it stands for" {
   for char in spellings.all_chars() {
     meaning = spellings.meaning_of(char) else spellings.letter_of(char) else "{char}"
-    expect address_key("1{char}23") == key_as_typed("1{meaning}23")
+    expect address_key("1{char}23") == with_words_joined(line_key("1{meaning}23"))
   }
 }
 
@@ -472,9 +472,11 @@ type EarlierBuild = before_spacing | before_lookalikes | before_capitals
 fn EarlierBuild.key_of(self, line: Str) -> Text? {
   match self {
     :before_spacing => none
-    :before_lookalikes => key_as_typed(line)
-    :before_capitals =>
-      key_as_typed(line.chars.map(char => spellings.meaning_of(char) else "{char}").join(""))
+    :before_lookalikes => with_words_joined(line_key(line))
+    :before_capitals => {
+      plain = line.chars.map(char => spellings.meaning_of(char) else "{char}").join("")
+      with_words_joined(line_key(plain))
+    }
   }
 }
 

@@ -217,7 +217,7 @@ pub Migrations is db.Schema {
     db_rules.on_update("published_row_is_final", "publication_row", "false"),
     db_rules.on_delete("published_row_is_kept", "publication_row", "false"),
     // The key stays null in the rows of earlier builds, since two of those may be the same home,
-    // and a closed district's can't be updated.
+    // and a closed district's can't be updated. address_keys.stet says what each key is for.
     db.step("add_address_key", "alter table address add address_key text"),
     db.step(
       "index_address_keys",
@@ -226,6 +226,7 @@ pub Migrations is db.Schema {
           on address (address_key) where not is_struck_off
         """,
     ),
+    // Only earlier builds use this index, and the statistics in the next step.
     db.step(
       "index_addresses_without_keys",
       """
@@ -333,7 +334,7 @@ pub Migrations is db.Schema {
         """,
     ).block_rollback(),
     // This drops the default ignorable characters, and the other shapes of apostrophes, hyphens and
-    // ASCII. A stored key that has none of them is the same as today's.
+    // ASCII. It's now only a step of rough_key and may_be_old_key.
     db.step(
       "create_without_lookalikes",
       """
@@ -347,10 +348,12 @@ pub Migrations is db.Schema {
           '', 'g')
         """,
     ),
-    // Every key that any build makes for one home has the same rough key. An invisible character
-    // can keep accents from being joined or put in order, so this also drops those that Postgres
-    // can't mend: iota, which one accent folds to, and any that are newer than its Unicode 13. It's
-    // cut short to fit in an index.
+    // This is now only a step of rougher_key. It's the same for a home's keys whatever their
+    // spacing and lookalikes, but not for those that differ by a dotless i or a Greek accent. An
+    // invisible character can keep accents from being joined or put in order, so this also drops
+    // those that Postgres can't mend: iota, which one accent folds to, and any that are newer than
+    // its Unicode
+    // 13. It's cut short to fit in an index.
     db.step(
       "create_rough_key",
       """
@@ -369,6 +372,7 @@ pub Migrations is db.Schema {
           500)
         """,
     ),
+    // Only earlier builds use this index, and the statistics in the next step.
     db.step(
       "index_addresses_with_old_keys",
       """
@@ -485,8 +489,9 @@ pub Migrations is db.Schema {
       "not exists (select 1 from pin where region_id = new.region_id)",
     ),
     db_rules.drop("member_is_final"),
-    // A stored key that this passes over is the same as today's. It also finds a dotless i, a dot
-    // above, and a tonos or a dialytika, whether or not that's joined to its letter.
+    // A stored key that this passes over is the same as today's. Besides the lookalikes, it finds a
+    // dotless i, a dot above, and a tonos or a dialytika, whether or not that's joined to its
+    // letter.
     db.step(
       "create_may_be_old_key",
       """
@@ -495,7 +500,8 @@ pub Migrations is db.Schema {
           or key ~ '[\\u0131\\u0301\\u0307\\u0308\\u0390\\u03ac-\\u03b0\\u03ca-\\u03d4\\u1f00-\\u1fff]')
         """,
     ),
-    // This takes the place of rough_key, which already drops every dot above.
+    // Every key that any build makes for one home has the same rougher key, and so may another
+    // home's. This leaves the dots above to rough_key, which drops them all.
     db.step(
       "create_rougher_key",
       """
@@ -503,6 +509,7 @@ pub Migrations is db.Schema {
         return rough_key(translate(normalize(key, nfkd), U&'\\0131\\0301\\0308', 'i'))
         """,
     ),
+    // Today's build finds the rows with old keys by this index alone.
     db.step(
       "index_addresses_by_rougher_key",
       """
