@@ -1,6 +1,6 @@
 // Which figures of a new table are still to be shown, and what it would cost to hide more.
 import ./layout { Area, Layout, Row }
-import ./moves { Categories, Change, Offset, kinds }
+import ./tweaks { Categories, Change, Offset, kinds }
 import ./safety { Shift }
 
 // A total is worth this many of its parts, so that cells are hidden before totals.
@@ -25,11 +25,11 @@ pub fn Plan.new(table: Layout) -> Plan {
   for category in columns {
     over_ages = table.by.has(:age_group) and category.age_group is none
     over_sexes = table.by.has(:sex) and category.sex is none
-    weights[moves.bit_of(category).trailing_zeros()] =
+    weights[tweaks.bit_of(category).trailing_zeros()] =
       total_weight.pow([over_ages, over_sexes].count(is_total => is_total))
   }
 
-  (all, is_by_district) = (moves.set_of(columns), table.by.has(:district))
+  (all, is_by_district) = (tweaks.set_of(columns), table.by.has(:district))
   in_rows = Map.of(table.districts, id => (id, if is_by_district { all } else { u32(0) }))
   var region_of = Map<Int, Int>(), in_regions = Map<Int, Categories>()
   if table.by.has(:region) {
@@ -60,7 +60,7 @@ pub fn Plan.has(self, district: Int) -> Bool { @in_rows.has(district) }
 pub fn Plan.hide_small_counts(edit self, areas: [Area], rows: [Row]) {
   for at, row in rows {
     small = row.cells.filter(cell => cell.count is some(count) and count < row.threshold)
-    hidden = moves.set_of(small.map(cell => cell.category))
+    hidden = tweaks.set_of(small.map(cell => cell.category))
     area = areas[at]
     match area.level {
       :district => @in_rows[area.districts[0]] &= ~hidden
@@ -98,14 +98,14 @@ fn Plan.changed_by(self, shifts: [Shift]) -> (List<(Int, Categories)>, Categorie
   var by_district = Map<Int, [Int; kinds]>(), total = [0; kinds]
   for shift in shifts {
     if not @has(shift.group.district) { continue }
-    kind = moves.kind_of(shift.group)
+    kind = tweaks.kind_of(shift.group)
     by_district.get_or_insert(shift.group.district, [0; kinds])[kind] += shift.people
     total[kind] += shift.people
   }
 
   (
-    by_district.map((district, gains) => (district, moves.changed_by(gains))),
-    moves.changed_by(total),
+    by_district.map((district, gains) => (district, tweaks.changed_by(gains))),
+    tweaks.changed_by(total),
   )
 }
 
@@ -113,15 +113,15 @@ fn Plan.changed_in_regions(self, shifts: [Shift]) -> List<(Int, Categories)> {
   var by_region = Map<Int, [Int; kinds]>()
   for shift in shifts {
     region = @region_of.get(shift.group.district) else continue
-    by_region.get_or_insert(region, [0; kinds])[moves.kind_of(shift.group)] += shift.people
+    by_region.get_or_insert(region, [0; kinds])[tweaks.kind_of(shift.group)] += shift.people
   }
 
-  by_region.map((region, gains) => (region, moves.changed_by(gains)))
+  by_region.map((region, gains) => (region, tweaks.changed_by(gains)))
 }
 
 // ## Costs
 
-// A district's part in the table, looked up once for the many moves that are priced against it.
+// A district's part in the table, looked up once for the many tweaks that are priced against it.
 pub type Place {
   is_in_table: Bool,
   in_row: Categories,

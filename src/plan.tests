@@ -11,7 +11,7 @@ fn Plan.drawing(self) -> List<Text> {
   for at, edit row in rows {
     shown = if at == last { @in_total } else { @in_rows[row.districts.keys()[0]] }
     for edit cell in row.cells {
-      if (moves.bit_of(cell.category) & shown) == 0 { cell.count = none }
+      if (tweaks.bit_of(cell.category) & shown) == 0 { cell.count = none }
     }
   }
 
@@ -37,7 +37,7 @@ test "a plan hides the small counts, and then whatever some shifts change" {
 
 test "a total costs more to hide than a cell, and a hidden figure costs nothing" {
   var plan = Plan(by_sex)
-  arrival = moves.moves_into[0].last() else panic("there are moves")
+  arrival = tweaks.tweaks_into[0].last() else panic("there are tweaks")
   expect plan.cost_alone(plan.place_of(1), arrival.own) == 1 + 4 + 4 + 16
   expect plan.cost_alone(plan.place_of(3), arrival.own) == 0
 
@@ -49,7 +49,7 @@ test "a total costs more to hide than a cell, and a hidden figure costs nothing"
 test "a region's row costs more to hide than a district's, and less than the total" {
   regions = examples.regions_of([[1, 2], [3]])
   var plan = Plan(Layout { districts: [1, 2, 3], by: [:region, :district], threshold: 5, regions })
-  arrival = moves.moves_into[0].last() else panic("there are moves")
+  arrival = tweaks.tweaks_into[0].last() else panic("there are tweaks")
   (here, offset) = (plan.place_of(1), arrival.offsets[0])
   expect plan.cost_alone(here, arrival.own) == 1 + 4 + 16
   expect plan.cost_with_offset(here, arrival.own, plan.place_of(2), offset) == 1 + 1

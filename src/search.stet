@@ -3,11 +3,11 @@
 // each that it changes has to be hidden. The search is greedy, and safety doesn't rest on it.
 import ./census { Census, Region }
 import ./layout { Layout, Row }
-import ./moves { Categories, Change, Move, Offset, kinds }
+import ./tweaks { Categories, Change, Tweak, Offset, kinds }
 import ./plan { Plan }
 import ./safety { Alternatives, RowIndex, Shift, added_to }
 
-// How many districts on each side, in order of id, are tried as the second one of a move.
+// How many districts on each side, in order of id, are tried as the second one of a tweak.
 // The farther ones are only tried to save a figure in the total's row or a region's.
 const reaches = [16, 64, 256, 1024, census.max_districts]
 
@@ -26,7 +26,7 @@ data Neighbor {
 // The neighbors that have been looked up for one district, and how many of `reaches` that took.
 data Circle { neighbors: List<Neighbor> = [], widenings: Size = 0 }
 
-// A move, made for `people` people at once.
+// A tweak, made for `people` people at once.
 data Step { own: Change, offset: (Int, Change)?, people: Int, cost: Int }
 
 // A region whose figures the search tries to spare. Its districts are sorted.
@@ -100,14 +100,15 @@ pub fn find_alternatives(
       }
 
       // Safeguards leave fewer districts to pair with, which shouldn't cost one its population. But
-      // they mustn't get a table refused, so a group that's in doubt has every move from the start.
+      // they mustn't get a table refused, so a group that's in doubt has every tweak from the
+      // start.
       is_sure = held_to == 0 or added_to(group, last) >= needed
       spares_population = is_sure and table.by.has(:district) and not safeguarded.is_empty()
 
-      kind = moves.kind_of(group)
-      proof moves.someone_can_arrive(kind)  // So the second try can't fail in a new district.
+      kind = tweaks.kind_of(group)
+      proof tweaks.someone_can_arrive(kind)  // So the second try can't fail in a new district.
       found[group] = try (search.raise_afresh(group, threshold, spares_population, edit circle)
-        else search.raise(group, moves.moves_into[kind], needed, edit circle, last))
+        else search.raise(group, tweaks.tweaks_into[kind], needed, edit circle, last))
     }
   }
 
@@ -131,16 +132,18 @@ fn Search.new(
   in_any_table = Set.of(index.keys() + table.districts).keys().sorted()
   people = Map.of(in_any_table, district => {
     var counts = [0; kinds]
-    for group in census.groups_in(district) { counts[moves.kind_of(group)] = truth.count(group) }
+    for group in census.groups_in(district) { counts[tweaks.kind_of(group)] = truth.count(group) }
     (district, counts)
   })
 
-  // The small figures will be hidden anyway, so a move that changes them costs nothing.
+  // The small figures will be hidden anyway, so a tweak that changes them costs nothing.
   var plan = Plan(table)
   plan.hide_small_counts(table.areas(), table.true_rows(truth))
 
   shown = earlier.map(
-    row => moves.set_of(row.cells.filter(cell => cell.count is not none).map(cell => cell.category))
+    row => tweaks.set_of(
+      row.cells.filter(cell => cell.count is not none).map(cell => cell.category)
+    )
   )
 
   // A safeguarded region may be listed twice, and then its second place is the one that's used.
@@ -178,8 +181,8 @@ fn Search.is_safeguarded(self, district: Int) -> Bool {
   @region_with(district) is some(region) and region.is_safeguarded
 }
 
-// Leaves out those that no move can use. After a few tables of overlapping districts, that's nearly
-// all of them.
+// Leaves out those that no tweak can use. After a few tables of overlapping districts, that's
+// nearly all of them.
 fn Search.neighbors_of(self, district: Int, reach: Int) -> List<Neighbor> {
   own_rows = @rows_with(district)
   var ids = Set<Int>()
@@ -194,7 +197,7 @@ fn Search.neighbors_of(self, district: Int, reach: Int) -> List<Neighbor> {
   ids.filter_map(id => if id == district { none } else { @as_neighbor(id, own_rows) })
 }
 
-// Walks both districts' rows together. A move changes some group in each, so this returns none if
+// Walks both districts' rows together. A tweak changes some group in each, so this returns none if
 // all of one's groups are shown without the other's.
 fn Search.as_neighbor(self, id: Int, own_rows: [Size]) -> Neighbor? {
   var neighbor = Neighbor { id, shown_here: 0, shown_there: 0, shown_together: 0 }
@@ -209,7 +212,7 @@ fn Search.as_neighbor(self, id: Int, own_rows: [Size]) -> Neighbor? {
       neighbor.shown_together |= @shown[here]
     }
 
-    if moves.has_every_group(neighbor.shown_here) or moves.has_every_group(neighbor.shown_there) {
+    if tweaks.has_every_group(neighbor.shown_here) or tweaks.has_every_group(neighbor.shown_there) {
       return none
     }
 
@@ -238,19 +241,19 @@ fn Search.raise_afresh(
   spares_population: Bool,
   edit circle: Circle,
 ) -> List<Shift>? {
-  (kind, people) = (moves.kind_of(group), @people[group.district])
+  (kind, people) = (tweaks.kind_of(group), @people[group.district])
   (needed, population_needed) = (threshold - people[kind], threshold - people.sum())
   if not (@is_safeguarded(group.district) or (spares_population and population_needed <= 0)) {
-    return @raise(group, moves.moves_into[kind], needed, edit circle, [])
+    return @raise(group, tweaks.tweaks_into[kind], needed, edit circle, [])
   }
 
   // A tiny district first takes people of any kind, so that one other can usually give them all.
-  arrived = try @raise(group, moves.arrivals, population_needed, edit circle, [])
-  @raise(group, moves.exchanges_into[kind], needed, edit circle, arrived)
+  arrived = try @raise(group, tweaks.arrivals, population_needed, edit circle, [])
+  @raise(group, tweaks.exchanges_into[kind], needed, edit circle, arrived)
 }
 
-spec fn has_arrival(choices: [Move]) -> Bool {
-  any move in choices { move.own.losses.is_empty() }
+spec fn has_arrival(choices: [Tweak]) -> Bool {
+  any tweak in choices { tweak.own.losses.is_empty() }
 }
 
 // Adds steps to the alternative `start` until they, and what it adds to the group, come to
@@ -258,7 +261,7 @@ spec fn has_arrival(choices: [Move]) -> Bool {
 fn Search.raise(
   edit self,
   group: census.Group,
-  choices: [Move],
+  choices: [Tweak],
   shortfall: Int,
   edit circle: Circle,
   start: [Shift],
@@ -290,7 +293,7 @@ fn Search.apply(edit self, shifts: [Shift], sign: Int) {
   for shift in shifts {
     // After a promise has ended, a shift may be in a district that's in no row. No step uses that.
     edit counts = @people.get(shift.group.district) else continue
-    counts[moves.kind_of(shift.group)] += sign * Int(shift.people)
+    counts[tweaks.kind_of(shift.group)] += sign * Int(shift.people)
   }
 }
 
@@ -305,7 +308,7 @@ fn merged(shifts: [Shift]) -> List<Shift> {
 fn Search.next_step(
   edit self,
   district: Int,
-  choices: [Move],
+  choices: [Tweak],
   needed: Int,
   edit circle: Circle,
 ) -> Step? {
@@ -339,7 +342,7 @@ fn Search.is_good_enough(self, district: Int, step: Step, reach: Int) -> Bool {
 fn Search.best_step(
   self,
   district: Int,
-  choices: [Move],
+  choices: [Tweak],
   needed: Int,
   neighbors: [Neighbor],
 ) -> Step? {
@@ -351,19 +354,19 @@ fn Search.best_step(
   for neighbor in neighbors {
     if best is some(step) and step.cost == 0 { break }
     (there, people_there) = (@plan.place_of(neighbor.id), @people[neighbor.id])
-    for move in choices {
-      if is_safeguarded and people_there[move.own.gains[0]] == 0 { continue }  // No stand-in fits.
-      if (move.own.changed & neighbor.shown_here) != 0 { continue }
-      most = room_for(move.own, @people[district], needed)
-      if not is_better(most, @plan.cost_in_row(here, move.own), best) { continue }
+    for tweak in choices {
+      if is_safeguarded and people_there[tweak.own.gains[0]] == 0 { continue }  // No stand-in fits.
+      if (tweak.own.changed & neighbor.shown_here) != 0 { continue }
+      most = room_for(tweak.own, @people[district], needed)
+      if not is_better(most, @plan.cost_in_row(here, tweak.own), best) { continue }
 
-      for offset in move.offsets {
+      for offset in tweak.offsets {
         if (offset.change.changed & neighbor.shown_there) != 0 { continue }
         if (offset.together & neighbor.shown_together) != 0 { continue }
         people = room_for(offset.change, people_there, most)
-        cost = @plan.cost_with_offset(here, move.own, there, offset)
+        cost = @plan.cost_with_offset(here, tweak.own, there, offset)
         if is_better(people, cost, best) {
-          best = Step { own: move.own, offset: (neighbor.id, offset.change), people, cost }
+          best = Step { own: tweak.own, offset: (neighbor.id, offset.change), people, cost }
         }
       }
     }
@@ -373,21 +376,21 @@ fn Search.best_step(
 }
 
 // The same, for the steps that have no second district.
-fn Search.best_step_alone(self, district: Int, choices: [Move], needed: Int) -> Step? {
+fn Search.best_step_alone(self, district: Int, choices: [Tweak], needed: Int) -> Step? {
   claim if needed > 0 and not @index.has(district) and has_arrival(choices) { result is not none }
 
   var best: Step? = none
   here = @plan.place_of(district)
   shown = @shown_of(district)
-  for at, move in choices {
+  for at, tweak in choices {
     invariant if needed > 0 and shown == 0 and best is none {
       every tried in choices[..at] { not tried.own.losses.is_empty() }
     }
 
-    if (move.own.changed & shown) != 0 { continue }
-    people = room_for(move.own, @people[district], needed)
-    cost = @plan.cost_alone(here, move.own)
-    if is_better(people, cost, best) { best = Step { own: move.own, offset: none, people, cost } }
+    if (tweak.own.changed & shown) != 0 { continue }
+    people = room_for(tweak.own, @people[district], needed)
+    cost = @plan.cost_alone(here, tweak.own)
+    if is_better(people, cost, best) { best = Step { own: tweak.own, offset: none, people, cost } }
   }
 
   best
@@ -411,6 +414,6 @@ fn Step.shifts(self, district: Int) -> List<Shift> {
 }
 
 fn shifts_of(change: Change, district: Int, people: i16) -> List<Shift> {
-  change.gains.map(kind => Shift { group: moves.group_of(district, kind), people })
-    + change.losses.map(kind => Shift { group: moves.group_of(district, kind), people: -people })
+  change.gains.map(kind => Shift { group: tweaks.group_of(district, kind), people })
+    + change.losses.map(kind => Shift { group: tweaks.group_of(district, kind), people: -people })
 }

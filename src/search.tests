@@ -6,17 +6,19 @@ import ./suppression
 // Returns the categories that are visible in the wanted rows.
 fn shown_in(rows: [Row], is_wanted: fn(Set<Int>) -> Bool) -> Categories {
   cells = rows.filter(row => is_wanted(row.districts)).flat_map(row => copy row.cells)
-  moves.set_of(cells.filter(cell => cell.count is not none).map(cell => cell.category))
+  tweaks.set_of(cells.filter(cell => cell.count is not none).map(cell => cell.category))
 }
 
-fn Neighbor.allows_a_move(self) -> Bool {
-  moves.moves_into.any(choices => choices.any(move => {
-    (move.own.changed & @shown_here) == 0
-      and move.offsets.any(offset => (offset.change.changed & @shown_there) == 0)
+fn Neighbor.allows_a_tweak(self) -> Bool {
+  tweaks.tweaks_into.any(choices => choices.any(tweak => {
+    (tweak.own.changed & @shown_here) == 0
+      and tweak.offsets.any(offset => (offset.change.changed & @shown_there) == 0)
   }))
 }
 
-test "a neighbor has what the earlier rows show, and is only left out if no move fits" (seed: u64) {
+test "a neighbor has what the earlier rows show, and is only left out if no tweak fits" (
+  seed: u64,
+) {
   var rng = random.new(seed), rows = List<Row>()
   truth = random_census(edit rng, 3)
   for _ in 0..rng.below(5) {
@@ -42,7 +44,7 @@ test "a neighbor has what the earlier rows show, and is only left out if no move
   search = Search(truth, rows, Layout { districts: [1, 2], by: [:sex], threshold: 5 }, 0)
   match search.as_neighbor(2, search.rows_with(1)) {
     some(neighbor) => expect neighbor == plain
-    none => expect not plain.allows_a_move()
+    none => expect not plain.allows_a_tweak()
   }
 }
 

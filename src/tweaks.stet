@@ -1,5 +1,5 @@
-// The moves that an alternative is built from. Each adds one person to a chosen group, and may make
-// up for that in the same district, in a second one, or in both, so that fewer figures change.
+// The tweaks that an alternative is built from. Each adds one person to a chosen group, and may
+// make up for that in the same district, in a second one, or in both, so that fewer figures change.
 import ./census { AgeGroup, Group, Sex }
 import ./layout { Category }
 
@@ -58,7 +58,7 @@ pub fn changed_by(gains: [Int; kinds]) -> Categories {
   changed
 }
 
-// What a move does to one district. No kind is in it twice.
+// What a tweak does to one district. No kind is in it twice.
 pub data Change { gains: List<Kind>, losses: List<Kind>, changed: Categories }
 
 fn Change.new(take gains: List<Kind>, take losses: List<Kind>) -> Change {
@@ -77,39 +77,39 @@ fn changed_by_one_each(gains: [Kind], losses: [Kind]) -> Categories {
 pub data Offset { change: Change, together: Categories }
 
 // The own change can be made alone, or with any one of the offsets.
-pub data Move { own: Change, offsets: List<Offset> }
+pub data Tweak { own: Change, offsets: List<Offset> }
 
-fn Move.new(take own: Change, changes: [Change]) -> Move {
+fn Tweak.new(take own: Change, changes: [Change]) -> Tweak {
   offsets = changes.map(change => Offset {
     change,
     together: changed_by_one_each(own.gains[..] + change.gains, own.losses[..] + change.losses),
   })
 
-  Move { own, offsets }
+  Tweak { own, offsets }
 }
 
-// For each kind, the moves that add a person to it.
-pub const moves_into: List<List<Move>> = all_kinds().map(list_moves_into)
+// For each kind, the tweaks that add a person to it.
+pub const tweaks_into: List<List<Tweak>> = all_kinds().map(list_tweaks_into)
 
 // Those of them that change no district's population, and then the others, of all kinds together.
-pub const exchanges_into: List<List<Move>> =
-  moves_into.map(all => all.filter(move => not move.own.losses.is_empty()))
+pub const exchanges_into: List<List<Tweak>> =
+  tweaks_into.map(all => all.filter(tweak => not tweak.own.losses.is_empty()))
 
-pub const arrivals: List<Move> =
-  moves_into.flat_map(all => all.filter(move => move.own.losses.is_empty()))
+pub const arrivals: List<Tweak> =
+  tweaks_into.flat_map(all => all.filter(tweak => tweak.own.losses.is_empty()))
 
-// One move takes nobody from anywhere, so it never runs out of people.
+// One tweak takes nobody from anywhere, so it never runs out of people.
 pub proof fn someone_can_arrive(target: Kind) {
-  claim any move in moves_into[target] { move.own.losses.is_empty() }
+  claim any tweak in tweaks_into[target] { tweak.own.losses.is_empty() }
 }
 
-fn list_moves_into(target: Kind) -> List<Move> {
+fn list_tweaks_into(target: Kind) -> List<Tweak> {
   // The second district may have nobody of the target's kind. In a table that's only by age group
   // or only by sex, one of these does as well.
   stand_ins = [target, other_sex(target)] + other_ages(target)
 
   // Someone of another kind becomes the target's, and someone elsewhere changes back.
-  var moves = List<Move>()
+  var tweaks = List<Tweak>()
   for source in all_kinds().filter(kind => kind != target) {
     var changes = List<Change>()
     for loss in stand_ins {
@@ -118,16 +118,16 @@ fn list_moves_into(target: Kind) -> List<Move> {
       }
     }
 
-    moves.push(Move(Change([target], [source]), changes))
+    tweaks.push(Tweak(Change([target], [source]), changes))
   }
 
   // A woman and a man swap ages, which changes no total by age group or by sex.
   for age in other_ages(target) {
     (gains, losses) = ([target, other_sex(age)], [other_sex(target), age])
-    moves.push(Move(Change(copy gains, copy losses), [Change(copy losses, copy gains)]))
+    tweaks.push(Tweak(Change(copy gains, copy losses), [Change(copy losses, copy gains)]))
   }
 
   // Someone arrives, from nowhere or from the second district.
-  moves.push(Move(Change([target], []), stand_ins.map(loss => Change([], [loss]))))
-  moves
+  tweaks.push(Tweak(Change([target], []), stand_ins.map(loss => Change([], [loss]))))
+  tweaks
 }

@@ -4,19 +4,21 @@ test "a kind stands for an age group and a sex" (group: Group) {
 
 test "each category has its own bit" { expect Set.of(all_categories.map(bit_of)).size == 30 }
 
-test "a move adds one person to its target, and names no kind twice" {
-  for target, moves in moves_into {
-    for move in moves {
-      expect move.own.gains.has(target)
-      for change in [move.own] + move.offsets.map(offset => offset.change) {
+test "a tweak adds one person to its target, and names no kind twice" {
+  for target, tweaks in tweaks_into {
+    for tweak in tweaks {
+      expect tweak.own.gains.has(target)
+      for change in [tweak.own] + tweak.offsets.map(offset => offset.change) {
         expect Set.of(change.gains + change.losses).size == change.gains.size + change.losses.size
       }
     }
   }
 }
 
-test "each move can be offset so that no total over both districts changes" {
-  for move in moves_into[each(0..kinds)] { expect move.offsets.any(offset => offset.together == 0) }
+test "each tweak can be offset so that no total over both districts changes" {
+  for tweak in tweaks_into[each(0..kinds)] {
+    expect tweak.offsets.any(offset => offset.together == 0)
+  }
 }
 
 test "a girl in place of a boy changes their two cells and the two totals by sex" {
