@@ -37,6 +37,14 @@ fn Spared.new(region: Region, plan: Plan, is_safeguarded: Bool) -> Spared {
   Spared { in_table: districts.filter(id => plan.has(id)), districts, is_safeguarded }
 }
 
+// A group that's `shortfall` people below its threshold. `last` is its alternative from the earlier
+// tables, which is empty if it has none.
+data SmallGroup { group: census.Group, threshold: Int, shortfall: Int, last: [Shift] }
+
+fn SmallGroup.shortfall_after(self, shifts: [Shift]) -> Int {
+  @shortfall - added_to(@group, shifts)
+}
+
 type Search {
   index: RowIndex,                 // of the earlier rows
   shown: List<Categories>,         // in each earlier row
@@ -45,6 +53,8 @@ type Search {
   in_any_table: List<Int>,         // sorted
   regions: List<Spared>,
   region_of: Map<Int, Size>,  // a district's position in `regions`
+  has_safeguards: Bool,
+  is_by_district: Bool,
   plan: Plan,
   far_tries_left: Int,
 }
@@ -91,24 +101,10 @@ pub fn find_alternatives(
 
     var circle = Circle {}
     for group in census.groups_in(district) {
-      if truth.count(group) >= threshold { continue }
-      last = known.get(group) else []
-      needed = threshold - truth.count(group)
-      if added_to(group, last) >= needed and search.plan.already_hides(last) {
-        found[group] = last
-        continue
-      }
-
-      // Safeguards leave fewer districts to pair with, which shouldn't cost one its population. But
-      // they mustn't get a table refused, so a group that's in doubt has every tweak from the
-      // start.
-      is_sure = held_to == 0 or added_to(group, last) >= needed
-      spares_population = is_sure and table.by.has(:district) and not safeguarded.is_empty()
-
-      kind = tweaks.kind_of(group)
-      proof tweaks.someone_can_arrive(kind)  // So the second try can't fail in a new district.
-      found[group] = try (search.raise_afresh(group, threshold, spares_population, edit circle)
-        else search.raise(group, tweaks.tweaks_into[kind], needed, edit circle, last))
+      shortfall = threshold - truth.count(group)
+      if shortfall <= 0 { continue }
+      small = SmallGroup { group, threshold, shortfall, last: known.get(group) else [] }
+      found[group] = try search.alternative_for(small, edit circle)
     }
   }
 
@@ -146,10 +142,7 @@ fn Search.new(
     )
   )
 
-  // A safeguarded region may be listed twice, and then its second place is the one that's used.
-  in_rows = if table.by.has(:region) { table.regions[..] } else { [] }
-  regions = in_rows.map(region => Spared(region, plan, false))
-    + safeguarded.map(region => Spared(region, plan, true))
+  regions = regions_to_spare(table, safeguarded, plan)
   var region_of = Map<Int, Size>()
   for at, region in regions {
     for id in region.districts { region_of[id] = at }
@@ -163,10 +156,22 @@ fn Search.new(
     in_any_table,
     regions,
     region_of,
+    has_safeguards: not safeguarded.is_empty(),
+    is_by_district: table.by.has(:district),
     plan,
     far_tries_left: far_tries,
   }
 }
+
+// The safeguarded regions, and any others that have a row in the table.
+fn regions_to_spare(table: Layout, safeguarded: [Region], plan: Plan) -> List<Spared> {
+  ids = Set.of(safeguarded.map(region => region.id))
+  others = table.regions.filter(region => table.by.has(:region) and not ids.has(region.id))
+  safeguarded.map(region => Spared(region, plan, is_safeguarded: true))
+    + others.map(region => Spared(region, plan, is_safeguarded: false))
+}
+
+// ## Finding a second district
 
 fn around(district: Int, reach: Int, ids: [Int]) -> [Int] {
   at = ids.partition_point(id => id < district)
@@ -233,52 +238,108 @@ fn Search.shown_of(self, district: Int) -> Categories {
   shown
 }
 
-// Looks for a new alternative. Populations are always spared in a safeguarded region.
-fn Search.raise_afresh(
-  edit self,
-  group: census.Group,
-  threshold: Int,
-  spares_population: Bool,
-  edit circle: Circle,
-) -> List<Shift>? {
-  (kind, people) = (tweaks.kind_of(group), @people[group.district])
-  (needed, population_needed) = (threshold - people[kind], threshold - people.sum())
-  if not (@is_safeguarded(group.district) or (spares_population and population_needed <= 0)) {
-    return @raise(group, tweaks.tweaks_into[kind], needed, edit circle, [])
+// ## One group's alternative
+
+// Keeps the last one if that hides nothing more. Otherwise it looks for a new one, and failing that
+// adds to the last.
+fn Search.alternative_for(edit self, small: SmallGroup, edit circle: Circle) -> List<Shift>? {
+  claim if added_to(small.group, small.last) >= small.shortfall
+      or not @index.has(small.group.district) {
+    result is not none
   }
 
-  // A tiny district first takes people of any kind, so that one other can usually give them all.
-  arrived = try @raise(group, tweaks.arrivals, population_needed, edit circle, [])
-  @raise(group, tweaks.exchanges_into[kind], needed, edit circle, arrived)
+  if small.shortfall_after(small.last) <= 0 and @plan.already_hides(small.last) {
+    return small.last
+  }
+
+  kind = tweaks.kind_of(small.group)
+  proof tweaks.someone_can_arrive(kind)  // So the second try can't fail in a new district.
+  @raise_afresh(small, edit circle)
+    else @raise(small, small.last, tweaks.tweaks_into[kind], edit circle)
 }
+
+fn Search.raise_afresh(edit self, small: SmallGroup, edit circle: Circle) -> List<Shift>? {
+  kind = tweaks.kind_of(small.group)
+  choices = if @spares_population(small) {
+    tweaks.exchanges_into[kind][..]
+  } else {
+    tweaks.tweaks_into[kind][..]
+  }
+
+  start = try @raise_population(small, edit circle)
+  @raise(small, start, choices, edit circle)
+}
+
+// Whether the group first tries to do with exchanges, which leave its district's population to be
+// shown. In a safeguarded region it always does. Safeguards also leave the other districts fewer to
+// pair with, which shouldn't cost one a population that the table could show. But they mustn't get
+// a table refused, so a group that has no fallback has every tweak from the start.
+fn Search.spares_population(self, small: SmallGroup) -> Bool {
+  if @is_safeguarded(small.group.district) { return true }
+  @has_safeguards and @is_by_district and @population_shortfall(small) <= 0 and @has_fallback(small)
+}
+
+// The second try of `alternative_for` is sure to succeed.
+fn Search.has_fallback(self, small: SmallGroup) -> Bool {
+  small.shortfall_after(small.last) <= 0 or not @index.has(small.group.district)
+}
+
+// How far the group's whole district is below the threshold.
+fn Search.population_shortfall(self, small: SmallGroup) -> Int {
+  small.threshold - @people[small.group.district].sum()
+}
+
+// Exchanges can't raise a group if its whole district is too small. So in a safeguarded region,
+// such a district first takes people of any kind, and one other can usually give them all. Any
+// other district starts with no shifts.
+fn Search.raise_population(edit self, small: SmallGroup, edit circle: Circle) -> List<Shift>? {
+  (district, shortfall) = (small.group.district, @population_shortfall(small))
+  if shortfall <= 0 or not @is_safeguarded(district) { return [] }
+  @add_steps(district, [], tweaks.arrivals, shortfall, edit circle)
+}
+
+// Adds to the alternative `start` until the group reaches its threshold.
+fn Search.raise(
+  edit self,
+  small: SmallGroup,
+  start: [Shift],
+  choices: [Tweak],
+  edit circle: Circle,
+) -> List<Shift>? {
+  claim if added_to(small.group, start) >= small.shortfall
+      or (not @index.has(small.group.district) and has_arrival(choices)) {
+    result is not none
+  }
+
+  @add_steps(small.group.district, start, choices, small.shortfall_after(start), edit circle)
+}
+
+// ## Steps
 
 spec fn has_arrival(choices: [Tweak]) -> Bool {
   any tweak in choices { tweak.own.losses.is_empty() }
 }
 
-// Adds steps to the alternative `start` until they, and what it adds to the group, come to
-// `shortfall` people. Plans to hide what they change. Returns none if it runs out of steps.
-fn Search.raise(
+// Returns `start` with steps in this district for so many more people, or none if it runs out of
+// steps. Either way, it plans to hide what they change.
+fn Search.add_steps(
   edit self,
-  group: census.Group,
-  choices: [Tweak],
-  shortfall: Int,
-  edit circle: Circle,
+  district: Int,
   start: [Shift],
+  choices: [Tweak],
+  people: Int,
+  edit circle: Circle,
 ) -> List<Shift>? {
-  claim if added_to(group, start) >= shortfall
-      or (not @index.has(group.district) and has_arrival(choices)) {
-    result is not none
-  }
+  claim if people <= 0 or (not @index.has(district) and has_arrival(choices)) { result is not none }
 
   var shifts = copy start
   @apply(start, 1)
   @plan.hide(start)
 
-  var needed = shortfall - added_to(group, start)
+  var needed = people
   while needed > 0 {
-    step = @next_step(group.district, choices, needed, edit circle) else break
-    added = step.shifts(group.district)
+    step = @next_step(district, choices, needed, edit circle) else break
+    added = step.shifts(district)
     @apply(added, 1)
     @plan.hide(added)
     shifts.extend(added)
