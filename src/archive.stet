@@ -139,6 +139,10 @@ pub fn save(
   safe: SafeTable,
 ) -> Int? {
   id = history.last_id + 1
+
+  // `knows_regions` and `knows_pins` are about the build, and not the table. Earlier builds leave
+  // them false, and once there's a region the database refuses their tables, which could break a
+  // promise or make one without its pin.
   added = tx.execute_and_count("""
     insert into {analyst.publications()}
       (id, district_ids, dimensions, threshold, analyst_id, covered_ids, knows_regions, knows_pins)

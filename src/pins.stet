@@ -17,6 +17,19 @@ spec fn is_due(earlier: [Row], region: Region) -> Bool {
   }
 }
 
+// Returns the table's closed regions that no earlier table has had any district of. It pins them
+// all, and safeguards.stet makes promises for some.
+pub fn new_closed_regions(earlier: [Row], table: Layout) -> List<Region> {
+  claim every region: Region {
+    result.has(region) == (table.regions.has(region) and is_due(earlier, region))
+  }
+
+  index = safety.rows_by_district(earlier)
+  table.regions.filter(region => {
+    region.is_closed and not region.district_ids.any(id => index.has(id))
+  })
+}
+
 // Returns the pins that last once this table is published, of those `made` so far and its own.
 pub fn in_force(earlier: [Row], made: [Pin], table: Layout) -> List<Pin> {
   claim every pin: Pin {
@@ -27,11 +40,7 @@ pub fn in_force(earlier: [Row], made: [Pin], table: Layout) -> List<Pin> {
         }))
   }
 
-  index = safety.rows_by_district(earlier)
-  new = table.regions.filter(region => {
-    region.is_closed and not region.district_ids.any(id => index.has(id))
-  })
-
+  new = new_closed_regions(earlier, table)
   made.filter(pin => table.threshold <= pin.threshold)
     + new.map(region => Pin { region_id: region.id, threshold: table.threshold })
 }

@@ -37,13 +37,8 @@ pub fn in_force(truth: Census, earlier: [Row], made: [Promise], table: Layout) -
         or (is_due(truth, earlier, table, promise.region) and promise.threshold == table.threshold))
   }
 
-  index = safety.rows_by_district(earlier)
-  new = table.regions.filter(region => {
-    region.is_closed
-      and not region.district_ids.any(id => index.has(id))
-      and has_enough_people(truth, region, table.threshold)
-  })
-
+  new = pins.new_closed_regions(earlier, table)
+    .filter(region => has_enough_people(truth, region, table.threshold))
   made.filter(promise => table.threshold <= promise.threshold)
     + new.map(region => Promise { region, threshold: table.threshold })
 }

@@ -289,7 +289,8 @@ test "unless the threshold is lowered, a table that's refused would be without p
       (some_districts.first_items(1 + 2 * turn), random_part(edit rng, copy plain_dimensions))
     if archive.publish(districts, by, threshold).is_empty() {
       table = Layout { districts: districts.sorted(), by, threshold }
-      expect suppression.protect(archive.truth, archive.rows, archive.known, table) is none
+      expect suppression.protect(archive.truth, archive.rows, archive.known, table, made: [])
+        is none
     }
   }
 }

@@ -81,8 +81,8 @@ pub fn find_alternatives(
   earlier: [Row],
   known: Alternatives,
   table: Layout,
+  safeguarded: [Region],
   far_tries: Int = max_far_tries,
-  safeguarded: [Region] = [],
 ) -> Alternatives? {
   claim if result is some(found) {
     every group, _ in found { is_small(truth, earlier, table, group) }
@@ -93,7 +93,7 @@ pub fn find_alternatives(
     result is not none
   }
 
-  var search = Search(truth, earlier, table, far_tries, safeguarded), found = Alternatives()
+  var search = Search(truth, earlier, table, safeguarded, far_tries), found = Alternatives()
   (index, in_table) = (safety.rows_by_district(earlier), Set.of(table.districts))
   for district in copy search.in_any_table {
     held_to = safety.highest_threshold(earlier, index, district)
@@ -115,8 +115,8 @@ fn Search.new(
   truth: Census,
   earlier: [Row],
   table: Layout,
+  safeguarded: [Region],
   far_tries: Int,
-  safeguarded: [Region] = [],
 ) -> Search {
   claim every district: Int {
     if result.index.has(district) {

@@ -41,7 +41,13 @@ test "a neighbor has what the earlier rows show, and is only left out if no twea
     shown_together: shown_in(rows, ids => ids.has(1) and ids.has(2)),
   }
 
-  search = Search(truth, rows, Layout { districts: [1, 2], by: [:sex], threshold: 5 }, 0)
+  search = Search(
+    truth,
+    rows,
+    Layout { districts: [1, 2], by: [:sex], threshold: 5 },
+    safeguarded: [],
+    far_tries: 0,
+  )
   match search.as_neighbor(2, search.rows_with(1)) {
     some(neighbor) => expect neighbor == plain
     none => expect not plain.allows_a_tweak()
@@ -51,16 +57,14 @@ test "a neighbor has what the earlier rows show, and is only left out if no twea
 test "a distant district is used to spare the total, until the far tries run out" {
   tens = List.filled(9, Size(10))
   truth = census_of([([Size(2)], [Size(20)])] + List.filled(39, (tens, tens)))
-  first = suppression.protect(truth, [], Map(), Layout {
-    districts: [1, 2, 40],
-    by: [:sex],
-    threshold: 5,
-  }) else panic("a first table is never refused")
+  first_table = Layout { districts: [1, 2, 40], by: [:sex], threshold: 5 }
+  first = suppression.protect(truth, [], Map(), first_table, made: [])
+    else panic("a first table is never refused")
 
   // The two girls were paired with district 2, which this table leaves out.
   table = Layout { districts: [1] + List.filled_by(38, at => at + 3), by: [:sex], threshold: 5 }
   (far_tries, partner) = each((max_far_tries, 40), (0, 2))
-  found = find_alternatives(truth, first.rows, first.alternatives, table, far_tries)
+  found = find_alternatives(truth, first.rows, first.alternatives, table, [], far_tries)
     else panic("the threshold is the same")
 
   shifts = found[Group { district: 1, age: :from_0_to_9, sex: :female }]
@@ -88,7 +92,8 @@ test "a district of the same region is used to spare its row, however far off it
     ]),
   }
 
-  found = find_alternatives(truth, [], Map(), table) else panic("a first table is never refused")
+  found = find_alternatives(truth, [], Map(), table, safeguarded: [])
+    else panic("a first table is never refused")
   shifts = found[Group { district: 1, age: :from_0_to_9, sex: :female }]
   expect Set.of(shifts.map(shift => shift.group.district)) == Set.of([1, 99])
 }

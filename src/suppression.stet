@@ -24,7 +24,7 @@ pub fn protect(
   earlier: [Row],
   known: Alternatives,
   table: Layout,
-  made: [Promise] = [],
+  made: [Promise],
 ) -> SafeTable? {
   claim if result is some(safe) {
     rows = earlier + [safe.cover] + safe.rows
@@ -109,8 +109,7 @@ pub fn protect(
   }
 
   safeguarded = promises.map(promise => copy promise.region)
-  alternatives =
-    try search.find_alternatives(truth, covered, fallbacks, table, safeguarded: safeguarded)
+  alternatives = try search.find_alternatives(truth, covered, fallbacks, table, safeguarded)
 
   // The search's own plan may hide more, for steps that it gave up or that cancel out.
   rows = rows_to_publish(truth, table, alternatives)

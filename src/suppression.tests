@@ -12,7 +12,8 @@ fn Archive.publish(
   by: List<Dimension>,
   threshold: Threshold = 5,
 ) -> List<Text> {
-  safe = protect(@truth, @rows, @known, Layout { districts, by, threshold }) else return []
+  safe =
+    protect(@truth, @rows, @known, Layout { districts, by, threshold }, made: []) else return []
   @rows.push(safe.cover)
   @rows.extend(safe.rows)
   @known = safe.alternatives
