@@ -1,18 +1,12 @@
 import keys
 import tasks
 import server/scenarios
-import server/test_db
 import ./scenes {
-  add_district, add_homes, close_district, office, post_homes, refusal, start_count, test_keys,
-  with_server,
+  add_district, add_homes, close_district, office, post_homes, refusal, start_count, stored_tallies,
+  test_keys, with_server,
 }
 
 with scenarios, Keys, keys.KeyChecks = test_keys()
-
-fn stored_tallies() -> List<Text> {
-  test_db.rows("select age_group || ' ' || sex || ' ' || people from tally order by 1")
-    .filter_map(columns => columns[0])
-}
 
 test "closing counts each household once, by its latest return, unless it's struck off" {
   with_server(() => {
@@ -24,7 +18,8 @@ test "closing counts each household once, by its latest return, unless it's stru
     _ = office().post("/addresses/{team.homes[2]}/strike-off", "")
 
     expect office().post("/districts/{team.district}/close", "").status() == 204
-    expect stored_tallies() == ["from_0_to_9 male 2", "from_10_to_19 male 1", "from_80 female 2"]
+    expect stored_tallies()
+      == ["1 from_0_to_9 male 2", "1 from_10_to_19 male 1", "1 from_80 female 2"]
   })
 }
 
@@ -82,7 +77,7 @@ test "a return that races with the closing is either counted or refused" {
       close_district(team.district).status()
     })
 
-    expect (statuses == [201, 204] and stored_tallies() == ["from_30_to_39 male 1"])
+    expect (statuses == [201, 204] and stored_tallies() == ["1 from_30_to_39 male 1"])
       or (statuses == [409, 204] and stored_tallies().is_empty())
   })
 }

@@ -8,7 +8,10 @@ import server/scenarios { Reply, wait }
 import server/test_db
 import ./census
 import ./ledger { Form, Ledger, Step, district_count, enumerator_count }
-import ./scenes { Worker, add_district, hire, office, post_homes, refusal, test_keys, with_server }
+import ./scenes {
+  Worker, add_district, hire, listed, office, post_homes, refusal, stored_tallies, test_keys,
+  with_server,
+}
 
 with scenarios, Keys, keys.KeyChecks = test_keys()
 
@@ -66,14 +69,6 @@ fn Cast.play(edit self, edit model: Ledger, step: Step) {
   if model.entries.size > @homes.size { @homes.push(reply.int_at("ids.0")) }
 }
 
-// Each item of a list, as these of its fields.
-fn listed(path: Str, fields: [Str]) -> List<Text> {
-  reply = office().get(path)
-  List.filled_by(reply.int_at("items.size"), at => {
-    fields.map(field => reply.json_at("items.{at}.{field}")).join(" ")
-  })
-}
-
 fn Cast.check_progress(self, model: Ledger) {
   expect listed("/addresses", ["district_id", "enumerator_id", "status"])
     == model.entries.map(entry => {
@@ -119,12 +114,6 @@ fn Cast.check_homes(self, model: Ledger) {
       expect reply.int_at("revision") == entry.returns.size
     }
   }
-}
-
-fn stored_tallies() -> List<Text> {
-  test_db.rows("select concat_ws(' ', district_id, age_group, sex, people) from tally")
-    .filter_map(columns => columns[0])
-    .sorted()
 }
 
 // What `stored_tallies` should be once every district is closed.

@@ -1,7 +1,6 @@
 import keys
 import sql
 import server/scenarios
-import server/test_db
 import ./scenes {
   ask_for, boundaries, ask_to_move, make_north_and_south, make_region, set_threshold, test_keys,
   the_four, with_districts,
@@ -11,8 +10,7 @@ with scenarios, Keys, keys.KeyChecks = test_keys()
 
 // Each is a region and a threshold, as in "1 at 5".
 fn stored_pins() -> List<Text> {
-  test_db.rows("select region_id || ' at ' || threshold from pin order by region_id")
-    .filter_map(columns => columns[0])
+  scenes.stored("select region_id || ' at ' || threshold from pin order by region_id")
 }
 
 test "a table pins a closed region, whatever its counts, until there's one at a higher threshold" {

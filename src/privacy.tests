@@ -1,26 +1,16 @@
 // Plays each scene twice, with different people at Ann's home. Everyone else then calls every
 // route, including any that's added later, and has to be sent the same bytes both times.
-import json
 import keys
-import server/scenarios { Reply, TestClient, anonymous }
+import server/scenarios { TestClient, anonymous }
 import server/two_worlds
-import ./census { Sex }
 import ./scenes {
-  Worker, close_district, hire, office, set_threshold, start_count, test_keys, with_server,
+  Person, Worker, close_district, hire, office, set_threshold, start_count, test_keys, with_server,
 }
 
 with scenarios, Keys, keys.KeyChecks = test_keys()
 
-data Person is json.Json { name: Text, age: Int, sex: Sex }
-data Household is json.Json { headcount: Int, occupants: List<Person>, replaces: Int? }
-
 const ida = Person { name: "Ida", age: 34, sex: :female }
 const tom = Person { name: "Tom", age: 85, sex: :male }
-
-fn send(sender: Worker, home: Int, people: [Person], replaces: Int? = none) -> Reply {
-  household = Household { headcount: people.size, occupants: copy people, replaces }
-  sender.client.post("/addresses/{home}/return", json.encode(household))
-}
 
 fn outsiders(team: scenes.Team, ada: Worker) -> List<TestClient> {
   [team.bob.client, team.sue.client, ada.client, office(), anonymous()]
@@ -43,24 +33,24 @@ fn compare_households(is_closed: Bool) {
     // Bob once had the home, and now has the one next door.
     _ = team.assign(team.bob, [home, next_door])
     _ = team.assign(team.ann, [home])
-    _ = send(team.bob, next_door, [ida])
+    _ = team.bob.send_return(next_door, [ida])
     _ = worlds.secretly_either(
       owner: team.ann.client,
       outsiders: outsiders(team, ada),
       () => {
-        _ = send(team.ann, duplicate, [tom])
-        send(team.ann, home, [ida, tom])
+        _ = team.ann.send_return(duplicate, [tom])
+        team.ann.send_return(home, [ida, tom])
       },
       () => {
-        _ = send(team.ann, duplicate, [ida, ida])
-        send(team.ann, home, [])
+        _ = team.ann.send_return(duplicate, [ida, ida])
+        team.ann.send_return(home, [])
       },
     )
 
     // These guess the household, which no made-up request would do.
-    _ = send(team.bob, home, [ida, tom])
-    _ = send(team.bob, home, [ida, tom], replaces: 1)
-    _ = send(team.bob, next_door, [ida, tom], replaces: 1)
+    _ = team.bob.send_return(home, [ida, tom])
+    _ = team.bob.send_return(home, [ida, tom], replaces: 1)
+    _ = team.bob.send_return(next_door, [ida, tom], replaces: 1)
     visit_and_strike_off(outsiders(team, ada), duplicate)
     if is_closed { expect close_district(team.district).status() == 204 }
     worlds.also_get(["/addresses?status=returned", "/outstanding?district_id={team.district}"])
@@ -86,12 +76,12 @@ test "a table tells nothing of names, exact ages, or which home has whom" {
       owner: team.ann.client,
       outsiders: outsiders(team, ada),
       () => {
-        _ = send(team.ann, team.homes[0], [ida, ida, tom])
-        send(team.ann, team.homes[1], [])
+        _ = team.ann.send_return(team.homes[0], [ida, ida, tom])
+        team.ann.send_return(team.homes[1], [])
       },
       () => {
-        _ = send(team.ann, team.homes[0], [tom, eve])
-        send(team.ann, team.homes[1], [eve])
+        _ = team.ann.send_return(team.homes[0], [tom, eve])
+        team.ann.send_return(team.homes[1], [eve])
       },
     )
 

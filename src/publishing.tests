@@ -13,9 +13,9 @@ with scenarios, Keys, keys.KeyChecks = test_keys()
 
 // Every stored row, table after table.
 fn stored_rows() -> List<Text> {
-  test_db.rows(
+  scenes.stored(
     "select array_to_string(counts, ' ', 'x') from publication_row order by publication_id, position"
-  ).filter_map(columns => columns[0])
+  )
 }
 
 test "a table needs an analyst, a threshold and closed districts" {

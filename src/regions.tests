@@ -3,7 +3,7 @@ import tasks
 import server/scenarios { kill, start }
 import server/test_db
 import ./scenes {
-  add_district, add_homes, make_region, close_district, hire, office, post_region, refusal,
+  add_district, add_homes, make_region, close_district, hire, listed, office, post_region, refusal,
   boundaries, make_north_and_south, ask_to_move, start_count, test_keys, with_server,
 }
 
@@ -60,12 +60,6 @@ test "a region is closed once all of its districts are, and regions come in page
   })
 }
 
-// Returns one field of each item in a list.
-fn listed(path: Str, field: Str) -> List<Int> {
-  reply = office().get(path)
-  List.filled_by(reply.int_at("items.size"), at => reply.int_at("items.{at}.{field}"))
-}
-
 test "districts and outstanding addresses can be listed for one region" {
   with_server(() => {
     team = start_count()
@@ -75,15 +69,15 @@ test "districts and outstanding addresses can be listed for one region" {
 
     make_region("North", [1, 3])
     make_region("South", [2, 4])
-    expect listed("/districts?region_id=1", "id") == [1, 3]
-    expect listed("/districts?region_id=2", "region_id") == [2, 2]
-    expect listed("/districts?region_id=3", "id").is_empty()
+    expect listed("/districts?region_id=1", ["id"]) == ["1", "3"]
+    expect listed("/districts?region_id=2", ["region_id"]) == ["2", "2"]
+    expect listed("/districts?region_id=3", ["id"]).is_empty()
     expect office().get("/districts").json_at("items.4")
       == `{"id":5,"name":"District 5","is_closed":false}`
 
-    expect listed("/outstanding", "district_id") == [1, 2, 3, 4, 5]
-    expect listed("/outstanding?region_id=1", "district_id") == [1, 3]
-    expect listed("/outstanding?region_id=1&district_id=2", "district_id").is_empty()
+    expect listed("/outstanding", ["district_id"]) == ["1", "2", "3", "4", "5"]
+    expect listed("/outstanding?region_id=1", ["district_id"]) == ["1", "3"]
+    expect listed("/outstanding?region_id=1&district_id=2", ["district_id"]).is_empty()
   })
 }
 
@@ -94,7 +88,8 @@ test "of regions that are made at once, only one gets a district or a name" {
       == [201, 409, 409]
     expect tasks.map_index(3, i => post_region("North", [i + 5]).status()).sorted()
       == [201, 409, 409]
-    expect listed("/regions", "district_ids.size") == [2, 1]
+    made = json.decode<List<Region>>(office().get("/regions").json_at("items"))
+    expect made.map(region => region.district_ids.size) == [2, 1]
   })
 }
 
@@ -151,7 +146,7 @@ fn move_two_and_restart() {
     }
 
     expect boundaries() == "[1,5] [2,3,4]"
-    expect listed("/districts", "region_id") == [1, 2, 2, 2, 1]
+    expect listed("/districts", ["region_id"]) == ["1", "2", "2", "2", "1"]
   }
 }
 
@@ -202,9 +197,9 @@ test "outstanding homes follow their district, and its fieldwork is left as it w
     expect team.assign(ann, homes).status() == 204 and ann.visit(homes[2]).status() == 201
 
     expect ask_to_move(3, to: 2) == "204"
-    expect listed("/outstanding?region_id=1", "district_id") == [1]
-    expect listed("/outstanding?region_id=2", "district_id") == [2, 3, 4]
-    expect listed("/outstanding?region_id=2", "outstanding") == [1, 1, 1]
+    expect listed("/outstanding?region_id=1", ["district_id"]) == ["1"]
+    expect listed("/outstanding?region_id=2", ["district_id"]) == ["2", "3", "4"]
+    expect listed("/outstanding?region_id=2", ["outstanding"]) == ["1", "1", "1"]
     expect ann.submit(homes[2], [(30, :male)]).status() == 201
 
     before = stored_fieldwork()

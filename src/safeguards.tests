@@ -5,63 +5,9 @@ import server/scenarios
 import ./attacker { find_fault, find_new_leak }
 import ./examples { census_of, drawn, plain_dimensions, random_part, regions_of }
 import ./layout { Dimension }
-import ./pins { Pin }
+import ./memory { Archive }
 import ./scenes
 import ./suppression
-
-data Archive {
-  truth: Census,
-  regions: List<Region>,
-  rows: List<Row> = [],
-  known: Alternatives = Map(),
-  promises: List<Promise> = [],
-  pins: List<Pin> = [],
-}
-
-fn Archive.layout(self, districts: [Int], by: List<Dimension>, threshold: Threshold) -> Layout {
-  Layout {
-    districts: districts.sorted(),
-    by,
-    threshold,
-    regions: census.regions_with(districts, @regions),
-  }
-}
-
-// Returns the table's rows, or nothing if it's refused.
-fn Archive.publish(
-  edit self,
-  districts: [Int],
-  by: List<Dimension>,
-  threshold: Threshold = 5,
-) -> List<Row> {
-  table = @layout(districts, by, threshold)
-  safe = suppression.protect(@truth, @rows, @known, table, @promises) else return []
-  @pins = pins.in_force(@rows, @pins, table)
-  @rows.push(safe.cover)
-  @rows.extend(safe.rows)
-  @known = safe.alternatives
-  @promises = safe.promises
-  safe.rows
-}
-
-// Returns the code that the move is refused with, or none once it's made.
-fn Archive.move(edit self, district: Int, to: Int) -> Text? {
-  left = @regions.filter(region => region.district_ids.has(district))
-  if left.any(region => region.id == to) { return none }
-  if left.any(region => region.district_ids.size == 1) { return "last_district" }
-  if @pins.any(pin => pin.region_id == to or left.any(region => region.id == pin.region_id)) {
-    return "region_pinned"
-  }
-
-  for edit region in @regions {
-    region.district_ids.retain(id => id != district)
-    if region.id == to {
-      region.district_ids = (region.district_ids + [district]).sorted()
-    }
-  }
-
-  none
-}
 
 // Each district has so many girls under 10, and 20 people in every other group.
 fn with_girls(girls: [Size]) -> Census {
@@ -155,17 +101,17 @@ fn random_archive(edit rng: random.Rng, district_count: Size) -> Archive {
   Archive { truth: rural_census(edit rng, district_count), regions }
 }
 
-fn Archive.random_request(
-  self,
+fn random_request(
   edit rng: random.Rng,
+  regions: [Region],
   district_count: Size,
 ) -> (List<Int>, List<Dimension>) {
   by = random_part(edit rng, copy plain_dimensions)
-  if @regions.is_empty() or rng.below(2) == 0 {
+  if regions.is_empty() or rng.below(2) == 0 {
     return (random_part(edit rng, List.filled_by(district_count, at => at + 1)), by)
   }
 
-  districts = random_part(edit rng, copy @regions).flat_map(region => copy region.district_ids)
+  districts = random_part(edit rng, copy regions).flat_map(region => copy region.district_ids)
   (districts, if rng.below(2) == 0 { by + [Dimension.region] } else { by })
 }
 
@@ -208,7 +154,7 @@ test "no run of tables hides a promised figure, or gives a small count away" (
   for _ in 0..7 {
     if not is_threshold_fixed and rng.below(2) == 0 { threshold = 1 + rng.below(8) }
     lowest = min(lowest, threshold)
-    (districts, by) = archive.random_request(edit rng, 5)
+    (districts, by) = random_request(edit rng, archive.regions, 5)
     rows = archive.publish(districts, by, threshold)
     if rows.is_empty() {
       expect threshold > lowest
@@ -245,7 +191,7 @@ test "no run of moves and tables hides a promised figure, or gives a small count
     (districts, by) = if turn < 4 and rng.below(4) > 0 {
       (List.filled(1, 1 + rng.below(6)), random_part(edit rng, copy plain_dimensions))
     } else {
-      archive.random_request(edit rng, 6)
+      random_request(edit rng, archive.regions, 6)
     }
 
     rows = archive.publish(districts, by, threshold)
@@ -270,7 +216,7 @@ test "with regions too, no table gives away a count below its threshold" (seed: 
   var archive = random_archive(edit rng, 3)
   for _ in 0..5 {
     earlier = copy archive.rows
-    (districts, by) = archive.random_request(edit rng, 3)
+    (districts, by) = random_request(edit rng, archive.regions, 3)
     rows = archive.publish(districts, by, 1 + 3 * rng.below(3))
     expect rows.is_empty() or find_new_leak(archive.truth, 3, earlier, rows) is none
   }
@@ -284,7 +230,7 @@ test "unless the threshold is lowered, a table that's refused would be without p
   var archive = random_archive(edit rng, 6)
   for turn in 0..5 {
     threshold += rng.below(3)
-    (some_districts, _) = archive.random_request(edit rng, 6)
+    (some_districts, _) = random_request(edit rng, archive.regions, 6)
     (districts, by) =
       (some_districts.first_items(1 + 2 * turn), random_part(edit rng, copy plain_dimensions))
     if archive.publish(districts, by, threshold).is_empty() {
@@ -303,7 +249,7 @@ test "a district's population is shown, unless its safeguarded region has a tiny
     .filled_by(6, at => at + 1)
     .filter(id => census.groups_in(id).sum(group => archive.truth.count(group)) < threshold)
   for _ in 0..5 {
-    (districts, by) = archive.random_request(edit rng, 6)
+    (districts, by) = random_request(edit rng, archive.regions, 6)
     rows = archive.publish(districts, by, threshold)
     for promise in archive.promises {
       ids = Set.of(promise.region.district_ids)
@@ -346,7 +292,7 @@ test "the server publishes the same tables as a run in memory" (seed: u64)
 
       if rng.below(2) == 0 { threshold = 1 + rng.below(8) }
       scenes.set_threshold(threshold)
-      (districts, by) = archive.random_request(edit rng, 4)
+      (districts, by) = random_request(edit rng, archive.regions, 4)
       (field, ids) = if by.has(:region) {
         ("region_ids", census.regions_with(districts, archive.regions).map(region => region.id))
       } else {

@@ -87,6 +87,22 @@ pub fn refused_field(reply: Reply) -> Text? {
   if reply.status() == 400 { reply.text_at("field") } else { none }
 }
 
+// Each item of a list that the office asks for, as the JSON of these of its fields.
+pub fn listed(path: Str, fields: [Str]) -> List<Text> {
+  reply = office().get(path)
+  List.filled_by(reply.int_at("items.size"), at => {
+    fields.map(field => reply.json_at("items.{at}.{field}")).join(" ")
+  })
+}
+
+// Each row of a query that has one column.
+pub fn stored(query: Sql) -> List<Text> { test_db.rows(query).filter_map(columns => columns[0]) }
+
+// Each is a district, an age group, a sex and a count.
+pub fn stored_tallies() -> List<Text> {
+  stored("select concat_ws(' ', district_id, age_group, sex, people) from tally").sorted()
+}
+
 pub fn add_district(name: Str) -> Int {
   office().post("/districts", json.object().text("name", name).finish()).int_at("id")
 }
@@ -107,12 +123,7 @@ pub fn ask_to_move(district: Int, to: Int) -> Text {
 }
 
 // Each region's districts, as in "[1,3] [2,4]".
-pub fn boundaries() -> Text {
-  reply = office().get("/regions")
-  List
-    .filled_by(reply.int_at("items.size"), at => reply.json_at("items.{at}.district_ids"))
-    .join(" ")
-}
+pub fn boundaries() -> Text { listed("/regions", ["district_ids"]).join(" ") }
 
 pub fn post_homes(district: Int, lines: [Str]) -> Reply {
   office().post("/districts/{district}/addresses", json.object().put("addresses", lines).finish())
@@ -149,11 +160,23 @@ pub fn Worker.visit(self, home: Int) -> Reply {
   @client.post("/addresses/{home}/visits", `{"outcome":"no_answer"}`)
 }
 
-data Person is json.Json { name: Text, age: Int, sex: Sex }
+pub data Person is json.Json { name: Text, age: Int, sex: Sex }
 
 data Household is json.Json { headcount: Int, occupants: List<Person>, replaces: Int? }
 
-// Each person is an age and a sex. The headcount is right unless one is given.
+// The headcount is right unless one is given.
+pub fn Worker.send_return(
+  self,
+  home: Int,
+  occupants: List<Person>,
+  replaces: Int? = none,
+  headcount: Int? = none,
+) -> Reply {
+  household = Household { headcount: headcount else occupants.size, occupants, replaces }
+  @client.post("/addresses/{home}/return", json.encode(household))
+}
+
+// The same, where names don't matter. Each person is an age and a sex.
 pub fn Worker.submit(
   self,
   home: Int,
@@ -162,8 +185,7 @@ pub fn Worker.submit(
   headcount: Int? = none,
 ) -> Reply {
   occupants = people.map(((age, sex)) => Person { name: "Resident", age, sex })
-  household = Household { headcount: headcount else people.size, occupants, replaces }
-  @client.post("/addresses/{home}/return", json.encode(household))
+  @send_return(home, occupants, replaces, headcount)
 }
 
 pub fn close_district(id: Int) -> Reply {

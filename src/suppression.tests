@@ -2,34 +2,18 @@ import random
 import ./attacker { find_fault, find_new_leak }
 import ./examples { census_of, drawn, plain_dimensions, random_census, random_part, uneven_census }
 import ./layout { Dimension, Threshold }
-
-data Archive { truth: Census, rows: List<Row> = [], known: Alternatives = Map() }
-
-// Returns the table as it's drawn, or nothing if it's refused.
-fn Archive.publish(
-  edit self,
-  districts: List<Int>,
-  by: List<Dimension>,
-  threshold: Threshold = 5,
-) -> List<Text> {
-  safe =
-    protect(@truth, @rows, @known, Layout { districts, by, threshold }, made: []) else return []
-  @rows.push(safe.cover)
-  @rows.extend(safe.rows)
-  @known = safe.alternatives
-  drawn(safe.rows)
-}
+import ./memory { Archive }
 
 fn tens(first: List<Size>) -> List<Size> { first + List.filled(9 - first.size, Size(10)) }
 
 test "a table with no small count is shown whole" {
   var archive = Archive { truth: census_of([([5], [6]), ([0, 7], [8])]) }
-  expect archive.publish([1, 2], [:district, :sex]) == ["5 6 11", "7 8 15", "12 14 26"]
+  expect archive.draw([1, 2], [:district, :sex]) == ["5 6 11", "7 8 15", "12 14 26"]
 }
 
 test "one small count takes three other cells with it, and the totals stay" {
   var archive = Archive { truth: census_of([(tens([1]), tens([1])), (tens([]), tens([]))]) }
-  expect archive.publish([1, 2], [:district, :age_group]) == [
+  expect archive.draw([1, 2], [:district, :age_group]) == [
     "x x 20 20 20 20 20 20 20 162",
     "x x 20 20 20 20 20 20 20 180",
     "22 40 40 40 40 40 40 40 40 342",
@@ -38,13 +22,13 @@ test "one small count takes three other cells with it, and the totals stay" {
 
 test "the totals stay even if most age groups are empty" {
   var archive = Archive { truth: census_of([([0, 2], [0, 0, 20]), ([0, 0, 0, 10], [10])]) }
-  expect archive.publish([1, 2], [:district, :sex]) == ["x x 22", "x x 20", "12 30 42"]
+  expect archive.draw([1, 2], [:district, :sex]) == ["x x 22", "x x 20", "12 30 42"]
 }
 
 test "small counts don't hide each other if their sum is small too" {
   small = each(Size(0), Size(1), Size(2))
   var archive = Archive { truth: census_of([(tens([small, small]), [])]) }
-  expect archive.publish([1], [:age_group]) == ["x x x 10 10 10 10 10 10 {70 + 2 * small}"]
+  expect archive.draw([1], [:age_group]) == ["x x x 10 10 10 10 10 10 {70 + 2 * small}"]
 }
 
 test "a district's total is hidden if it's small, or if it's zero" {
@@ -52,28 +36,28 @@ test "a district's total is hidden if it's small, or if it's zero" {
     truth: census_of([([each(Size(0), Size(4))], []), ([20], []), ([30], [])]),
   }
 
-  expect archive.publish([1, 2, 3], [:district])[..3] == ["x", "x", "30"]
+  expect archive.draw([1, 2, 3], [:district])[..3] == ["x", "x", "30"]
 }
 
 test "a table can't be subtracted from an earlier one to leave a small count" {
   var archive = Archive { truth: census_of([([2], [20]), ([10], [10])]) }
-  expect archive.publish([1, 2], [:sex]) == ["12 30 42"]
-  expect archive.publish([2], [:sex]) == ["x x 20"]
+  expect archive.draw([1, 2], [:sex]) == ["12 30 42"]
+  expect archive.draw([2], [:sex]) == ["x x 20"]
 }
 
 test "a lower threshold doesn't show what an earlier table hid" {
   var archive = Archive { truth: census_of([([4], [20])]) }
-  expect archive.publish([1], [:sex]) == ["x x 24"]
-  expect archive.publish([1], [:sex], threshold: 2) == ["x x 24"]
+  expect archive.draw([1], [:sex]) == ["x x 24"]
+  expect archive.draw([1], [:sex], threshold: 2) == ["x x 24"]
 }
 
 test "a higher threshold refuses the districts whose small counts are already out" {
   var archive = Archive { truth: census_of([([7], [20]), ([7], [20]), ([7], [20])]) }
-  expect archive.publish([1], [:sex]) == ["7 20 27"]
-  expect archive.publish([2], [:district]) == ["27", "27"]
-  expect archive.publish([1], [:district], threshold: 10).is_empty()
-  expect archive.publish([2], [:sex], threshold: 10) == ["x x 27"]
-  expect archive.publish([3], [:sex], threshold: 10) == ["x x 27"]
+  expect archive.draw([1], [:sex]) == ["7 20 27"]
+  expect archive.draw([2], [:district]) == ["27", "27"]
+  expect archive.draw([1], [:district], threshold: 10).is_empty()
+  expect archive.draw([2], [:sex], threshold: 10) == ["x x 27"]
+  expect archive.draw([3], [:sex], threshold: 10) == ["x x 27"]
 }
 
 test "a higher threshold follows a chain of tables, and no further" {
@@ -81,20 +65,20 @@ test "a higher threshold follows a chain of tables, and no further" {
     truth: census_of([([1], [20]), ([10], [10]), ([15], [15]), ([1], [20]), ([15], [15])]),
   }
 
-  expect archive.publish([1, 2], [:sex], threshold: 1) == ["11 30 41"]
-  expect archive.publish([2, 3], [:sex], threshold: 1) == ["25 25 50"]
-  expect archive.publish([4], [:sex], threshold: 1) == ["1 20 21"]
+  expect archive.draw([1, 2], [:sex], threshold: 1) == ["11 30 41"]
+  expect archive.draw([2, 3], [:sex], threshold: 1) == ["25 25 50"]
+  expect archive.draw([4], [:sex], threshold: 1) == ["1 20 21"]
 
   // Its 15 women would leave 10 in the second district, and so 1 in the first.
-  expect archive.publish([3], [:sex], threshold: 10).is_empty()
-  expect archive.publish([5], [:sex], threshold: 10) == ["15 15 30"]
+  expect archive.draw([3], [:sex], threshold: 10).is_empty()
+  expect archive.draw([5], [:sex], threshold: 10) == ["15 15 30"]
 }
 
 test "a higher threshold refuses a district that's linked to one that can't be protected" {
   var archive = Archive { truth: census_of([([3], [5]), ([20], [20])]) }
-  expect archive.publish([1], [:district], threshold: 1) == ["8", "8"]
-  expect archive.publish([1, 2], [:sex], threshold: 1) == ["23 25 48"]
-  expect archive.publish([2], [:sex], threshold: 10).is_empty()
+  expect archive.draw([1], [:district], threshold: 1) == ["8", "8"]
+  expect archive.draw([1, 2], [:sex], threshold: 1) == ["23 25 48"]
+  expect archive.draw([2], [:sex], threshold: 10).is_empty()
 }
 
 test "the attacker finds what's given away by hiding too little" {
@@ -121,7 +105,7 @@ test "no run of tables gives a small count away, and only a raised threshold is 
     lowest = min(lowest, threshold)
     (districts, by) =
       (random_part(edit rng, [1, 2, 3, 4]), random_part(edit rng, copy plain_dimensions))
-    drawing = archive.publish(districts, by, threshold)
+    drawing = archive.draw(districts, by, threshold)
     expect not drawing.is_empty() or threshold > lowest
   }
 
@@ -138,7 +122,7 @@ test "no table gives away a count below its threshold, whatever the earlier ones
     earlier = copy archive.rows
     by = if rng.below(4) == 0 { random_part(edit rng, copy plain_dimensions) } else { copy columns }
     districts: List<Int> = if turn == 0 { [1, 2] } else { random_part(edit rng, [1, 2, 3]) }
-    drawing = archive.publish(districts, by, 1 + rng.below(2 + 6 * turn))
+    drawing = archive.draw(districts, by, 1 + rng.below(2 + 6 * turn))
     if drawing.is_empty() { continue }
     expect find_new_leak(archive.truth, 3, earlier, archive.rows.last_items(drawing.size)) is none
   }
@@ -154,7 +138,7 @@ test "a first table whose figures all reach the threshold is shown whole" (seed:
   least = whole.flat_map(row => row.cells.filter_map(cell => cell.count)).min()
     else panic("it has a total")
   if least > 0 {
-    expect archive.publish(districts, by, min(least, 100)) == drawn(whole)
+    expect archive.draw(districts, by, min(least, 100)) == drawn(whole)
   }
 }
 
@@ -169,7 +153,7 @@ test "most of a typical table is left to see, after others of the same districts
   var archive = Archive { truth }
   districts = List.filled_by(100, at => at + 1)
   hidden = [[Dimension.district, :age_group], [:district, :sex], [:age_group, :sex]].map(by => {
-    archive.publish(districts, copy by).sum(line => line.count("x"))
+    archive.draw(districts, copy by).sum(line => line.count("x"))
   })
 
   // In the first table, each small count takes one more cell of its row with it.
