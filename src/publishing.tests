@@ -2,11 +2,11 @@ import keys
 import sql
 import tasks
 import server/db { Db }
-import server/scenarios { Reply, TestClient, kill, start, wait }
+import server/scenarios { Reply, TestClient, kill, start }
 import server/test_db
 import ./scenes {
-  ask_for, ask_to_move, make_north_and_south, make_region, the_four, with_districts, hire, office,
-  refusal, set_threshold, start_count, start_publishing, test_keys, while_locked, with_server,
+  ask_for, ask_to_move, make_north_and_south, make_region, the_four, with_districts, hire, hold_up,
+  office, refusal, set_threshold, start_count, start_publishing, test_keys, with_server,
 }
 
 with scenarios, Keys, keys.KeyChecks = test_keys()
@@ -85,23 +85,7 @@ fn publish_elsewhere() {
 
 // Asks for a table, and runs `meanwhile` once the request has seen which tables are published.
 fn publish_during(analyst: TestClient, body: Str = `{"by":["sex"]}`, meanwhile: fn()) -> Reply {
-  (_, reply) = tasks.all(
-    () => while_locked("lock table alternative", () => {
-      wait(2s)
-      expect test_db.rows("""
-        select count(*) from pg_locks join pg_database on pg_database.oid = database
-        where datname = current_database() and not granted
-        """)
-        == [[some("1")]]
-      meanwhile()
-    }),
-    () => {
-      wait(1s)
-      analyst.post("/tables", body)
-    },
-  )
-
-  reply
+  hold_up("lock table alternative", () => analyst.post("/tables", body), meanwhile)
 }
 
 test "a table is checked again if another copy publishes while it's being worked out" {
@@ -160,22 +144,15 @@ test "a raised threshold covers a count that's left by subtracting from an earli
   })
 }
 
-// This runs once for each fault, so it starts from counts that are already closed. The rules
-// would refuse those, since they have no households.
-const closed_counts: List<Sql> = [
-  "insert into district (name, is_closed) values ('North', true), ('South', true)",
-  "alter table tally disable trigger user",
-  """
-    insert into tally values (1, 'from_80', 'female', 2), (1, 'from_80', 'male', 20),
-      (2, 'from_80', 'female', 10), (2, 'from_80', 'male', 10)
-    """,
-  "alter table tally enable trigger user",
-  "insert into threshold (value, set_by) values (5, 1)",
-]
-
+// This runs once for each fault, so it starts from counts that are already closed.
 test "whatever fails, a table is saved whole and once, and protects the next" {
   set_time_limit(10m)
-  scenes.with_server_and_rows(closed_counts, () => {
+  rows = scenes.fake_districts(2, open: [], group => {
+    if group.age != :from_80 { return 0 }
+    if group.district == 2 { 10 } else if group.sex == :female { 2 } else { 20 }
+  })
+
+  scenes.with_server_and_rows(rows, () => {
     ada = hire("ada", :analyst).client
     _ = simulate(() => ada.post("/tables", `{"by":["sex"]}`))
     expect ada.post("/tables", `{"by":["sex"]}`).int_at("id") == 1
@@ -227,18 +204,10 @@ test "a table is refused if an open region is made of its district while it's be
 
 test "a table that's being saved can't appear after a region that it didn't know of" {
   with_districts(the_four, open: [3], ada => {
-    (_, reply) = tasks.all(
-      () => while_locked(
-        each("lock table publication in share mode", "lock table alternative in share mode"),
-        () => {
-          wait(2s)
-          make_region("North", [1, 3])
-        },
-      ),
-      () => {
-        wait(1s)
-        ask_for(ada, `{"by":["sex"]}`)
-      },
+    reply = hold_up(
+      each("lock table publication in share mode", "lock table alternative in share mode"),
+      () => ask_for(ada, `{"by":["sex"]}`),
+      () => make_region("North", [1, 3]),
     )
 
     expect reply == "409 region_not_closed"
@@ -291,18 +260,10 @@ test "a table that's being saved can't appear after a move that it didn't know o
   with_districts(the_four, ada => {
     if not will_pin { _ = ask_for(ada, `{"by":["district"]}`) }
     make_north_and_south()
-    (_, reply) = tasks.all(
-      () => while_locked(
-        each("lock table publication in share mode", "lock table pin in share mode"),
-        () => {
-          wait(2s)
-          expect ask_to_move(3, to: 2) == "204"
-        },
-      ),
-      () => {
-        wait(1s)
-        ada.post("/tables", `{"by":["region"]}`)
-      },
+    reply = hold_up(
+      each("lock table publication in share mode", "lock table pin in share mode"),
+      () => ada.post("/tables", `{"by":["region"]}`),
+      () => { expect ask_to_move(3, to: 2) == "204" },
     )
 
     expect reply.status() == 201 and stored_rows().last_items(3) == ["172", "533", "705"]
@@ -312,15 +273,10 @@ test "a table that's being saved can't appear after a move that it didn't know o
 test "a move that's being saved is refused if a table pins its region first" {
   with_districts(the_four, ada => {
     make_north_and_south()
-    (_, moved) = tasks.all(
-      () => while_locked("lock table region_member in share mode", () => {
-        wait(2s)
-        expect ask_for(ada, `{"by":["region"]}`) == "201 1"
-      }),
-      () => {
-        wait(1s)
-        ask_to_move(3, to: 2)
-      },
+    moved = hold_up(
+      "lock table region_member in share mode",
+      () => ask_to_move(3, to: 2),
+      () => { expect ask_for(ada, `{"by":["region"]}`) == "201 1" },
     )
 
     expect moved == "409 region_pinned" and stored_rows() == ["352", "353", "705"]
@@ -343,16 +299,10 @@ test "a move that comes as a table commits waits for it, and is refused by its p
   scenes.with_server_and_rows(scenes.counted_districts(the_four) + slow_commit, () => {
     ada = hire("ada", :analyst).client
     make_north_and_south()
-    (_, table, moved) = tasks.all(
-      () => while_locked("select pg_advisory_xact_lock(1)", () => wait(3s)),
-      () => {
-        wait(1s)
-        ask_for(ada, `{"by":["region"]}`)
-      },
-      () => {
-        wait(2s)
-        ask_to_move(3, to: 2)
-      },
+    (table, moved) = scenes.overlap(
+      "select pg_advisory_xact_lock(1)",
+      () => ask_for(ada, `{"by":["region"]}`),
+      () => ask_to_move(3, to: 2),
     )
 
     expect table == "201 1" and moved == "409 region_pinned"
@@ -401,19 +351,14 @@ test "a table is saved at its first try, whenever and however another region is 
     make_region("West", [3, 4])
     make_region("East", [5])
     if has_own_region { make_region("North", [1, 2]) }
-    (_, reply) = tasks.all(
-      () => while_locked(lock, () => {
-        wait(2s)
-        match change {
-          :make => make_region("Isle", [6])
-          :move => { expect ask_to_move(4, to: 2) == "204" }
-          :join => { expect ask_to_move(6, to: 2) == "204" }
-          :close => { expect scenes.close_district(5).status() == 204 }
-        }
-      }),
-      () => {
-        wait(1s)
-        ask_for(ada, `{"by":["district","sex"]}`)
+    reply = hold_up(
+      lock,
+      () => ask_for(ada, `{"by":["district","sex"]}`),
+      () => match change {
+        :make => make_region("Isle", [6])
+        :move => { expect ask_to_move(4, to: 2) == "204" }
+        :join => { expect ask_to_move(6, to: 2) == "204" }
+        :close => { expect scenes.close_district(5).status() == 204 }
       },
     )
 

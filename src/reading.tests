@@ -213,13 +213,7 @@ test "an earlier build's table is shown as before, and regions that come after i
 // Districts 1 to 4 have 10, 20, 30 and 40 people in each group, unless they're open. District 5 is
 // open, and in no region.
 fn with_growing_districts(open: [Int], scene: fn(TestClient)) {
-  grown: List<Sql> = [
-    "alter table tally disable trigger user",
-    "update tally set people = 10 * district_id",
-    "alter table tally enable trigger user",
-  ]
-
-  rows = scenes.counted_districts([10, 10, 10, 10, 10], open + [5]) + grown
+  rows = scenes.fake_districts(5, open + [5], group => 10 * group.district)
   scenes.with_server_and_rows(rows, () => {
     make_north_and_south()
     scene(hire("ada", :analyst).client)

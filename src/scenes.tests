@@ -9,7 +9,7 @@ import server/db { Db, Schema }
 import server/scenarios { Reply, TestClient, as_user, wait }
 import server/test_db
 import ./access { Role }
-import ./census { AgeGroup, Census, Sex }
+import ./census { Census, Group, Sex }
 import ./database
 import ./main
 
@@ -45,8 +45,29 @@ pub fn while_locked(lock: Sql, f: fn()) {
   }
 }
 
+// Makes a call that has to wait for the lock that this statement takes, and runs `meanwhile` then.
+pub fn hold_up<R: Copy + Owned>(lock: Sql, call: fn() -> R, meanwhile: fn()) -> R {
+  (_, answer) = tasks.all(
+    () => while_locked(lock, () => {
+      wait(2s)
+      expect stored("""
+        select count(*) from pg_locks join pg_database on pg_database.oid = database
+        where datname = current_database() and not granted
+        """)
+        == ["1"]
+      meanwhile()
+    }),
+    () => {
+      wait(1s)
+      call()
+    },
+  )
+
+  answer
+}
+
 // Starts two calls a second apart, while another session holds the lock that this statement takes.
-pub fn overlap(lock: Sql, first: fn() -> Reply, second: fn() -> Reply) -> (Reply, Reply) {
+pub fn overlap<R: Copy + Owned>(lock: Sql, first: fn() -> R, second: fn() -> R) -> (R, R) {
   (_, one, other) = tasks.all(
     () => while_locked(lock, () => wait(3s)),
     () => {
@@ -224,20 +245,31 @@ pub fn with_districts(old_women: [Int], open: [Int] = [], scene: fn(TestClient))
   )
 }
 
-// The rules would refuse these tallies, since they have no households.
+// The rows that `with_districts` starts with.
 pub fn counted_districts(old_women: [Int], open: [Int] = []) -> List<Sql> {
+  fake_districts(old_women.size, open, group => {
+    if group.age == :from_80 and group.sex == :female { old_women[group.district - 1] } else { 10 }
+  })
+}
+
+// Adds so many districts, and sets the threshold to 5. All but the `open` ones are closed, with
+// these people in each group. The rules would refuse those tallies, since they have no households.
+pub fn fake_districts(count: Size, open: [Int], people_in: fn(Group) -> Int) -> List<Sql> {
+  groups = List
+    .filled_by(count, at => at + 1)
+    .filter(id => not open.has(id))
+    .flat_map(id => census.groups_in(id))
+    .filter(group => people_in(group) > 0)
   [
     """
       insert into district (name, is_closed)
-      select 'D' || n, n <> all({open}::int8[]) from generate_series(1, {old_women.size}::int8) n
+      select 'D' || n, n <> all({open}::int8[]) from generate_series(1, {count}::int8) n
       """,
     "alter table tally disable trigger user",
     """
-      insert into tally
-      select id, age, sex,
-        case when (age, sex) = ('from_80', 'female') then ({old_women}::int8[])[id] else 10 end
-      from district, unnest({AgeGroup.all}::text[]) age, unnest(array['female', 'male']) sex
-      where is_closed
+      insert into tally select * from unnest(
+        {groups.map(group => group.district)}::int8[], {groups.map(group => group.age)}::text[],
+        {groups.map(group => group.sex)}::text[], {groups.map(people_in)}::int8[])
       """,
     "alter table tally enable trigger user",
     "insert into threshold (value, set_by) values (5, 1)",
