@@ -9,8 +9,8 @@ import server/test_db
 import ./address_keys { address_key, line_key, with_words_joined }
 import ./spellings
 import ./scenes {
-  add_district, add_homes, close_district, office, post_homes, refusal, refused_field, start_count,
-  test_keys, with_server, with_server_upgraded,
+  EarlierBuild, add_district, add_homes, close_district, office, post_homes, refusal, refused_field,
+  start_count, test_keys, with_server, with_server_upgraded,
 }
 
 with scenarios, Keys, keys.KeyChecks = test_keys()
@@ -172,9 +172,6 @@ test "an earlier build's address is found despite its case or a parted accent, b
   })
 }
 
-// How many migrations the last build had that could list one home in two spacings.
-const steps_before_spacing = 27
-
 test "an address that an earlier build listed is protected, even in a closed district" {
   rows: [Sql] = [
     "insert into district (name) values ('North'), ('South')",
@@ -185,9 +182,7 @@ test "an address that an earlier build listed is protected, even in a closed dis
     "update district set is_closed = true where id = 1",
   ]
 
-  with_server_upgraded(steps_before_spacing, rows, () => {
-    expect is_refused(2, ["9 JFK Road, Ely"])
-  })
+  with_server_upgraded(:before_spacing, rows, () => { expect is_refused(2, ["9 JFK Road, Ely"]) })
 }
 
 test "a home that an earlier build listed twice is protected until both are struck off" {
@@ -201,7 +196,7 @@ test "a home that an earlier build listed twice is protected until both are stru
   ]
 
   (first, second) = each((1, 2), (2, 1))
-  with_server_upgraded(steps_before_spacing, rows, () => {
+  with_server_upgraded(:before_spacing, rows, () => {
     expect lines_shown() == ["4 Mill Lane, Ely CB7 4AA", "4 Mill Lane, Ely CB74AA"]
     expect is_refused(2, ["4 MillLane, Ely CB7 4AA"])
     strike(first)
@@ -263,7 +258,7 @@ test "a request lists nothing if an address looks blank, or looks like another o
 test "a break beside an invisible character counts, though an earlier build overlooked it" {
   (parted, joined) = ("Flat 1 \u{200b}23 High St", "Flat 1\u{200b}23 High St")
   (first, second) = each((parted, joined), (joined, parted))
-  build = each(EarlierBuild.all)
+  build = each(old_key_builds)
   with_server(() => {
     north = add_district("North")
     expect add_as_earlier_build(build, north, first) is not none
@@ -276,9 +271,6 @@ test "the single letter for an apostrophe and n is still refused beside the two 
     expect is_refused(add_district("North"), ["\u{149} Huis, Ely", "\u{2bc}n Huis, Ely"])
   })
 }
-
-// How many migrations the last build had that told such characters apart.
-const steps_before_lookalikes = 48
 
 test "an earlier build's addresses with such characters are all kept, and protected" {
   lines: List<Text> = [
@@ -300,7 +292,7 @@ test "an earlier build's addresses with such characters are all kept, and protec
   ]
 
   (first, second) = each((2, 3), (3, 2))
-  with_server_upgraded(steps_before_lookalikes, rows, () => {
+  with_server_upgraded(:before_lookalikes, rows, () => {
     expect lines_shown() == lines
     expect is_refused(2, ["1 High St, Ely"])
     for home in [first, second] {
@@ -346,9 +338,6 @@ test "a Turkish or Greek address is the same in capitals, and other accents stil
   })
 }
 
-// How many migrations the last build had that could list such an address again in capitals.
-const steps_before_capitals = 69
-
 test "an earlier build's Turkish or Greek address is the same in capitals too" {
   rows: [Sql] = [
     "insert into district (name) values ('North'), ('South')",
@@ -362,7 +351,7 @@ test "an earlier build's Turkish or Greek address is the same in capitals too" {
     "update district set is_closed = true where id = 1",
   ]
 
-  with_server_upgraded(steps_before_capitals, rows, () => check_capitals())
+  with_server_upgraded(:before_capitals, rows, () => check_capitals())
 }
 
 test "a home that an earlier build listed again in capitals is protected until both are struck off" {
@@ -376,7 +365,7 @@ test "a home that an earlier build listed again in capitals is protected until b
   ]
 
   (first, second) = each((1, 2), (2, 1))
-  with_server_upgraded(steps_before_capitals, rows, () => {
+  with_server_upgraded(:before_capitals, rows, () => {
     expect lines_shown() == ["5 Moda Cd, Kadıköy", "5 MODA CD, KADIKÖY"]
     for home in [first, second] {
       expect is_refused(1, ["5 moda cd, kadiköy"])
@@ -456,7 +445,8 @@ test "the database can find an earlier build's address by today's key, whatever 
   missed: Sql = """
     select line from unnest(
       {lines}::text[], {lines.map(line => line_key(line))}::text[],
-      {lines.map(line => build.key_of(line))}::text[], {lines.map(line => address_key(line))}::text[]
+      {lines.map(line => key_stored_by(build, line))}::text[],
+      {lines.map(line => address_key(line))}::text[]
     ) listed (line, line_key, old_key, new_key)
     where (rougher_key(line_key) <> rougher_key(new_key)
       or (old_key <> new_key and not may_be_old_key(old_key)))
@@ -465,15 +455,14 @@ test "the database can find an earlier build's address by today's key, whatever 
   with_server(() => { expect test_db.rows(missed) == [] })
 }
 
-// The first stored no address_key, the second took every character as it was typed, and the third
-// only read the invisible ones and the lookalikes.
-type EarlierBuild = before_spacing | before_lookalikes | before_capitals
+// Between them, these stored every kind of old key.
+const old_key_builds: List<EarlierBuild> = [:before_spacing, :before_lookalikes, :before_capitals]
 
-fn EarlierBuild.key_of(self, line: Str) -> Text? {
-  match self {
+fn key_stored_by(build: EarlierBuild, line: Str) -> Text? {
+  match build {
     :before_spacing => none
     :before_lookalikes => with_words_joined(line_key(line))
-    :before_capitals => {
+    :before_regions | :before_moves | :before_capitals => {
       plain = line.chars.map(char => spellings.meaning_of(char) else "{char}").join("")
       with_words_joined(line_key(plain))
     }
@@ -484,7 +473,7 @@ fn EarlierBuild.key_of(self, line: Str) -> Text? {
 fn add_as_earlier_build(build: EarlierBuild, district: Int, line: Str) -> Int? {
   insert: Sql = """
     insert into address (district_id, line, line_key, address_key)
-    values ({district}, {line}, {line_key(line)}, {build.key_of(line)})
+    values ({district}, {line}, {line_key(line)}, {key_stored_by(build, line)})
     on conflict do nothing returning id
     """
 
@@ -525,7 +514,7 @@ test "an address is refused exactly when the same home is listed" (
         }
         :list_by_earlier_build => {
           spelling = spellings.draw(symbols)
-          build = sim.one_of(EarlierBuild.all)
+          build = sim.one_of(old_key_builds)
           id = add_as_earlier_build(build, district, spelling.line()) else continue
           strikable.push((id, spelling.home()))
           shown.push(spelling.line())

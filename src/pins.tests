@@ -56,7 +56,7 @@ test "an upgrade pins each region that an earlier build could have safeguarded" 
   ]
 
   rows = scenes.counted_districts([10, 10, 10, 10, 2, 10, 0], open: [7]) + published
-  scenes.with_server_upgraded(scenes.steps_before_moves, rows, () => {
+  scenes.with_server_upgraded(:before_moves, rows, () => {
     expect stored_pins() == ["3 at 5", "5 at 3"]
   })
 }

@@ -167,8 +167,6 @@ test "when a promise ends, a district keeps the alternatives that its own tables
   })
 }
 
-const steps_before_regions = 53
-
 // What the last build without regions saved for a table of the four by district, age group and sex.
 const published_before_regions: List<Sql> = [
   """
@@ -199,7 +197,7 @@ const published_before_regions: List<Sql> = [
 
 test "an earlier build's table is shown as before, and regions that come after it aren't safeguarded" {
   rows = scenes.counted_districts(the_four) + published_before_regions
-  scenes.with_server_upgraded(steps_before_regions, rows, () => {
+  scenes.with_server_upgraded(:before_regions, rows, () => {
     ada = hire("ada", :analyst).client
     expect old_women(read_table(ada, 1)) == [none, none, 10, 10, 25]
     expect not ada.get("/tables/1").contains("level") and ask_for(ada, by_district) == "200 1"

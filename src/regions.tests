@@ -155,11 +155,7 @@ test "a district leaves its region, if it has one, and joins another" {
 }
 
 test "the regions that an earlier build made can be changed too" {
-  scenes.with_server_upgraded(
-    scenes.steps_before_moves,
-    regions_before_moves,
-    () => move_two_and_restart(),
-  )
+  scenes.with_server_upgraded(:before_moves, regions_before_moves, () => move_two_and_restart())
 }
 
 test "a move needs the office, a district and a region, and can't empty a region" {

@@ -26,12 +26,19 @@ pub fn with_server_and_rows(inserts: [Sql], scene: fn()) {
   test_db.run(main.main, database.Migrations.steps, inserts: inserts, scene)
 }
 
-// Starts the server on rows that were written by a build with only the first `steps` migrations.
-pub fn with_server_upgraded(steps: Size, inserts: [Sql], scene: fn()) {
-  test_db.run(main.main, database.Migrations.steps[..steps], inserts: inserts, scene)
+// The last build without each of these, and how many migrations it had.
+pub table EarlierBuild | steps: Size {
+  before_spacing       | 27  // It could list one home in two spacings.
+  before_lookalikes    | 48  // It told invisible characters and lookalikes apart.
+  before_regions       | 53
+  before_moves         | 60
+  before_capitals      | 69  // It could list a Turkish or Greek address again in capitals.
 }
 
-pub const steps_before_moves = 60
+// Starts the server on rows that this build wrote.
+pub fn with_server_upgraded(build: EarlierBuild, inserts: [Sql], scene: fn()) {
+  test_db.run(main.main, database.Migrations.steps[..build.steps], inserts: inserts, scene)
+}
 
 // Runs `f` while another session holds the lock that this statement takes.
 pub fn while_locked(lock: Sql, f: fn()) {
