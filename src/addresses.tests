@@ -172,40 +172,6 @@ test "an earlier build's address is found despite its case or a parted accent, b
   })
 }
 
-test "an address that an earlier build listed is protected, even in a closed district" {
-  rows: [Sql] = [
-    "insert into district (name) values ('North'), ('South')",
-    """
-      insert into address (district_id, line, line_key)
-      values (1, '9 J.F.K. Road, Ely', '9 j f k road ely')
-      """,
-    "update district set is_closed = true where id = 1",
-  ]
-
-  with_server_upgraded(:before_spacing, rows, () => { expect is_refused(2, ["9 JFK Road, Ely"]) })
-}
-
-test "a home that an earlier build listed twice is protected until both are struck off" {
-  rows: [Sql] = [
-    "insert into district (name) values ('North'), ('South')",
-    """
-      insert into address (district_id, line, line_key) values
-        (1, '4 Mill Lane, Ely CB7 4AA', '4 mill lane ely cb7 4aa'),
-        (1, '4 Mill Lane, Ely CB74AA', '4 mill lane ely cb74aa')
-      """,
-  ]
-
-  (first, second) = each((1, 2), (2, 1))
-  with_server_upgraded(:before_spacing, rows, () => {
-    expect lines_shown() == ["4 Mill Lane, Ely CB7 4AA", "4 Mill Lane, Ely CB74AA"]
-    expect is_refused(2, ["4 MillLane, Ely CB7 4AA"])
-    strike(first)
-    expect is_refused(2, ["4 MillLane, Ely CB7 4AA"])
-    strike(second)
-    expect not is_refused(2, ["4 MillLane, Ely CB7 4AA"])
-  })
-}
-
 // ## Characters that only look different
 
 test "an invisible or full-width character doesn't make another home, in any district" {
@@ -272,38 +238,6 @@ test "the single letter for an apostrophe and n is still refused beside the two 
   })
 }
 
-test "an earlier build's addresses with such characters are all kept, and protected" {
-  lines: List<Text> = [
-    "\u{feff}1 High St, Ely",
-    "3 St John's Rd, Ely",
-    "3 St John\u{2019}s Rd, Ely",
-    "\u{200b}",
-  ]
-  rows: [Sql] = [
-    "insert into district (name) values ('North'), ('South')",
-    """
-      insert into address (district_id, line, line_key, address_key) values
-        (1, '\u{feff}1 High St, Ely', '\u{feff}1 high st ely', '\u{feff}1highstely'),
-        (2, '3 St John''s Rd, Ely', '3 st john''s rd ely', '3stjohn''srdely'),
-        (2, '3 St John\u{2019}s Rd, Ely', '3 st john\u{2019}s rd ely', '3stjohn\u{2019}srdely'),
-        (2, '\u{200b}', '\u{200b}', '\u{200b}')
-      """,
-    "update district set is_closed = true where id = 1",
-  ]
-
-  (first, second) = each((2, 3), (3, 2))
-  with_server_upgraded(:before_lookalikes, rows, () => {
-    expect lines_shown() == lines
-    expect is_refused(2, ["1 High St, Ely"])
-    for home in [first, second] {
-      expect is_refused(2, ["3 St John\u{2018}s Rd, Ely"])
-      strike(home)
-    }
-
-    expect not is_refused(2, ["3 St John\u{2018}s Rd, Ely"])
-  })
-}
-
 // ## Turkish and Greek capitals
 
 const in_small_letters: List<Str> = [
@@ -313,66 +247,126 @@ const in_small_letters: List<Str> = [
   "Οδός Μαΐου 3, Βόλος",
 ]
 
-fn check_capitals() {
-  for line in [
-    "5 MODA CD, KADIKÖY",
-    "5 Moda Cd, Kadiköy",
-    "5 GAZİ CD, İZMİR",
-    "5 gazi cd, izmir",
-    "ΕΡΜΟΥ 5, ΑΘΗΝΑ",
-    "ΟΔΟΣ ΜΑΙΟΥ 3, ΒΟΛΟΣ",
-  ] {
-    expect is_refused(2, [line])
-  }
+const in_other_cases: List<Text> = [
+  "5 MODA CD, KADIKÖY",
+  "5 Moda Cd, Kadiköy",
+  "5 GAZİ CD, İZMİR",
+  "5 gazi cd, izmir",
+  "ΕΡΜΟΥ 5, ΑΘΗΝΑ",
+  "ΟΔΟΣ ΜΑΙΟΥ 3, ΒΟΛΟΣ",
+]
 
-  others = ["5 Moda Cd, Kadıkoy", "ΕΡΜΟΥ 6, ΑΘΗΝΑ", "1 Rue Pré, Lyon", "1 Rue Pre, Lyon"]
-  for line in others { expect not is_refused(2, [line]) }
-  expect lines_shown().join("; ") == (in_small_letters + others).join("; ")
-}
+const other_homes: List<Text> = [
+  "5 Moda Cd, Kadıkoy",
+  "ΕΡΜΟΥ 6, ΑΘΗΝΑ",
+  "1 Rue Pré, Lyon",
+  "1 Rue Pre, Lyon",
+]
 
 test "a Turkish or Greek address is the same in capitals, and other accents still count" {
   with_server(() => {
-    (north, _) = (add_district("North"), add_district("South"))
+    (north, south) = (add_district("North"), add_district("South"))
     _ = add_homes(north, in_small_letters)
-    check_capitals()
+    for line in in_other_cases { expect is_refused(south, [line]) }
+    for line in other_homes { expect not is_refused(south, [line]) }
+    expect lines_shown() == in_small_letters.map(line => "{line}") + other_homes
   })
 }
 
-test "an earlier build's Turkish or Greek address is the same in capitals too" {
-  rows: [Sql] = [
-    "insert into district (name) values ('North'), ('South')",
-    """
-      insert into address (district_id, line, line_key, address_key) values
-        (1, '5 Moda Cd, Kadıköy', '5 moda cd kadıköy', '5modacdkadıköy'),
-        (1, '5 Gazi Cd, İzmir', '5 gazi cd i\u{307}zmir', '5gazicdi\u{307}zmir'),
-        (1, 'Ερμού 5, Αθήνα', 'ερμού 5 αθήνα', 'ερμού5αθήνα'),
-        (1, 'Οδός Μαΐου 3, Βόλος', 'οδόσ μαΐου 3 βόλοσ', 'οδόσμαΐου3βόλοσ')
-      """,
-    "update district set is_closed = true where id = 1",
-  ]
+// ## After an upgrade
 
-  with_server_upgraded(:before_capitals, rows, () => check_capitals())
+// An address as a build stored it: its line, its line_key and its address_key. These are written
+// out, so that they stay as they were whatever happens to address_keys.stet.
+type OldRow = (Text, Text, Text?)
+
+data Upgrade {
+  build: EarlierBuild,
+  closed: List<OldRow>,  // in district 1, which is closed
+  same_as_closed: List<Text>,
+  twins: List<OldRow>,  // one home that it listed twice, in district 2
+  same_as_twins: Text,
 }
 
-test "a home that an earlier build listed again in capitals is protected until both are struck off" {
-  rows: [Sql] = [
-    "insert into district (name) values ('North')",
-    """
-      insert into address (district_id, line, line_key, address_key) values
-        (1, '5 Moda Cd, Kadıköy', '5 moda cd kadıköy', '5modacdkadıköy'),
-        (1, '5 MODA CD, KADIKÖY', '5 moda cd kadiköy', '5modacdkadiköy')
-      """,
-  ]
+const upgrades: List<Upgrade> = [
+  Upgrade {
+    build: :before_spacing,
+    closed: [("9 J.F.K. Road, Ely", "9 j f k road ely", none)],
+    same_as_closed: ["9 JFK Road, Ely"],
+    twins: [
+      ("4 Mill Lane, Ely CB7 4AA", "4 mill lane ely cb7 4aa", none),
+      ("4 Mill Lane, Ely CB74AA", "4 mill lane ely cb74aa", none),
+    ],
+    same_as_twins: "4 MillLane, Ely CB7 4AA",
+  },
+  Upgrade {
+    build: :before_lookalikes,
+    closed: [
+      ("\u{feff}1 High St, Ely", "\u{feff}1 high st ely", "\u{feff}1highstely"),
+      ("\u{200b}", "\u{200b}", "\u{200b}"),
+    ],
+    same_as_closed: ["1 High St, Ely"],
+    twins: [
+      ("3 St John's Rd, Ely", "3 st john's rd ely", "3stjohn'srdely"),
+      ("3 St John\u{2019}s Rd, Ely", "3 st john\u{2019}s rd ely", "3stjohn\u{2019}srdely"),
+    ],
+    same_as_twins: "3 St John\u{2018}s Rd, Ely",
+  },
+  Upgrade {
+    build: :before_capitals,
+    closed: [
+      ("5 Moda Cd, Kadıköy", "5 moda cd kadıköy", "5modacdkadıköy"),
+      ("5 Gazi Cd, İzmir", "5 gazi cd i\u{307}zmir", "5gazicdi\u{307}zmir"),
+      ("Ερμού 5, Αθήνα", "ερμού 5 αθήνα", "ερμού5αθήνα"),
+      ("Οδός Μαΐου 3, Βόλος", "οδόσ μαΐου 3 βόλοσ", "οδόσμαΐου3βόλοσ"),
+    ],
+    same_as_closed: in_other_cases,
+    twins: [
+      ("7 Moda Cd, Kadıköy", "7 moda cd kadıköy", "7modacdkadıköy"),
+      ("7 MODA CD, KADIKÖY", "7 moda cd kadiköy", "7modacdkadiköy"),
+    ],
+    same_as_twins: "7 moda cd, kadiköy",
+  },
+]
 
-  (first, second) = each((1, 2), (2, 1))
-  with_server_upgraded(:before_capitals, rows, () => {
-    expect lines_shown() == ["5 Moda Cd, Kadıköy", "5 MODA CD, KADIKÖY"]
-    for home in [first, second] {
-      expect is_refused(1, ["5 moda cd, kadiköy"])
+fn insert_of(district: Int, row: OldRow) -> Sql {
+  (line, words, key) = row
+  if key is none {
+    return "insert into address (district_id, line, line_key) values ({district}, {line}, {words})"
+  }
+
+  """
+    insert into address (district_id, line, line_key, address_key)
+    values ({district}, {line}, {words}, {key})
+    """
+}
+
+// There are three districts, and the twins have the ids 1 and 2.
+fn Upgrade.inserts(self) -> List<Sql> {
+  var inserts: List<Sql> = ["insert into district (name) values ('North'), ('South'), ('East')"]
+  for row in @twins { inserts.push(insert_of(2, row)) }
+  for row in @closed { inserts.push(insert_of(1, row)) }
+  inserts.push("update district set is_closed = true where id = 1")
+  inserts
+}
+
+test "an earlier build's addresses are all kept, and protected even in a closed district" {
+  upgrade = each(upgrades)
+  with_server_upgraded(upgrade.build, upgrade.inserts(), () => {
+    for line in upgrade.same_as_closed { expect is_refused(2, [line]) }
+    for line in other_homes { expect not is_refused(2, [line]) }
+    expect lines_shown() == (upgrade.twins + upgrade.closed).map(row => copy row.0) + other_homes
+  })
+}
+
+test "a home that an earlier build listed twice is protected until both are struck off" {
+  (upgrade, order, district) = (each(upgrades), each((1, 2), (2, 1)), each(2, 3))
+  with_server_upgraded(upgrade.build, upgrade.inserts(), () => {
+    for home in [order.0, order.1] {
+      expect is_refused(district, [upgrade.same_as_twins])
       strike(home)
     }
 
-    expect not is_refused(1, ["5 moda cd, kadiköy"])
+    expect not is_refused(district, [upgrade.same_as_twins])
   })
 }
 
