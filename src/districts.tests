@@ -1,5 +1,6 @@
 import json
 import keys
+import sql
 import server/scenarios { Reply, TestClient }
 import ./scenes { office, refusal, refused_field, test_keys, with_server }
 
@@ -27,5 +28,18 @@ test "under one idempotency key, a repeat gets the same district, and another re
     misspelt = keyed.post("/districts?b=1&a=2", `{"name":"North"}`)
     expect refusal(misspelt) == "400 unknown_name" and refused_field(misspelt) == "b"
     expect office().get("/districts").int_at("items.size") == 1
+  })
+}
+
+test "there may be 10,000 districts, even if two ask for the last place at once" {
+  rows: [Sql] = ["insert into district (name) select 'D' || n from generate_series(1, 9999) n"]
+  scenes.with_server_and_rows(rows, () => {
+    (first, second) = scenes.overlap(
+      "lock table district in share mode",
+      () => office().post("/districts", `{"name":"North"}`),
+      () => office().post("/districts", `{"name":"South"}`),
+    )
+
+    expect first.status() == 201 and refusal(second) == "409 too_many_districts"
   })
 }

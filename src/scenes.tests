@@ -135,6 +135,11 @@ pub fn add_district(name: Str) -> Int {
   office().post("/districts", json.object().text("name", name).finish()).int_at("id")
 }
 
+// Their ids start at 1.
+pub fn add_districts(count: Int) {
+  for id in 1..=count { expect add_district("District {id}") == id }
+}
+
 pub fn post_region(name: Str, districts: [Int]) -> Reply {
   office()
     .post("/regions", json.object().text("name", name).put("district_ids", districts).finish())
