@@ -241,7 +241,7 @@ test "the database keeps a district in one region, and a district in each region
 }
 
 test "the database lets no district leave or join a pinned region" {
-  scenes.with_districts(scenes.the_four + [10], ada => {
+  scenes.with_districts(scenes.old_women_by_district + [10], ada => {
     scenes.make_north_and_south()
     _ = ada.post("/tables", `{"by":["sex"],"region_ids":[1]}`)
     expect breaks(

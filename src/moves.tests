@@ -10,7 +10,7 @@ import ./layout { Row }
 import ./published { by_region, old_women, publish, read_table }
 import ./scenes {
   add_districts, add_homes, ask_for, ask_to_move, boundaries, hire, listed, make_north_and_south,
-  office, post_region, test_keys, the_four, with_districts, with_server,
+  office, post_region, test_keys, old_women_by_district, with_districts, with_server,
 }
 
 with scenarios, Keys, keys.KeyChecks = test_keys()
@@ -155,7 +155,7 @@ test "a table by region goes by the new boundaries" {
 
 test "after a move, a table by region is only the same as an earlier one if its regions are" {
   body = each(`{"by":["region"]}`, `{"by":["region","district"]}`)
-  with_districts(the_four, ada => {
+  with_districts(old_women_by_district, ada => {
     expect ask_for(ada, `{"by":["sex"]}`) == "201 1"  // So the regions won't be pinned.
     make_north_and_south()
     expect ask_for(ada, body) == "201 2"

@@ -3,7 +3,7 @@ import sql
 import server/scenarios
 import ./scenes {
   ask_for, boundaries, ask_to_move, make_north_and_south, make_region, set_threshold, test_keys,
-  the_four, with_districts,
+  old_women_by_district, with_districts,
 }
 
 with scenarios, Keys, keys.KeyChecks = test_keys()
@@ -28,7 +28,7 @@ test "a table pins a closed region, whatever its counts, until there's one at a 
 }
 
 test "a region isn't pinned if it was open at its first table, or was made after it" {
-  with_districts(the_four, open: [3], ada => {
+  with_districts(old_women_by_district, open: [3], ada => {
     make_region("North", [1, 3])
     expect ask_for(ada, `{"by":["sex"],"despite_open_regions":true}`) == "201 1"
     _ = scenes.close_district(3)

@@ -8,13 +8,14 @@ import server/test_db
 import ./examples { drawn }
 import ./published { by_district, by_region, count_shown, old_women, publish, read_table }
 import ./scenes {
-  ask_for, hire, make_north_and_south, set_threshold, test_keys, the_four, with_districts,
+  ask_for, hire, make_north_and_south, set_threshold, test_keys, old_women_by_district,
+  with_districts,
 }
 
 with scenarios, Keys, keys.KeyChecks = test_keys()
 
 test "a region's figures are all shown after a table of its districts, and a restart" {
-  with_districts(the_four, ada => {
+  with_districts(old_women_by_district, ada => {
     make_north_and_south()
     expect old_women(publish(ada, by_district)) == [none, none, none, none, 25]
     listed = ada.get("/tables")
@@ -30,7 +31,7 @@ test "a region's figures are all shown after a table of its districts, and a res
 }
 
 test "a tiny region costs the total a figure, and not the safeguarded regions" {
-  with_districts(the_four + [2], ada => {
+  with_districts(old_women_by_district + [2], ada => {
     make_north_and_south()
     scenes.make_region("Isle", [5])
     rows = publish(ada, by_region)
@@ -39,7 +40,7 @@ test "a tiny region costs the total a figure, and not the safeguarded regions" {
 }
 
 test "a table at a higher threshold ends the promise, and isn't refused for it" {
-  with_districts(the_four, ada => {
+  with_districts(old_women_by_district, ada => {
     make_north_and_south()
     _ = publish(ada, `{"by":["sex"],"district_ids":[1]}`)
     set_threshold(15)
@@ -48,7 +49,7 @@ test "a table at a higher threshold ends the promise, and isn't refused for it" 
 }
 
 test "a higher threshold doesn't end the promise if no table is published at it" {
-  with_districts(the_four, ada => {
+  with_districts(old_women_by_district, ada => {
     make_north_and_south()
     _ = publish(ada, `{"by":["age_group","sex"],"district_ids":[3]}`)
     set_threshold(15)
@@ -60,7 +61,7 @@ test "a higher threshold doesn't end the promise if no table is published at it"
 }
 
 test "a district that only an ended promise covered is protected afresh" {
-  with_districts(the_four, ada => {
+  with_districts(old_women_by_district, ada => {
     make_north_and_south()
     _ = publish(ada, `{"by":["sex"],"district_ids":[3]}`)
     set_threshold(6)
@@ -72,7 +73,7 @@ test "a district that only an ended promise covered is protected afresh" {
 }
 
 test "when a promise ends, a district keeps the alternatives that its own tables need" {
-  with_districts(the_four + [20], ada => {
+  with_districts(old_women_by_district + [20], ada => {
     make_north_and_south()
     for (threshold, district) in [(12, 3), (5, 1), (13, 5)] {
       set_threshold(threshold)
@@ -84,7 +85,8 @@ test "when a promise ends, a district keeps the alternatives that its own tables
   })
 }
 
-// What the last build without regions saved for a table of the four by district, age group and sex.
+// What the last build without regions saved for a table of the four districts, by district, age
+// group and sex.
 const published_before_regions: List<Sql> = [
   """
     insert into publication
@@ -113,7 +115,7 @@ const published_before_regions: List<Sql> = [
 ]
 
 test "an earlier build's table is shown as before, and regions that come after it aren't safeguarded" {
-  rows = scenes.counted_districts(the_four) + published_before_regions
+  rows = scenes.counted_districts(old_women_by_district) + published_before_regions
   scenes.with_server_upgraded(:before_regions, rows, () => {
     ada = hire("ada", :analyst).client
     expect old_women(read_table(ada, 1)) == [none, none, 10, 10, 25]

@@ -5,8 +5,9 @@ import server/db { Db }
 import server/scenarios { Reply, TestClient, kill, start }
 import server/test_db
 import ./scenes {
-  ask_for, ask_to_move, make_north_and_south, make_region, the_four, with_districts, hire, hold_up,
-  office, refusal, set_threshold, start_count, start_publishing, test_keys, with_server,
+  ask_for, ask_to_move, make_north_and_south, make_region, old_women_by_district, with_districts,
+  hire, hold_up, office, refusal, set_threshold, start_count, start_publishing, test_keys,
+  with_server,
 }
 
 with scenarios, Keys, keys.KeyChecks = test_keys()
@@ -164,7 +165,7 @@ test "whatever fails, a table is saved whole and once, and protects the next" {
 // ## Regions
 
 test "region_ids stands for those regions' districts" {
-  with_districts(the_four, ada => {
+  with_districts(old_women_by_district, ada => {
     make_north_and_south()
     expect ask_for(ada, `{"by":["sex"],"region_ids":[1,1]}`) == "201 1"
     expect stored_rows() == ["172 180 352"]
@@ -177,7 +178,7 @@ test "region_ids stands for those regions' districts" {
 }
 
 test "a new table of part of an open region needs the flag, which lifts no other refusal" {
-  with_districts(the_four, open: [3], ada => {
+  with_districts(old_women_by_district, open: [3], ada => {
     make_north_and_south()
     for body in [
       `{"by":["sex"],"region_ids":[1]}`,
@@ -197,13 +198,13 @@ test "a new table of part of an open region needs the flag, which lifts no other
 }
 
 test "a table is refused if an open region is made of its district while it's being worked out" {
-  with_districts(the_four, open: [3], ada => {
+  with_districts(old_women_by_district, open: [3], ada => {
     expect refusal(publish_during(ada, () => make_north_and_south())) == "409 region_not_closed"
   })
 }
 
 test "a table that's being saved can't appear after a region that it didn't know of" {
-  with_districts(the_four, open: [3], ada => {
+  with_districts(old_women_by_district, open: [3], ada => {
     reply = hold_up(
       each("lock table publication in share mode", "lock table alternative in share mode"),
       () => ask_for(ada, `{"by":["sex"]}`),
@@ -216,7 +217,7 @@ test "a table that's being saved can't appear after a region that it didn't know
 
 test "a table safeguards a region that's made, or closed, while it's being worked out" {
   is_made_late = each(true, false)
-  with_districts(the_four + [0], open: [5], ada => {
+  with_districts(old_women_by_district + [0], open: [5], ada => {
     if not is_made_late { make_region("North", [1, 3, 5]) }
     third = `{"by":["age_group","sex"],"district_ids":[3],"despite_open_regions":true}`
     reply = publish_during(ada, third, () => {
@@ -232,7 +233,7 @@ test "a table safeguards a region that's made, or closed, while it's being worke
 
 test "whatever fails, a table is saved together with its promise and its pin" {
   set_time_limit(10m)
-  with_districts(the_four, ada => {
+  with_districts(old_women_by_district, ada => {
     make_region("North", [1, 3])
     first = `{"by":["sex"],"district_ids":[3]}`
     _ = simulate(only: [:crash], () => ada.post("/tables", first))
@@ -245,7 +246,7 @@ test "whatever fails, a table is saved together with its promise and its pin" {
 // ## Moves
 
 test "a table goes by a move that's made while it's being worked out" {
-  with_districts(the_four, ada => {
+  with_districts(old_women_by_district, ada => {
     make_north_and_south()
     reply =
       publish_during(ada, `{"by":["region"]}`, () => { expect ask_to_move(3, to: 2) == "204" })
@@ -257,7 +258,7 @@ test "a table goes by a move that's made while it's being worked out" {
 
 test "a table that's being saved can't appear after a move that it didn't know of" {
   will_pin = each(true, false)
-  with_districts(the_four, ada => {
+  with_districts(old_women_by_district, ada => {
     if not will_pin { _ = ask_for(ada, `{"by":["district"]}`) }
     make_north_and_south()
     reply = hold_up(
@@ -271,7 +272,7 @@ test "a table that's being saved can't appear after a move that it didn't know o
 }
 
 test "a move that's being saved is refused if a table pins its region first" {
-  with_districts(the_four, ada => {
+  with_districts(old_women_by_district, ada => {
     make_north_and_south()
     moved = hold_up(
       "lock table region_member in share mode",
@@ -296,7 +297,7 @@ const slow_commit: List<Sql> = [
 ]
 
 test "a move that comes as a table commits waits for it, and is refused by its pins" {
-  scenes.with_server_and_rows(scenes.counted_districts(the_four) + slow_commit, () => {
+  scenes.with_server_and_rows(scenes.counted_districts(old_women_by_district) + slow_commit, () => {
     ada = hire("ada", :analyst).client
     make_north_and_south()
     (table, moved) = scenes.overlap(
@@ -310,7 +311,7 @@ test "a move that comes as a table commits waits for it, and is refused by its p
 }
 
 test "of a move and a region's first table at once, the second goes by the first" {
-  with_districts(the_four, ada => {
+  with_districts(old_women_by_district, ada => {
     make_north_and_south()
     (moved, table) = tasks.all(() => ask_to_move(3, to: 2), () => ask_for(ada, `{"by":["region"]}`))
     expect table == "201 1"

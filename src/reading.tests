@@ -7,7 +7,7 @@ import ./layout { Row }
 import ./published { read_table }
 import ./scenes {
   ask_for, close_district, hire, make_north_and_south, office, refusal, set_threshold,
-  start_publishing, test_keys, the_four, with_districts, with_server,
+  start_publishing, test_keys, old_women_by_district, with_districts, with_server,
 }
 
 with scenarios, Keys, keys.KeyChecks = test_keys()
@@ -32,7 +32,7 @@ test "a published table has its columns, its rows and its totals" {
 }
 
 test "a table by region has each region's districts, then its row, and then the total" {
-  with_districts(the_four, ada => {
+  with_districts(old_women_by_district, ada => {
     expect ask_for(ada, `{"by":["region"]}`) == "409 region_not_closed"
     make_north_and_south()
     expect ask_for(ada, `{"by":["sex","district","region"]}`) == "201 1"
@@ -58,7 +58,7 @@ test "a table by region has each region's districts, then its row, and then the 
 }
 
 test "a table by region leaves out an open region until it's closed" {
-  with_districts(the_four, open: [3], ada => {
+  with_districts(old_women_by_district, open: [3], ada => {
     make_north_and_south()
     expect ask_for(ada, `{"by":["region"]}`) == "201 1"
     expect drawn(read_table(ada, 1)) == ["353", "353"]

@@ -288,8 +288,9 @@ pub fn fake_districts(count: Size, open: [Int], people_in: fn(Group) -> Int) -> 
   ]
 }
 
-// Each of North and South has one of the two small counts.
-pub const the_four: List<Int> = [2, 3, 10, 10]
+// The women of 80+ in districts 1 to 4, for `with_districts`. Each of North and South has one of
+// the two small counts.
+pub const old_women_by_district: List<Int> = [2, 3, 10, 10]
 
 pub fn make_north_and_south() {
   make_region("North", [1, 3])

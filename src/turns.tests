@@ -149,7 +149,7 @@ test "a copy that stalls is passed, and has its turn again once it wakes" {
 }
 
 test "a region's figures are shown after tables of its districts from all copies at once" {
-  scenes.with_districts(scenes.the_four, ada => {
+  scenes.with_districts(scenes.old_women_by_district, ada => {
     for server in Server.all[1..] { _ = start_command("PORT={server.port_number}") }
     wait(1s)
     scenes.make_north_and_south()
