@@ -9,7 +9,8 @@ import random
 import sys
 
 sys.path.insert(0, str(pathlib.Path(__file__).parent.parent / "test"))
-from service import OFFICE, add_closed_districts, publish, serve
+from country import add_closed_districts, publish
+from service import OFFICE, serve
 
 districts = 10_000
 random.seed(1)

@@ -8,7 +8,8 @@ import pathlib
 import sys
 
 sys.path.insert(0, str(pathlib.Path(__file__).parent.parent / "test"))
-from service import OFFICE, add_closed_districts, add_regions, publish, serve
+from country import add_closed_districts, add_regions, publish
+from service import OFFICE, serve
 
 districts = list(range(1, 10_001))
 

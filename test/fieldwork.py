@@ -1,7 +1,8 @@
 #!/usr/bin/env python3
 """Sends the largest allowed requests, and has two copies of the server race over one database."""
 from concurrent.futures import ThreadPoolExecutor
-from service import OFFICE, publish, serve, timed
+from country import publish
+from service import OFFICE, serve, timed
 
 
 def household(size):

@@ -2,7 +2,8 @@
 """Redraws the most regions allowed from two copies at once, between tables of the most districts."""
 import random
 from concurrent.futures import ThreadPoolExecutor
-from service import OFFICE, add_closed_districts, add_regions, publish, serve, timed
+from country import add_closed_districts, add_regions, publish
+from service import OFFICE, serve, timed
 
 districts = list(range(1, 10_001))
 random.seed(1)

@@ -2,7 +2,8 @@
 """Publishes tables of overlapping selections of the most districts allowed."""
 import random
 import time
-from service import OFFICE, add_closed_districts, publish, serve
+from country import add_closed_districts, publish
+from service import OFFICE, serve
 
 districts = 10_000
 random.seed(1)

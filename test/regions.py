@@ -2,7 +2,8 @@
 """Publishes the most districts allowed, and then their regions."""
 import sys
 import time
-from service import OFFICE, add_closed_districts, add_regions, publish, serve
+from country import add_closed_districts, add_regions, publish
+from service import OFFICE, serve
 
 districts = list(range(1, 10_001))
 

@@ -1,6 +1,8 @@
 #!/usr/bin/env python3
 """Publishes a large table while the office keeps moving a district between two regions that aren't in it."""
-from service import OFFICE, add_closed_districts, add_open_districts, add_regions, publish_during, serve
+from country import add_closed_districts, add_open_districts, add_regions
+from large_table import publish_during
+from service import OFFICE, serve
 
 with serve() as service:
     add_closed_districts(9997, most=50)

@@ -1,7 +1,8 @@
 #!/usr/bin/env python3
 """Publishes every shape of table for the most districts allowed. Takes a threshold, or uses 5."""
 import sys
-from service import OFFICE, add_closed_districts, publish, serve
+from country import add_closed_districts, publish
+from service import OFFICE, serve
 
 districts = 10_000
 threshold = int(sys.argv[1]) if sys.argv[1:] else 5

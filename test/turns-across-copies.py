@@ -1,7 +1,9 @@
 #!/usr/bin/env python3
 """Asks one copy for a large table, and another for small ones, while the fieldwork goes on."""
 from concurrent.futures import ThreadPoolExecutor
-from service import OFFICE, add_closed_districts, serve, start_large_table
+from country import add_closed_districts
+from large_table import start_large_table
+from service import OFFICE, serve
 
 with serve() as first, serve(1) as second, ThreadPoolExecutor(1) as pool:
     (_, analyst), (_, supervisor) = first.hire("analyst"), first.hire("supervisor")

@@ -1,7 +1,9 @@
 #!/usr/bin/env python3
 """Kills a copy while it works out a large table. The other has to carry on."""
 from concurrent.futures import ThreadPoolExecutor
-from service import OFFICE, add_closed_districts, serve, start_large_table, timed
+from country import add_closed_districts
+from large_table import start_large_table
+from service import OFFICE, serve, timed
 
 with serve() as first, serve(1) as second, ThreadPoolExecutor(1) as pool:
     _, analyst = first.hire("analyst")

@@ -1,7 +1,8 @@
 #!/usr/bin/env python3
 """Asks for one large table while another analyst publishes small ones as fast as they can."""
 from concurrent.futures import ThreadPoolExecutor
-from service import OFFICE, add_closed_districts, serve
+from country import add_closed_districts
+from service import OFFICE, serve
 
 with serve() as service:
     (_, ada), (_, eve) = service.hire("analyst"), service.hire("analyst")
