@@ -1,40 +1,110 @@
 # Enumeration district return service
 
-An HTTP service on Postgres that collects census household returns, manages address assignments,
-and publishes tables from which small counts can't be worked out.
+A census office runs its count through this HTTP service, which keeps its data in Postgres. The office
+lists the homes in each district, and supervisors assign them to enumerators, who go door to door and
+send in a return for each household. Once the office has closed a district, analysts can publish
+tables of its people by age group and sex.
+
+A small count could identify someone, so a table hides each count below a threshold that the office
+sets. It also hides enough other figures that nobody can get one back by subtraction, within that
+table or across earlier ones. [What's proved, and what isn't](#whats-proved-and-what-isnt) says how
+far you can rely on that.
 
 ## Running it
-Build it with `stet build`, and give it a UTF8 database on Postgres 14 or later. It creates its own
-tables, and listens on 127.0.0.1:8080 unless HOST or PORT is set. Several copies may share a database.
+This builds the service, and runs it on a development database that Stet starts for you:
 
+    stet build
     export OFFICE_TOKEN=$(openssl rand -hex 16)
-    DATABASE_URL=postgres://… tmp/main
+    kit/bin/with-database tmp/main &
 
-To try it on a development database, run `kit/bin/with-database tmp/main`. Then, with the same
-OFFICE_TOKEN, this moves a district to the right region, counts one household there, and publishes
-tables of its region:
+OFFICE_TOKEN is the token of the office's first account, and the service won't start unless it has at
+least 16 bytes. For real use, run `tmp/main` with DATABASE_URL set to a UTF8 database on Postgres 14 or
+later. The service creates its own tables, and several copies may share a database. It listens on
+127.0.0.1:8080 unless HOST or PORT is set, and it's ready once `GET /healthz` gets 200.
 
-    call() { curl -s -H "Authorization: Bearer $1" -X "$2" "127.0.0.1:8080$3" ${4:+--json "$4"}; }
-    hire() {
-      id=$(call $OFFICE_TOKEN POST /accounts "{\"name\":\"$1\",\"role\":\"$2\"}" | tr -dc 0-9)
-      call $OFFICE_TOKEN POST /accounts/$id/token | cut -d'"' -f4
-    }
-    ann=$(hire Ann enumerator); sue=$(hire Sue supervisor); ada=$(hire Ada analyst)
-    for name in North South East; do call $OFFICE_TOKEN POST /districts "{\"name\":\"$name\"}"; done
-    call $OFFICE_TOKEN POST /regions '{"name":"Fens","district_ids":[2]}'
-    call $OFFICE_TOKEN POST /regions '{"name":"Coast","district_ids":[1,3]}'
-    call $OFFICE_TOKEN PUT /districts/1/region '{"region_id":1}'
-    call $sue GET /regions
-    call $OFFICE_TOKEN POST /districts/1/addresses '{"addresses":["1 High St, Ely"]}'
-    call $sue POST /assignments '{"enumerator_id":2,"address_ids":[1]}'
-    call $sue GET '/outstanding?region_id=1'
-    call $ann POST /addresses/1/return '{"headcount":1,"occupants":[{"name":"Ida","age":34,"sex":"female"}]}'
-    call $OFFICE_TOKEN POST /districts/1/close
-    call $OFFICE_TOKEN POST '/districts/2/close?despite_no_addresses=true'
-    call $OFFICE_TOKEN PUT /threshold '{"threshold":5}'
-    call $ada POST /tables '{"by":["district","age_group"]}'
-    call $ada POST /tables '{"by":["region","sex"],"region_ids":[1]}'
-    call $ada GET /tables/2
+## From listing homes to a table
+Run this in the same shell, while the database is still empty. It needs curl 7.82 or later. The lines
+that begin with `#>` are the replies, each followed by its status.
+
+```sh
+call() {
+  curl -s -w ' %{http_code}\n' -H "Authorization: Bearer $1" -X "$2" \
+    "127.0.0.1:${PORT:-8080}$3" ${4:+--json "$4"}
+}
+office=$OFFICE_TOKEN
+
+# The office lists the homes in two districts.
+call $office POST /districts '{"name":"North"}'
+#> {"id":1} 201
+call $office POST /districts '{"name":"South"}'
+#> {"id":2} 201
+call $office POST /districts/1/addresses '{"addresses":["1 High St, Ely","2 High St, Ely"]}'
+#> {"ids":[1,2]} 201
+call $office POST /districts/2/addresses '{"addresses":["1 Mill Lane, Soham"]}'
+#> {"ids":[3]} 201
+
+# It adds three accounts, and gets a token for each.
+call $office POST /accounts '{"name":"Ann","role":"enumerator"}'
+#> {"id":2} 201
+call $office POST /accounts '{"name":"Sue","role":"supervisor"}'
+#> {"id":3} 201
+call $office POST /accounts '{"name":"Ada","role":"analyst"}'
+#> {"id":4} 201
+token_for() { call $office POST /accounts/$1/token | cut -d'"' -f4; }
+ann=$(token_for 2); sue=$(token_for 3); ada=$(token_for 4)
+
+# Sue assigns the homes to Ann, and sees how many are outstanding in North.
+call $sue POST /assignments '{"enumerator_id":2,"address_ids":[1,2,3]}'
+#> 204
+call $sue GET '/outstanding?district_id=1'
+#> {"items":[{"district_id":1,"enumerator_id":2,"assigned":2,"outstanding":2}]} 200
+
+# Ann sends in each household's return.
+call $ann POST /addresses/1/return '{"headcount":2,"occupants":[
+  {"name":"Ida","age":34,"sex":"female"}, {"name":"Tom","age":36,"sex":"male"}]}'
+#> {"address_id":1,"revision":1,"headcount":2} 201
+call $ann POST /addresses/2/return '{"headcount":1,"occupants":[
+  {"name":"Sam","age":71,"sex":"male"}]}'
+#> {"address_id":2,"revision":1,"headcount":1} 201
+call $ann POST /addresses/3/return '{"headcount":4,"occupants":[
+  {"name":"Eve","age":41,"sex":"female"}, {"name":"Joe","age":43,"sex":"male"},
+  {"name":"Amy","age":12,"sex":"female"}, {"name":"Max","age":9,"sex":"male"}]}'
+#> {"address_id":3,"revision":1,"headcount":4} 201
+
+# The office closes both districts, and sets a threshold that suits so small a census.
+call $office POST /districts/1/close
+#> 204
+call $office POST /districts/2/close
+#> 204
+call $office PUT /threshold '{"threshold":2}'
+#> 204
+
+# Ada publishes a table, which anyone with a token can read.
+call $ada POST /tables '{"by":["district","sex"]}'
+#> {"id":1} 201
+call $ada GET /tables/1
+#> {"id":1,"by":["district","sex"],"threshold":2,"made_at":"…",
+#>  "columns":[{"age_group":null,"sex":"female"},{"age_group":null,"sex":"male"},
+#>             {"age_group":null,"sex":null}],
+#>  "rows":[{"district_ids":[1],"counts":[null,null,3]},
+#>          {"district_ids":[2],"counts":[null,null,4]},
+#>          {"district_ids":[1,2],"counts":[3,4,7]}]} 200
+```
+
+A table has `columns`, in which null stands for all age groups or both sexes, and `rows`, of which
+the last is the total. Each row has a count for each column, which is null if it's hidden. So that
+reply is this table:
+
+| District | Female | Male | Everyone |
+|-|-|-|-|
+| North | hidden | hidden | 3 |
+| South | hidden | hidden | 4 |
+| Total | 3 | 4 | 7 |
+
+North's one woman is below the threshold. The other three cells aren't, but subtracting any of them
+from the totals would give her away.
+
+If you want tables of regions, read [Regions](#regions) before you publish anything.
 
 ## Routes
 | Route | Who | What it takes |
@@ -67,9 +137,6 @@ A list is `{"items", "next"}`, and takes `?limit` and `?after`. A refusal is `{"
 query parameter that the route doesn't take gets 400, with a `field` that names it, and nothing is
 done. 401 and 403 come first. A write can be retried under an `Idempotency-Key` header, apart from a
 token's, and a table's needs none.
-
-A table has `columns`, in which null stands for all age groups or both sexes, and `rows`, of which
-the last is the total. Each row has a count for each column, which is null if it's hidden.
 
 Writes to one district take turns. Those to different districts only wait for each other's commits, when
 Postgres checks the rules. Listing or assigning 1,000 homes takes about 0.2 s.
