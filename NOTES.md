@@ -49,14 +49,11 @@
   accent. Polytonic Greek's oxia is the tonos, and its breathings and other accents count.
 - An address is also refused if, as typed, it only differs from a listed one by Unicode's case
   folding. So "ŉ" (U+0149) is refused beside U+02BC and "n", though it isn't read as "'n".
-- Two addresses that an earlier build listed may be the same. Both stay, and both count, until the
-  office strikes one off, which it can't in a closed district. No other like them is accepted until
-  both are struck off.
 - A closed district takes no more addresses, assignments, visits, returns or corrections, and has
   nothing outstanding.
 
 ### Tables
-- Asking for a table that's been published at the same threshold gets that one again.
+- Asking for a table again only gets the published one if the threshold is the same.
 - The choice of hidden cells never prefers the smallest cell, which would tell a reader about it.
 - Lowering the threshold doesn't show what an earlier table protected. After it's raised, a table is
   refused if one of its districts, or a linked one, has a count below the new threshold that the
@@ -76,7 +73,6 @@
   safeguarded once the districts that were already in a table have left it.
 - While a promise lasts, all of the region's districts are held to its first table's threshold, even
   those that no table has had, and even if the threshold is lowered.
-- An upgrade doesn't pin a region whose first table is from a build without regions.
 
 ### Which refusal comes first
 - An unknown query parameter is refused even if it has no value, and ahead of a bad body or a repeated

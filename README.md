@@ -107,6 +107,8 @@ from the totals would give her away.
 If you want tables of regions, read [Regions](#regions) before you publish anything.
 
 ## Routes
+Each request sends its caller's token as `Authorization: Bearer …`, and any body as JSON.
+
 | Route | Who | What it takes |
 |-|-|-|
 | `POST /accounts` | office | `name`, and `role`: `enumerator`, `supervisor`, `analyst` or `office` |
@@ -132,18 +134,29 @@ If you want tables of regions, read [Regions](#regions) before you publish anyth
 | `PUT /threshold` | office | `threshold`, from 1 to 100 |
 | `POST /tables` | analyst | `by`: any of `region`, `district`, `age_group` and `sex`. `district_ids` or `region_ids`, by default all the closed ones. `despite_open_regions` |
 | `GET /threshold`, `/tables`, `/tables/:id` | all | |
+| `GET /healthz` | anyone, with no token | |
 
-A list is `{"items", "next"}`, and takes `?limit` and `?after`. A refusal is `{"error", "code"}`. A
-query parameter that the route doesn't take gets 400, with a `field` that names it, and nothing is
-done. 401 and 403 come first. A write can be retried under an `Idempotency-Key` header, apart from a
-token's, and a table's needs none.
+An address may have up to 500 bytes of UTF-8. The name of an account, a district, a region or an
+occupant may have up to 200 characters, however many bytes they take. Neither may be blank.
+
+A list is `{"items", "next"}`, with up to 1,000 items, and takes `?limit`. If it has a `next`, pass
+that as `?after` to get the next page.
+
+A refusal is an object whose `error` says what's wrong. Some also have a `code` for programs to go by,
+as a 409 does, but most 400s and 404s have none. A 400 that's about one field or query parameter has
+a `field` that names it, such as `addresses[0]`. A query parameter that the route doesn't take gets
+400 too, and nothing is done. 401 and 403 come first.
+
+A write can be retried under an `Idempotency-Key` header, and a different request under the same key
+gets 409 `key_reused`. A request for a token ignores that header, and always makes a new one. A
+request for a table needs none, since asking again gets the same table.
 
 Writes to one district take turns. Those to different districts only wait for each other's commits, when
 Postgres checks the rules. Listing or assigning 1,000 homes takes about 0.2 s.
 
 Requests for tables take turns across all copies of the service, and one that has waited three
 minutes gets 429. Fieldwork and reading never wait for a turn. If a copy dies, or can't reach the
-database, the others carry on after 15 seconds. A copy of an earlier build doesn't take turns.
+database, the others carry on after 15 seconds.
 
 ## Regions
 A region is a set of districts, and it's closed when they all are. Any table can
@@ -167,10 +180,6 @@ that district.
 hidden among a safeguarded region's figures, so the total's may be hidden instead. The same goes for a
 table of part of a region. Districts' populations are spared where the search finds a way.
 
-Once there's a region, a copy of a build from before moves gets 500 if it's asked for a new table, and
-may answer with a table of the old boundaries. One from before regions can't list or show tables by
-region. So stop those copies first.
-
 ## Moving a district
 The office can move any district, open or closed, to another region. That changes none of its
 fieldwork, but it can open or close either region. A region's only district gets 409 `last_district`.
@@ -184,9 +193,6 @@ when a table first has any of its districts, until any table is published at a h
 that one's. Moving a district into or out of it gets 409 `region_pinned`, since that could break its
 promise. Small regions are pinned too, or the refusal would say which are safeguarded. And a region
 that hasn't been in a table can't be safeguarded if it takes in a district that has.
-
-An upgrade pins each closed region that an earlier build could have safeguarded. Those builds didn't
-record when a region was made or closed, so that includes one which came after its first table.
 
 ## When two addresses are the same
 A request gets 409 `duplicate_address`, and lists nothing, if it has an address twice, or one that's
@@ -217,9 +223,6 @@ Other spellings aren't noticed, such as "Street" for "St", or an all-digit postc
 its space. The rule for postcodes only goes by how an address ends. So "CB7 4AA, UK" differs from
 "CB74AA, UK", and "Flat 1, 2 Rd" with no town is the same as "Flat 12 Rd".
 
-Addresses that earlier builds listed are protected too. But a copy of an earlier build accepts new
-ones by its own rule, so stop those copies once you've upgraded.
-
 ## How cells are chosen
 A *group* is one district's people of one age group and sex. For each group below the threshold,
 the service keeps an *alternative*: a made-up population in which that group reaches the threshold,
@@ -246,10 +249,32 @@ about 40 s at the highest threshold. Tables of overlapping selections of distric
 to about two minutes at that threshold, and so do tables of many regions whose counts are close to
 it. The search's effort is limited, and past that limit it hides more, even totals.
 
+## Upgrading
+Start the new build on the same database, and it updates the tables by itself. Then stop every copy of
+an earlier build, because those go by their own rules:
+
+- They may accept an address that today's build would refuse as a duplicate.
+- The oldest ones don't take turns for tables.
+- Once there's a region, a build from before districts could be moved gets 500 if it's asked for a new
+  table, and may answer with a table of the old boundaries.
+- A build from before regions can't list or show tables by region.
+
+The addresses that earlier builds listed are kept, and a new one that's the same is refused. Two of
+them may be the same as each other. Both then count until the office strikes one off, which it can't
+do in a closed district, and no other like them is accepted until both are struck off.
+
+An upgrade from before districts could be moved pins each closed region that the earlier build could
+have safeguarded. Those builds didn't record when a region was made or closed, so that includes one
+which came after its first table, unless that table is from a build without regions.
+
 ## What's proved, and what isn't
+A rule that's proved holds for every input, and `stet prove` checks that. One that's only tested has
+held for the cases that `stet test --scripts` tries.
+
 The proofs are about the code that decides, and hold whenever it returns an answer. The code around it
 is only tested: finding the districts and regions that a request means, loading the facts from the
-database, the locks that keep them true, saving the answer and showing it.
+database, the locks that keep them true, saving the answer and showing it. Below, a *tally* is the
+stored count of one group in a closed district.
 
 **Proved**
 - Closing a district adds each person to the right tally for their age group and sex, and each age is
@@ -300,35 +325,36 @@ database, the locks that keep them true, saving the answer and showing it.
   - moving a region's last district, or moving any into or out of a pinned region
 
 **Only tested**
-- That no household is counted twice, and the statuses and outstanding counts. Random runs of
+- No household is counted twice, and the statuses and outstanding counts are right. Random runs of
   listing, assigning, visiting, returning, correcting, striking off, dismissing and closing are
   compared with a model. So are three callers at once, though not with dismissals.
-- That a write to a home goes by one that's under way in its district, and neither waits for one in
+- A write to a home goes by one that's under way in its district, and neither waits for one in
   another nor makes it start again. Each kind of write is held up while each kind is made.
-- That the search's answer passes the check and hides little, and that tables are saved, loaded and
-  shown whole, through races and crashes. Random runs of tables, both in memory and from the returns
-  to the replies, are attacked by a solver that shares no code with the search or the check.
-- That a safeguarded region always has alternatives that pass the check, and that its districts'
-  populations are shown unless one is below the threshold. Random runs are compared with a model of
-  the promise, with moves and without, and the server's tables and moves with those runs.
-- That a promise gets no table refused, unless the threshold is lowered and then raised again
-  (rule 13 in NOTES.md).
-- The refusals about regions, and that a table takes account of a region that's made, changed or
-  closed while it's being worked out, and isn't held back by one that has none of its districts.
-- That a move changes no fieldwork, that moves at once get the right answers, even from two copies,
-  and that lists and tables then go by the new boundaries.
-- That no later request overtakes a table that's being worked out, with random requests to three
-  copies, and that the others carry on when a copy is killed or frozen.
-- That a table gives away no small count of a district that isn't linked to it.
-- That an address is refused exactly when the same one is listed, even by an earlier build. Every
-  short run of a few digits, letters and gaps is compared with a model, and so are random listings.
-  So is the reading of every character of Unicode, which also has to match its capital's.
-- That no reply to anyone but a home's enumerator depends on who lives there, apart from what the
-  tables make of the counts. Three scenes are each played with different households, and every route
-  has to send the others the same bytes.
-- That each route takes its own query parameters, and refuses others.
-- Sign-in and roles, and that a write gets 401 if its token ends while its body is on the way, or
-  while its table is being worked out.
+- The search's answer passes the check and hides little, and tables are saved, loaded and shown
+  whole, through races and crashes. Random runs of tables, both in memory and from the returns to
+  the replies, are attacked by a solver that shares no code with the search or the check.
+- A safeguarded region always has alternatives that pass the check, and its districts' populations
+  are shown unless one is below the threshold. Random runs are compared with a model of the promise,
+  with moves and without, and the server's tables and moves are compared with those runs.
+- A promise gets no table refused, unless the threshold is lowered and then raised again (rule 13 in
+  NOTES.md).
+- Requests about regions are refused as this page says. A table takes account of a new threshold, or
+  of a region that's made, changed or closed, while it's being worked out. It isn't held back by a
+  region that has none of its districts.
+- A move changes no fieldwork, and lists and tables then go by the new boundaries. Moves that are
+  made at once get the right answers, even from two copies.
+- No later request overtakes a table that's being worked out, which is tried with random requests to
+  three copies. The others carry on when a copy is killed or frozen.
+- A table gives away no small count of a district that isn't linked to it.
+- An address is refused exactly when the same one is listed, even by an earlier build. Every short
+  run of a few digits, letters and gaps is compared with a model, and so are random listings. So is
+  the reading of every character of Unicode, which also has to match its capital's.
+- No reply to anyone but a home's enumerator depends on who lives there, apart from what the tables
+  make of the counts. Three scenes are each played with different households, and every route has to
+  send the others the same bytes.
+- Each route takes its own query parameters and refuses others, and keeps to the limits on sizes.
+- Each route only lets in its own roles. A write gets 401 if its token ends while its body is on the
+  way, or while its table is being worked out.
 
 **Not covered:** what a reader knows from elsewhere, or might infer from which cells were hidden,
 which tables were refused, or how long a reply takes. Someone who knows how cells are chosen can
