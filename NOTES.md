@@ -11,7 +11,7 @@
 5. A visited home stays with its enumerator, unless they've been dismissed.
 6. No district, address, assignment, visit, return or tally is ever deleted.
 7. A listing or an assignment is all or nothing. Fieldwork in other districts never makes it fail or
-   start again, and only waits for it while it commits.
+   start again, and only waits for it while it commits, unless both list the same address.
 8. No published table shows a count below its threshold, and zero is such a count. Nobody can work
    one out from the visible figures of all the tables together, regional rows included, even in a
    district that a new table doesn't show. So every table is checked against all that were published

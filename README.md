@@ -152,7 +152,8 @@ gets 409 `key_reused`. A request for a token ignores that header, and always mak
 request for a table needs none, since asking again gets the same table.
 
 Writes to one district take turns. Those to different districts only wait for each other's commits, when
-Postgres checks the rules. Listing or assigning 1,000 homes takes about 0.2 s.
+Postgres checks the rules, unless they list the same address. Listing or assigning 1,000 homes takes
+about 0.2 s.
 
 Requests for tables take turns across all copies of the service, and one that has waited three
 minutes gets 429. Fieldwork and reading never wait for a turn. If a copy dies, or can't reach the
@@ -285,7 +286,7 @@ stored count of one group in a closed district.
   threshold, and each small group has an alternative.
 - If tables pass that check, no arithmetic on their visible figures can recover a small count in their
   districts, be it a cell, a total or a difference between tables. The same figures would come from a
-  population in which it isn't small. But see "Not covered" below.
+  population in which it isn't small. But see "Known limits" below.
 - A figure is only hidden if a small group's alternative changes it. That group may be in this table,
   an earlier one or a safeguarded region. If there's no small group in any of those, nothing is
   hidden. Once there's one, the proof doesn't limit how much is hidden.
@@ -356,7 +357,25 @@ stored count of one group in a closed district.
 - Each route only lets in its own roles. A write gets 401 if its token ends while its body is on the
   way, or while its table is being worked out.
 
-**Not covered:** what a reader knows from elsewhere, or might infer from which cells were hidden,
-which tables were refused, or how long a reply takes. Someone who knows how cells are chosen can
-sometimes tell a small count exactly from which ones are hidden, and REVIEWS.md has an example. The
-office hands out the tokens, so it can act as anyone.
+## Known limits
+Neither the proofs nor the tests cover what a reader knows from elsewhere, or might infer from which
+cells were hidden, which tables were refused, or how long a reply takes.
+
+- **Which cells are hidden can give a small count away.** Say that the threshold is 5, and a district
+  has 20 people in each group under 70, and 8 who are older, all women. It's published by
+  `age_group`. If 4 are in their 70s and 4 are 80+, just those two cells are hidden, and the total
+  says that they add up to 8. Any other split of the 8 hides 0-9 and only one of the two. So a reader
+  who knows how cells are chosen can tell that both counts are 4.
+- **An enumerator can subtract their own returns from a total.** They can still read those after the
+  district is closed. So someone who counted all of one district in a table of two can work out the
+  other's hidden counts.
+- **The office can act as anyone,** since it hands out the tokens.
+- **A home in a district that was wrongly closed can't be listed elsewhere.** Closing is for good, so
+  its address can't be struck off, and listing it in another district gets 409 `duplicate_address`.
+  If it had no return, it's never counted.
+- **A dismissed enumerator's visited home can only be handed on once.** It can't be moved on from
+  whoever is given it, even by mistake, unless they're dismissed too. They can read its return.
+- **Other scripts' commas and digits aren't read as the ASCII ones,** apart from the full-width forms.
+  So a home can be listed twice if one address has an Arabic or an ideographic comma, or "٥" for "5".
+- **Long lists of the same addresses can hold each other up,** if they're in different orders and are
+  sent at once to different districts. Eight such lists took 25 s to get their answers.
