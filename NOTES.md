@@ -21,9 +21,9 @@
    figure is the sum of the districts that it had when the table was published.
 10. A figure is only hidden to protect a count below a threshold, and a table is only refused for
     what it would disclose if it raises the threshold of one of its districts, or of a linked one.
-11. A table that's being worked out is never held back by later tables, whichever copies are asked,
-    or by making, changing or closing a region that has none of its districts. Fieldwork and reading
-    never wait for a table's turn.
+11. A table that's being worked out is never held back by later tables, whichever copies are asked.
+    Making, changing or closing a region that has none of its districts never fails it, or makes it
+    start again. Fieldwork and reading never wait for a table's turn.
 12. No district is in two regions, and no region is empty, even when moves are made at once.
 13. A region is pinned if it exists and is closed when a table first has any of its districts. It's
     also safeguarded if it then has at least the threshold of people of each age group and sex. Both

@@ -353,7 +353,8 @@ stored count of one group in a closed district.
 - No reply to anyone but a home's enumerator depends on who lives there, apart from what the tables
   make of the counts. Three scenes are each played with different households, and every route has to
   send the others the same bytes.
-- Each route takes its own query parameters and refuses others, and keeps to the limits on sizes.
+- Each route takes its own query parameters, and refuses others.
+- A name, an address, a list of addresses, an assignment or a return is refused if it's too long.
 - Each route only lets in its own roles. A write gets 401 if its token ends while its body is on the
   way, or while its table is being worked out.
 
