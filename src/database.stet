@@ -352,8 +352,7 @@ pub Migrations is db.Schema {
     // spacing and lookalikes, but not for those that differ by a dotless i or a Greek accent. An
     // invisible character can keep accents from being joined or put in order, so this also drops
     // those that Postgres can't mend: iota, which one accent folds to, and any that are newer than
-    // its Unicode
-    // 13. It's cut short to fit in an index.
+    // its Unicode 13. It's cut short to fit in an index.
     db.step(
       "create_rough_key",
       """
